@@ -1,0 +1,113 @@
+// How the picture is cut into strips, and the striped overlay that shows one frame at a time.
+// Lengths are whole tenths of a millimetre, so no rounding can build up across the page.
+import json { Json }
+
+pub const picture_width = 1600
+pub const picture_height = 1200
+
+// The overlay reaches at least this far past each side of the picture, so that it can slide.
+pub const overhang = 150
+
+pub type FrameCount = Int where 2 <= it <= 8
+pub type StripWidth = Int where 2 <= it <= 15
+
+// An upright band of the page, from `left` up to but not including `right`.
+pub data Band { left: Int, right: Int }
+
+pub fn Band.width(self) -> Int { @right - @left }
+
+pub fn Band.has(self, x: Int) -> Bool { @left <= x < @right }
+
+pub fn Band.meets(self, other: Band) -> Bool { max(@left, other.left) < min(@right, other.right) }
+
+// Frames are counted from 0 in the code, and from 1 on the screen.
+pub data Strip { band: Band, frame: Int }
+
+// The overlay has no settings of its own, so it can't fall out of step with the picture.
+pub data Grating { frames: FrameCount, strip: StripWidth }
+pub Grating is Json
+
+// The width of one strip from every frame.
+pub fn Grating.repeat(self) -> Int { @frames * @strip }
+
+// The picture's strips, from left to right.
+pub fn Grating.strips(self) -> List<Strip> {
+  // They fill the picture, and each begins where the one before it ends.
+  claim result.size > 0 and result[0].band.left == 0
+  claim result[result.size - 1].band.right == picture_width
+  claim every i in 1..result.size { result[i].band.left == result[i - 1].band.right }
+
+  // Only the last can be cut short, by the picture's edge.
+  claim every i in 0..result.size - 1 { result[i].band.width() == @strip }
+  claim every strip in result { 0 < strip.band.width() <= @strip }
+
+  // The frames take strict turns.
+  claim every i in 0..result.size { result[i].frame == i % @frames }
+
+  List.filled_by(picture_width.ceil_div(@strip), i => Strip {
+    band: Band { left: i * @strip, right: min((i + 1) * @strip, picture_width) },
+    frame: i % @frames,
+  })
+}
+
+// The parts of the picture where this frame is printed.
+pub fn Grating.bands_of(self, frame: Int) -> List<Band> {
+  @strips().filter(strip => strip.frame == frame).map(strip => strip.band)
+}
+
+// The overlay's black bars, from left to right, as they lie when it shows the first frame.
+pub fn Grating.bars(self) -> List<Band> {
+  // A bar hides a strip of every frame but one, and a slit is one strip wide.
+  claim every bar in result { bar.width() == (@frames - 1) * @strip }
+  claim every i in 1..result.size { result[i].left - result[i - 1].right == @strip }
+
+  spare = overhang.ceil_div(@repeat())
+  count = picture_width.ceil_div(@repeat()) + 2 * spare
+  List.filled_by(count, i => Band {
+    left: (i - spare) * @repeat() + @strip,
+    right: (i - spare + 1) * @repeat(),
+  })
+}
+
+// No part of the picture is left out, and none is printed from two frames.
+pub proof fn prints_one_frame(grating: Grating, frame: Int, x: Int) {
+  require 0 <= x < picture_width
+  spec is_printed = grating.bands_of(frame).any(band => band.has(x))
+  claim is_printed == (frame == x / grating.strip % grating.frames)
+
+  spec strips = grating.strips()
+  spec own = x / grating.strip
+  prove strips[own].band.has(x) and strips[own].frame == own % grating.frames
+  prove every i in 0..strips.size { i == own or not strips[i].band.has(x) }
+  prove is_printed == strips.any(strip => strip.frame == frame and strip.band.has(x))
+}
+
+// Slid along by a strip for each frame, the overlay shows all of that frame and none of any other.
+pub proof fn shows_one_frame(grating: Grating, frame: Int, x: Int) {
+  require 0 <= x < picture_width and 0 <= frame < grating.frames
+  spec is_covered = grating.bars().any(bar => bar.has(x - frame * grating.strip))
+  claim is_covered != grating.bands_of(frame).any(band => band.has(x))
+
+  prints_one_frame(grating, frame, x)
+  covers_all_but_slits(grating, x - frame * grating.strip)
+  slit_meets_strip(grating.frames, grating.strip, frame, x)
+}
+
+proof fn covers_all_but_slits(grating: Grating, x: Int) {
+  require -overhang <= x < picture_width + overhang
+  claim grating.bars().any(bar => bar.has(x)) == (x.floor_mod(grating.repeat()) >= grating.strip)
+
+  spec bars = grating.bars()
+  spec nearest = x.floor_div(grating.repeat()) + overhang.ceil_div(grating.repeat())
+  prove 0 <= nearest < bars.size
+  prove bars[nearest].has(x) == (x.floor_mod(grating.repeat()) >= grating.strip)
+  prove every i in 0..bars.size { i == nearest or not bars[i].has(x) }
+}
+
+proof fn slit_meets_strip(frames: FrameCount, strip: StripWidth, frame: Int, x: Int) {
+  require 0 <= x < picture_width and 0 <= frame < frames
+  claim ((x - frame * strip).floor_mod(frames * strip) < strip) == (x / strip % frames == frame)
+}
+
+// A length as people read it, such as "2.5 mm".
+pub fn millimetres(length: Int) -> Text { "{(F64(length) / 10.0).to_fixed(1)} mm" }

@@ -72,6 +72,7 @@ pub fn Grating.bars(self) -> List<Band> {
 // No part of the picture is left out, and none is printed from two frames.
 pub proof fn prints_one_frame(grating: Grating, frame: Int, x: Int) {
   require 0 <= x < picture_width
+
   spec is_printed = grating.bands_of(frame).any(band => band.has(x))
   claim is_printed == (frame == x / grating.strip % grating.frames)
 
@@ -85,6 +86,7 @@ pub proof fn prints_one_frame(grating: Grating, frame: Int, x: Int) {
 // Slid along by a strip for each frame, the overlay shows all of that frame and none of any other.
 pub proof fn shows_one_frame(grating: Grating, frame: Int, x: Int) {
   require 0 <= x < picture_width and 0 <= frame < grating.frames
+
   spec is_covered = grating.bars().any(bar => bar.has(x - frame * grating.strip))
   claim is_covered != grating.bands_of(frame).any(band => band.has(x))
 

@@ -1,0 +1,87 @@
+// An outline is a shape as it's printed: a polygon whose corners are on the strips' own grid. The
+// screen, the warnings and the files all go by the same outlines.
+import json { Json }
+import ./geometry { Vec }
+
+pub data Point { x: Int, y: Int }
+
+pub data Outline { points: List<Point> }
+
+// A place that a shape's edge passes through, either smoothly or at a sharp corner.
+pub data Node { at: Vec, is_corner: Bool = false }
+pub Node is Json
+
+const points_per_curve = 10
+
+// With handles this long, eight smooth nodes make an oval.
+const handle_share = 0.1875
+
+// Ten metres is far enough off the page that nobody could miss what's beyond it.
+const farthest = 100_000
+
+fn Point.nearest(place: Vec) -> Point {
+  Point {
+    x: place.x.round().to_int_clamped(-farthest, farthest),
+    y: place.y.round().to_int_clamped(-farthest, farthest),
+  }
+}
+
+pub fn Outline.through(nodes: [Node]) -> Outline {
+  var points = List<Point>()
+  for i, node in nodes {
+    is_straight = node.is_corner and nodes[(i + 1) % nodes.size].is_corner
+    steps = if is_straight { 1 } else { points_per_curve }
+    for step in 0..steps {
+      points.push(Point.nearest(along_edge(nodes, i, F64(step) / F64(steps))))
+    }
+  }
+
+  Outline { points }
+}
+
+// The place that's `share` of the way along the curve from one node to the next.
+pub fn along_edge(nodes: [Node], index: Int, share: F64) -> Vec {
+  before = nodes[(index - 1).floor_mod(nodes.size)]
+  from = nodes[index]
+  to = nodes[(index + 1) % nodes.size]
+  after = nodes[(index + 2) % nodes.size]
+
+  rest = 1.0 - share
+  from.at * rest.powi(3)
+    + handle(before.at, from, to.at) * (3.0 * rest * rest * share)
+    + handle(after.at, to, from.at) * (3.0 * rest * share * share)
+    + to.at * share.powi(3)
+}
+
+// A Bézier handle. It's shortened beside a short edge, where the curve would otherwise loop.
+fn handle(behind: Vec, node: Node, ahead: Vec) -> Vec {
+  if node.is_corner { return node.at }
+  heading = ahead - behind
+  length = min(heading.length() * handle_share, (ahead - node.at).length() * 0.65)
+  node.at + heading.normalize_or_zero() * length
+}
+
+// Where an edge crosses a level line. `winding` is 1 if the edge is going down, and -1 if up.
+pub data Crossing { x: F64, winding: Int }
+
+// From left to right.
+pub fn Outline.crossings(self, y: F64) -> List<Crossing> {
+  var found = List<Crossing>()
+  for i, from in @points {
+    to = @points[(i + 1) % @points.size]
+    if (F64(from.y) <= y) == (F64(to.y) <= y) { continue }
+    x = F64(from.x) + F64(to.x - from.x) * (y - F64(from.y)) / F64(to.y - from.y)
+    found.push(Crossing { x, winding: if to.y > from.y { 1 } else { -1 } })
+  }
+
+  found.sort_with((a, b) => a.x < b.x)
+  found
+}
+
+// This is the nonzero rule, by which SVG, PDF and a canvas all fill a path.
+pub fn Outline.contains(self, place: Vec) -> Bool {
+  @crossings(place.y).sum(it => if it.x <= place.x { it.winding } else { 0 }) != 0
+}
+
+// The outline as SVG path data.
+pub fn Outline.path(self) -> Text { "M{@points.map(point => "{point.x} {point.y}").join("L")}Z" }

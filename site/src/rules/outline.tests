@@ -1,0 +1,27 @@
+import ./geometry { turned, vec }
+
+fn polygon(places: [(F64, F64)]) -> Outline {
+  Outline.through(places.map(((x, y)) => Node { at: vec(x, y), is_corner: true }))
+}
+
+test "corners are joined by straight lines, on the grid" {
+  expect polygon([(0.0, 0.0), (10.4, 0.0), (4.6, 8.0)]).path() == "M0 0L10 0L5 8Z"
+}
+
+test "eight smooth nodes make a circle" {
+  nodes = List.filled_by(8, i => Node { at: turned(vec(500.0, 0.0), 45.0 * F64(i)) })
+  points = Outline.through(nodes).points
+  expect points.size == 80
+  expect points.all(point => F64(point.x).hypot(F64(point.y)).is_near(500.0, 1.0))
+}
+
+test "a notch isn't inside a shape" {
+  notched = polygon([(0.0, 0.0), (50.0, 60.0), (100.0, 0.0), (100.0, 100.0), (0.0, 100.0)])
+  expect notched.contains(vec(10.0, 30.0)) and notched.contains(vec(90.0, 30.0))
+  expect not notched.contains(vec(50.0, 30.0)) and not notched.contains(vec(110.0, 30.0))
+}
+
+test "the middle of a star that crosses itself is inside it" {
+  tips = List.filled_by(5, i => turned(vec(100.0, 0.0), 144.0 * F64(i)))
+  expect polygon(tips.map(tip => (tip.x, tip.y))).contains(vec(1.0, 1.0))
+}

@@ -1,0 +1,98 @@
+// A shape's keyframes, and the poses in between them.
+import json { Json }
+import ./grating { FrameCount }
+import ./pose { Change, Pose }
+
+// Every frame count divides this, so every frame begins on a whole tick.
+const loop_ticks = 840
+
+// A key is timed as a share of the loop, and falls on whichever frame is nearest. So the number of
+// frames can be changed, and changed back, without losing any.
+data Key { tick: Int, pose: Pose } where 0 <= tick < loop_ticks
+Key is Json
+
+fn Key.frame(self, frames: FrameCount) -> Int {
+  (@tick * frames + loop_ticks / 2) / loop_ticks % frames
+}
+
+fn Key.distance_from_frame(self, frames: FrameCount) -> Int {
+  past = @tick * frames % loop_ticks
+  min(past, loop_ticks - past)
+}
+
+// One frame of a loop that has `count` of them.
+pub data Frame { index: Int, count: FrameCount } where 0 <= index < count
+
+fn Frame.plus(self, steps: Int) -> Frame {
+  Frame { ..self, index: (@index + steps).floor_mod(@count) }
+}
+
+pub type Track { keys: List<Key> }
+  where keys.size > 0 and keys.all(key => key.pose.nodes.size == keys[0].pose.nodes.size)
+
+pub Track is Json
+
+fn key_at(frame: Frame, pose: Pose) -> Key {
+  Key { tick: frame.index * loop_ticks / frame.count, pose }
+}
+
+pub fn Track.new(frame: Frame, pose: Pose) -> Track { Track { keys: [key_at(frame, pose)] } }
+
+pub fn Track.key_on(self, frame: Frame) -> Pose? {
+  here = @keys.filter(key => key.frame(frame.count) == frame.index)
+  nearest = try here.min_by(key => key.distance_from_frame(frame.count))
+  nearest.pose
+}
+
+pub fn Track.has_key(self, frame: Frame) -> Bool {
+  @keys.any(key => key.frame(frame.count) == frame.index)
+}
+
+// A frame with no key is between the keys before and after it, going round the loop.
+pub fn Track.pose(self, frame: Frame) -> Pose {
+  if @key_on(frame) is some(pose) { return pose }
+  (since, from) = @next_key(frame, -1)
+  (until, to) = @next_key(frame, 1)
+  from.toward(to, F64(since) / F64(since + until))
+}
+
+// Returns how many frames away the key is, and its pose.
+fn Track.next_key(self, frame: Frame, direction: Int) -> (Int, Pose) {
+  for steps in 1..frame.count {
+    if @key_on(frame.plus(steps * direction)) is some(pose) { return (steps, pose) }
+  }
+
+  panic("a track always has a key")
+}
+
+pub fn Track.set_key(edit self, frame: Frame, pose: Pose) {
+  @keys = @keys_off(frame) + [key_at(frame, pose)]
+}
+
+pub fn Track.can_remove_key(self, frame: Frame) -> Bool {
+  @keys.any(key => key.frame(frame.count) != frame.index)
+}
+
+// A new key holds the pose that the frame had. A shape's only key can't be removed.
+pub fn Track.toggle_key(edit self, frame: Frame) {
+  if not @has_key(frame) {
+    @set_key(frame, @pose(frame))
+  } else if @can_remove_key(frame) {
+    @keys = @keys_off(frame)
+  }
+}
+
+fn Track.keys_off(self, frame: Frame) -> List<Key> {
+  @keys.filter(key => key.frame(frame.count) != frame.index)
+}
+
+pub type Reach = this_frame | all_frames
+
+// A change to one frame makes that a keyframe.
+pub fn Track.change(edit self, change: Change, frame: Frame, reach: Reach) {
+  if reach == :all_frames or change.is_structural() {
+    @keys = @keys.map(key => Key { ..key, pose: key.pose.changed(change) })
+  } else {
+    @set_key(frame, @pose(frame).changed(change))
+  }
+}

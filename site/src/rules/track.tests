@@ -1,0 +1,68 @@
+import ./geometry { vec }
+import ./samples { box }
+
+fn of_six(index: Int) -> Frame { Frame { index, count: 6 } }
+
+// Its middle is at 100 on the second of six frames, and at 500 on the fourth.
+fn shuttle() -> Track {
+  var track = Track(of_six(1), box(50, 0, 100, 100))
+  track.change(:move(vec(400.0, 0.0)), of_six(3), :this_frame)
+  track
+}
+
+fn places(track: Track, count: FrameCount = 6) -> List<F64> {
+  List.filled_by(count, index => track.pose(Frame { index, count }).pivot.x)
+}
+
+test "the frames between keys are filled in, round the end of the loop too" {
+  expect places(shuttle()) == [200.0, 100.0, 300.0, 500.0, 400.0, 300.0]
+}
+
+test "a change to all frames adds no key" {
+  var track = shuttle()
+  track.change(:move(vec(1.0, 0.0)), of_six(0), :all_frames)
+  expect places(track) == [201.0, 101.0, 301.0, 501.0, 401.0, 301.0]
+  expect not track.has_key(of_six(0))
+}
+
+test "a new key holds its frame still, and the last key stays" {
+  var track = shuttle()
+  for index in [2, 1, 3, 2] { track.toggle_key(of_six(index)) }
+  expect places(track) == List.filled(6, 300.0)
+}
+
+test "the keys spread over a loop of another length" {
+  expect places(shuttle(), count: 4).map(x => x.round()) == [233.0, 100.0, 500.0, 367.0]
+  expect places(shuttle(), count: 2) == [100.0, 500.0]
+}
+
+test "of two keys that fall on one frame, the nearer is shown" {
+  var track = shuttle()
+  track.change(:move(vec(7.0, 0.0)), of_six(4), :this_frame)
+  track.change(:move(vec(7.0, 0.0)), of_six(2), :this_frame)
+  expect places(track, count: 2) == [100.0, 500.0]
+}
+
+test "a shape stays hidden until its next key" {
+  var track = shuttle()
+  track.change(:set_hidden(true), of_six(5), :this_frame)
+  hidden = List.filled_by(6, index => track.pose(of_six(index)).is_hidden)
+  expect hidden == [true, false, false, false, false, true]
+}
+
+test "a key lands on its own frame, and leaves the other keys alone" {
+  count: FrameCount = each(2..=8)
+  frame = Frame { index: each(0..count), count }
+  var track = shuttle()
+  track.set_key(frame, box(1, 2, 3, 4))
+  expect track.pose(frame) == box(1, 2, 3, 4)
+  for steps in 1..count {
+    expect track.key_on(frame.plus(steps)) == shuttle().key_on(frame.plus(steps))
+  }
+}
+
+test "a node is added to every frame" {
+  var track = shuttle()
+  track.change(:add_node(0), of_six(0), :this_frame)
+  expect track.pose(of_six(each(0..6))).nodes.size == 5
+}

@@ -1,7 +1,11 @@
 // Simple shapes for tests, whose measurements are easy to work out by hand.
 import ./geometry { vec }
 import ./outline { Node }
+import ./grating { Grating }
+import ./ink { Ink }
 import ./pose { Pose }
+import ./project { Project }
+import ./track { Track }
 
 // An upright box that turns about its middle.
 pub fn box(left: Int, top: Int, width: Int, height: Int) -> Pose {
@@ -9,4 +13,11 @@ pub fn box(left: Int, top: Int, width: Int, height: Int) -> Pose {
   high = low + vec(F64(width), F64(height))
   corners = [low, vec(high.x, low.y), high, vec(low.x, high.y)]
   Pose.drawn(corners.map(at => Node { at, is_corner: true }), (low + high) / 2.0)
+}
+
+// Four frames of 0.5 mm strips, so a repeat is 2 mm. The shapes stand still, with ids from 1.
+pub fn project_of(shapes: [(Ink, Pose)]) -> Project {
+  var project = Project { title: "Sample", grating: Grating { frames: 4, strip: 5 } }
+  for (ink, pose) in shapes { project.add("Box", ink, Track(project.frame(0), pose)) }
+  project
 }

@@ -1,0 +1,66 @@
+// All that an illustrator makes and saves.
+import json { Json }
+import ./geometry { Vec }
+import ./grating { Grating }
+import ./ink { Ink }
+import ./outline { Outline }
+import ./track { Frame, Track }
+
+pub data Shape { key id: Int, name: Text, ink: Ink, track: Track }
+pub Shape is Json
+
+// The shapes are listed from back to front.
+pub data Project {
+  title: Text,
+  grating: Grating = Grating { frames: 4, strip: 8 },
+  shapes: List<Shape> = [],
+} where Set.of(shapes.map(shape => shape.id)).size == shapes.size
+
+pub Project is Json
+
+// A shape as it appears on one frame.
+pub data Figure { key id: Int, ink: Ink, outline: Outline }
+
+pub fn Project.frame(self, index: Int) -> Frame { Frame { index, count: @grating.frames } }
+
+// What's drawn on a frame, from back to front.
+pub fn Project.figures(self, index: Int) -> List<Figure> {
+  @shapes.filter_map(shape => {
+    pose = shape.track.pose(@frame(index))
+    if pose.is_hidden { return none }
+    Figure { id: shape.id, ink: shape.ink, outline: pose.outline() }
+  })
+}
+
+pub fn Project.shape(self, id: Int) -> Shape? { @shapes.first_where(shape => shape.id == id) }
+
+// The id of the frontmost shape there.
+pub fn Project.shape_at(self, index: Int, place: Vec) -> Int? {
+  @figures(index).last_where(figure => figure.outline.contains(place))?.id
+}
+
+// Puts a shape in front of the others, and returns its id. A name that's taken gets a number.
+pub fn Project.add(edit self, name: Str, ink: Ink, track: Track) -> ignorable Int {
+  var id = 1
+  while @shapes.any(shape => shape.id == id) { id += 1 }
+  @shapes.push(Shape { id, name: @unused_name(name), ink, track })
+  id
+}
+
+fn Project.unused_name(self, wanted: Str) -> Text {
+  var name: Text = wanted, number = 1
+  while @shapes.any(shape => shape.name == name) {
+    number += 1
+    name = "{wanted} {number}"
+  }
+
+  name
+}
+
+pub fn Project.remove(edit self, id: Int) { @shapes.retain(shape => shape.id != id) }
+
+// This does nothing if the shape has gone.
+pub fn Project.change_shape(edit self, id: Int, change: fn(edit Shape)) {
+  index = @shapes.find_where(shape => shape.id == id) else return
+  change(edit @shapes[index])
+}

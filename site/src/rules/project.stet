@@ -57,10 +57,12 @@ fn Project.unused_name(self, wanted: Str) -> Text {
   name
 }
 
+// allow(slow-guard): a project has only dozens of shapes.
 pub fn Project.remove(edit self, id: Int) { @shapes.retain(shape => shape.id != id) }
 
 // This does nothing if the shape has gone.
 pub fn Project.change_shape(edit self, id: Int, change: fn(edit Shape)) {
   index = @shapes.find_where(shape => shape.id == id) else return
+
   change(edit @shapes[index])
 }

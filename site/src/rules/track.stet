@@ -65,6 +65,7 @@ fn Track.next_key(self, frame: Frame, direction: Int) -> (Int, Pose) {
   panic("a track always has a key")
 }
 
+// allow(slow-guard): a track has only a few keys.
 pub fn Track.set_key(edit self, frame: Frame, pose: Pose) {
   @keys = @keys_off(frame) + [key_at(frame, pose)]
 }
@@ -74,6 +75,7 @@ pub fn Track.can_remove_key(self, frame: Frame) -> Bool {
 }
 
 // A new key holds the pose that the frame had. A shape's only key can't be removed.
+// allow(slow-guard): a track has only a few keys.
 pub fn Track.toggle_key(edit self, frame: Frame) {
   if not @has_key(frame) {
     @set_key(frame, @pose(frame))
@@ -89,6 +91,7 @@ fn Track.keys_off(self, frame: Frame) -> List<Key> {
 pub type Reach = this_frame | all_frames
 
 // A change to one frame makes that a keyframe.
+// allow(slow-guard): a track has only a few keys.
 pub fn Track.change(edit self, change: Change, frame: Frame, reach: Reach) {
   if reach == :all_frames or change.is_structural() {
     @keys = @keys.map(key => Key { ..key, pose: key.pose.changed(change) })

@@ -1,4 +1,5 @@
 import ./state/editor
+import ./views/preview { Preview }
 import ./views/stage { Stage }
 import ./views/timeline { Timeline }
 
@@ -12,6 +13,9 @@ view Page() {
           <Stage/>
         </section>
         <Timeline/>
+      </div>
+      <div class="column">
+        <Preview/>
       </div>
     </main>
   </div>

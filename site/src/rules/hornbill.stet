@@ -7,7 +7,7 @@ import ./project { Project }
 import ./sketch
 import ./track { Frame, Track }
 
-const frames = 6
+const frames = 4
 
 pub fn hornbill() -> Project {
   var it = Project { title: "The hornbill flies home", grating: Grating { frames, strip: 5 } }
@@ -22,7 +22,7 @@ pub fn hornbill() -> Project {
   it.add("Eye", :paper, still(sketch.oval(vec(1068.0, 458.0), vec(1112.0, 502.0))))
   it.add("Near wing", :indigo, flapping(wing, shoulder, lean: -9.0))
   it.add("Wing patch", :sky, flapping(wing_patch, shoulder, lean: -9.0))
-  it.add("Loose feather", :red, tumbling(feather))
+  it.add("Loose feather", :red, swaying(feather))
   it
 }
 
@@ -45,7 +45,7 @@ fn keyed(drawn: Pose, keys: [(Int, List<Change>)]) -> Track {
 // Seen from the side, a beating wing shortens, and then grows again below the body.
 fn flapping(nodes: [Node], pivot: Vec, lean: F64) -> Track {
   var track = Track(Frame { index: 0, count: frames }, Pose { pivot, nodes })
-  for index, lift in [1.0, 0.65, -0.55, -0.92, -0.62, 0.5] {
+  for index, lift in [1.0, 0.5, -0.92, -0.48] {
     beat = nodes.map(node => Node { ..node, at: node.at * vec(1.0, lift) })
     track.set_key(Frame { index, count: frames }, Pose { pivot, nodes: beat, turn: lean * lift })
   }
@@ -54,13 +54,13 @@ fn flapping(nodes: [Node], pivot: Vec, lean: F64) -> Track {
 }
 
 fn wagging(nodes: [Node]) -> Track {
-  keyed(Pose.drawn(nodes, vec(580.0, 650.0)), [(0, [:turn(-5.0)]), (3, [:turn(9.0)])])
+  keyed(Pose.drawn(nodes, vec(580.0, 650.0)), [(0, [:turn(-5.0)]), (2, [:turn(9.0)])])
 }
 
 // It's too narrow on the two frames where it stands upright, which shows what a warning looks like.
-fn tumbling(nodes: [Node]) -> Track {
+fn swaying(nodes: [Node]) -> Track {
   drawn = Pose { pivot: vec(1330.0, 830.0), nodes }
-  keyed(drawn, [(0, []), (2, [:turn(120.0)]), (4, [:turn(240.0)])])
+  keyed(drawn, [(1, [:turn(65.0)]), (3, [:turn(-65.0)])])
 }
 
 fn curve(x: Int, y: Int) -> Node { Node { at: vec(F64(x), F64(y)) } }
@@ -82,7 +82,7 @@ const wing_patch: List<Node> = [
   curve(-78, -130), corner(-70, -30),
 ]
 
-const feather: List<Node> = [corner(0, -80), curve(12, -20), corner(0, 80), curve(-12, -20)]
+const feather: List<Node> = [corner(0, -80), curve(9, -20), corner(0, 80), curve(-9, -20)]
 
 const body: List<Node> = [
   corner(510, 630), curve(660, 560), curve(850, 535), curve(965, 500), corner(1000, 460),

@@ -1,6 +1,7 @@
 // The loop's frames, side by side.
 import ../rules/grating { picture_height, picture_width }
 import ../state/editor
+import ../state/playback
 import ./figures { Figures }
 
 pub view Timeline() {
@@ -21,7 +22,7 @@ view Filmstrip() {
         class="plain thumbnail"
         aria-label="Frame {index + 1}"
         aria-pressed={index == editor.frame}
-        on.click={editor.choose_frame(index)}
+        on.click={playback.go_to_frame(index)}
       >
         <svg viewBox="0 0 {picture_width} {picture_height}" aria-hidden="true">
           <Figures figures={figures}/>

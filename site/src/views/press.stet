@@ -1,0 +1,71 @@
+// A printing press made of canvases. A pixel is a tenth of a millimetre, so every strip is a whole
+// number of them, and the screen adds no ghosts of its own.
+import browser
+import ../rules/grating { Grating, overhang, picture_height, picture_width }
+import ../rules/project { Figure }
+
+pub table Look | label: Str    | hint: Str {
+  covered      | "Overlay on"  | "The overlay's black bars, with one frame showing through the slits."
+  lifted       | "Overlay off" | "The picture as it's printed, with every frame cut into strips."
+  blended      | "From afar"   | "As a reader sees it, once the eye blends the stripes and gets used to the dark."
+}
+
+// `covered` is the print with the overlay on it, and has some of the paper on each side.
+pub type Press { print: OffscreenCanvas, covered: OffscreenCanvas }
+
+pub fn Press.new() -> Press {
+  Press {
+    print: OffscreenCanvas(picture_width, picture_height),
+    covered: OffscreenCanvas(picture_width + 2 * overhang, picture_height),
+  }
+}
+
+pub fn Press.print_picture(self, grating: Grating, drawings: [List<Figure>]) {
+  pen = blank(@print, "white") else return
+  for frame, figures in drawings {
+    pen.save()
+    pen.begin_path()
+    for band in grating.bands_of(frame) { pen.rect(band.left, 0, band.width(), picture_height) }
+    pen.clip()
+    for figure in figures {
+      pen.fill_style = figure.ink.color
+      pen.fill(Path2D(figure.outline.path()))
+    }
+
+    pen.restore()
+  }
+}
+
+// `position` is how many strips the overlay has been slid to the right.
+pub fn Press.lay_overlay(self, grating: Grating, position: F64) {
+  pen = blank(@covered, "white") else return
+  pen.draw_image(@print, overhang, 0)
+  pen.translate(F64(overhang) + position * F64(grating.strip), 0)
+  pen.fill_style = "black"
+  for bar in grating.bars() { pen.fill_rect(bar.left, 0, bar.width(), picture_height) }
+}
+
+pub fn Press.show(self, screen: HTMLCanvasElement, grating: Grating, look: Look) {
+  pen = screen.get_context("2d") else return
+  match look {
+    :lifted => pen.draw_image(@print, 0, 0)
+    :covered => pen.draw_image(@covered, -overhang, 0)
+    :blended => {
+      // The light from each slit is spread over the whole repeat round it.
+      pen.save()
+      pen.fill_rect(0, 0, picture_width, picture_height)
+      pen.global_composite_operation = :lighter
+      first = -overhang - (grating.repeat() - grating.strip) / 2
+      for i in 0..grating.frames { pen.draw_image(@covered, first + i * grating.strip, 0) }
+      pen.restore()
+    }
+  }
+}
+
+fn blank(canvas: OffscreenCanvas, color: Str) -> OffscreenCanvasRenderingContext2D? {
+  pen = try canvas.get_context("2d")
+  pen.reset()
+  pen.fill_style = color
+  pen.fill_rect(0, 0, canvas.width, canvas.height)
+  pen
+}

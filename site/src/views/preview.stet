@@ -1,0 +1,116 @@
+// The printed page, with the overlay sliding across it.
+import browser
+import icons { Icon }
+import extra/zoomable { Zoomable }
+import widgets/tabs
+import ../rules/grating { picture_height, picture_width }
+import ../state/editor
+import ../state/playback
+import ./press { Look, Press }
+
+pub view Preview() {
+  var look = Look.covered
+
+  <section class="panel preview" aria-label="On paper">
+    <header>
+      <h2>"On paper"</h2>
+      <tabs.Tabs
+        id="look"
+        aria-label="How to look"
+        items={Look.all}
+        selected={@look}
+        on.select={@look = value}
+      >
+        view label(tab) { {tab.label} }
+      </tabs.Tabs>
+    </header>
+    <tabs.Panel id="look">
+      <PrintedPage look={@look}/>
+    </tabs.Panel>
+    <Playhead/>
+  </section>
+}
+
+view PrintedPage(look: Look) {
+  var press = Press()
+  var prints = 0
+
+  task print {
+    restart on editor.project
+
+    @press.print_picture(editor.project.grating, editor.drawings)
+    @prints += 1
+  }
+
+  task show {
+    restart on @prints, playback.position, look
+
+    await next_draw()
+    screen = document.element("canvas#printed-page")
+    @press.lay_overlay(editor.project.grating, playback.position)
+    @press.show(screen, editor.project.grating, look)
+  }
+
+  <div class="paper">
+    <Zoomable label="The printed page">
+      <canvas
+        id="printed-page"
+        width={picture_width}
+        height={picture_height}
+        role="img"
+        aria-label={look.hint}
+      ></canvas>
+    </Zoomable>
+  </div>
+}
+
+// The slider moves in tenths of a strip.
+view Playhead() {
+  live grating = editor.project.grating
+  live tenths = (playback.position * 10.0).round().to_int_clamped() % (@grating.frames * 10)
+  live frame = @tenths / 10
+
+  fn scrub(to: Int) { playback.scrub(F64(to) / 10.0) }
+
+  <div class="playhead">
+    <button
+      class="icon play"
+      aria-label={if playback.is_playing { "Pause" } else { "Play" }}
+      on.click={playback.toggle()}
+    >
+      <Icon name={if playback.is_playing { icons.pause } else { icons.play }}/>
+    </button>
+    <label class="slide">
+      <span class="reading" id="slid">
+        "Slid {(F64(@tenths * @grating.strip) / 100.0).to_fixed(2)} mm: "
+        if @tenths % 10 == 0 or playback.is_playing {
+          "frame {@frame + 1}"
+        } else {
+          "frames {@frame + 1} and {(@frame + 1) % @grating.frames + 1}"
+        }
+      </span>
+      <input
+        type="range"
+        aria-label="Playhead"
+        min="0"
+        max={@grating.frames * 10 - 1}
+        value={@tenths}
+        on.pointerdown={scrub(@tenths)}
+        on.input={scrub(value)}
+      />
+    </label>
+    <label class="speed">
+      <span class="reading">
+        "{playback.frames_a_second.with_noun("frame", "frames")} a second"
+      </span>
+      <input
+        type="range"
+        aria-label="Speed"
+        min="1"
+        max="12"
+        value={playback.frames_a_second}
+        on.input={playback.set_speed(value)}
+      />
+    </label>
+  </div>
+}

@@ -1,0 +1,50 @@
+import test_tabs { BrowserTab, css, open_tab, wait }
+import ./steps { on_paper, open_paused }
+
+with test_tabs
+
+const bar = "#000000"
+const paper = "#ffffff"
+const wing = "#26348c"
+
+// The middles of the four strips in one repeat, where the wing reaches only on the first frame.
+fn by_the_wing_tip(tab: BrowserTab) -> List<Text> {
+  [682, 687, 692, 697].map(x => on_paper(tab, x, 260))
+}
+
+test "the overlay shows one frame's strip, and the playhead slides it to the next" {
+  tab = open_paused()
+  expect by_the_wing_tip(tab) == [wing, bar, bar, bar]
+  tab.type("Playhead", "10")
+  expect by_the_wing_tip(tab) == [bar, paper, bar, bar]
+  expect tab.texts(css("#slid")) == ["Slid 0.50 mm: frame 2"]
+  expect tab.attribute("Frame 2", "aria-pressed") == "true"
+}
+
+test "with the overlay off the frames lie side by side, and from afar one fills the repeat" {
+  tab = open_paused()
+  tab.click("Overlay off")
+  expect by_the_wing_tip(tab) == [wing, paper, paper, paper]
+  tab.click("From afar")
+  expect by_the_wing_tip(tab) == [wing, wing, wing, wing]
+  tab.click("Frame 3")
+  expect by_the_wing_tip(tab) == [paper, paper, paper, paper]
+}
+
+test "between the last frame and the first, both show" {
+  tab = open_paused()
+  tab.type("Playhead", "36")
+  expect tab.texts(css("#slid")) == ["Slid 1.80 mm: frames 4 and 1"]
+  expect [676, 679, 681, 684].map(x => on_paper(tab, x, 260)) == [bar, paper, wing, bar]
+  expect tab.attribute("Frame 1", "aria-pressed") == "true"
+}
+
+test "the loop plays at the chosen speed, and pauses on a whole frame" {
+  tab = open_tab("/")
+  tab.set_frame_rate(10)
+  tab.type("Speed", "2")
+  wait(1.1s)
+  tab.click("Pause")
+  wait(1s)
+  expect tab.texts(css("#slid")) == ["Slid 1.00 mm: frame 3"]
+}

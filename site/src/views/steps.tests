@@ -1,0 +1,18 @@
+// Steps and questions that the page tests share.
+import test_tabs { BrowserTab, css, open_blank_tab }
+
+// The loop doesn't play by itself for someone who has asked for less motion.
+pub fn open_paused() -> BrowserTab {
+  tab = open_blank_tab()
+  tab.set_reduced_motion(true)
+  tab.visit("/")
+  tab
+}
+
+// The colour of the preview at a place on the picture, such as "#ffffff".
+pub fn on_paper(tab: BrowserTab, x: Int, y: Int) -> Text {
+  canvas = css("#printed-page")
+  scale = tab.bounding_box(canvas).width / 1600.0
+  color = tab.color_at(canvas, (F64(x) + 0.5) * scale, (F64(y) + 0.5) * scale)
+  "#{color.r.hex(2)}{color.g.hex(2)}{color.b.hex(2)}"
+}

@@ -58,3 +58,13 @@ html, body { background: var(--desk); }
 }
 
 .paper > svg, .paper canvas { display: block; width: 100%; height: auto; }
+
+.pair {
+  display: grid;
+  grid-template-columns: repeat(auto-fit, minmax(16rem, 1fr));
+  gap: 0.75rem;
+}
+
+.pair > .panel { align-content: start; }
+.note { margin: 0; color: var(--muted-foreground); font-size: 0.85rem; }
+.note b { color: var(--foreground); }

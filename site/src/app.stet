@@ -1,11 +1,14 @@
+import widgets/tooltips
 import ./state/editor
+import ./views/strips { Strips }
+import ./views/top_bar { TopBar }
 import ./views/preview { Preview }
 import ./views/stage { Stage }
 import ./views/timeline { Timeline }
 
 view Page() {
   <div class="studio">
-    <h1>"Moving Picture Book Pages"</h1>
+    <TopBar/>
     <main>
       <div class="column">
         <section class="panel" aria-label="Drawing">
@@ -16,7 +19,11 @@ view Page() {
       </div>
       <div class="column">
         <Preview/>
+        <div class="pair">
+          <Strips/>
+        </div>
       </div>
     </main>
+    <tooltips.Tooltips/>
   </div>
 }

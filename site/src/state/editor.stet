@@ -1,10 +1,67 @@
-// The project that's open, and where the illustrator is in it.
+// The project that's open, its history, and where the illustrator is in it.
+import storage
+import extra/undo
+import ../rules/grating { FrameCount, StripWidth }
 import ../rules/hornbill { hornbill }
+import ../rules/project { Project }
 
-pub var project = hornbill()
-pub var frame = 0
+// Changes that come in a run, and are undone together.
+pub type Run = frame_count | strip_width | title
+
+live slot = storage.slot("project", hornbill(), area: :unsent, on.outside_change: forget_history())
+var history = undo.History<Project>.new(max_steps: 200)
+var latest_run: Run? = none
+var chosen_frame = 0
+
+pub live project = @slot.value
+pub live frame = min(@chosen_frame, @project.grating.frames - 1)
+pub live can_undo = @history.can_undo()
+pub live can_redo = @history.can_redo()
 
 // What's drawn on each frame.
 pub live drawings = List.filled_by(@project.grating.frames, index => @project.figures(index))
 
-pub fn choose_frame(index: Int) { @frame = index.floor_mod(@project.grating.frames) }
+pub fn choose_frame(index: Int) {
+  @chosen_frame = index.floor_mod(@project.grating.frames)
+  interrupt()
+}
+
+// Saves a change as a step that can be undone, unless it changes nothing.
+pub fn change(make_change: fn(edit Project), run: Run? = none) {
+  var changed = copy @slot.value
+  make_change(edit changed)
+  if changed == @slot.value { return }
+  if run is none or run != @latest_run { @history.record(@slot.value) }
+  save(changed)
+  @latest_run = run
+}
+
+pub fn step_back() {
+  var earlier = copy @slot.value
+  if @history.undo(edit earlier) { save(earlier) }
+}
+
+pub fn step_forward() {
+  var later = copy @slot.value
+  if @history.redo(edit later) { save(later) }
+}
+
+pub fn set_title(title: Str) { change(it => it.title = title, run: :title) }
+
+pub fn set_frames(count: FrameCount) { change(it => it.grating.frames = count, run: :frame_count) }
+
+pub fn set_strip(width: StripWidth) { change(it => it.grating.strip = width, run: :strip_width) }
+
+fn save(changed: Project) {
+  @slot.set(changed)
+  interrupt()
+}
+
+// Undoing past another tab's change would erase it.
+fn forget_history() {
+  @history.clear()
+  interrupt()
+}
+
+// Ends whatever was under way.
+fn interrupt() { @latest_run = none }

@@ -1,11 +1,19 @@
 // Steps and questions that the page tests share.
+import json
 import test_tabs { BrowserTab, css, open_blank_tab }
+import ../rules/project { Project }
 
 // The loop doesn't play by itself for someone who has asked for less motion.
 pub fn open_paused() -> BrowserTab {
   tab = open_blank_tab()
   tab.set_reduced_motion(true)
   tab.visit("/")
+  tab
+}
+
+pub fn open_with(project: Project) -> BrowserTab {
+  tab = open_paused()
+  tab.store(:unsent, "project", json.encode(project))
   tab
 }
 

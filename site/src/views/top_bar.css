@@ -1,0 +1,19 @@
+.top-bar {
+  display: flex;
+  flex-wrap: wrap;
+  gap: 0.5rem 0.75rem;
+  align-items: center;
+  padding-block: 0.65rem;
+}
+
+h1 { margin: 0; font-size: 1.5rem; }
+
+.title {
+  flex: 0 1 17rem;
+  min-width: 0;
+  border-color: transparent;
+  background: color-mix(in srgb, var(--card) 55%, transparent);
+  box-shadow: none;
+}
+
+.actions { display: flex; gap: 0.25rem; align-items: center; margin-inline-start: auto; }

@@ -68,3 +68,5 @@ html, body { background: var(--desk); }
 .pair > .panel { align-content: start; }
 .note { margin: 0; color: var(--muted-foreground); font-size: 0.85rem; }
 .note b { color: var(--foreground); }
+.segmented.fills { display: flex; width: 100%; }
+.segmented.fills > button { flex: 1; }

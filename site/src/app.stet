@@ -1,5 +1,6 @@
 import widgets/tooltips
 import ./state/editor
+import ./views/printing { Printing }
 import ./views/strips { Strips }
 import ./views/top_bar { TopBar }
 import ./views/preview { Preview }
@@ -21,6 +22,7 @@ view Page() {
         <Preview/>
         <div class="pair">
           <Strips/>
+          <Printing/>
         </div>
       </div>
     </main>

@@ -1,6 +1,7 @@
 // A printing press made of canvases. A pixel is a tenth of a millimetre, so every strip is a whole
 // number of them, and the screen adds no ghosts of its own.
 import browser
+import ../rules/flaws { Flaws }
 import ../rules/grating { Grating, overhang, picture_height, picture_width }
 import ../rules/project { Figure }
 
@@ -36,13 +37,31 @@ pub fn Press.print_picture(self, grating: Grating, drawings: [List<Figure>]) {
   }
 }
 
+// Each strip's ink creeps over its neighbours. It goes a pixel at a time, so as to leave no gaps.
+pub fn Press.spread_ink(self, distance: F64) {
+  pen = @print.get_context("2d") else return
+  pen.global_composite_operation = :darken
+  var left = distance
+  while left > 0.0 {
+    step = min(left, 1.0)
+    pen.draw_image(@print, step, 0)
+    pen.draw_image(@print, -step, 0)
+    left -= step
+  }
+}
+
 // `position` is how many strips the overlay has been slid to the right.
-pub fn Press.lay_overlay(self, grating: Grating, position: F64) {
+pub fn Press.lay_overlay(self, grating: Grating, position: F64, expected: Flaws) {
   pen = blank(@covered, "white") else return
   pen.draw_image(@print, overhang, 0)
-  pen.translate(F64(overhang) + position * F64(grating.strip), 0)
+  pen.translate(overhang + picture_width / 2, picture_height / 2)
+  pen.rotate(expected.degrees().to_radians())
+  pen.scale(expected.scale(), expected.scale())
+  pen.translate(position * F64(grating.strip) - F64(picture_width / 2), 0)
   pen.fill_style = "black"
-  for bar in grating.bars() { pen.fill_rect(bar.left, 0, bar.width(), picture_height) }
+  for bar in grating.bars() {
+    pen.fill_rect(bar.left, -picture_height, bar.width(), 2 * picture_height)
+  }
 }
 
 pub fn Press.show(self, screen: HTMLCanvasElement, grating: Grating, look: Look) {

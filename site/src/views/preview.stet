@@ -6,6 +6,7 @@ import widgets/tabs
 import ../rules/grating { picture_height, picture_width }
 import ../state/editor
 import ../state/playback
+import ../state/printer
 import ./press { Look, Press }
 
 pub view Preview() {
@@ -36,9 +37,10 @@ view PrintedPage(look: Look) {
   var prints = 0
 
   task print {
-    restart on editor.project
+    restart on editor.project, printer.expected
 
     @press.print_picture(editor.project.grating, editor.drawings)
+    @press.spread_ink(printer.expected.ink_spread())
     @prints += 1
   }
 
@@ -47,7 +49,7 @@ view PrintedPage(look: Look) {
 
     await next_draw()
     screen = document.element("canvas#printed-page")
-    @press.lay_overlay(editor.project.grating, playback.position)
+    @press.lay_overlay(editor.project.grating, playback.position, printer.expected)
     @press.show(screen, editor.project.grating, look)
   }
 

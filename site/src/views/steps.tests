@@ -3,11 +3,13 @@ import json
 import test_tabs { BrowserTab, css, open_blank_tab }
 import ../rules/project { Project }
 
-// The loop doesn't play by itself for someone who has asked for less motion.
+// The loop doesn't play by itself for someone who has asked for less motion. The printing is
+// perfect, so that each pixel has an exact answer.
 pub fn open_paused() -> BrowserTab {
   tab = open_blank_tab()
   tab.set_reduced_motion(true)
   tab.visit("/")
+  tab.click("Perfect")
   tab
 }
 

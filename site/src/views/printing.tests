@@ -1,0 +1,48 @@
+import test_tabs { BrowserTab, css }
+import ../rules/samples { box, project_of }
+import ./steps { on_paper, open_with }
+
+with test_tabs
+
+const red = "#d92b21"
+const paper = "#ffffff"
+
+// Only the second frame is red, so any red that's seen on the first is a ghost.
+fn open_flash() -> BrowserTab {
+  var project = project_of([(:red, box(0, 0, 1600, 1200))])
+  for index in 0..4 {
+    project.shapes[0].track.change(:set_hidden(index != 1), project.frame(index), :this_frame)
+  }
+
+  open_with(project)
+}
+
+// Across the first frame's strip that begins at `left`.
+fn strip(tab: BrowserTab, left: Int, y: Int) -> Text {
+  colors = List.filled_by(5, i => on_paper(tab, left + i, y))
+  colors.map(it => if it == red { "R" } else if it == paper { "." } else { "?" }).join("")
+}
+
+test "spreading ink shows at the edge of a slit" {
+  tab = open_flash()
+  expect strip(tab, 800, 600) == "....."
+  expect tab.texts(css("#sharpness b")) == ["100% sharp."]
+  tab.type("Ink spread", "20")
+  expect strip(tab, 800, 600) == "...RR"
+  expect tab.texts(css("#sharpness b")) == ["20% sharp."]
+  tab.type("Strip width", "10")
+  expect tab.texts(css("#sharpness b")) == ["60% sharp."]
+}
+
+test "an overlay that's 1% too large is a whole strip out, 50 mm from the middle" {
+  tab = open_flash()
+  tab.type("Overlay size error", "100")
+  expect on_paper(tab, 802, 600) == paper and on_paper(tab, 1307, 600) == red
+}
+
+test "an overlay that's half a degree crooked is a whole strip out near the top" {
+  tab = open_flash()
+  tab.type("Crooked overlay", "50")
+  tab.reload()
+  expect on_paper(tab, 802, 600) == paper and on_paper(tab, 807, 27) == red
+}

@@ -13,7 +13,7 @@ pub fn hornbill() -> Project {
   var it = Project { title: "The hornbill flies home", grating: Grating { frames, strip: 5 } }
   it.add("Sun", :orange, still(sketch.oval(vec(90.0, 90.0), vec(350.0, 350.0))))
   it.add("Treetops", :green, still(treetops))
-  it.add("Far wing", :black, flapping(wing, shoulder + vec(10.0, -20.0), lean: 9.0))
+  it.add("Far wing", :black, flapping(wing, shoulder + vec(-5.0, -5.0), lean: 12.0))
   it.add("Tail tip", :yellow, wagging(tail_tip))
   it.add("Tail", :black, wagging(tail))
   it.add("Casque", :red, still(casque))
@@ -32,7 +32,7 @@ fn still(nodes: [Node]) -> Track {
 
 // Each key lists its frame, and how it differs from the pose that was drawn.
 fn keyed(drawn: Pose, keys: [(Int, List<Change>)]) -> Track {
-  var track = Track(Frame { index: 0, count: frames }, drawn)
+  var track = Track(Frame { index: keys[0].0, count: frames }, drawn)
   for (index, changes) in keys {
     var pose = drawn
     for change in changes { pose = pose.changed(change) }

@@ -12,9 +12,11 @@ live slot = storage.slot("project", hornbill(), area: :unsent, on.outside_change
 var history = undo.History<Project>.new(max_steps: 200)
 var latest_run: Run? = none
 var chosen_frame = 0
+var selected_id: Int? = none
 
 pub live project = @slot.value
 pub live frame = min(@chosen_frame, @project.grating.frames - 1)
+pub live selected = @project.shapes.first_where(shape => shape.id == @selected_id)
 pub live can_undo = @history.can_undo()
 pub live can_redo = @history.can_redo()
 
@@ -23,6 +25,11 @@ pub live drawings = List.filled_by(@project.grating.frames, index => @project.fi
 
 pub fn choose_frame(index: Int) {
   @chosen_frame = index.floor_mod(@project.grating.frames)
+  interrupt()
+}
+
+pub fn select(id: Int?) {
+  @selected_id = id
   interrupt()
 }
 

@@ -1,3 +1,3 @@
-.slider { grid-template-columns: 1fr auto; gap: 0 0.5rem; font-weight: 400; }
-.slider b { font-variant-numeric: tabular-nums; white-space: nowrap; }
-.slider input { grid-column: 1 / -1; width: 100%; min-width: 0; }
+.slider { display: flex; flex-wrap: wrap; gap: 0 0.5rem; justify-content: space-between; font-weight: 400; }
+.slider b { font-variant-numeric: tabular-nums; }
+.slider input { width: 100%; }

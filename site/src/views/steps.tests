@@ -26,3 +26,10 @@ pub fn on_paper(tab: BrowserTab, x: Int, y: Int) -> Text {
   color = tab.color_at(canvas, (F64(x) + 0.5) * scale, (F64(y) + 0.5) * scale)
   "#{color.r.hex(2)}{color.g.hex(2)}{color.b.hex(2)}"
 }
+
+// The path of each shape on the stage, from back to front.
+pub fn on_stage(tab: BrowserTab) -> List<Text> {
+  List.filled_by(tab.count(css("#stage .figures path")), i => {
+    tab.attribute(css("#stage .figures :nth-child({i + 1})"), "d") else panic("a path has no data")
+  })
+}

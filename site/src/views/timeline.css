@@ -1,5 +1,6 @@
 .timeline {
   --names-width: 11rem;
+  --grip-width: 1.5rem;
 }
 
 .timeline-head {
@@ -39,3 +40,45 @@
   font-size: 0.75rem;
   font-weight: 700;
 }
+
+.timeline :global(ul) { display: grid; gap: 0; margin: 0; padding: 0; }
+.timeline :global(li) { gap: 0; min-height: 0; padding: 0; border: 0; background: none; }
+
+.timeline :global(li > button) {
+  box-sizing: border-box;
+  width: var(--grip-width);
+  min-width: 0;
+  height: 1.75rem;
+  min-height: 0;
+  margin: 0;
+  padding: 5px 6px;
+  opacity: 0.45;
+}
+
+.shape-row {
+  display: grid;
+  flex: 1;
+  grid-template-columns: calc(var(--names-width) - var(--grip-width)) 1fr;
+  border-radius: 5px;
+}
+
+.shape-row.selected { background: color-mix(in srgb, var(--primary) 16%, transparent); font-weight: 600; }
+.shape-name { display: flex; gap: 0.45rem; justify-content: start; padding-inline: 0.35rem; }
+.shape-name span { overflow: hidden; text-overflow: ellipsis; white-space: nowrap; }
+
+.dot {
+  flex: none;
+  width: 0.8rem;
+  height: 0.8rem;
+  border-radius: 50%;
+  box-shadow: 0 0 0 1px var(--input);
+}
+
+.cell { display: flex; gap: 0.25rem; align-items: center; justify-content: center; height: 1.75rem; border-radius: 0; }
+.cell.current, .cell:hover { background: color-mix(in srgb, var(--primary) 9%, transparent); }
+
+.mark { display: inline-block; flex: none; vertical-align: middle; }
+.mark.key { width: 9px; height: 9px; rotate: 45deg; background: var(--primary-text); }
+.mark.between { width: 5px; height: 5px; border-radius: 50%; background: var(--input); }
+.mark.hidden { width: 12px; height: 1px; background: var(--input); }
+.note .between { margin-inline-start: 0.5rem; }

@@ -1,4 +1,6 @@
-// The loop's frames, side by side.
+// The loop's frames side by side, and under them a row of keys for each shape.
+import extra/sortable { Sortable }
+import ../rules/project { Shape }
 import ../rules/grating { picture_height, picture_width }
 import ../state/editor
 import ../state/playback
@@ -9,10 +11,30 @@ pub view Timeline() {
     <div class="timeline-head">
       <div class="timeline-title">
         <h2>"Keyframes"</h2>
+        <p class="note"><i class="mark key"></i>" key "<i class="mark between"></i>" in between"</p>
       </div>
       <Filmstrip/>
     </div>
+    if editor.project.shapes.is_empty() {
+      <p class="note">"Each shape that you draw gets a row here."</p>
+    }
+    <Sortable
+      items={editor.project.shapes.reversed()}
+      id={shape => shape.id}
+      name={shape => shape.name}
+      label="Shapes, from front to back"
+      by_handle_only
+      on.move={reorder(value)}
+    >
+      view row(shape) { <ShapeRow shape={shape}/> }
+    </Sortable>
   </section>
+}
+
+fn reorder(move: sortable.Move<Int>) {
+  var front_first = editor.project.shapes.reversed()
+  move.apply(edit front_first, shape => shape.id)
+  editor.change(it => it.shapes = front_first.reversed())
 }
 
 view Filmstrip() {
@@ -31,4 +53,49 @@ view Filmstrip() {
       </button>
     }
   </div>
+}
+
+view ShapeRow(shape: Shape) {
+  live is_selected = editor.selected?.id == shape.id
+
+  <div class="shape-row" class.selected={@is_selected}>
+    <button class="plain shape-name" aria-pressed={@is_selected} on.click={editor.select(shape.id)}>
+      <i class="dot" style.background-color={shape.ink.color}></i>
+      <span>{shape.name}</span>
+    </button>
+    <div class="frames">
+      for index in 0..editor.project.grating.frames { <Cell shape={shape} index={index}/> }
+    </div>
+  </div>
+}
+
+table Mark | label: Str {
+  key      | "key"
+  between  | "in between"
+  hidden   | "hidden"
+}
+
+// The filmstrip and the names reach the same places by keyboard, so Tab skips these.
+view Cell(shape: Shape, index: Int) {
+  frame = editor.project.frame(index)
+  mark: Mark = if shape.track.pose(frame).is_hidden {
+    :hidden
+  } else if shape.track.has_key(frame) {
+    :key
+  } else {
+    :between
+  }
+
+  <button
+    class="plain cell"
+    class.current={index == editor.frame}
+    tabindex="-1"
+    aria-label="{shape.name}, frame {index + 1}: {mark.label}"
+    on.click={
+      editor.select(shape.id)
+      playback.go_to_frame(index)
+    }
+  >
+    <i class="mark {mark.name}"></i>
+  </button>
 }

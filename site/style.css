@@ -7,6 +7,9 @@
   --font-size: 14px;
   --font-heading: "Iowan Old Style", Palatino, Georgia, serif;
   --desk: light-dark(#f4ecdd, #171519);
+
+  /* No ink is this colour, so a warning can't be taken for part of the drawing. */
+  --thin: #d4148c;
 }
 
 html, body { background: var(--desk); }
@@ -70,3 +73,4 @@ html, body { background: var(--desk); }
 .note b { color: var(--foreground); }
 .segmented.fills { display: flex; width: 100%; }
 .segmented.fills > button { flex: 1; }
+.thin { flex: none; color: var(--thin); }

@@ -1,5 +1,6 @@
 import widgets/tooltips
 import ./state/editor
+import ./views/warnings { Warnings }
 import ./views/printing { Printing }
 import ./views/strips { Strips }
 import ./views/top_bar { TopBar }
@@ -24,6 +25,7 @@ view Page() {
           <Strips/>
           <Printing/>
         </div>
+        <Warnings/>
       </div>
     </main>
     <tooltips.Tooltips/>

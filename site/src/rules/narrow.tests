@@ -1,4 +1,3 @@
-import ./geometry { vec }
 import ./pose { Pose }
 import ./project { Project }
 import ./samples { box, project_of }

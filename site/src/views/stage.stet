@@ -2,6 +2,7 @@
 import ../rules/grating { picture_height, picture_width }
 import ../state/editor
 import ./figures { Figures }
+import ./warnings { ThinMarks }
 
 pub view Stage() {
   <div class="paper">
@@ -12,6 +13,7 @@ pub view Stage() {
       aria-label="The drawing on frame {editor.frame + 1}"
     >
       <Figures figures={editor.drawings[editor.frame]}/>
+      <ThinMarks/>
     </svg>
   </div>
 }

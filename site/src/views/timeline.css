@@ -28,7 +28,7 @@
 }
 
 .thumbnail[aria-pressed="true"] { box-shadow: 0 0 0 3px var(--primary); }
-.thumbnail svg { display: block; width: 100%; height: auto; max-height: 5rem; }
+.thumbnail > svg { display: block; width: 100%; height: auto; max-height: 5rem; }
 
 .frame-number {
   position: absolute;
@@ -74,7 +74,7 @@
   box-shadow: 0 0 0 1px var(--input);
 }
 
-.cell { display: flex; gap: 0.25rem; align-items: center; justify-content: center; height: 1.75rem; border-radius: 0; }
+.cell { position: relative; display: flex; align-items: center; justify-content: center; height: 1.75rem; border-radius: 0; }
 .cell.current, .cell:hover { background: color-mix(in srgb, var(--primary) 9%, transparent); }
 
 .mark { display: inline-block; flex: none; vertical-align: middle; }
@@ -82,3 +82,6 @@
 .mark.between { width: 5px; height: 5px; border-radius: 50%; background: var(--input); }
 .mark.hidden { width: 12px; height: 1px; background: var(--input); }
 .note .between { margin-inline-start: 0.5rem; }
+
+.cell .thin { position: absolute; left: calc(50% + 9px); }
+.thumbnail-flag { position: absolute; inset: 0 0 auto auto; display: flex; padding: 2px; border-radius: 5px; background: white; }

@@ -1,7 +1,9 @@
 // The loop's frames side by side, and under them a row of keys for each shape.
+import icons { Icon }
 import extra/sortable { Sortable }
 import ../rules/project { Shape }
 import ../rules/grating { picture_height, picture_width }
+import ../state/checks
 import ../state/editor
 import ../state/playback
 import ./figures { Figures }
@@ -50,6 +52,9 @@ view Filmstrip() {
           <Figures figures={figures}/>
         </svg>
         <span class="frame-number">"{index + 1}"</span>
+        if checks.flags.any(flag => flag.frame == index) {
+          <span class="thumbnail-flag"><Icon name={icons.triangle_alert} class="thin"/></span>
+        }
       </button>
     }
   </div>
@@ -78,6 +83,8 @@ table Mark | label: Str {
 // The filmstrip and the names reach the same places by keyboard, so Tab skips these.
 view Cell(shape: Shape, index: Int) {
   frame = editor.project.frame(index)
+  is_thin = checks.flags.any(flag => flag.shape == shape.id and flag.frame == index)
+  warning = if is_thin { ", too thin" } else { "" }
   mark: Mark = if shape.track.pose(frame).is_hidden {
     :hidden
   } else if shape.track.has_key(frame) {
@@ -90,12 +97,13 @@ view Cell(shape: Shape, index: Int) {
     class="plain cell"
     class.current={index == editor.frame}
     tabindex="-1"
-    aria-label="{shape.name}, frame {index + 1}: {mark.label}"
+    aria-label="{shape.name}, frame {index + 1}: {mark.label}{warning}"
     on.click={
       editor.select(shape.id)
       playback.go_to_frame(index)
     }
   >
     <i class="mark {mark.name}"></i>
+    if is_thin { <Icon name={icons.triangle_alert} class="thin"/> }
   </button>
 }

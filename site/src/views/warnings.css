@@ -1,0 +1,26 @@
+ul { display: grid; gap: 0.5rem; margin: 0; padding: 0; list-style: none; }
+li { display: grid; grid-template-columns: 9.5rem 1fr; gap: 0.5rem; align-items: start; margin: 0; }
+li b { display: flex; gap: 0.4rem; align-items: center; min-height: 1.75rem; overflow-wrap: anywhere; }
+.chips { display: flex; flex-wrap: wrap; gap: 0.3rem; }
+.flag.lost { background: var(--thin); color: white; }
+
+.hatch-sample {
+  width: 1rem;
+  height: 1rem;
+  border-radius: 3px;
+  background: repeating-linear-gradient(var(--thin) 0 3px, white 3px 4.5px);
+}
+
+.hatch-ink { fill: var(--thin); }
+.ring { fill: none; stroke: var(--thin); stroke-width: 5; stroke-dasharray: 14 9; }
+
+.ring-label {
+  fill: var(--thin);
+  font-size: 34px;
+  font-weight: 700;
+  text-anchor: middle;
+  stroke: white;
+  stroke-width: 9;
+  stroke-linejoin: round;
+  paint-order: stroke;
+}

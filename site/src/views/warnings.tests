@@ -1,0 +1,44 @@
+import test_tabs { BrowserTab, css }
+import ../rules/samples { box, project_of }
+import ./steps { on_paper, open_with }
+
+with test_tabs
+
+// It lies flat on the first frame. On the third it stands upright, from 24.0 mm to 25.0 mm, which
+// are the strips of the first two frames.
+fn open_stick() -> BrowserTab {
+  var project = project_of([(:red, box(95, 500, 300, 10))])
+  project.shapes[0].track.change(:turn(90.0), project.frame(2), :this_frame)
+  open_with(project)
+}
+
+test "a narrow shape is flagged on its own frame alone, and really isn't printed there" {
+  tab = open_stick()
+  expect tab.texts(css(".flag")) == ["Frame 3: 1.0 mm, not printed"]
+  expect tab.is_visible("Box, frame 3: key, too thin") and tab.is_visible("Box, frame 1: key")
+  expect tab.texts(css(".thumbnail:has(.thin)")) == ["3"]
+  expect tab.count(css(".ring")) == 0
+
+  tab.click("Frame 3: 1.0 mm, not printed")
+  expect tab.texts(css(".ring-label")) == ["Too thin: 1.0 mm"]
+  expect [237, 242, 247, 252].all(x => on_paper(tab, x, 400) != "#d92b21")
+}
+
+test "the warning goes when a repeat is no wider than the shape" {
+  tab = open_stick()
+  tab.type("Strip width", "3")
+  expect tab.texts(css(".flag")) == ["Frame 3: 1.0 mm"]
+  tab.type("Strip width", "2")
+  expect tab.texts(css("#warnings p"))
+    == ["Nothing. Every shape is at least one repeat wide, which is 0.8 mm."]
+}
+
+test "a sliver of a wide shape is hatched on the frames where it shows" {
+  var project = project_of([(:red, box(90, 100, 300, 8)), (:black, box(100, 0, 300, 200))])
+  project.shapes[0].track.change(:set_hidden(true), project.frame(2), :this_frame)
+  tab = open_with(project)
+  expect tab.attribute(css("#hatching"), "d") == "M90 100H100v4H90ZM90 104H100v4H90Z"
+  expect tab.texts(css("#warnings button")) == ["Frame 1", "Frame 2"]
+  tab.click("Frame 3")
+  expect tab.attribute(css("#hatching"), "d") == ""
+}

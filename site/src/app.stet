@@ -1,11 +1,10 @@
 import widgets/tooltips
-import ./state/editor
 import ./views/warnings { Warnings }
 import ./views/printing { Printing }
 import ./views/strips { Strips }
 import ./views/top_bar { TopBar }
 import ./views/preview { Preview }
-import ./views/stage { Stage }
+import ./views/drawing { Drawing }
 import ./views/timeline { Timeline }
 
 view Page() {
@@ -13,10 +12,7 @@ view Page() {
     <TopBar/>
     <main>
       <div class="column">
-        <section class="panel" aria-label="Drawing">
-          <header><h2>"Frame {editor.frame + 1}"</h2></header>
-          <Stage/>
-        </section>
+        <Drawing/>
         <Timeline/>
       </div>
       <div class="column">

@@ -14,7 +14,13 @@ var latest_run: Run? = none
 var chosen_frame = 0
 var selected_id: Int? = none
 
-pub live project = @slot.value
+// What the project would be if the drag that's under way ended now.
+var draft: Project? = none
+
+// This goes up at each interruption, so that a drag can tell that it's out of date.
+pub var revision = 0
+
+pub live project = @draft else @slot.value
 pub live frame = min(@chosen_frame, @project.grating.frames - 1)
 pub live selected = @project.shapes.first_where(shape => shape.id == @selected_id)
 pub live can_undo = @history.can_undo()
@@ -41,6 +47,18 @@ pub fn change(make_change: fn(edit Project), run: Run? = none) {
   if run is none or run != @latest_run { @history.record(@slot.value) }
   save(changed)
   @latest_run = run
+}
+
+// Shows a change in place of the last one that was tried, without saving it.
+pub fn try_out(make_change: fn(edit Project)) {
+  var changed = copy @slot.value
+  make_change(edit changed)
+  @draft = changed
+}
+
+pub fn keep_draft() {
+  if @draft.take() is some(kept) { change(it => it = kept) }
+  interrupt()
 }
 
 pub fn step_back() {
@@ -71,4 +89,8 @@ fn forget_history() {
 }
 
 // Ends whatever was under way.
-fn interrupt() { @latest_run = none }
+pub fn interrupt() {
+  @latest_run = none
+  @draft = none
+  @revision += 1
+}

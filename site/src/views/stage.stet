@@ -1,6 +1,10 @@
 // The frame that's being drawn.
+import ../rules/geometry { Vec }
 import ../rules/grating { picture_height, picture_width }
+import ../rules/handles { Handle, surround }
 import ../state/editor
+import ../state/pointer
+import ../state/posing
 import ./figures { Figures }
 import ./warnings { ThinMarks }
 
@@ -11,9 +15,45 @@ pub view Stage() {
       viewBox="0 0 {picture_width} {picture_height}"
       role="img"
       aria-label="The drawing on frame {editor.frame + 1}"
+      on.pointerdown={pointer.press(event)}
+      on.pointermove={pointer.move(event)}
+      on.pointerup={pointer.release(event)}
+      on.pointercancel={pointer.cancel(event)}
     >
       <Figures figures={editor.drawings[editor.frame]}/>
       <ThinMarks/>
+      <OnionSkin/>
+      <Selection/>
     </svg>
   </div>
+}
+
+// Where the selected shape is on the frames before and after this one.
+view OnionSkin() {
+  for step in [-1, 1] {
+    figures = editor.drawings[(editor.frame + step).floor_mod(editor.drawings.size)]
+    if figures.first_where(figure => figure.id == editor.selected?.id) is some(ghost) {
+      <path class="onion" d={ghost.outline.path()}/>
+    }
+  }
+}
+
+fn points(places: [Vec]) -> Text { places.map(place => "{place.x},{place.y}").join(" ") }
+
+view Selection() {
+  pose = posing.current else return
+
+  <path class="edge" d={pose.outline().path()}/>
+  <polygon class="surround" points={points(surround(pose))}/>
+  for i, handle in posing.shown_handles key i { <HandleMark handle={handle}/> }
+}
+
+view HandleMark(handle: Handle) {
+  <g transform="translate({handle.at.x} {handle.at.y})">
+    match handle.grip {
+      :side(_) => <rect class="handle" x="-11" y="-11" width="22" height="22" rx="4"/>
+      :knob => <circle class="handle solid" r="15"/>
+      :body => <path class="handle" d="M-14 0a14 14 0 0 0 28 0a14 14 0 0 0-28 0M-22 0h44M0-22v44"/>
+    }
+  </g>
 }

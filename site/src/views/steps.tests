@@ -33,3 +33,18 @@ pub fn on_stage(tab: BrowserTab) -> List<Text> {
     tab.attribute(css("#stage .figures :nth-child({i + 1})"), "d") else panic("a path has no data")
   })
 }
+
+pub fn point(tab: BrowserTab, x: Int, y: Int) { tab.point_at(css("#stage"), F64(x), F64(y)) }
+
+// Presses at the first place and drags through the others, without letting go.
+pub fn hold(tab: BrowserTab, places: [(Int, Int)]) {
+  for i, (x, y) in places {
+    point(tab, x, y)
+    if i == 0 { tab.pointer_down() }
+  }
+}
+
+pub fn stroke(tab: BrowserTab, places: [(Int, Int)]) {
+  hold(tab, places)
+  tab.pointer_up()
+}

@@ -1,0 +1,10 @@
+#stage { --select: #1479ff; touch-action: none; user-select: none; }
+#stage :global(.figures) { cursor: move; }
+
+.onion, .edge, .surround { fill: none; pointer-events: none; vector-effect: non-scaling-stroke; }
+.onion { stroke: #8d8798; stroke-width: 1.25; stroke-dasharray: 4 3; }
+.edge { stroke: var(--select); stroke-width: 1.5; }
+.surround { stroke: var(--select); opacity: 0.55; }
+
+.handle { fill: white; stroke: var(--select); stroke-width: 4; cursor: grab; }
+.handle.solid { fill: var(--select); stroke: white; }

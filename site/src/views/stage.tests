@@ -1,0 +1,75 @@
+import json
+import test_tabs { BrowserTab, css }
+import ../rules/samples { box, project_of }
+import ./steps { hold, on_stage, open_with, point, stroke }
+
+with test_tabs
+
+const at_rest = "M200 200L600 200L600 400L200 400Z"
+
+fn open_box() -> BrowserTab { open_with(project_of([(:red, box(200, 200, 400, 200))])) }
+
+test "dragging a shape makes a keyframe, which is one step to undo" {
+  tab = open_box()
+  tab.click("Frame 3")
+  stroke(tab, [(300, 300), (400, 400), (700, 500)])
+  expect on_stage(tab) == ["M600 400L1000 400L1000 600L600 600Z"]
+  tab.click("Frame 4")
+  expect on_stage(tab) == ["M400 300L800 300L800 500L400 500Z"]
+  tab.click("Undo")
+  expect on_stage(tab) == [at_rest] and tab.is_disabled("Undo")
+}
+
+test "with All frames, a drag moves the whole loop" {
+  tab = open_box()
+  tab.click("Frame 3")
+  tab.click("All frames")
+  stroke(tab, [(300, 300), (400, 300)])
+  tab.click("Frame 1")
+  expect on_stage(tab) == ["M300 200L700 200L700 400L300 400Z"]
+}
+
+test "the knob turns a shape, and a side then stretches it along its own length" {
+  tab = open_box()
+  stroke(tab, [(300, 300)])
+  stroke(tab, [(400, 110), (900, 300)])
+  expect on_stage(tab) == ["M500 100L500 500L300 500L300 100Z"]
+  stroke(tab, [(400, 530), (450, 830)])
+  expect on_stage(tab) == ["M500 100L500 800L300 800L300 100Z"]
+}
+
+test "a shaky click selects a shape without moving it, and a click on the paper lets it go" {
+  tab = open_box()
+  stroke(tab, [(300, 300), (303, 302)])
+  expect tab.count(css(".shape-row.selected")) == 1 and tab.is_disabled("Undo")
+  stroke(tab, [(1000, 1000)])
+  expect tab.count(css(".shape-row.selected")) == 0
+}
+
+test "a touch that's interrupted changes nothing" {
+  tab = open_box()
+  tab.finger_down(css("#stage"), 300.0, 300.0)
+  tab.finger_move(css("#stage"), 700.0, 300.0)
+  expect on_stage(tab) != [at_rest]
+  tab.cancel_touch()
+  expect on_stage(tab) == [at_rest] and tab.is_disabled("Undo")
+}
+
+test "a second finger doesn't disturb a drag" {
+  tab = open_box()
+  tab.finger_down(css("#stage"), 300.0, 300.0)
+  tab.finger_down(css("#stage"), 1200.0, 900.0, finger: 2)
+  tab.finger_up(finger: 2)
+  tab.finger_move(css("#stage"), 400.0, 300.0)
+  tab.finger_up()
+  expect on_stage(tab) == ["M300 200L700 200L700 400L300 400Z"]
+}
+
+test "a drag ends if another tab takes the shape away" {
+  tab = open_box()
+  hold(tab, [(300, 300), (500, 300)])
+  tab.store(:unsent, "project", json.encode(project_of([])))
+  point(tab, 600, 300)
+  tab.pointer_up()
+  expect on_stage(tab).is_empty()
+}

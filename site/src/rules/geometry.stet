@@ -14,6 +14,9 @@ pub fn turned(vector: Vec, degrees: F64) -> Vec {
   vector.rotate(vec(radians.cos(), radians.sin()))
 }
 
+// In degrees, clockwise from `a` to `b`.
+pub fn angle_between(a: Vec, b: Vec) -> F64 { a.cross(b).atan2(a.dot(b)).to_degrees() }
+
 // The same direction, from -180 up to 180 degrees.
 pub fn shortest_turn(degrees: F64) -> F64 { (degrees + 180.0).floor_mod(360.0) - 180.0 }
 

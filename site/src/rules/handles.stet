@@ -1,5 +1,5 @@
 // The places where a shape can be taken hold of, and what dragging each one does.
-import ./geometry { Vec, picture_size, turned, vec }
+import ./geometry { Vec, angle_between, picture_size, turned, vec }
 import ./pose { Change, Pose }
 
 pub type Grip = body | side(Vec) | knob
@@ -72,8 +72,6 @@ pub fn Grip.dragged(self, pose: Pose, from: Vec, to: Vec) -> Change {
     }
   }
 }
-
-fn angle_between(a: Vec, b: Vec) -> F64 { a.cross(b).atan2(a.dot(b)).to_degrees() }
 
 // This is negative once a side has been dragged past the opposite one, which flips the shape.
 fn factor(size: F64, growth: F64) -> F64 {

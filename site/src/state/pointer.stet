@@ -3,18 +3,27 @@
 import ../rules/geometry { Vec, picture_size, vec }
 import ./editor
 import ./posing { Hold }
+import ./tools
 
 // These are in pixels of the screen.
 const wobble = 3.0
 const mouse_reach = 9.0
 const finger_reach = 16.0
 
-data Drag { pointer: Int, revision: Int, from: Vec, hold: Hold, has_moved: Bool = false }
+// A drag that holds nothing is drawing a new shape.
+data Drag { pointer: Int, revision: Int, hold: Hold?, trail: List<Vec> }
 
 var latest: Drag? = none
 
 // A drag is over once anything else has happened in the editor, such as an Undo.
 live drag = if @latest?.revision == editor.revision { @latest } else { none }
+
+// The line that shows a shape before it has an inside.
+pub live guide: List<Vec> = if tools.tool == :freehand {
+  @drag?.trail else []
+} else {
+  tools.corners
+}
 
 fn pixel_size(event: PointerEvent) -> F64 { picture_size.x / event.width }
 
@@ -23,24 +32,36 @@ fn place_of(event: PointerEvent) -> Vec { vec(event.x, event.y) * pixel_size(eve
 pub fn press(event: PointerEvent) {
   if event.button != 0 { return }
   if @drag is some(other) and other.pointer != event.id { return }
-  reach = if event.touch { finger_reach } else { mouse_reach }
-  hold = posing.take_hold(place_of(event), reach * pixel_size(event)) else return
-  @latest = Drag { pointer: event.id, revision: editor.revision, from: place_of(event), hold }
+  place = place_of(event)
+  reach = pixel_size(event) * (if event.touch { finger_reach } else { mouse_reach })
+  hold: Hold? = match tools.tool {
+    :polygon => return tools.add_corner(place, reach)
+    :move => posing.take_hold(place, reach) else return
+    :oval | :box | :freehand => none
+  }
+
+  @latest = Drag { pointer: event.id, revision: editor.revision, hold, trail: [place] }
 }
 
 pub fn move(event: PointerEvent) {
-  held = @drag else return
-  place = place_of(event)
-  if held.pointer != event.id { return }
+  before = @drag else return
+  if before.pointer != event.id { return }
+  (from, to) = (before.trail[0], place_of(event))
 
-  // A click that wobbles mustn't make a keyframe.
-  if not held.has_moved and (place - held.from).length() < wobble * pixel_size(event) { return }
-  @latest = Drag { ..held, has_moved: true }
-  posing.try_out(held.hold.grip.dragged(held.hold.pose, held.from, place))
+  // A click that wobbles mustn't make a keyframe or a shape.
+  if before.trail.size == 1 and (to - from).length() < wobble * pixel_size(event) { return }
+  trail = before.trail + [to]
+  @latest = Drag { ..before, trail }
+  match before.hold {
+    some(hold) => posing.try_out(hold.grip.dragged(hold.pose, from, to))
+    none => tools.try_out(trail)
+  }
 }
 
 pub fn release(event: PointerEvent) {
-  if @drag?.pointer == event.id { editor.keep_draft() }
+  ended = @drag else return
+  if ended.pointer != event.id { return }
+  if ended.hold is none { tools.finish(ended.trail) } else { editor.keep_draft() }
 }
 
 pub fn cancel(event: PointerEvent) {

@@ -1,12 +1,16 @@
 // The stage, with its tools.
+import icons
 import ../state/editor
 import ../state/posing
+import ../state/tools { Tool }
+import ./controls { IconButton }
 import ./stage { Stage }
 
 pub view Drawing() {
   <section class="panel" aria-label="Drawing">
     <header>
       <h2>"Frame {editor.frame + 1}"</h2>
+      <Tools/>
       <div class="segmented" role="group" aria-label="What a change applies to">
         <button
           class="small"
@@ -28,4 +32,27 @@ pub view Drawing() {
     </header>
     <Stage/>
   </section>
+}
+
+view Tools() {
+  <div class="tools" role="group" aria-label="Tools">
+    for tool in Tool.all {
+      <IconButton
+        icon={icon_of(tool)}
+        label="{tool.label} tool"
+        aria-pressed={tool == tools.tool}
+        on.click={tools.pick(tool)}
+      />
+    }
+  </div>
+}
+
+fn icon_of(tool: Tool) -> icons.Drawing {
+  match tool {
+    :move => icons.mouse_pointer_2
+    :oval => icons.circle
+    :box => icons.square
+    :freehand => icons.pencil
+    :polygon => icons.pentagon
+  }
 }

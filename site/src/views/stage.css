@@ -1,5 +1,6 @@
 #stage { --select: #1479ff; touch-action: none; user-select: none; }
-#stage :global(.figures) { cursor: move; }
+#stage:not(.sketching) :global(.figures) { cursor: move; }
+.sketching { cursor: crosshair; }
 
 .onion, .edge, .surround { fill: none; pointer-events: none; vector-effect: non-scaling-stroke; }
 .onion { stroke: #8d8798; stroke-width: 1.25; stroke-dasharray: 4 3; }

@@ -5,6 +5,7 @@ import ../rules/handles { Handle, surround }
 import ../state/editor
 import ../state/pointer
 import ../state/posing
+import ../state/tools
 import ./figures { Figures }
 import ./warnings { ThinMarks }
 
@@ -12,6 +13,7 @@ pub view Stage() {
   <div class="paper">
     <svg
       id="stage"
+      class.sketching={tools.tool != :move}
       viewBox="0 0 {picture_width} {picture_height}"
       role="img"
       aria-label="The drawing on frame {editor.frame + 1}"
@@ -24,6 +26,7 @@ pub view Stage() {
       <ThinMarks/>
       <OnionSkin/>
       <Selection/>
+      <Guide/>
     </svg>
   </div>
 }
@@ -56,4 +59,11 @@ view HandleMark(handle: Handle) {
       :body => <path class="handle" d="M-14 0a14 14 0 0 0 28 0a14 14 0 0 0-28 0M-22 0h44M0-22v44"/>
     }
   </g>
+}
+
+view Guide() {
+  <polyline class="edge" points={points(pointer.guide)}/>
+  for i, corner in tools.corners key i {
+    <circle class="handle" class.solid={i == 0} cx={corner.x} cy={corner.y} r="14"/>
+  }
 }

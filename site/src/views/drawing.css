@@ -1,0 +1,2 @@
+.tools { display: flex; gap: 2px; }
+.tools :global([aria-pressed="true"]) { background: var(--primary); color: var(--primary-foreground); }

@@ -70,7 +70,7 @@ pub fn Track.set_key(edit self, frame: Frame, pose: Pose) {
   @keys = @keys_off(frame) + [key_at(frame, pose)]
 }
 
-pub fn Track.can_remove_key(self, frame: Frame) -> Bool {
+pub fn Track.has_key_besides(self, frame: Frame) -> Bool {
   @keys.any(key => key.frame(frame.count) != frame.index)
 }
 
@@ -79,7 +79,7 @@ pub fn Track.can_remove_key(self, frame: Frame) -> Bool {
 pub fn Track.toggle_key(edit self, frame: Frame) {
   if not @has_key(frame) {
     @set_key(frame, @pose(frame))
-  } else if @can_remove_key(frame) {
+  } else if @has_key_besides(frame) {
     @keys = @keys_off(frame)
   }
 }

@@ -28,6 +28,8 @@ pub fn take_hold(place: Vec, within: F64) -> Hold? {
   Hold { grip: :body, pose: try @current }
 }
 
+pub fn make(change: Change) { editor.change(it => apply(edit it, change)) }
+
 pub fn try_out(change: Change) { editor.try_out(it => apply(edit it, change)) }
 
 fn apply(edit changed: Project, change: Change) {

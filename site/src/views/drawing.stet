@@ -4,6 +4,7 @@ import ../state/editor
 import ../state/posing
 import ../state/tools { Tool }
 import ./controls { IconButton }
+import ./shape_bar { ShapeBar }
 import ./stage { Stage }
 
 pub view Drawing() {
@@ -31,6 +32,10 @@ pub view Drawing() {
       </div>
     </header>
     <Stage/>
+    <ShapeBar/>
+    <div class="hint">
+      <p class="note">{tools.tool.hint}</p>
+    </div>
   </section>
 }
 

@@ -1,14 +1,18 @@
 // The places where a shape can be taken hold of, and what dragging each one does.
 import ./geometry { Vec, angle_between, picture_size, turned, vec }
+import ./outline { along_edge }
 import ./pose { Change, Pose }
 
-pub type Grip = body | side(Vec) | knob
+pub type Grip = body | side(Vec) | knob | pivot | node(index: Int) | edge(after: Int)
 
 pub data Handle { grip: Grip, at: Vec }
 
 // The handles stand clear of the shape, so that a thin one can still be picked up.
 const clearance = 30.0
 const knob_reach = 60.0
+
+// A shorter edge has no room for a handle between its nodes.
+const shortest_edge = 70.0
 
 // A shape that was squashed to nothing couldn't be stretched out again.
 const least_size = 2.0
@@ -48,6 +52,19 @@ fn knob(pose: Pose) -> Handle {
   )
 }
 
+pub fn for_reshaping(pose: Pose) -> List<Handle> {
+  nodes = pose.placed_nodes()
+  var found: List<Handle> = [Handle(:pivot, pose.pivot)]
+  for i, node in nodes {
+    found.push(Handle(:node(i), node.at))
+    if (nodes[(i + 1) % nodes.size].at - node.at).length() >= shortest_edge {
+      found.push(Handle(:edge(i), along_edge(nodes, i, 0.5)))
+    }
+  }
+
+  found
+}
+
 pub fn nearest(handles: [Handle], place: Vec, within: F64) -> Handle? {
   var best: Handle? = none, distance = within
   for handle in handles {
@@ -66,6 +83,11 @@ pub fn Grip.dragged(self, pose: Pose, from: Vec, to: Vec) -> Change {
     // The point that's held stays on the picture, so a shape can't be dragged out of sight.
     :body => :move(to.max(vec(0.0, 0.0)).min(picture_size) - from)
     :knob => :turn(angle_between(from - pose.pivot, to - pose.pivot))
+    :pivot => :move_pivot(along_own_axes)
+    :node(index) => :move_node(index, along_own_axes)
+
+    // Taking hold of an edge has put a new node there.
+    :edge(after) => :move_node(after + 1, along_own_axes)
     :side(side) => {
       (size, growth) = (pose.bounds().size(), along_own_axes * side)
       :stretch(side, vec(factor(size.x, growth.x), factor(size.y, growth.y)))

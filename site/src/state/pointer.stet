@@ -36,7 +36,7 @@ pub fn press(event: PointerEvent) {
   reach = pixel_size(event) * (if event.touch { finger_reach } else { mouse_reach })
   hold: Hold? = match tools.tool {
     :polygon => return tools.add_corner(place, reach)
-    :move => posing.take_hold(place, reach) else return
+    :move | :reshape => posing.take_hold(place, reach) else return
     :oval | :box | :freehand => none
   }
 

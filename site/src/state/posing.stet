@@ -5,27 +5,55 @@ import ../rules/pose { Change, Pose }
 import ../rules/project { Project }
 import ../rules/track { Reach }
 import ./editor
+import ./tools
 
 // What the pointer took hold of, and how the shape stood then.
 pub data Hold { grip: Grip, pose: Pose }
 
 pub var reach = Reach.this_frame
+var touched_shape: Int? = none
+var touched_node: Int? = none
 
 pub live current =
   editor.selected.map(shape => shape.track.pose(editor.project.frame(editor.frame)))
 
-pub live shown_handles: List<Handle> = @current.map(it => handles.for_posing(it)) else []
+pub live shown_handles: List<Handle> = match (@current, tools.tool) {
+  (some(it), :move) => handles.for_posing(it)
+  (some(it), :reshape) => handles.for_reshaping(it)
+  else => []
+}
+
+// The node that was touched last, as long as it's still there to be changed.
+pub live picked_node: Int? = if @shown_handles.any(
+  it => it.grip is :node(index) and index == @touched_node
+) and @touched_shape == editor.selected?.id {
+  @touched_node
+} else {
+  none
+}
 
 pub fn set_reach(chosen: Reach) { @reach = chosen }
 
 // Takes a handle that's `within` reach, or else selects whichever shape is there.
 pub fn take_hold(place: Vec, within: F64) -> Hold? {
+  (@touched_shape, @touched_node) = (editor.selected?.id, none)
   if handles.nearest(@shown_handles, place, within) is some(handle) {
+    if handle.grip is :node(index) { @touched_node = index }
+    if handle.grip is :edge(after) {
+      make(:add_node(after))
+      @touched_node = after + 1
+    }
+
     return Hold { grip: handle.grip, pose: try @current }
   }
 
   editor.select(editor.project.shape_at(editor.frame, place))
   Hold { grip: :body, pose: try @current }
+}
+
+pub fn remove_picked_node() {
+  make(:remove_node(@picked_node else return))
+  @touched_node = none
 }
 
 pub fn make(change: Change) { editor.change(it => apply(edit it, change)) }

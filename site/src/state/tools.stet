@@ -9,11 +9,14 @@ import ./editor
 
 pub table Tool | label: Str | hint: Str {
   move         | "Move"     | "Pick a frame, then drag a shape to pose it there."
+  reshape      | "Reshape"  | "Drag points, or the pivot. A small dot adds a point."
   oval         | "Oval"     | "Drag to draw an oval."
   box          | "Box"      | "Drag to draw a box."
   freehand     | "Freehand" | "Draw round the edge of a shape, and let go to fill it."
   polygon      | "Polygon"  | "Click each corner, and then the first one again."
 }
+
+pub fn Tool.draws(self) -> Bool { self is not :move | :reshape }
 
 pub var tool = Tool.move
 pub var chosen_ink = Ink.black
@@ -24,7 +27,7 @@ pub var corners = List<Vec>()
 pub fn pick(chosen: Tool) {
   @tool = chosen
   @corners.clear()
-  editor.select(if chosen == :move { editor.selected?.id } else { none })
+  editor.select(if chosen.draws() { none } else { editor.selected?.id })
 }
 
 pub fn pick_ink(chosen: Ink) { @chosen_ink = chosen }

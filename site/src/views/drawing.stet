@@ -1,5 +1,6 @@
 // The stage, with its tools.
 import icons
+import ../rules/pose { fewest_nodes }
 import ../state/editor
 import ../state/posing
 import ../state/tools { Tool }
@@ -35,8 +36,26 @@ pub view Drawing() {
     <ShapeBar/>
     <div class="hint">
       <p class="note">{tools.tool.hint}</p>
+      <NodeButtons/>
     </div>
   </section>
+}
+
+view NodeButtons() {
+  index = posing.picked_node else return
+  pose = posing.current else return
+  is_corner = pose.nodes[index].is_corner
+
+  <button class="small" on.click={posing.make(:set_corner(index, not is_corner))}>
+    if is_corner { "Make smooth" } else { "Make sharp" }
+  </button>
+  <button
+    class="small"
+    disabled={pose.nodes.size == fewest_nodes}
+    on.click={posing.remove_picked_node()}
+  >
+    "Remove point"
+  </button>
 }
 
 view Tools() {
@@ -55,6 +74,7 @@ view Tools() {
 fn icon_of(tool: Tool) -> icons.Drawing {
   match tool {
     :move => icons.mouse_pointer_2
+    :reshape => icons.spline_pointer
     :oval => icons.circle
     :box => icons.square
     :freehand => icons.pencil

@@ -13,7 +13,7 @@ pub view Stage() {
   <div class="paper">
     <svg
       id="stage"
-      class.sketching={tools.tool != :move}
+      class.sketching={tools.tool.draws()}
       viewBox="0 0 {picture_width} {picture_height}"
       role="img"
       aria-label="The drawing on frame {editor.frame + 1}"
@@ -56,7 +56,12 @@ view HandleMark(handle: Handle) {
     match handle.grip {
       :side(_) => <rect class="handle" x="-11" y="-11" width="22" height="22" rx="4"/>
       :knob => <circle class="handle solid" r="15"/>
-      :body => <path class="handle" d="M-14 0a14 14 0 0 0 28 0a14 14 0 0 0-28 0M-22 0h44M0-22v44"/>
+      :node(index) => <circle class="handle" class.solid={index == posing.picked_node} r="12"/>
+      :edge(_) => <circle class="handle solid" r="7"/>
+      :body | :pivot => <path
+        class="handle"
+        d="M-14 0a14 14 0 0 0 28 0a14 14 0 0 0-28 0M-22 0h44M0-22v44"
+      />
     }
   </g>
 }

@@ -73,3 +73,42 @@ test "a drag ends if another tab takes the shape away" {
   tab.pointer_up()
   expect on_stage(tab).is_empty()
 }
+
+fn open_to_reshape() -> BrowserTab {
+  tab = open_box()
+  for button in ["Box", "Reshape tool"] { tab.click(button) }
+  tab
+}
+
+test "a point that's pulled out of an edge is on every frame, and moves on this one" {
+  tab = open_to_reshape()
+  tab.click("Frame 3")
+  stroke(tab, [(400, 400), (400, 800)])
+  for button in ["Make sharp", "Frame 2"] { tab.click(button) }
+  expect on_stage(tab) == ["M200 200L600 200L600 400L400 600L200 400Z"]
+}
+
+test "points can be removed until three are left" {
+  tab = open_to_reshape()
+  stroke(tab, [(200, 400)])
+  tab.click("Remove point")
+  expect on_stage(tab) == ["M200 200L600 200L600 400Z"]
+  stroke(tab, [(200, 200)])
+  expect tab.is_disabled("Remove point")
+}
+
+test "undoing a new point takes its buttons away" {
+  tab = open_to_reshape()
+  stroke(tab, [(200, 300)])
+  expect tab.is_visible("Make sharp")
+  tab.click("Undo")
+  expect not tab.is_visible("Make sharp") and on_stage(tab) == [at_rest]
+}
+
+test "a shape turns about wherever its pivot was put" {
+  tab = open_to_reshape()
+  stroke(tab, [(400, 300), (400, 400)])
+  tab.click("Move tool")
+  stroke(tab, [(400, 110), (400, 900)])
+  expect on_stage(tab) == ["M600 600L200 600L200 400L600 400Z"]
+}

@@ -32,7 +32,10 @@ pub fn Project.figures(self, index: Int) -> List<Figure> {
   })
 }
 
-pub fn Project.shape(self, id: Int) -> Shape? { @shapes.first_where(shape => shape.id == id) }
+// What's drawn on each frame.
+pub fn Project.drawings(self) -> List<List<Figure>> {
+  List.filled_by(@grating.frames, index => @figures(index))
+}
 
 // The id of the frontmost shape there.
 pub fn Project.shape_at(self, index: Int, place: Vec) -> Int? {

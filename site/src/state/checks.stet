@@ -9,4 +9,10 @@ pub live flags = List
   .filled_by(@grating.frames, frame => { narrow.flags(@grating, frame, editor.drawings[frame]) })
   .flat_map(found => found)
 
-pub live marks = editor.drawings.map(figures => thin_details(figures, @grating.repeat()))
+// The thin details of the frame that's being drawn.
+pub live marks = thin_details(editor.drawings[editor.frame], @grating.repeat())
+
+// Whether each frame has any.
+pub live are_marked = editor.settled.drawings().map(figures => {
+  not thin_details(figures, editor.settled.grating.repeat()).is_empty()
+})

@@ -25,9 +25,10 @@ pub live frame = min(@chosen_frame, @project.grating.frames - 1)
 pub live selected = @project.shapes.first_where(shape => shape.id == @selected_id)
 pub live can_undo = @history.can_undo()
 pub live can_redo = @history.can_redo()
+pub live drawings = @project.drawings()
 
-// What's drawn on each frame.
-pub live drawings = List.filled_by(@project.grating.frames, index => @project.figures(index))
+// The project without the draft, for work that's too slow to do at each move of the pointer.
+pub live settled = @slot.value
 
 pub fn choose_frame(index: Int) {
   @chosen_frame = index.floor_mod(@project.grating.frames)

@@ -37,9 +37,9 @@ view PrintedPage(look: Look) {
   var prints = 0
 
   task print {
-    restart on editor.project, printer.expected
+    restart on editor.settled, printer.expected
 
-    @press.print_picture(editor.project.grating, editor.drawings)
+    @press.print_picture(editor.settled.grating, editor.settled.drawings())
     @press.spread_ink(printer.expected.ink_spread())
     @prints += 1
   }

@@ -11,7 +11,7 @@ import ../state/playback
 
 pub view Warnings() {
   live repeat = millimetres(editor.project.grating.repeat())
-  live has_marks = checks.marks.any(runs => not runs.is_empty())
+  live has_marks = checks.are_marked.has(true)
 
   <section class="panel" id="warnings" aria-label="Too thin to survive">
     <h2>"Too thin to survive"</h2>
@@ -58,8 +58,8 @@ view HatchedFrames() {
   <li>
     <b><i class="hatch-sample"></i>"Hatched details"</b>
     <div class="chips">
-      for frame, runs in checks.marks key frame {
-        if runs.is_empty() { continue }
+      for frame, is_marked in checks.are_marked key frame {
+        if not is_marked { continue }
         <button
           class="small hatched"
           aria-label="Details on frame {frame + 1}"
@@ -74,7 +74,7 @@ view HatchedFrames() {
 
 // This goes inside the stage's <svg>.
 pub view ThinMarks() {
-  live hatching = checks.marks[editor.frame].map(run => {
+  live hatching = checks.marks.map(run => {
     "M{run.band.left} {run.top}H{run.band.right}v{row_height}H{run.band.left}Z"
   })
 

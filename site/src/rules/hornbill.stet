@@ -47,7 +47,10 @@ fn flapping(nodes: [Node], pivot: Vec, lean: F64) -> Track {
   var track = Track(Frame { index: 0, count: frames }, Pose { pivot, nodes })
   for index, lift in [1.0, 0.5, -0.92, -0.48] {
     beat = nodes.map(node => Node { ..node, at: node.at * vec(1.0, lift) })
-    track.set_key(Frame { index, count: frames }, Pose { pivot, nodes: beat, turn: lean * lift })
+    track.set_key(
+      Frame { index, count: frames },
+      Pose { pivot, nodes: beat, turn: lean * lift.sign() },
+    )
   }
 
   track
@@ -71,10 +74,10 @@ const shoulder = vec(755.0, 625.0)
 
 // The wing, its patch and the feather are measured from their pivots.
 const wing: List<Node> = [
-  corner(110, 10), curve(150, -150), curve(120, -310), curve(20, -450), corner(-110, -530),
+  corner(95, 30), curve(150, -150), curve(120, -310), curve(20, -450), corner(-110, -530),
   corner(-65, -410), corner(-195, -465), corner(-125, -345), corner(-260, -370), corner(-165, -265),
   corner(-285, -260), corner(-180, -180), corner(-270, -150), corner(-175, -95), corner(-230, -50),
-  corner(-120, 10),
+  corner(-110, 35),
 ]
 
 const wing_patch: List<Node> = [

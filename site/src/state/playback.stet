@@ -12,6 +12,7 @@ var nudge = 0.0
 
 live strips_slid = if @is_playing { @playhead } else { F64(editor.frame) + @nudge }
 pub live position = @strips_slid.floor_mod(F64(editor.project.grating.frames))
+pub live frame_shown = @position.round().to_int_clamped() % editor.project.grating.frames
 
 task slide_overlay {
   run while @is_playing

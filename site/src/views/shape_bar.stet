@@ -33,7 +33,7 @@ pub view ShapeBar() {
         label={if @is_hidden { "Show" } else { "Hide" }}
         on.click={posing.make(:set_hidden(not @is_hidden))}
       />
-      <IconButton icon={icons.flip_horizontal_2} label="Mirror" on.click={posing.make(:mirror)}/>
+      <IconButton icon={icons.flip_vertical_2} label="Mirror" on.click={posing.make(:mirror)}/>
       <IconButton icon={icons.copy_icon} label="Duplicate" on.click={selection.duplicate()}/>
       <IconButton icon={icons.trash_2} label="Delete" on.click={selection.delete()}/>
     </fieldset>

@@ -47,7 +47,9 @@ view Selection() {
   pose = posing.current else return
 
   <path class="edge" d={pose.outline().path()}/>
-  <polygon class="surround" points={points(surround(pose))}/>
+  if tools.tool == :move {
+    <polygon class="surround" points={points(surround(pose))}/>
+  }
   for i, handle in posing.shown_handles key i { <HandleMark handle={handle}/> }
 }
 

@@ -50,7 +50,7 @@ view CrossSection() {
     for i, strip in @grating.strips()[..strips_shown] key i {
       <rect
         class="strip"
-        class.current={strip.frame == editor.frame}
+        class.current={strip.frame == playback.frame_shown}
         x={i * 10}
         width="10"
         height="24"

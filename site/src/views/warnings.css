@@ -12,6 +12,7 @@ li b { display: flex; gap: 0.4rem; align-items: center; min-height: 1.75rem; ove
 }
 
 .hatch-ink { fill: var(--thin); }
+.halo { fill: none; stroke: var(--thin); stroke-width: 26; stroke-linejoin: round; opacity: 0.3; }
 .ring { fill: none; stroke: var(--thin); stroke-width: 5; stroke-dasharray: 14 9; }
 
 .ring-label {

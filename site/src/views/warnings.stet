@@ -83,6 +83,7 @@ pub view ThinMarks() {
       <rect class="hatch-ink" width="12" height="12"/>
       <rect width="12" height="4" fill="white"/>
     </pattern>
+    <path class="halo" d={@hatching.join("")}/>
     <path id="hatching" d={@hatching.join("")} fill="url(#hatch)"/>
     for figure in editor.drawings[editor.frame] {
       found =

@@ -21,3 +21,13 @@ pub fn project_of(shapes: [(Ink, Pose)]) -> Project {
   for (ink, pose) in shapes { project.add("Box", ink, Track(project.frame(0), pose)) }
   project
 }
+
+// A green box that stands still, behind a red one that shows only on the second frame.
+pub fn blinking() -> Project {
+  var project = project_of([(:green, box(0, 0, 90, 90)), (:red, box(10, 20, 30, 40))])
+  for index in 0..4 {
+    project.shapes[1].track.change(:set_hidden(index != 1), project.frame(index), :this_frame)
+  }
+
+  project
+}

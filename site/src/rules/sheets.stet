@@ -1,0 +1,93 @@
+// What goes on the two printed sheets, for the SVG and PDF writers to share. Places are measured
+// from the picture's top left corner, so the sheets line up when one is laid on the other.
+import ./grating { Band, Grating, millimetres, picture_height, picture_width }
+import ./project { Figure, Project }
+
+// A4, on its side.
+pub const sheet_width = 2970
+pub const sheet_height = 2100
+pub const left_margin = (sheet_width - picture_width) / 2
+pub const top_margin = 360
+
+pub const letter_height = 32
+
+// A solid black rectangle.
+pub data Block { x: Int, y: Int, width: Int, height: Int }
+
+// A figure that's printed only in one frame's strips, or whole if it has no frame.
+pub data Piece { figure: Figure, frame: Int? }
+
+// A PDF's own font has only plain letters, so the project's title is never in one of these.
+pub data Caption { x: Int, y: Int, text: Text }
+
+// `strips` has the bands of each frame.
+pub data Sheet {
+  strips: List<List<Band>> = [],
+  pieces: List<Piece> = [],
+  blocks: List<Block>,
+  captions: List<Caption>,
+}
+
+pub fn picture(project: Project) -> Sheet {
+  drawings = project.drawings()
+  Sheet {
+    strips: List.filled_by(project.grating.frames, frame => project.grating.bands_of(frame)),
+    pieces: project.shapes.flat_map(shape => pieces_of(shape.id, drawings)),
+    blocks: guides(),
+    captions: captions("PICTURE, for paper", project.grating),
+  }
+}
+
+// A shape that never moves is the same in every strip. It's left whole, so it can't show seams.
+fn pieces_of(id: Int, drawings: [List<Figure>]) -> List<Piece> {
+  var pieces = List<Piece>()
+  for frame, figures in drawings {
+    if figures.first_where(it => it.id == id) is some(figure) {
+      pieces.push(Piece { figure, frame })
+    }
+  }
+
+  is_still = pieces.size == drawings.size and pieces.all(it => it.figure == pieces[0].figure)
+  if is_still { [Piece { ..pieces[0], frame: none }] } else { pieces }
+}
+
+// The bars run this far above and below the picture, for a hand that doesn't slide quite level.
+const bar_spare = 60
+
+pub fn overlay(grating: Grating) -> Sheet {
+  bars = grating.bars().map(bar => Block {
+    x: bar.left,
+    y: -bar_spare,
+    width: bar.width(),
+    height: picture_height + 2 * bar_spare,
+  })
+
+  Sheet { blocks: bars + guides(), captions: captions("OVERLAY, for clear film", grating) }
+}
+
+const ruler_top = picture_height + 290
+
+// Four crosses to line the sheets up by, and a ruler that shows whether a printer has scaled them.
+fn guides() -> List<Block> {
+  var blocks: List<Block> = [Block { x: 0, y: ruler_top, width: 1000, height: 2 }]
+  for x in 0..=1000 by 100 {
+    blocks.push(Block { x: x - 1, y: ruler_top - 20, width: 2, height: 22 })
+  }
+
+  for x in [0, picture_width] {
+    for y in [-140, picture_height + 140] {
+      blocks.push(Block { x: x - 40, y: y - 1, width: 80, height: 2 })
+      blocks.push(Block { x: x - 1, y: y - 40, width: 2, height: 80 })
+    }
+  }
+
+  blocks
+}
+
+fn captions(heading: Str, grating: Grating) -> List<Caption> {
+  spacing = "{millimetres(grating.strip)} strips, {millimetres(grating.repeat())} repeat"
+  [
+    Caption { x: 1030, y: ruler_top, text: "At actual size, this ruler is 100 mm." },
+    Caption { x: 0, y: ruler_top + 80, text: "{heading}: {grating.frames} frames, {spacing}." },
+  ]
+}

@@ -1,0 +1,36 @@
+// Writes a sheet as an SVG file, at its true size.
+import markup
+import ./grating { Band, picture_height }
+import ./sheets {
+  Block, Caption, Piece, Sheet, left_margin, letter_height, sheet_height, sheet_width, top_margin,
+}
+
+pub fn write(sheet: Sheet) -> Text {
+  clips = List.filled_by(sheet.strips.size, frame => clip(frame, sheet.strips[frame]))
+  file: Html = """
+    <svg xmlns="http://www.w3.org/2000/svg" width="{sheet_width / 10}mm" height="{sheet_height / 10}mm"
+      viewBox="{-left_margin} {-top_margin} {sheet_width} {sheet_height}"
+      font-family="Helvetica, Arial, sans-serif" font-size="{letter_height}">
+    {clips}{sheet.pieces.map(path)}{sheet.blocks.map(rect)}{sheet.captions.map(text)}</svg>
+    """
+  file.text()
+}
+
+fn clip(frame: Int, bands: [Band]) -> Html {
+  strips = bands.map(band => "M{band.left} 0H{band.right}V{picture_height}H{band.left}Z")
+  "<clipPath id=\"frame-{frame + 1}\"><path d=\"{strips.join("")}\"/></clipPath>\n"
+}
+
+fn path(piece: Piece) -> Html {
+  whole: Html = "<path fill=\"{piece.figure.ink.color}\" d=\"{piece.figure.outline.path()}\"/>"
+  frame = piece.frame else return "{whole}\n"
+  "<g clip-path=\"url(#frame-{frame + 1})\">{whole}</g>\n"
+}
+
+fn rect(block: Block) -> Html {
+  "<rect x=\"{block.x}\" y=\"{block.y}\" width=\"{block.width}\" height=\"{block.height}\"/>\n"
+}
+
+fn text(caption: Caption) -> Html {
+  "<text x=\"{caption.x}\" y=\"{caption.y}\">{caption.text}</text>\n"
+}

@@ -1,0 +1,23 @@
+import ./grating { Grating }
+import ./samples { blinking }
+
+test "the picture is at its true size, with a moving shape cut to its frame's strips" {
+  file = write(sheets.picture(blinking()))
+  expect file.contains(`width="297mm" height="210mm"`) and file.contains(`"-685 -360 2970 2100"`)
+  expect file.contains(`<clipPath id="frame-2"><path d="M5 0H10V1200H5ZM25 0H30V1200H25ZM45 `)
+  expect file.lines().filter(line => line.contains("fill=")) == [
+    `<path fill="#0c8a4d" d="M0 0L90 0L90 90L0 90Z"/>`,
+    `<g clip-path="url(#frame-2)"><path fill="#d92b21" d="M10 20L40 20L40 60L10 60Z"/></g>`,
+  ]
+}
+
+test "the overlay has a bar for each repeat, and says what it was made for" {
+  file = write(sheets.overlay(Grating { frames: 5, strip: 8 }))
+  bars = file.lines().filter(line => line.contains(`height="1320"`))
+  expect bars.size == 48
+  for i, bar in bars {
+    expect bar == "<rect x=\"{-152 + 40 * i}\" y=\"-60\" width=\"32\" height=\"1320\"/>"
+  }
+
+  expect file.contains("OVERLAY, for clear film: 5 frames, 0.8 mm strips, 4.0 mm repeat.")
+}

@@ -68,7 +68,7 @@ pub fn Pose.toward(self, other: Pose, share: F64) -> Pose {
 }
 
 pub fn Pose.changed(self, change: Change) -> Pose {
-  var pose = self
+  var pose = copy self
   match change {
     :move(by) => pose.pivot += by
     :turn(degrees) => pose.turn = shortest_turn(@turn + degrees)

@@ -28,6 +28,14 @@ pub data Sheet {
   captions: List<Caption>,
 }
 
+pub const whole_picture = Band { left: 0, right: picture_width }
+
+// Where a piece may be printed. Even a whole one stops at the picture's edges.
+pub fn Sheet.bands_for(self, piece: Piece) -> List<Band> {
+  frame = piece.frame else return [whole_picture]
+  @strips[frame]
+}
+
 pub fn picture(project: Project) -> Sheet {
   drawings = project.drawings()
   Sheet {

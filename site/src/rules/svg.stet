@@ -6,7 +6,8 @@ import ./sheets {
 }
 
 pub fn write(sheet: Sheet) -> Text {
-  clips = List.filled_by(sheet.strips.size, frame => clip(frame, sheet.strips[frame]))
+  var clips: List<Html> = [clip(none, [sheets.whole_picture])]
+  for frame, bands in sheet.strips { clips.push(clip(frame, bands)) }
   file: Html = """
     <svg xmlns="http://www.w3.org/2000/svg" width="{sheet_width / 10}mm" height="{sheet_height / 10}mm"
       viewBox="{-left_margin} {-top_margin} {sheet_width} {sheet_height}"
@@ -16,15 +17,17 @@ pub fn write(sheet: Sheet) -> Text {
   file.text()
 }
 
-fn clip(frame: Int, bands: [Band]) -> Html {
+// Each frame's clip has the frame's number, and the whole picture's is 0.
+fn clip_number(frame: Int?) -> Int { frame.map(index => index + 1) else 0 }
+
+fn clip(frame: Int?, bands: [Band]) -> Html {
   strips = bands.map(band => "M{band.left} 0H{band.right}V{picture_height}H{band.left}Z")
-  "<clipPath id=\"frame-{frame + 1}\"><path d=\"{strips.join("")}\"/></clipPath>\n"
+  "<clipPath id=\"frame-{clip_number(frame)}\"><path d=\"{strips.join("")}\"/></clipPath>\n"
 }
 
 fn path(piece: Piece) -> Html {
   whole: Html = "<path fill=\"{piece.figure.ink.color}\" d=\"{piece.figure.outline.path()}\"/>"
-  frame = piece.frame else return "{whole}\n"
-  "<g clip-path=\"url(#frame-{frame + 1})\">{whole}</g>\n"
+  "<g clip-path=\"url(#frame-{clip_number(piece.frame)})\">{whole}</g>\n"
 }
 
 fn rect(block: Block) -> Html {

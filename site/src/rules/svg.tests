@@ -6,7 +6,7 @@ test "the picture is at its true size, with a moving shape cut to its frame's st
   expect file.contains(`width="297mm" height="210mm"`) and file.contains(`"-685 -360 2970 2100"`)
   expect file.contains(`<clipPath id="frame-2"><path d="M5 0H10V1200H5ZM25 0H30V1200H25ZM45 `)
   expect file.lines().filter(line => line.contains("fill=")) == [
-    `<path fill="#0c8a4d" d="M0 0L90 0L90 90L0 90Z"/>`,
+    `<g clip-path="url(#frame-0)"><path fill="#0c8a4d" d="M0 0L90 0L90 90L0 90Z"/></g>`,
     `<g clip-path="url(#frame-2)"><path fill="#d92b21" d="M10 20L40 20L40 60L10 60Z"/></g>`,
   ]
 }

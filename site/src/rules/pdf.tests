@@ -1,0 +1,36 @@
+import ./samples { blinking }
+
+fn both_sheets() -> Text {
+  write([sheets.picture(blinking()), sheets.overlay(blinking().grating)])
+}
+
+test "each page is A4, with the picture 68.5 mm from its left and 36 mm from its top" {
+  expect both_sheets().contains("/MediaBox [0 0 841.88976378 595.27559055]")
+  expect both_sheets().lines().count(line => {
+    line == "0.28346457 0 0 -0.28346457 194.17322835 493.22834646 cm"
+  }) == 2
+}
+
+test "a moving shape is cut to its frame's strips, and a still one to the picture" {
+  file = both_sheets()
+  expect file.contains(
+    "q\n0 0 1600 1200 re W n\n0.047 0.541 0.302 rg 0 0 m 90 0 l 90 90 l 0 90 l f"
+  )
+  expect file.contains("q\n5 0 5 1200 re\n25 0 5 1200 re\n")
+  expect file.contains("1585 0 5 1200 re W n\n0.851 0.169 0.129 rg 10 20 m 40 20 l 40 60 l")
+}
+
+test "the overlay's bars leave the first frame's strips clear" {
+  expect both_sheets().contains("\n5 -60 15 1320 re f\n25 -60 15 1320 re f\n")
+}
+
+test "the index leads to every object" {
+  file = both_sheets()
+  lines = file.lines()
+  index = file[(lines[lines.size - 2].to_int() else panic("no index"))..].lines()
+  expect index[..2] == ["xref", "0 8"]
+  for number in 1..8 {
+    at = index[2 + number][..10].to_int() else panic("no offset")
+    expect file[at..].starts_with("{number} 0 obj\n")
+  }
+}

@@ -21,6 +21,8 @@ pub Project is Json
 // A shape as it appears on one frame.
 pub data Figure { key id: Int, ink: Ink, outline: Outline }
 
+pub fn Project.file_name(self) -> Text { if @title.is_blank() { "Untitled" } else { @title.trim() } }
+
 pub fn Project.frame(self, index: Int) -> Frame { Frame { index, count: @grating.frames } }
 
 // What's drawn on a frame, from back to front.

@@ -17,12 +17,15 @@ pub fn write(sheet: Sheet) -> Text {
   file.text()
 }
 
+pub fn bands_path(bands: [Band]) -> Text {
+  bands.map(band => "M{band.left} 0H{band.right}V{picture_height}H{band.left}Z").join("")
+}
+
 // Each frame's clip has the frame's number, and the whole picture's is 0.
 fn clip_number(frame: Int?) -> Int { frame.map(index => index + 1) else 0 }
 
 fn clip(frame: Int?, bands: [Band]) -> Html {
-  strips = bands.map(band => "M{band.left} 0H{band.right}V{picture_height}H{band.left}Z")
-  "<clipPath id=\"frame-{clip_number(frame)}\"><path d=\"{strips.join("")}\"/></clipPath>\n"
+  "<clipPath id=\"frame-{clip_number(frame)}\"><path d=\"{bands_path(bands)}\"/></clipPath>\n"
 }
 
 fn path(piece: Piece) -> Html {

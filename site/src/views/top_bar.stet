@@ -1,8 +1,11 @@
-import icons
+import icons { Icon }
 import ../state/editor
 import ./controls { IconButton }
+import ./print_dialog { PrintDialog }
 
 pub view TopBar() {
+  var is_printing = false
+
   <header class="top-bar">
     <img src="/icon.svg" alt="" width="30" height="30"/>
     <h1>"Moving Picture Book Pages"</h1>
@@ -27,6 +30,8 @@ pub view TopBar() {
         disabled={not editor.can_redo}
         on.click={editor.step_forward()}
       />
+      <button class="primary" on.click={@is_printing = true}><Icon name={icons.printer}/>"Print"</button>
     </div>
   </header>
+  if @is_printing { <PrintDialog on.close={@is_printing = false}/> }
 }

@@ -1,0 +1,81 @@
+// Shows the two finished sheets, and offers them to download.
+import icons { Icon }
+import widgets/dialog
+import ../rules/pdf
+import ../rules/sheets { Sheet }
+import ../rules/svg
+import ../state/checks
+import ../state/editor
+
+pub view PrintDialog(on.close) {
+  live picture = sheets.picture(editor.settled)
+  live overlay = sheets.overlay(editor.settled.grating)
+  live narrow = editor.settled.shapes.count(it => checks.flags.any(flag => flag.shape == it.id))
+
+  fn download_pdf() {
+    name = "{editor.settled.file_name()}.pdf"
+    Files.download(Files.from_bytes(name, "application/pdf", pdf.write([@picture, @overlay])))
+  }
+
+  <dialog.Dialog class="print" aria-label="Print" on.close={on.close()}>
+    <h2>"Two sheets make the page move"</h2>
+    if @narrow > 0 {
+      <p class="caution">
+        <Icon name={icons.triangle_alert} class="thin"/>
+        "{@narrow.with_noun("shape is", "shapes are")} narrower than one repeat, and could vanish."
+      </p>
+    }
+    <div class="pair">
+      <SheetCard kind="picture" material="On white paper" sheet={@picture}/>
+      <SheetCard kind="overlay" material="On clear film" sheet={@overlay}/>
+    </div>
+    <ol>
+      <li>
+        "Print both on A4 at "<b>"actual size"</b>", on the same printer, and compare their rulers."
+      </li>
+      <li>"Lay the film flat on the picture, with the four crosses on top of each other."</li>
+      <li>"Slide it slowly to the right."</li>
+    </ol>
+    <footer>
+      <button on.click={on.close()}>"Close"</button>
+      <button class="primary" autofocus on.click={download_pdf()}>
+        <Icon name={icons.download}/>"Download both as a PDF"
+      </button>
+    </footer>
+  </dialog.Dialog>
+}
+
+view SheetCard(kind: Str, material: Str, sheet: Sheet) {
+  fn download() {
+    name = "{editor.settled.file_name()} - {kind}.svg"
+    Files.download(Files.from_bytes(name, "image/svg+xml", svg.write(sheet)))
+  }
+
+  <figure>
+    <div class="paper"><SmallSheet sheet={sheet} aria-label="The {kind}"/></div>
+    <figcaption>
+      <b>{material}</b>
+      <button class="small" on.click={download()}>"Download the {kind} as SVG"</button>
+    </figcaption>
+  </figure>
+}
+
+view SmallSheet(sheet: Sheet, ...svg) {
+  corner = "{-sheets.left_margin} {-sheets.top_margin}"
+  <svg viewBox="{corner} {sheets.sheet_width} {sheets.sheet_height}" role="img" ...>
+    for i, piece in sheet.pieces key i {
+      <clipPath id="piece{i}"><path d={svg.bands_path(sheet.bands_for(piece))}/></clipPath>
+      <path
+        d={piece.figure.outline.path()}
+        fill={piece.figure.ink.color}
+        clip-path="url(#piece{i})"
+      />
+    }
+    for i, block in sheet.blocks key i {
+      <rect x={block.x} y={block.y} width={block.width} height={block.height}/>
+    }
+    for i, caption in sheet.captions key i {
+      <text x={caption.x} y={caption.y} font-size={sheets.letter_height}>{caption.text}</text>
+    }
+  </svg>
+}

@@ -1,3 +1,5 @@
+import widgets/dialog
+import widgets/toasts
 import widgets/tooltips
 import ./views/warnings { Warnings }
 import ./views/printing { Printing }
@@ -24,6 +26,8 @@ view Page() {
         <Warnings/>
       </div>
     </main>
+    <dialog.ConfirmDialog/>
+    <toasts.ToastList/>
     <tooltips.Tooltips/>
   </div>
 }

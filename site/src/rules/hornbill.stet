@@ -10,7 +10,7 @@ import ./track { Frame, Track }
 const frames = 4
 
 pub fn hornbill() -> Project {
-  var it = Project { title: "The hornbill flies home", grating: Grating { frames, strip: 5 } }
+  var it = Project("The hornbill flies home", frames: frames)
   it.add("Sun", :orange, still(sketch.oval(vec(90.0, 90.0), vec(350.0, 350.0))))
   it.add("Treetops", :green, still(treetops))
   it.add("Far wing", :black, flapping(wing, shoulder + vec(-5.0, -5.0), lean: 12.0))

@@ -1,7 +1,7 @@
 // All that an illustrator makes and saves.
 import json { Json }
 import ./geometry { Vec }
-import ./grating { Grating }
+import ./grating { FrameCount, Grating }
 import ./ink { Ink }
 import ./outline { Outline }
 import ./track { Frame, Track }
@@ -10,18 +10,21 @@ pub data Shape { key id: Int, name: Text, ink: Ink, track: Track }
 pub Shape is Json
 
 // The shapes are listed from back to front.
-pub data Project {
-  title: Text,
-  grating: Grating = Grating { frames: 4, strip: 8 },
-  shapes: List<Shape> = [],
-} where Set.of(shapes.map(shape => shape.id)).size == shapes.size
+pub data Project { title: Text, grating: Grating, shapes: List<Shape> }
+  where Set.of(shapes.map(shape => shape.id)).size == shapes.size
 
 pub Project is Json
 
 // A shape as it appears on one frame.
 pub data Figure { key id: Int, ink: Ink, outline: Outline }
 
-pub fn Project.file_name(self) -> Text { if @title.is_blank() { "Untitled" } else { @title.trim() } }
+pub fn Project.new(title: Str, frames: FrameCount = 4) -> Project {
+  Project { title, grating: Grating { frames, strip: 5 }, shapes: [] }
+}
+
+pub fn Project.file_name(self) -> Text {
+  if @title.is_blank() { "Untitled" } else { @title.trim() }
+}
 
 pub fn Project.frame(self, index: Int) -> Frame { Frame { index, count: @grating.frames } }
 

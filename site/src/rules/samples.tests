@@ -17,7 +17,7 @@ pub fn box(left: Int, top: Int, width: Int, height: Int) -> Pose {
 
 // Four frames of 0.5 mm strips, so a repeat is 2 mm. The shapes stand still, with ids from 1.
 pub fn project_of(shapes: [(Ink, Pose)]) -> Project {
-  var project = Project { title: "Sample", grating: Grating { frames: 4, strip: 5 } }
+  var project = Project { title: "Sample", grating: Grating { frames: 4, strip: 5 }, shapes: [] }
   for (ink, pose) in shapes { project.add("Box", ink, Track(project.frame(0), pose)) }
   project
 }

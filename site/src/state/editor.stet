@@ -23,6 +23,7 @@ pub var revision = 0
 pub live project = @draft else @slot.value
 pub live frame = min(@chosen_frame, @project.grating.frames - 1)
 pub live selected = @project.shapes.first_where(shape => shape.id == @selected_id)
+pub live is_unreadable = @slot.is_unreadable
 pub live can_undo = @history.can_undo()
 pub live can_redo = @history.can_redo()
 pub live drawings = @project.drawings()

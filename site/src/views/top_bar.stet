@@ -1,5 +1,10 @@
 import icons { Icon }
+import uploads
+import widgets/menus
+import ../rules/hornbill { hornbill }
+import ../rules/project { Project }
 import ../state/editor
+import ../state/project_files
 import ./controls { IconButton }
 import ./print_dialog { PrintDialog }
 
@@ -30,8 +35,39 @@ pub view TopBar() {
         disabled={not editor.can_redo}
         on.click={editor.step_forward()}
       />
-      <button class="primary" on.click={@is_printing = true}><Icon name={icons.printer}/>"Print"</button>
+      <FileButtons/>
+      <button class="primary" on.click={@is_printing = true}>
+        <Icon name={icons.printer}/>"Print"
+      </button>
     </div>
   </header>
+  if editor.is_unreadable {
+    <p class="alert warning" role="alert">
+      "The drawing that this browser kept couldn't be read, so here is the hornbill."
+    </p>
+  }
   if @is_printing { <PrintDialog on.close={@is_printing = false}/> }
+}
+
+view FileButtons() {
+  <menus.Menu class="ghost">
+    view label() { "New" }
+    <menus.MenuItem on.click={project_files.start(Project(""))}>"Blank page"</menus.MenuItem>
+    <menus.MenuItem on.click={project_files.start(hornbill())}>"The hornbill"</menus.MenuItem>
+  </menus.Menu>
+  <uploads.FileButton
+    class="ghost"
+    accept=".json"
+    multiple={false}
+    on.files={for file in value { project_files.open(file) }}
+  >
+    "Open"
+  </uploads.FileButton>
+  <button
+    class="ghost"
+    data-tip="Download this drawing, to open later"
+    on.click={project_files.save()}
+  >
+    "Save"
+  </button>
 }

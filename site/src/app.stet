@@ -1,6 +1,7 @@
 import widgets/dialog
 import widgets/toasts
 import widgets/tooltips
+import ./state/keyboard
 import ./views/warnings { Warnings }
 import ./views/printing { Printing }
 import ./views/strips { Strips }
@@ -10,7 +11,7 @@ import ./views/drawing { Drawing }
 import ./views/timeline { Timeline }
 
 view Page() {
-  <div class="studio">
+  <div class="studio" on.keydown={keyboard.press(event)}>
     <TopBar/>
     <main>
       <div class="column">

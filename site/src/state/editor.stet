@@ -6,7 +6,7 @@ import ../rules/hornbill { hornbill }
 import ../rules/project { Project }
 
 // Changes that come in a run, and are undone together.
-pub type Run = frame_count | strip_width | title | shape_name
+pub type Run = frame_count | strip_width | title | shape_name | nudges
 
 live slot = storage.slot("project", hornbill(), area: :unsent, on.outside_change: forget_history())
 var history = undo.History<Project>.new(max_steps: 200)

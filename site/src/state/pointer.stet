@@ -17,6 +17,7 @@ var latest: Drag? = none
 
 // A drag is over once anything else has happened in the editor, such as an Undo.
 live drag = if @latest?.revision == editor.revision { @latest } else { none }
+pub live is_dragging = @drag is not none
 
 // The line that shows a shape before it has an inside.
 pub live guide: List<Vec> = if tools.tool == :freehand {

@@ -56,7 +56,9 @@ pub fn remove_picked_node() {
   @touched_node = none
 }
 
-pub fn make(change: Change) { editor.change(it => apply(edit it, change)) }
+pub fn make(change: Change, run: editor.Run? = none) {
+  editor.change(it => apply(edit it, change), run: run)
+}
 
 pub fn try_out(change: Change) { editor.try_out(it => apply(edit it, change)) }
 

@@ -1,4 +1,5 @@
-#stage { --select: #1479ff; touch-action: none; user-select: none; }
+#stage { --select: #1479ff; touch-action: none; user-select: none; outline-offset: -2px; }
+#stage:not(:focus-visible) { outline: none; }
 #stage:not(.sketching) :global(.figures) { cursor: move; }
 .sketching { cursor: crosshair; }
 

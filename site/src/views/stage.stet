@@ -3,6 +3,7 @@ import ../rules/geometry { Vec }
 import ../rules/grating { picture_height, picture_width }
 import ../rules/handles { Handle, surround }
 import ../state/editor
+import ../state/keyboard
 import ../state/pointer
 import ../state/posing
 import ../state/tools
@@ -15,8 +16,10 @@ pub view Stage() {
       id="stage"
       class.sketching={tools.tool.draws()}
       viewBox="0 0 {picture_width} {picture_height}"
-      role="img"
+      role="application"
       aria-label="The drawing on frame {editor.frame + 1}"
+      tabindex="0"
+      on.keydown={keyboard.nudge(event)}
       on.pointerdown={pointer.press(event)}
       on.pointermove={pointer.move(event)}
       on.pointerup={pointer.release(event)}

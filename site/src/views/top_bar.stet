@@ -6,10 +6,12 @@ import ../rules/project { Project }
 import ../state/editor
 import ../state/project_files
 import ./controls { IconButton }
+import ./help { Help }
 import ./print_dialog { PrintDialog }
 
 pub view TopBar() {
   var is_printing = false
+  var shows_help = false
 
   <header class="top-bar">
     <img src="/icon.svg" alt="" width="30" height="30"/>
@@ -36,6 +38,11 @@ pub view TopBar() {
         on.click={editor.step_forward()}
       />
       <FileButtons/>
+      <IconButton
+        icon={icons.circle_question_mark}
+        label="How it works"
+        on.click={@shows_help = true}
+      />
       <button class="primary" on.click={@is_printing = true}>
         <Icon name={icons.printer}/>"Print"
       </button>
@@ -46,6 +53,7 @@ pub view TopBar() {
       "The drawing that this browser kept couldn't be read, so here is the hornbill."
     </p>
   }
+  if @shows_help { <Help on.close={@shows_help = false}/> }
   if @is_printing { <PrintDialog on.close={@is_printing = false}/> }
 }
 

@@ -1,0 +1,40 @@
+import test_tabs { BrowserTab }
+import ../rules/samples { box, project_of }
+import ../views/steps { hold, on_stage, open_with, point, stroke }
+
+with test_tabs
+
+const at_rest = "M200 200L600 200L600 400L200 400Z"
+
+fn open_box() -> BrowserTab { open_with(project_of([(:red, box(200, 200, 400, 200))])) }
+
+test "Escape, another frame or another tool ends a drag with nothing changed" {
+  tab = open_box()
+  for key in ["escape", ".", "o"] {
+    hold(tab, [(300, 300), (500, 300)])
+    tab.press(key)
+    point(tab, 700, 500)
+    tab.pointer_up()
+    expect on_stage(tab) == [at_rest] and tab.is_disabled("Undo")
+  }
+}
+
+test "a run of nudges is one step to undo" {
+  tab = open_box()
+  stroke(tab, [(300, 300)])
+  for key in ["right", "right", "shift+up"] { tab.press(key) }
+  expect on_stage(tab) == ["M210 150L610 150L610 350L210 350Z"]
+  tab.press("ctrl+z")
+  expect on_stage(tab) == [at_rest]
+}
+
+test "Backspace deletes a shape, but not from its name or from behind a dialog" {
+  tab = open_box()
+  tab.click("Box")
+  tab.press_in("Shape name", "backspace")
+  tab.click("How it works")
+  for key in ["backspace", "escape"] { tab.press(key) }
+  expect on_stage(tab) == [at_rest]
+  tab.press("backspace")
+  expect on_stage(tab).is_empty()
+}

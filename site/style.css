@@ -15,7 +15,8 @@
 html, body { background: var(--desk); }
 
 .studio {
-  max-width: 110rem;
+  /* In a short window the pictures shrink, so that the filmstrip stays in sight. */
+  max-width: max(1100px, 165vh);
   margin-inline: auto;
   padding: 0 1rem 1rem;
 }
@@ -74,3 +75,8 @@ html, body { background: var(--desk); }
 .segmented.fills { display: flex; width: 100%; }
 .segmented.fills > button { flex: 1; }
 .thin { flex: none; color: var(--thin); }
+
+@media (width < 860px) {
+  .studio { padding-inline: 0.5rem; }
+  .studio > main { grid-template-columns: minmax(0, 1fr); }
+}

@@ -1,4 +1,5 @@
 import test_tabs { css, open_tab }
+import ./views/steps { open_paused }
 
 with test_tabs
 
@@ -11,4 +12,18 @@ test "the page opens on a hornbill whose wing beats while its body stays still" 
   tab.click("Frame 4")
   expect tab.attribute(body, "d") == body_before
   expect tab.attribute(wing, "d") != wing_before
+}
+
+test "the page fits a phone, even with eight frames" {
+  tab = open_tab("/")
+  tab.resize(360, 760)
+  tab.type("Frames", "8")
+  expect not tab.overflows_horizontally(css("html"))
+  tab.click("Print")
+  expect not tab.overflows_horizontally(css("dialog"))
+}
+
+test "no run of clicks and keys breaks the page" {
+  set_time_limit(3m)
+  open_paused().run_random_steps(60)
 }

@@ -10,3 +10,7 @@
 
 .handle { fill: white; stroke: var(--select); stroke-width: 4; cursor: grab; }
 .handle.solid { fill: var(--select); stroke: white; }
+
+@media (width < 520px) {
+  .handle { scale: 1.7; }
+}

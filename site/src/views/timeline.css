@@ -85,3 +85,14 @@
 
 .cell .thin { position: absolute; left: calc(50% + 9px); }
 .thumbnail-flag { position: absolute; inset: 0 0 auto auto; display: flex; padding: 2px; border-radius: 5px; background: white; }
+
+@media (width < 860px) {
+  .timeline :global(ul) { grid-auto-rows: 1.75rem; max-height: 11.5rem; overflow: hidden auto; }
+}
+
+@media (width < 520px) {
+  .timeline { --names-width: 9.5rem; }
+  .timeline-head { grid-template-columns: 1fr; gap: 0.5rem; }
+  .timeline-title { display: flex; align-items: center; justify-content: space-between; }
+  .cell .thin { left: calc(50% + 3px); width: 12px; }
+}

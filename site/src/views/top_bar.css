@@ -17,3 +17,11 @@ h1 { margin: 0; font-size: 1.5rem; }
 }
 
 .actions { display: flex; gap: 0.25rem; align-items: center; margin-inline-start: auto; }
+
+@media (width < 700px) {
+  .top-bar { gap: 0.4rem; }
+  h1 { flex: 1 1 80%; font-size: 1.3rem; }
+  .title { flex: 1 1 65%; }
+  .actions { display: contents; }
+  .primary { margin-inline-start: auto; }
+}

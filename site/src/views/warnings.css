@@ -25,3 +25,8 @@ li b { display: flex; gap: 0.4rem; align-items: center; min-height: 1.75rem; ove
   stroke-linejoin: round;
   paint-order: stroke;
 }
+
+@media (width < 520px) {
+  li { grid-template-columns: 1fr; gap: 0.1rem; }
+  .ring-label { font-size: 42px; }
+}

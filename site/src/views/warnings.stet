@@ -100,7 +100,7 @@ view Ring(figure: Figure, flag: Flag) {
 
   // The label stays on the picture, even if the shape doesn't.
   label =
-    vec(bounds.middle().x, low.y - 14.0).max(vec(150.0, 40.0)).min(picture_size - vec(150.0, 20.0))
+    vec(bounds.middle().x, low.y - 14.0).max(vec(180.0, 40.0)).min(picture_size - vec(180.0, 20.0))
 
   <rect class="ring" x={low.x} y={low.y} width={size.x} height={size.y} rx="22"/>
   <text class="ring-label" x={label.x} y={label.y}>"Too thin: {millimetres(flag.width)}"</text>

@@ -13,6 +13,6 @@ pub live flags = List
 pub live marks = thin_details(editor.drawings[editor.frame], @grating.repeat())
 
 // Whether each frame has any.
-pub live are_marked = editor.settled.drawings().map(figures => {
-  not thin_details(figures, editor.settled.grating.repeat()).is_empty()
+pub live are_marked = editor.settled_drawings.map(figures => {
+  not thin_details(figures, @grating.repeat()).is_empty()
 })

@@ -30,6 +30,7 @@ pub live drawings = @project.drawings()
 
 // The project without the draft, for work that's too slow to do at each move of the pointer.
 pub live settled = @slot.value
+pub live settled_drawings = @settled.drawings()
 
 pub fn choose_frame(index: Int) {
   @chosen_frame = index.floor_mod(@project.grating.frames)

@@ -64,21 +64,23 @@ pub fn Press.lay_overlay(self, grating: Grating, position: F64, expected: Flaws)
   }
 }
 
-pub fn Press.show(self, screen: HTMLCanvasElement, grating: Grating, look: Look) {
+pub fn Press.show(self, screen: HTMLCanvasElement, grating: Grating, expected: Flaws, look: Look) {
   pen = screen.get_context("2d") else return
   match look {
     :lifted => pen.draw_image(@print, 0, 0)
     :covered => pen.draw_image(@covered, -overhang, 0)
-    :blended => {
-      // The light from each slit is spread over the whole repeat round it.
-      pen.save()
-      pen.fill_rect(0, 0, picture_width, picture_height)
-      pen.global_composite_operation = :lighter
-      first = -overhang - (grating.repeat() - grating.strip) / 2
-      for i in 0..grating.frames { pen.draw_image(@covered, first + i * grating.strip, 0) }
-      pen.restore()
-    }
+    :blended => @blend(pen, grating.frames, F64(grating.strip) * expected.scale())
   }
+}
+
+// Spreads the light from each slit over the whole repeat round it.
+fn Press.blend(self, pen: CanvasRenderingContext2D, frames: Int, slit: F64) {
+  pen.save()
+  pen.fill_rect(0, 0, picture_width, picture_height)
+  pen.global_composite_operation = :lighter
+  first = -F64(overhang) - (F64(frames - 1) * slit / 2.0).floor()
+  for i in 0..frames { pen.draw_image(@covered, first + F64(i) * slit, 0) }
+  pen.restore()
 }
 
 fn blank(canvas: OffscreenCanvas, color: Str) -> OffscreenCanvasRenderingContext2D? {

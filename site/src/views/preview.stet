@@ -37,9 +37,9 @@ view PrintedPage(look: Look) {
   var prints = 0
 
   task print {
-    restart on editor.settled, printer.expected
+    restart on editor.settled.grating, editor.settled_drawings, printer.expected
 
-    @press.print_picture(editor.settled.grating, editor.settled.drawings())
+    @press.print_picture(editor.settled.grating, editor.settled_drawings)
     @press.spread_ink(printer.expected.ink_spread())
     @prints += 1
   }
@@ -50,7 +50,7 @@ view PrintedPage(look: Look) {
     await next_draw()
     screen = document.element("canvas#printed-page")
     @press.lay_overlay(editor.project.grating, playback.position, printer.expected)
-    @press.show(screen, editor.project.grating, look)
+    @press.show(screen, editor.project.grating, printer.expected, look)
   }
 
   <div class="paper">

@@ -31,8 +31,9 @@ pub fn span(outline: Outline) -> Band {
 pub fn flags(grating: Grating, frame: Int, figures: [Figure]) -> List<Flag> {
   // Every shape that's narrower than a repeat is flagged on this frame, and no other is.
   claim every id: Int {
-    result.any(flag => flag.shape == id)
-      == figures.any(figure => figure.id == id and span(figure.outline).width() < grating.repeat())
+    result.any(flag => flag.shape == id) == figures.any(
+      figure => figure.id == id and span(figure.outline).width() < grating.frames * grating.strip
+    )
   }
 
   claim every flag in result { flag.frame == frame }
@@ -41,7 +42,7 @@ pub fn flags(grating: Grating, frame: Int, figures: [Figure]) -> List<Flag> {
   for figure in figures {
     band = span(figure.outline)
     if band.width() < grating.repeat() {
-      is_lost = not is_printed(grating, frame, band)
+      is_lost = not grating.bands_of(frame).any(strip => strip.meets(band))
       found.push(Flag { shape: figure.id, frame, width: band.width(), is_lost })
     }
   }
@@ -49,27 +50,18 @@ pub fn flags(grating: Grating, frame: Int, figures: [Figure]) -> List<Flag> {
   found
 }
 
-fn is_printed(grating: Grating, frame: Int, band: Band) -> Bool {
-  grating.bands_of(frame).any(strip => strip.meets(band))
-}
-
 // No shape falls between its frame's strips without a warning.
 pub proof fn none_vanishes_unflagged(grating: Grating, frame: Int, figures: [Figure], index: Int) {
   require 0 <= frame < grating.frames and 0 <= index < figures.size
-  claim flags(grating, frame, figures).any(flag => flag.shape == figures[index].id)
-    or is_printed(grating, frame, span(figures[index].outline))
 
   spec band = span(figures[index].outline)
-  if band.width() >= grating.repeat() { a_repeat_has_every_frame(grating, frame, band) }
-}
+  claim flags(grating, frame, figures).any(flag => flag.shape == figures[index].id)
+    or any x in band.left..band.right { grating.bands_of(frame).any(strip => strip.has(x)) }
 
-proof fn a_repeat_has_every_frame(grating: Grating, frame: Int, band: Band) {
-  require 0 <= frame < grating.frames
-  require 0 <= band.left and band.right <= picture_width and band.width() >= grating.repeat()
-  claim is_printed(grating, frame, band)
-
-  // This is where the frame's next strip begins.
-  spec x = band.left + (frame * grating.strip - band.left).floor_mod(grating.repeat())
-  prove band.has(x) and x / grating.strip % grating.frames == frame
-  prints_one_frame(grating, frame, x)
+  if band.width() >= grating.repeat() {
+    // This is where the frame's next strip begins.
+    spec start = band.left + (frame * grating.strip - band.left).floor_mod(grating.repeat())
+    prove band.has(start) and start / grating.strip % grating.frames == frame
+    prints_one_frame(grating, frame, start)
+  }
 }

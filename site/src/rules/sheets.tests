@@ -1,6 +1,5 @@
 import ./geometry { vec }
 import ./hornbill { hornbill }
-import ./ink { Ink }
 
 type Row = Int where 0 <= it < picture_height
 

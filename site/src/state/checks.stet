@@ -5,9 +5,11 @@ import ./editor
 
 live grating = editor.project.grating
 
-pub live flags = List
-  .filled_by(@grating.frames, frame => { narrow.flags(@grating, frame, editor.drawings[frame]) })
-  .flat_map(found => found)
+live flags_by_frame = List.filled_by(@grating.frames, frame => {
+  narrow.flags(@grating, frame, editor.drawings[frame])
+})
+
+pub live flags = @flags_by_frame.flat_map(found => found)
 
 // The thin details of the frame that's being drawn.
 pub live marks = thin_details(editor.drawings[editor.frame], @grating.repeat())

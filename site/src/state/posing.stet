@@ -24,12 +24,12 @@ pub live shown_handles: List<Handle> = match (@current, tools.tool) {
 }
 
 // The node that was touched last, as long as it's still there to be changed.
-pub live picked_node: Int? = if @shown_handles.any(
-  it => it.grip is :node(index) and index == @touched_node
-) and @touched_shape == editor.selected?.id {
-  @touched_node
-} else {
-  none
+pub live picked_node = still_picked(@touched_node)
+
+fn still_picked(touched: Int?) -> Int? {
+  index = try touched
+  if tools.tool != :reshape or @touched_shape != editor.selected?.id { return none }
+  if index < (try @current).nodes.size { index } else { none }
 }
 
 pub fn set_reach(chosen: Reach) { @reach = chosen }
@@ -64,6 +64,6 @@ pub fn try_out(change: Change) { editor.try_out(it => apply(edit it, change)) }
 
 fn apply(edit changed: Project, change: Change) {
   id = editor.selected?.id else return
-  (frame, frames) = (changed.frame(editor.frame), @reach)
-  changed.change_shape(id, shape => shape.track.change(change, frame, frames))
+  frame = changed.frame(editor.frame)
+  changed.change_shape(id, shape => shape.track.change(change, frame, @reach))
 }

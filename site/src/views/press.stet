@@ -6,9 +6,9 @@ import ../rules/grating { Grating, overhang, picture_height, picture_width }
 import ../rules/project { Figure }
 
 pub table Look | label: Str    | hint: Str {
-  covered      | "Overlay on"  | "The overlay's black bars, with one frame showing through the slits."
+  covered      | "Overlay on"  | "The picture, seen through the overlay's slits."
   lifted       | "Overlay off" | "The picture as it's printed, with every frame cut into strips."
-  blended      | "From afar"   | "As a reader sees it, once the eye blends the stripes and gets used to the dark."
+  blended      | "From afar"   | "The picture as it seems once the eye has blended the stripes."
 }
 
 // `covered` is the print with the overlay on it, and has some of the paper on each side.

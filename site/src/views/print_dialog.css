@@ -2,4 +2,11 @@
 .caution { display: flex; gap: 0.5rem; align-items: center; }
 
 figure { display: grid; gap: 0.5rem; margin: 0; }
-figcaption { display: flex; flex-wrap: wrap; gap: 0.5rem; align-items: center; justify-content: space-between; }
+
+figcaption {
+  display: flex;
+  flex-wrap: wrap;
+  gap: 0.5rem;
+  align-items: center;
+  justify-content: space-between;
+}

@@ -1,6 +1,16 @@
 .shape-bar { display: flex; flex-wrap: wrap; gap: 0.5rem 0.75rem; align-items: center; }
 
-fieldset { display: flex; flex: 1 1 18rem; flex-flow: row; gap: 2px; min-width: 0; margin: 0; padding: 0; border: 0; }
+fieldset {
+  display: flex;
+  flex: 1 1 18rem;
+  flex-flow: row;
+  gap: 2px;
+  min-width: 0;
+  margin: 0;
+  padding: 0;
+  border: 0;
+}
+
 fieldset input { flex: 1; width: 0; min-width: 0; margin-inline-end: 0.25rem; }
 
 .inks { display: flex; gap: 5px; padding-inline: 3px; }

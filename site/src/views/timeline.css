@@ -62,7 +62,11 @@
   border-radius: 5px;
 }
 
-.shape-row.selected { background: color-mix(in srgb, var(--primary) 16%, transparent); font-weight: 600; }
+.shape-row.selected {
+  background: color-mix(in srgb, var(--primary) 16%, transparent);
+  font-weight: 600;
+}
+
 .shape-name { display: flex; gap: 0.45rem; justify-content: start; padding-inline: 0.35rem; }
 .shape-name span { overflow: hidden; text-overflow: ellipsis; white-space: nowrap; }
 
@@ -74,7 +78,15 @@
   box-shadow: 0 0 0 1px var(--input);
 }
 
-.cell { position: relative; display: flex; align-items: center; justify-content: center; height: 1.75rem; border-radius: 0; }
+.cell {
+  position: relative;
+  display: flex;
+  align-items: center;
+  justify-content: center;
+  height: 1.75rem;
+  border-radius: 0;
+}
+
 .cell.current, .cell:hover { background: color-mix(in srgb, var(--primary) 9%, transparent); }
 
 .mark { display: inline-block; flex: none; vertical-align: middle; }
@@ -84,7 +96,15 @@
 .note .between { margin-inline-start: 0.5rem; }
 
 .cell .thin { position: absolute; left: calc(50% + 9px); }
-.thumbnail-flag { position: absolute; inset: 0 0 auto auto; display: flex; padding: 2px; border-radius: 5px; background: white; }
+
+.thumbnail-flag {
+  position: absolute;
+  inset: 0 0 auto auto;
+  display: flex;
+  padding: 2px;
+  border-radius: 5px;
+  background: white;
+}
 
 @media (width < 860px) {
   .timeline :global(ul) { grid-auto-rows: 1.75rem; max-height: 11.5rem; overflow: hidden auto; }

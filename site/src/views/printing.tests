@@ -46,3 +46,9 @@ test "an overlay that's half a degree crooked is a whole strip out near the top"
   tab.reload()
   expect on_paper(tab, 802, 600) == paper and on_paper(tab, 807, 27) == red
 }
+
+test "choosing a printer sets all three flaws" {
+  tab = open_flash()
+  tab.click("Copier")
+  expect tab.texts(css(`[aria-label="Print flaws"] .slider b`)) == ["0.10 mm", "0.25°", "-0.50%"]
+}

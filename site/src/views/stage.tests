@@ -16,6 +16,8 @@ test "dragging a shape makes a keyframe, which is one step to undo" {
   expect on_stage(tab) == ["M600 400L1000 400L1000 600L600 600Z"]
   tab.click("Frame 4")
   expect on_stage(tab) == ["M400 300L800 300L800 500L400 500Z"]
+  expect tab.attribute(css(".onion:has(+ .onion)"), "d") == "M600 400L1000 400L1000 600L600 600Z"
+  expect tab.attribute(css(".onion + .onion"), "d") == at_rest
   tab.click("Undo")
   expect on_stage(tab) == [at_rest] and tab.is_disabled("Undo")
 }

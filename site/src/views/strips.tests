@@ -22,3 +22,14 @@ test "shortening the loop while on its last frame moves to the new last frame" {
   expect tab.count(css(".thumbnail")) == 2
   expect tab.texts(css("#slid")) == ["Slid 0.50 mm: frame 2"]
 }
+
+test "the enlarged strips have a slit over each of the frame that shows" {
+  tab = open_paused()
+  tab.click("Frame 3")
+  strip = tab.bounding_boxes(css("#cross-section .strip"))[6]
+  expect tab.bounding_boxes(css("#cross-section .current"))[1] == strip
+
+  bars = tab.bounding_boxes(css("#cross-section g rect"))
+  expect bars.any(bar => (bar.x + bar.width).is_near(strip.x, 1.0))
+  expect bars.any(bar => bar.x.is_near(strip.x + strip.width, 1.0))
+}

@@ -28,7 +28,7 @@
 }
 
 .thumbnail[aria-pressed="true"] { box-shadow: 0 0 0 3px var(--primary); }
-.thumbnail > svg { display: block; width: 100%; height: auto; max-height: 5rem; }
+.thumbnail > svg { display: block; width: 100%; max-width: 8rem; height: auto; margin: auto; }
 
 .frame-number {
   position: absolute;

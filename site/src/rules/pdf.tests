@@ -1,4 +1,21 @@
-import ./samples { blinking }
+import ./grating { Grating }
+import ./pdf_reader { read_pdf }
+import ./printout { expect_overlay, expect_picture }
+import ./project { Project }
+import ./samples { blinking, busy_page }
+
+fn expect_reads_back(project: Project) {
+  pages = read_pdf(write([sheets.picture(project), sheets.overlay(project.grating)]))
+  expect pages.size == 2
+  expect_picture(pages[0], project)
+  expect_overlay(pages[1], project.grating)
+}
+
+test "both pages print all that they should and nothing else, at every setting" {
+  expect_reads_back(busy_page(Grating { frames: each(2..=8), strip: each(2..=15) }))
+}
+
+test "a blank page prints its guides" { expect_reads_back(Project("")) }
 
 fn both_sheets() -> Text {
   write([sheets.picture(blinking()), sheets.overlay(blinking().grating)])

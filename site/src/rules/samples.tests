@@ -2,6 +2,7 @@
 import ./geometry { vec }
 import ./outline { Node }
 import ./grating { Grating }
+import ./hornbill { hornbill }
 import ./ink { Ink }
 import ./pose { Pose }
 import ./project { Project }
@@ -29,5 +30,22 @@ pub fn blinking() -> Project {
     project.shapes[1].track.change(:set_hidden(index != 1), project.frame(index), :this_frame)
   }
 
+  project
+}
+
+// The hornbill, with a box that blinks behind it and one in front that hangs off two of its edges.
+// That one is somewhere else on every frame, so no two frames are alike.
+pub fn busy_page(grating: Grating) -> Project {
+  var project = Project { ..hornbill(), grating }
+  var walker = Track(project.frame(0), box(1500, -50, 300, 200))
+  for index in 1..grating.frames {
+    walker.set_key(project.frame(index), box(1500 - 7 * index, -50, 300, 200))
+  }
+
+  var blinker = Track(project.frame(0), box(-20, 1100, 90, 190))
+  blinker.change(:set_hidden(true), project.frame(grating.frames - 1), :this_frame)
+  project.add("Blinker", :brown, blinker)
+  project.shapes = project.shapes[project.shapes.size - 1..] + project.shapes[..project.shapes.size - 1]
+  project.add("Walker", :sky, walker)
   project
 }

@@ -1,0 +1,119 @@
+// Reads a PDF as a printer would: from its index to its pages, and then through their operators.
+// It knows only a few of those, and panics at any other, so nothing is drawn that it doesn't see.
+import ./outline { Point }
+import ./printout { Mark, Printout, Rect, Words, from_sheet, on_grid }
+
+const tenths_in_a_point = 254.0 / 72.0
+
+pub fn read_pdf(file: Str) -> List<Printout> {
+  catalog = object(file, between(file, "/Root ", " 0 R"))
+  pages = object(file, between(catalog, "/Pages ", " 0 R"))
+  kids = between(pages, "/Kids [", "]").replace(" 0 R", "")
+  sheets = kids.words().list().map(kid => read_page(file, object(file, kid)))
+  expect between(pages, "/Count ", " ") == "{sheets.size}"
+  sheets
+}
+
+fn between(text: Str, start: Str, end: Str) -> Text {
+  (_, some(rest)) = text.cut_text(start) else panic("there's no {start}")
+  (inside, some(_)) = rest.cut_text(end) else panic("{start} has no {end}")
+  inside
+}
+
+fn whole_number(text: Str) -> Int { text.to_int() else panic("{text} isn't a whole number") }
+
+// Each line of the index takes 20 bytes.
+fn object(file: Str, number: Str) -> Text {
+  index = between(file[whole_number(between(file, "startxref\n", "\n%%EOF"))..], "xref\n", "trailer")
+  (_, some(lines)) = index.cut('\n') else panic("the index is empty")
+  start = whole_number(lines[20 * whole_number(number)..][..10])
+  expect file[start..].starts_with("{number} 0 obj\n")
+  between(file[start..], "obj\n", "\nendobj")
+}
+
+fn read_page(file: Str, page: Str) -> Printout {
+  box = between(page, "/MediaBox [0 0 ", "]")
+  [width, height] = box.words().list().filter_map(it => it.to_float()) else panic("it has no size")
+  contents = object(file, between(page, "/Contents ", " 0 R"))
+  stream = between(contents, "stream\n", "\nendstream")
+  expect between(contents, "/Length ", " ") == "{stream.size}"
+
+  sheet = Printout { width: on_grid(width * tenths_in_a_point), height: on_grid(height * tenths_in_a_point) }
+  var pen = Pen { sheet }, operands = List<F64>(), quoted = List<Text>()
+  for word in stream.words() {
+    if word == "Tj" {
+      pen.write(between(replace(edit quoted, []).join(" "), "(", ")"))
+    } else if word.starts_with("(") or not quoted.is_empty() {
+      quoted.push(word)
+    } else if word.to_float() is some(number) {
+      operands.push(number)
+    } else {
+      pen.obey(word, replace(edit operands, []))
+    }
+  }
+
+  expect operands.is_empty() and quoted.is_empty() and pen.saved.is_empty()
+  pen.sheet
+}
+
+// What `q` saves and `Q` restores.
+data Style {
+  scale: (F64, F64) = (1.0, 1.0),
+  origin: (F64, F64) = (0.0, 0.0),
+  color: Text = "#000000",
+  clip: List<Rect>? = none,
+}
+
+data Pen {
+  sheet: Printout,
+  style: Style = Style {},
+  saved: List<Style> = [],
+  path: List<List<Point>> = [],
+  letter_height: F64 = 0.0,
+  words_at: Point? = none,
+}
+
+fn Pen.obey(edit self, operator: Str, operands: [F64]) {
+  match (operator, operands) {
+    ("q", []) => @saved.push(@style)
+    ("Q", []) => @style = @saved.pop() else panic("there's nothing to restore")
+    ("cm", [across, b, c, up, x, y]) if b == 0.0 and c == 0.0 and @style == Style {} => {
+      @style = Style { scale: (across, up), origin: (x, y) }
+    }
+    ("g", [grey]) => @style.color = color([grey, grey, grey])
+    ("rg", [_, _, _]) => @style.color = color(operands)
+    ("m", [x, y]) => @path.push([@place(x, y)])
+    ("l", [x, y]) => @path[@path.size - 1].push(@place(x, y))
+    ("re", [x, y, width, height]) => {
+      (right, bottom) = (x + width, y + height)
+      @path.push([@place(x, y), @place(right, y), @place(right, bottom), @place(x, bottom)])
+    }
+    ("W", []) if @style.clip is none => @style.clip = @path.map(corners => Rect.through(corners))
+    ("n", []) => @path.clear()
+    ("f", []) if @path.size == 1 => {
+      @sheet.marks.push(Mark { color: @style.color, corners: @path.remove(0), clip: @style.clip })
+    }
+    ("BT" | "/F1" | "ET", []) => @words_at = none
+    ("Tf", [height]) => @letter_height = height
+
+    // The page has been turned upside down, so the letters have to be too.
+    ("Tm", [a, b, c, d, x, y]) if [a, b, c, d] == [1.0, 0.0, 0.0, -1.0] => @words_at = @place(x, y)
+    else => panic("can't follow {operator} with {operands.size} numbers")
+  }
+}
+
+fn Pen.write(edit self, text: Str) {
+  height = on_grid(-@letter_height * @style.scale.1 * tenths_in_a_point)
+  @sheet.words.push(Words { at: @words_at else panic("the words have no place"), height, text })
+}
+
+// A PDF measures up from the bottom of the sheet.
+fn Pen.place(self, x: F64, y: F64) -> Point {
+  across = (@style.origin.0 + x * @style.scale.0) * tenths_in_a_point
+  up = (@style.origin.1 + y * @style.scale.1) * tenths_in_a_point
+  from_sheet(across, F64(@sheet.height) - up)
+}
+
+fn color(levels: [F64]) -> Text {
+  "#{levels.map(level => (level * 255.0).round().to_int_clamped().hex(2)).join("")}"
+}

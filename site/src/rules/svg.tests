@@ -1,5 +1,19 @@
 import ./grating { Grating }
-import ./samples { blinking }
+import ./printout { expect_overlay, expect_picture }
+import ./project { Project }
+import ./samples { blinking, busy_page }
+import ./svg_reader { read_svg }
+
+fn expect_reads_back(project: Project) {
+  expect_picture(read_svg(write(sheets.picture(project))), project)
+  expect_overlay(read_svg(write(sheets.overlay(project.grating))), project.grating)
+}
+
+test "both files print all that they should and nothing else, at every setting" {
+  expect_reads_back(busy_page(Grating { frames: each(2..=8), strip: each(2..=15) }))
+}
+
+test "a blank page prints its guides" { expect_reads_back(Project("")) }
 
 test "the picture is at its true size, with a moving shape cut to its frame's strips" {
   file = write(sheets.picture(blinking()))

@@ -1,5 +1,10 @@
 import test_tabs { css }
-import ./steps { open_paused }
+import ../rules/grating { Grating }
+import ../rules/pdf_reader { read_pdf }
+import ../rules/printout { expect_overlay, expect_picture }
+import ../rules/samples { busy_page }
+import ../rules/svg_reader { read_svg }
+import ./steps { open_paused, open_with }
 
 with test_tabs
 
@@ -20,6 +25,21 @@ test "every download is made with the latest settings" {
   expect files[1].text().contains(`<rect x="48" y="-60" width="32" height="1320"/>`)
   expect files[2].text().contains("\n72 0 8 1200 re\n")
     and files[2].text().contains("\n48 -60 32 1320 re f\n")
+}
+
+test "the downloads hold the whole drawing, whatever the preview is showing" {
+  project = busy_page(each(Grating { frames: 2, strip: 2 }, Grating { frames: 8, strip: 15 }))
+  tab = open_with(project)
+  for button in ["Copier", "Frame 2", "Print"] { tab.click(button) }
+  for what in ["the picture as SVG", "the overlay as SVG", "both as a PDF"] {
+    tab.click("Download {what}")
+  }
+
+  files = tab.downloads()
+  printed = read_pdf(files[2].text())
+  expect printed == [read_svg(files[0].text()), read_svg(files[1].text())]
+  expect_picture(printed[0], project)
+  expect_overlay(printed[1], project.grating)
 }
 
 test "a shape that could vanish is mentioned before printing" {

@@ -3,7 +3,12 @@
 import json { Json }
 import ./geometry { Vec }
 
-pub data Point { x: Int, y: Int }
+// Ten metres is far enough off the page that nobody could miss what's beyond it.
+const farthest = 100_000
+
+pub type Coordinate = Int where -farthest <= it <= farthest
+
+pub data Point { x: Coordinate, y: Coordinate }
 
 pub data Outline { points: List<Point> }
 
@@ -15,9 +20,6 @@ const points_per_curve = 10
 
 // With handles this long, eight smooth nodes make an oval.
 const handle_share = 0.1875
-
-// Ten metres is far enough off the page that nobody could miss what's beyond it.
-const farthest = 100_000
 
 fn Point.nearest(place: Vec) -> Point {
   Point {

@@ -24,7 +24,8 @@ fn whole_number(text: Str) -> Int { text.to_int() else panic("{text} isn't a who
 
 // Each line of the index takes 20 bytes.
 fn object(file: Str, number: Str) -> Text {
-  index = between(file[whole_number(between(file, "startxref\n", "\n%%EOF"))..], "xref\n", "trailer")
+  index =
+    between(file[whole_number(between(file, "startxref\n", "\n%%EOF"))..], "xref\n", "trailer")
   (_, some(lines)) = index.cut('\n') else panic("the index is empty")
   start = whole_number(lines[20 * whole_number(number)..][..10])
   expect file[start..].starts_with("{number} 0 obj\n")
@@ -38,7 +39,11 @@ fn read_page(file: Str, page: Str) -> Printout {
   stream = between(contents, "stream\n", "\nendstream")
   expect between(contents, "/Length ", " ") == "{stream.size}"
 
-  sheet = Printout { width: on_grid(width * tenths_in_a_point), height: on_grid(height * tenths_in_a_point) }
+  sheet = Printout {
+    width: on_grid(width * tenths_in_a_point),
+    height: on_grid(height * tenths_in_a_point),
+  }
+
   var pen = Pen { sheet }, operands = List<F64>(), quoted = List<Text>()
   for word in stream.words() {
     if word == "Tj" {

@@ -20,7 +20,8 @@ pub fn on_grid(tenths: F64) -> Int {
   tenths.round().to_int_clamped()
 }
 
-// Takes a place that's measured from the sheet's top left corner, and measures it from the picture's.
+// Takes a place that's measured from the sheet's top left corner, and measures it from the
+// picture's.
 pub fn from_sheet(x: F64, y: F64) -> Point { Point { x: on_grid(x) - 685, y: on_grid(y) - 360 } }
 
 pub fn Rect.through(corners: [Point]) -> Rect {
@@ -45,7 +46,10 @@ pub fn expect_picture(sheet: Printout, project: Project) {
     expect printed == project.figures(frame).map(it => ("{it.ink.color}", it.outline.points))
   }
 
-  for x, column in columns { expect (x, column) == (x, columns[x / strip % frames * strip]) }
+  for x, column in columns {
+    expect (x, column) == (x, columns[x / strip % frames * strip])
+  }
+
   expect_guides(black_rects(sheet))
   expect_labelled_a4(sheet, "PICTURE, for paper", project.grating)
 }
@@ -74,7 +78,10 @@ fn black_rects(sheet: Printout) -> List<Rect> {
 // Both sheets have a cross 14 mm above or below each corner of the picture, and a 100 mm ruler.
 fn expect_guides(rects: [Rect]) {
   var wanted: List<Rect> = [Rect { left: 0, top: 1490, right: 1000, bottom: 1492 }]
-  for x in 0..=1000 by 100 { wanted.push(Rect { left: x - 1, top: 1470, right: x + 1, bottom: 1492 }) }
+  for x in 0..=1000 by 100 {
+    wanted.push(Rect { left: x - 1, top: 1470, right: x + 1, bottom: 1492 })
+  }
+
   for (x, y) in [(0, -140), (1600, -140), (0, 1340), (1600, 1340)] {
     wanted.push(Rect { left: x - 40, top: y - 1, right: x + 40, bottom: y + 1 })
     wanted.push(Rect { left: x - 1, top: y - 40, right: x + 1, bottom: y + 40 })

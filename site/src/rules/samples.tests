@@ -45,7 +45,8 @@ pub fn busy_page(grating: Grating) -> Project {
   var blinker = Track(project.frame(0), box(-20, 1100, 90, 190))
   blinker.change(:set_hidden(true), project.frame(grating.frames - 1), :this_frame)
   project.add("Blinker", :brown, blinker)
-  project.shapes = project.shapes[project.shapes.size - 1..] + project.shapes[..project.shapes.size - 1]
+  project.shapes =
+    project.shapes[project.shapes.size - 1..] + project.shapes[..project.shapes.size - 1]
   project.add("Walker", :sky, walker)
   project
 }

@@ -1,5 +1,5 @@
-// Reads an SVG as a printer would. It panics at any tag or attribute that it doesn't know, so nothing
-// can be moved, hidden or drawn without its seeing.
+// Reads an SVG as a printer would. It panics at any tag or attribute that it doesn't know, so
+// nothing can be moved, hidden or drawn without its seeing.
 import html { Tag }
 import ./outline { Point }
 import ./printout { Mark, Printout, Rect, Words, from_sheet, on_grid }
@@ -104,7 +104,9 @@ fn Reader.place(self, x: F64, y: F64) -> Point { from_sheet(x - @origin.0, y - @
 
 fn value(tag: Tag, name: Str) -> Text { tag.get(name) else panic("there's no {name}") }
 
-fn number(tag: Tag, name: Str) -> F64 { value(tag, name).to_float() else panic("{name} isn't a number") }
+fn number(tag: Tag, name: Str) -> F64 {
+  value(tag, name).to_float() else panic("{name} isn't a number")
+}
 
 fn numbers(text: Str) -> List<F64> {
   text.words().list().map(word => word.to_float() else panic("{word} isn't a number"))

@@ -1,0 +1,87 @@
+// Which columns of the picture an outline puts ink in. The picture is a grid of squares a tenth of
+// a millimetre wide, and one has ink if its middle is inside the outline. It's all in whole
+// numbers, so an outline that doubles back on itself cancels out exactly.
+import ./grating { picture_height, picture_width }
+import ./outline { Outline, Point }
+
+pub type Column = Int where 0 <= it < picture_width
+
+// This is the nonzero rule, by which SVG, PDF and a canvas all fill a path.
+pub spec fn has_ink(outline: Outline, x: Int, y: Int) -> Bool {
+  range_list(0, outline.points.size).sum(i => winding_of_edge(outline.points, i, x, y)) != 0
+}
+
+pub spec fn has_ink_in_column(outline: Outline, x: Int) -> Bool {
+  any y in 0..picture_height { has_ink(outline, x, y) }
+}
+
+// An edge counts 1 if it passes over the square's middle going right, and -1 going left.
+spec fn winding_of_edge(points: [Point], index: Int, x: Int, y: Int) -> Int {
+  from = points.get(index) else return 0
+  to = points.get(index + 1) else points[0]
+  if passes_over(from, to, x, y) { 1 } else if passes_over(to, from, x, y) { -1 } else { 0 }
+}
+
+spec fn passes_over(left: Point, right: Point, x: Int, y: Int) -> Bool {
+  left.x <= x < right.x
+    and (2 * (x - left.x) + 1) * (right.y - left.y) <= (2 * (y - left.y) + 1) * (right.x - left.x)
+}
+
+// An edge that cuts across a column passes over every square from `row` down.
+data Cut { row: Int, winding: Int } where -1 <= winding <= 1
+
+pub fn inks_column(outline: Outline, x: Column) -> Bool {
+  claim result == has_ink_in_column(outline, x)
+
+  encloses_a_row(cuts(outline.points, x))
+}
+
+fn cuts(points: [Point], x: Column) -> List<Cut> {
+  claim every y in 0..picture_height {
+    winding(result, y) == range_list(0, points.size).sum(i => winding_of_edge(points, i, x, y))
+  }
+
+  var found = List<Cut>()
+  for done, from in points {
+    invariant every y in 0..picture_height {
+      winding(found, y) == range_list(0, done).sum(i => winding_of_edge(points, i, x, y))
+    }
+
+    to = points.get(done + 1) else points[0]
+    if from.x <= x < to.x {
+      found.push(Cut { row: first_row_under(from, to, x), winding: 1 })
+    }
+
+    if to.x <= x < from.x {
+      found.push(Cut { row: first_row_under(to, from, x), winding: -1 })
+    }
+  }
+
+  found
+}
+
+fn first_row_under(left: Point, right: Point, x: Column) -> Int {
+  require left.x <= x < right.x
+  claim every y in 0..picture_height { (result <= y) == passes_over(left, right, x, y) }
+
+  (run, fall) = (right.x - left.x, right.y - left.y)
+  left.y + ((2 * (x - left.x) + 1) * fall - run).ceil_div(2 * run)
+}
+
+fn winding(cuts: [Cut], y: Int) -> Int {
+  cuts.sum(cut => if cut.row <= y { cut.winding } else { 0 })
+}
+
+// Ink can begin only at the top of the picture, or just under an edge.
+fn encloses_a_row(cuts: [Cut]) -> Bool {
+  claim result == any y in 0..picture_height { winding(cuts, y) != 0 }
+
+  winding(cuts, 0) != 0
+    or cuts.any(cut => 0 < cut.row < picture_height and winding(cuts, cut.row) != 0)
+}
+
+// So a shape's ink is never wider than its outline.
+pub proof fn ink_is_between_points(outline: Outline, x: Int) {
+  require has_ink_in_column(outline, x)
+  claim outline.points.any(point => point.x <= x) and outline.points.any(point => point.x > x)
+}

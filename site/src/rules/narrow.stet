@@ -1,17 +1,109 @@
-// Finds the shapes that are narrow enough to fall between their frame's strips.
-import ./grating { Band, Grating, picture_width, prints_one_frame }
+// Finds the shapes whose ink is narrow enough to fall between their frame's strips.
+import ./coverage { has_ink_in_column, ink_is_between_points, inks_column }
+import ./grating {
+  Band, FrameCount, Grating, StripWidth, picture_width, prints_one_frame, shows_one_frame,
+}
 import ./outline { Outline }
 import ./project { Figure }
 
 // `is_lost` says that it has happened: where the shape stands now, none of it is printed.
 pub data Flag { shape: Int, frame: Int, width: Int, is_lost: Bool }
 
+// The picture's edge can cut a shape into pieces, and each of those can miss the strips by itself.
+// So a shape is only as wide as its longest unbroken stretch of inked columns.
+pub spec fn is_as_wide_as(outline: Outline, width: Int) -> Bool {
+  width <= 0
+    or any left in 0..=picture_width - width { is_inked_across(outline, left, left + width) }
+}
+
+spec fn is_inked_across(outline: Outline, left: Int, right: Int) -> Bool {
+  every x in left..right { has_ink_in_column(outline, x) }
+}
+
+// Some of its ink is in one of the frame's strips.
+pub spec fn is_printed(outline: Outline, grating: Grating, frame: Int) -> Bool {
+  any x in 0..picture_width {
+    x / grating.strip % grating.frames == frame and has_ink_in_column(outline, x)
+  }
+}
+
+pub spec fn Flag.describes(self, figure: Figure, grating: Grating) -> Bool {
+  @shape == figure.id
+    and is_as_wide_as(figure.outline, @width)
+    and not is_as_wide_as(figure.outline, @width + 1)
+    and @is_lost != is_printed(figure.outline, grating, @frame)
+}
+
+pub fn flags(grating: Grating, frame: Int, figures: [Figure]) -> List<Flag> {
+  // Every shape that's narrower than a repeat is flagged on this frame, and no other is.
+  claim every id: Int {
+    result.any(flag => flag.shape == id) == figures.any(
+      figure => figure.id == id
+        and not is_as_wide_as(figure.outline, grating.frames * grating.strip)
+    )
+  }
+
+  claim every flag in result {
+    flag.frame == frame and figures.any(figure => flag.describes(figure, grating))
+  }
+
+  var found = List<Flag>()
+  for figure in figures {
+    if width_under(figure.outline, grating.repeat()) is some(width) {
+      is_lost = not meets_a_strip(figure.outline, grating, frame)
+      found.push(Flag { shape: figure.id, frame, width, is_lost })
+    }
+  }
+
+  found
+}
+
+// This runs at each move of the pointer, so it stops as soon as it knows that a shape is wide
+// enough.
+fn width_under(outline: Outline, limit: Int) -> Int? {
+  require limit > 0
+  claim (result is none) == is_as_wide_as(outline, limit)
+  claim if result is some(width) {
+    is_as_wide_as(outline, width) and not is_as_wide_as(outline, width + 1)
+  }
+
+  band = span(outline)
+  var start = band.left, widest = 0
+  for x in band.left..band.right {
+    invariant band.left <= start <= x and x - start <= widest < limit
+    invariant is_inked_across(outline, start, x) and is_as_wide_as(outline, widest)
+    invariant start == 0 or not has_ink_in_column(outline, start - 1)
+    invariant every left in 0..x - widest { not is_inked_across(outline, left, left + widest + 1) }
+
+    if not inks_column(outline, x) { start = x + 1 }
+    widest = max(widest, x + 1 - start)
+    if widest == limit { return none }
+  }
+
+  widest
+}
+
+fn meets_a_strip(outline: Outline, grating: Grating, frame: Int) -> Bool {
+  claim result == is_printed(outline, grating, frame)
+
+  band = span(outline)
+  for x in band.left..band.right {
+    if x / grating.strip % grating.frames == frame and inks_column(outline, x) { return true }
+  }
+
+  false
+}
+
 // The columns of the picture that an outline reaches across. What's past either side doesn't count.
-pub fn span(outline: Outline) -> Band {
+fn span(outline: Outline) -> Band {
   claim 0 <= result.left <= result.right <= picture_width
   claim every x in 0..picture_width {
     result.has(x)
       == (outline.points.any(point => point.x <= x) and outline.points.any(point => point.x > x))
+  }
+
+  claim every x in 0..picture_width {
+    if has_ink_in_column(outline, x) { result.has(x) }
   }
 
   var left = picture_width, right = 0
@@ -25,43 +117,60 @@ pub fn span(outline: Outline) -> Band {
     right = max(right, min(point.x, picture_width))
   }
 
+  prove every x in 0..picture_width {
+    if has_ink_in_column(outline, x) { left <= x < right }
+  } by {
+    ink_is_between_points(outline, x)
+  }
+
   Band { left: min(left, right), right }
 }
 
-pub fn flags(grating: Grating, frame: Int, figures: [Figure]) -> List<Flag> {
-  // Every shape that's narrower than a repeat is flagged on this frame, and no other is.
-  claim every id: Int {
-    result.any(flag => flag.shape == id) == figures.any(
-      figure => figure.id == id and span(figure.outline).width() < grating.frames * grating.strip
-    )
-  }
-
-  claim every flag in result { flag.frame == frame }
-
-  var found = List<Flag>()
-  for figure in figures {
-    band = span(figure.outline)
-    if band.width() < grating.repeat() {
-      is_lost = not grating.bands_of(frame).any(strip => strip.meets(band))
-      found.push(Flag { shape: figure.id, frame, width: band.width(), is_lost })
-    }
-  }
-
-  found
+// It has ink in a strip where the frame is printed, and no bar is over that once it's slid there.
+spec fn shows_through(outline: Outline, grating: Grating, frame: Int, x: Int) -> Bool {
+  has_ink_in_column(outline, x)
+    and grating.bands_of(frame).any(strip => strip.has(x))
+    and not grating.bars().any(bar => bar.left <= x - frame * grating.strip < bar.right)
 }
 
-// No shape falls between its frame's strips without a warning.
+// No shape vanishes without a warning.
 pub proof fn none_vanishes_unflagged(grating: Grating, frame: Int, figures: [Figure], index: Int) {
   require 0 <= frame < grating.frames and 0 <= index < figures.size
 
-  spec band = span(figures[index].outline)
+  spec outline = figures[index].outline
   claim flags(grating, frame, figures).any(flag => flag.shape == figures[index].id)
-    or any x in band.left..band.right { grating.bands_of(frame).any(strip => strip.has(x)) }
+    or any x in 0..picture_width { shows_through(outline, grating, frame, x) }
 
-  if band.width() >= grating.repeat() {
-    // This is where the frame's next strip begins.
-    spec start = band.left + (frame * grating.strip - band.left).floor_mod(grating.repeat())
-    prove band.has(start) and start / grating.strip % grating.frames == frame
-    prints_one_frame(grating, frame, start)
+  spec repeat = grating.frames * grating.strip
+  spec lefts = range_list(0, picture_width - repeat + 1)
+  if lefts.first_where(it => is_inked_across(outline, it, it + repeat)) is some(left) {
+    spec x = next_column_of(frame, grating.frames, grating.strip, left)
+    prints_one_frame(grating, frame, x)
+    shows_one_frame(grating, frame, x)
+    prove has_ink_in_column(outline, x)
+    prove shows_through(outline, grating, frame, x)
   }
+}
+
+// Every frame has a column in any stretch that's a repeat wide.
+spec fn next_column_of(frame: Int, frames: FrameCount, strip: StripWidth, left: Int) -> Int {
+  opaque
+
+  require 0 <= frame < frames and 0 <= left < picture_width
+  claim left <= result < left + frames * strip and result / strip % frames == frame
+
+  here = left / strip
+  max(left, (here + (frame - here).floor_mod(frames)) * strip)
+}
+
+// A shape whose points all lie within less than a repeat is flagged, however it's filled.
+pub proof fn narrow_outline_is_flagged(
+  grating: Grating,
+  frame: Int,
+  figures: [Figure],
+  index: Int,
+) {
+  require 0 <= index < figures.size
+  require span(figures[index].outline).width() < grating.frames * grating.strip
+  claim flags(grating, frame, figures).any(flag => flag.shape == figures[index].id)
 }

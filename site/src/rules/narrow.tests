@@ -1,6 +1,7 @@
-import ./pose { Pose }
+import ./geometry { vec }
+import ./pose { Change, Pose }
 import ./project { Project }
-import ./samples { box, project_of }
+import ./samples { box, polygon, project_of, vine }
 
 fn all_flags(project: Project) -> List<Flag> {
   [0, 1, 2, 3].flat_map(frame => flags(project.grating, frame, project.figures(frame)))
@@ -36,4 +37,53 @@ test "only the part that's on the picture counts" {
   expect flags_of(box(-288, 0, 300, 50))[0].width == 12
   expect flags_of(box(1593, 0, 300, 50))[0].width == 7
   expect flags_of(box(1700, 0, 300, 50)).count(flag => flag.is_lost) == 4
+}
+
+// The width and `is_lost` of each flag.
+fn readings(pose: Pose) -> List<(Int, Bool)> {
+  flags_of(pose).map(flag => (flag.width, flag.is_lost))
+}
+
+test "a vine is flagged, though the branch that it hangs from is wide" {
+  expect readings(vine()) == [(10, true), (10, false), (10, false), (10, true)]
+}
+
+test "a shape that has no ink on the picture is lost on every frame" {
+  pose = each(
+    polygon([(100, 100), (900, 100), (500, 100)]),
+    polygon([(100, 100), (900, 500), (500, 300)]),
+    polygon([(-500, 100), (100, -500), (-500, -500)]),
+    box(500, -300, 15, 250),
+    box(500, -300, 400, 300),
+    box(500, 1200, 400, 300),
+  )
+  expect readings(pose) == List.filled(4, (0, true))
+}
+
+test "a wing that flips from up to down is flagged on the frames where it's flat" {
+  var project = project_of([(:black, box(100, 100, 300, 50))])
+  flip = Change.stretch(vec(0.0, -1.0), vec(1.0, -1.0))
+  project.shapes[0].track.change(flip, project.frame(2), :this_frame)
+  expect all_flags(project).map(flag => (flag.frame, flag.is_lost)) == [(1, true), (3, true)]
+}
+
+// They stand on a bar that's below the picture. The first is 1.5 mm wide.
+fn two_stalks(second_width: Int) -> Pose {
+  right = 545 + second_width
+  polygon([
+    (505, 900),
+    (520, 900),
+    (520, 1210),
+    (545, 1210),
+    (545, 900),
+    (right, 900),
+    (right, 1300),
+    (505, 1300),
+  ])
+}
+
+test "a shape that the picture's edge cuts in two is as wide as its wider piece" {
+  expect readings(two_stalks(12)) == [(15, true), (15, false), (15, false), (15, false)]
+  expect readings(two_stalks(19)) == List.filled(4, (19, false))
+  expect readings(two_stalks(20)) == []
 }

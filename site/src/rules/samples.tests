@@ -16,6 +16,19 @@ pub fn box(left: Int, top: Int, width: Int, height: Int) -> Pose {
   Pose.drawn(corners.map(at => Node { at, is_corner: true }), (low + high) / 2.0)
 }
 
+pub fn polygon(places: [(Int, Int)]) -> Pose {
+  corners = places.map(((x, y)) => vec(F64(x), F64(y)))
+  Pose.drawn(corners.map(at => Node { at, is_corner: true }), corners[0])
+}
+
+// It hangs from a wide branch that's above the picture, and is 1 mm wide.
+pub fn vine() -> Pose {
+  polygon([
+    (300, -100), (700, -100), (700, -10), (515, -10), (515, 600), (505, 600), (505, -10),
+    (300, -10),
+  ])
+}
+
 // Four frames of 0.5 mm strips, so a repeat is 2 mm. The shapes stand still, with ids from 1.
 pub fn project_of(shapes: [(Ink, Pose)]) -> Project {
   var project = Project { title: "Sample", grating: Grating { frames: 4, strip: 5 }, shapes: [] }

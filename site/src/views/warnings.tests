@@ -1,5 +1,5 @@
 import test_tabs { BrowserTab, css }
-import ../rules/samples { box, project_of }
+import ../rules/samples { box, polygon, project_of, vine }
 import ./steps { on_paper, open_with }
 
 with test_tabs
@@ -41,4 +41,22 @@ test "a sliver of a wide shape is hatched on the frames where it shows" {
   expect tab.texts(css("#warnings button")) == ["Frame 1", "Frame 2"]
   tab.click("Frame 3")
   expect tab.attribute(css("#hatching"), "d") == ""
+}
+
+test "a vine and a flattened shape are listed, ringed, and mentioned before printing" {
+  flat = polygon([(100, 100), (900, 100), (500, 100)])
+  tab = open_with(project_of([(:red, flat), (:green, vine())]))
+  expect tab.texts(css(".flag")) == [
+    "Frame 1: 1.0 mm, not printed",
+    "Frame 2: 1.0 mm",
+    "Frame 3: 1.0 mm",
+    "Frame 4: 1.0 mm, not printed",
+    "Frame 1: 0.0 mm, not printed",
+    "Frame 2: 0.0 mm, not printed",
+    "Frame 3: 0.0 mm, not printed",
+    "Frame 4: 0.0 mm, not printed",
+  ]
+  expect tab.texts(css(".ring-label")) == ["Too thin: 0.0 mm", "Too thin: 1.0 mm"]
+  tab.click("Print")
+  expect tab.texts(css(".caution")) == ["2 shapes are narrower than one repeat, and could vanish."]
 }

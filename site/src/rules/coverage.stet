@@ -1,25 +1,32 @@
 // Which columns of the picture an outline puts ink in. The picture is a grid of squares a tenth of
 // a millimetre wide, and one has ink if its middle is inside the outline. It's all in whole
 // numbers, so an outline that doubles back on itself cancels out exactly.
-import ./grating { picture_height, picture_width }
+import ./grating { Band, picture_height, picture_width }
 import ./outline { Outline, Point }
 
-pub type Column = Int where 0 <= it < picture_width
+type Column = Int where 0 <= it < picture_width
 
 // This is the nonzero rule, by which SVG, PDF and a canvas all fill a path.
 pub spec fn has_ink(outline: Outline, x: Int, y: Int) -> Bool {
-  range_list(0, outline.points.size).sum(i => winding_of_edge(outline.points, i, x, y)) != 0
+  range_list(0, outline.points.size).sum(i => winding_after(outline.points, i, x, y)) != 0
 }
 
 pub spec fn has_ink_in_column(outline: Outline, x: Int) -> Bool {
   any y in 0..picture_height { has_ink(outline, x, y) }
 }
 
+data Edge { from: Point, to: Point }
+
 // An edge counts 1 if it passes over the square's middle going right, and -1 going left.
-spec fn winding_of_edge(points: [Point], index: Int, x: Int, y: Int) -> Int {
+spec fn Edge.winding(self, x: Int, y: Int) -> Int {
+  if passes_over(@from, @to, x, y) { return 1 }
+  if passes_over(@to, @from, x, y) { -1 } else { 0 }
+}
+
+// The last point is joined to the first.
+spec fn winding_after(points: [Point], index: Int, x: Int, y: Int) -> Int {
   from = points.get(index) else return 0
-  to = points.get(index + 1) else points[0]
-  if passes_over(from, to, x, y) { 1 } else if passes_over(to, from, x, y) { -1 } else { 0 }
+  Edge { from, to: points.get(index + 1) else points[0] }.winding(x, y)
 }
 
 spec fn passes_over(left: Point, right: Point, x: Int, y: Int) -> Bool {
@@ -27,27 +34,55 @@ spec fn passes_over(left: Point, right: Point, x: Int, y: Int) -> Bool {
     and (2 * (x - left.x) + 1) * (right.y - left.y) <= (2 * (y - left.y) + 1) * (right.x - left.x)
 }
 
-// An edge that cuts across a column passes over every square from `row` down.
-data Cut { row: Int, winding: Int } where -1 <= winding <= 1
+// Whether each of a band's columns has ink, from left to right.
+pub fn inked_columns(outline: Outline, band: Band) -> List<Bool> {
+  require 0 <= band.left <= band.right <= picture_width
+  claim result.size == band.right - band.left
+  claim every x in band.left..band.right { result[x - band.left] == has_ink_in_column(outline, x) }
 
-pub fn inks_column(outline: Outline, x: Column) -> Bool {
-  claim result == has_ink_in_column(outline, x)
-
-  encloses_a_row(cuts(outline.points, x))
+  edges = edges_in(outline.points, band)
+  List.filled_by(band.width(), i => encloses_a_row(cuts(edges, band.left + i)))
 }
 
-fn cuts(points: [Point], x: Column) -> List<Cut> {
-  claim every y in 0..picture_height {
-    winding(result, y) == range_list(0, points.size).sum(i => winding_of_edge(points, i, x, y))
+fn edges_in(points: [Point], band: Band) -> List<Edge> {
+  claim every x in band.left..band.right {
+    every y in 0..picture_height {
+      result.sum(edge => edge.winding(x, y))
+        == range_list(0, points.size).sum(i => winding_after(points, i, x, y))
+    }
   }
 
-  var found = List<Cut>()
+  var found = List<Edge>()
   for done, from in points {
-    invariant every y in 0..picture_height {
-      winding(found, y) == range_list(0, done).sum(i => winding_of_edge(points, i, x, y))
+    invariant every x in band.left..band.right {
+      every y in 0..picture_height {
+        found.sum(edge => edge.winding(x, y))
+          == range_list(0, done).sum(i => winding_after(points, i, x, y))
+      }
     }
 
     to = points.get(done + 1) else points[0]
+    if min(from.x, to.x) < band.right and max(from.x, to.x) > band.left {
+      found.push(Edge { from, to })
+    }
+  }
+
+  found
+}
+
+// An edge that cuts across a column passes over every square from `row` down.
+data Cut { row: Int, winding: Int } where -1 <= winding <= 1
+
+fn cuts(edges: [Edge], x: Column) -> List<Cut> {
+  claim every y in 0..picture_height { winding(result, y) == edges.sum(edge => edge.winding(x, y)) }
+
+  var found = List<Cut>()
+  for done, edge in edges {
+    invariant every y in 0..picture_height {
+      winding(found, y) == edges[..done].sum(seen => seen.winding(x, y))
+    }
+
+    (from, to) = (edge.from, edge.to)
     if from.x <= x < to.x {
       found.push(Cut { row: first_row_under(from, to, x), winding: 1 })
     }

@@ -5,7 +5,8 @@ fn outline_of(places: [(Int, Int)]) -> Outline {
 }
 
 fn inked(places: [(Int, Int)]) -> List<Int> {
-  List.filled_by(picture_width, x => x).filter(x => inks_column(outline_of(places), x))
+  columns = inked_columns(outline_of(places), Band { left: 0, right: picture_width })
+  List.filled_by(picture_width, x => x).filter(x => columns[x])
 }
 
 test inked {
@@ -32,6 +33,7 @@ test "the ink is where a click would find the shape" (places: List<(Nearby, Near
   outline = outline_of(places.map(((x, y)) => (Int(x), Int(y))))
   for x in 0..13 {
     middles = List.filled_by(13, y => vec(F64(x) + 0.5, F64(y) + 0.5001))
-    expect inks_column(outline, x) == middles.any(middle => outline.contains(middle))
+    expect inked_columns(outline, Band { left: x, right: x + 1 })
+      == [middles.any(middle => outline.contains(middle))]
   }
 }

@@ -1,5 +1,5 @@
 // Finds the shapes whose ink is narrow enough to fall between their frame's strips.
-import ./coverage { has_ink_in_column, ink_is_between_points, inks_column }
+import ./coverage { has_ink_in_column, ink_is_between_points, inked_columns }
 import ./grating {
   Band, FrameCount, Grating, StripWidth, picture_width, prints_one_frame, shows_one_frame,
 }
@@ -58,8 +58,7 @@ pub fn flags(grating: Grating, frame: Int, figures: [Figure]) -> List<Flag> {
   found
 }
 
-// This runs at each move of the pointer, so it stops as soon as it knows that a shape is wide
-// enough.
+// Gives none for a shape that's as wide as the limit.
 fn width_under(outline: Outline, limit: Int) -> Int? {
   require limit > 0
   claim (result is none) == is_as_wide_as(outline, limit)
@@ -68,6 +67,9 @@ fn width_under(outline: Outline, limit: Int) -> Int? {
   }
 
   band = span(outline)
+  if has_solid_middle(outline, band, limit) { return none }
+
+  columns = inked_columns(outline, band)
   var start = band.left, widest = 0
   for x in band.left..band.right {
     invariant band.left <= start <= x and x - start <= widest < limit
@@ -75,7 +77,7 @@ fn width_under(outline: Outline, limit: Int) -> Int? {
     invariant start == 0 or not has_ink_in_column(outline, start - 1)
     invariant every left in 0..x - widest { not is_inked_across(outline, left, left + widest + 1) }
 
-    if not inks_column(outline, x) { start = x + 1 }
+    if not columns[x - band.left] { start = x + 1 }
     widest = max(widest, x + 1 - start)
     if widest == limit { return none }
   }
@@ -83,12 +85,25 @@ fn width_under(outline: Outline, limit: Int) -> Int? {
   widest
 }
 
+// Flags are found at each move of the pointer, and this short look clears nearly every wide shape.
+fn has_solid_middle(outline: Outline, band: Band, width: Int) -> Bool {
+  require width > 0 and 0 <= band.left <= band.right <= picture_width
+  claim if result { is_as_wide_as(outline, width) }
+
+  if band.width() < width { return false }
+  left = band.left + (band.width() - width) / 2
+  is_solid = not inked_columns(outline, Band { left, right: left + width }).has(false)
+  prove if is_solid { is_inked_across(outline, left, left + width) }
+  is_solid
+}
+
 fn meets_a_strip(outline: Outline, grating: Grating, frame: Int) -> Bool {
   claim result == is_printed(outline, grating, frame)
 
   band = span(outline)
+  columns = inked_columns(outline, band)
   for x in band.left..band.right {
-    if x / grating.strip % grating.frames == frame and inks_column(outline, x) { return true }
+    if x / grating.strip % grating.frames == frame and columns[x - band.left] { return true }
   }
 
   false

@@ -1,6 +1,8 @@
 // What goes on the two printed sheets, for the SVG and PDF writers to share. Places are measured
 // from the picture's top left corner, so the sheets line up when one is laid on the other.
-import ./grating { Band, Grating, millimetres, picture_height, picture_width }
+import ./grating {
+  Band, Grating, millimetres, picture_height, picture_width, prints_one_frame, shows_one_frame,
+}
 import ./project { Figure, Project }
 
 // A4, on its side.
@@ -36,12 +38,18 @@ pub fn Sheet.bands_for(self, piece: Piece) -> List<Band> {
   @strips[frame]
 }
 
+pub spec fn covers(blocks: [Block], x: Int, y: Int) -> Bool {
+  blocks.any(it => it.x <= x < it.x + it.width and it.y <= y < it.y + it.height)
+}
+
 pub fn picture(project: Project) -> Sheet {
+  claim result.blocks == guides
+
   drawings = project.drawings()
   Sheet {
     strips: List.filled_by(project.grating.frames, frame => project.grating.bands_of(frame)),
     pieces: project.shapes.flat_map(shape => pieces_of(shape.id, drawings)),
-    blocks: guides(),
+    blocks: guides,
     captions: captions("PICTURE, for paper", project.grating),
   }
 }
@@ -63,6 +71,22 @@ fn pieces_of(id: Int, drawings: [List<Figure>]) -> List<Piece> {
 const bar_spare = 60
 
 pub fn overlay(grating: Grating) -> Sheet {
+  // Over the picture it has every bar, from top to bottom, and nothing else.
+  claim every x: Int {
+    every y in 0..picture_height {
+      covers(result.blocks, x, y) == grating.bars().any(bar => bar.has(x))
+    }
+  }
+
+  // Above and below the bars, it has just the marks that the picture has, in the same places.
+  claim every x: Int {
+    every y: Int {
+      if y < -bar_spare or y >= picture_height + bar_spare {
+        covers(result.blocks, x, y) == covers(guides, x, y)
+      }
+    }
+  }
+
   bars = grating.bars().map(bar => Block {
     x: bar.left,
     y: -bar_spare,
@@ -70,13 +94,15 @@ pub fn overlay(grating: Grating) -> Sheet {
     height: picture_height + 2 * bar_spare,
   })
 
-  Sheet { blocks: bars + guides(), captions: captions("OVERLAY, for clear film", grating) }
+  Sheet { blocks: bars + guides, captions: captions("OVERLAY, for clear film", grating) }
 }
 
 const ruler_top = picture_height + 290
 
 // Four crosses to line the sheets up by, and a ruler that shows whether a printer has scaled them.
-fn guides() -> List<Block> {
+const guides = lay_out_guides()
+
+fn lay_out_guides() -> List<Block> {
   var blocks: List<Block> = [Block { x: 0, y: ruler_top, width: 1000, height: 2 }]
   for x in 0..=1000 by 100 {
     blocks.push(Block { x: x - 1, y: ruler_top - 20, width: 2, height: 22 })
@@ -98,4 +124,20 @@ fn captions(heading: Str, grating: Grating) -> List<Caption> {
     Caption { x: 1030, y: ruler_top, text: "At actual size, this ruler is 100 mm." },
     Caption { x: 0, y: ruler_top + 80, text: "{heading}: {grating.frames} frames, {spacing}." },
   ]
+}
+
+// No guide is on the picture or among the bars, where it would spoil a frame or be lost.
+claim every guide in guides {
+  guide.y + guide.height <= -bar_spare or guide.y >= picture_height + bar_spare
+}
+
+// Lined up, and then slid by a strip for each frame, the overlay is clear over just that frame.
+pub proof fn overlay_shows_one_frame(grating: Grating, frame: Int, x: Int, y: Int) {
+  require 0 <= frame < grating.frames and 0 <= x < picture_width and 0 <= y < picture_height
+
+  spec is_covered = covers(overlay(grating).blocks, x - frame * grating.strip, y)
+  claim is_covered == (x / grating.strip % grating.frames != frame)
+
+  prints_one_frame(grating, frame, x)
+  shows_one_frame(grating, frame, x)
 }

@@ -52,7 +52,24 @@ pub fn Grating.strips(self) -> List<Strip> {
 
 // The parts of the picture where this frame is printed.
 pub fn Grating.bands_of(self, frame: Int) -> List<Band> {
-  @strips().filter(strip => strip.frame == frame).map(strip => strip.band)
+  // No part of the picture is left out, and none is printed from two frames.
+  claim every x: Int {
+    result.any(band => band.has(x)) == (0 <= x < picture_width and frame == x / @strip % @frames)
+  }
+
+  strips = @strips()
+  prove every x: Int {
+    strips.any(strip => strip.frame == frame and strip.band.has(x))
+      == (0 <= x < picture_width and frame == x / @strip % @frames)
+  } by {
+    if 0 <= x < picture_width {
+      spec own = x / @strip
+      prove strips[own].band.has(x) and strips[own].frame == own % @frames
+      prove every i in 0..strips.size { i == own or not strips[i].band.has(x) }
+    }
+  }
+
+  strips.filter(strip => strip.frame == frame).map(strip => strip.band)
 }
 
 // The overlay's black bars, from left to right, as they lie when it shows the first frame.
@@ -69,20 +86,6 @@ pub fn Grating.bars(self) -> List<Band> {
   })
 }
 
-// No part of the picture is left out, and none is printed from two frames.
-pub proof fn prints_one_frame(grating: Grating, frame: Int, x: Int) {
-  require 0 <= x < picture_width
-
-  spec is_printed = grating.bands_of(frame).any(band => band.has(x))
-  claim is_printed == (frame == x / grating.strip % grating.frames)
-
-  spec strips = grating.strips()
-  spec own = x / grating.strip
-  prove strips[own].band.has(x) and strips[own].frame == own % grating.frames
-  prove every i in 0..strips.size { i == own or not strips[i].band.has(x) }
-  prove is_printed == strips.any(strip => strip.frame == frame and strip.band.has(x))
-}
-
 // Slid along by a strip for each frame, the overlay shows all of that frame and none of any other.
 pub proof fn shows_one_frame(grating: Grating, frame: Int, x: Int) {
   require 0 <= x < picture_width and 0 <= frame < grating.frames
@@ -90,7 +93,6 @@ pub proof fn shows_one_frame(grating: Grating, frame: Int, x: Int) {
   spec is_covered = grating.bars().any(bar => bar.has(x - frame * grating.strip))
   claim is_covered != grating.bands_of(frame).any(band => band.has(x))
 
-  prints_one_frame(grating, frame, x)
   covers_all_but_slits(grating, x - frame * grating.strip)
   slit_meets_strip(grating.frames, grating.strip, frame, x)
 }

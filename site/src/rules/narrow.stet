@@ -1,8 +1,6 @@
 // Finds the shapes whose ink is narrow enough to fall between their frame's strips.
 import ./coverage { has_ink_in_column, ink_is_between_points, inked_columns }
-import ./grating {
-  Band, FrameCount, Grating, StripWidth, picture_width, prints_one_frame, shows_one_frame,
-}
+import ./grating { Band, FrameCount, Grating, StripWidth, picture_width, shows_one_frame }
 import ./outline { Outline }
 import ./project { Figure }
 
@@ -160,7 +158,6 @@ pub proof fn none_vanishes_unflagged(grating: Grating, frame: Int, figures: [Fig
   spec lefts = range_list(0, picture_width - repeat + 1)
   if lefts.first_where(it => is_inked_across(outline, it, it + repeat)) is some(left) {
     spec x = next_column_of(frame, grating.frames, grating.strip, left)
-    prints_one_frame(grating, frame, x)
     shows_one_frame(grating, frame, x)
     prove has_ink_in_column(outline, x)
     prove shows_through(outline, grating, frame, x)

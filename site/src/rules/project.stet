@@ -18,6 +18,12 @@ pub Project is Json
 // A shape as it appears on one frame.
 pub data Figure { key id: Int, ink: Ink, outline: Outline }
 
+fn Shape.figure(self, frame: Frame) -> Figure? {
+  pose = @track.pose(frame)
+  if pose.is_hidden { return none }
+  Figure { id: @id, ink: @ink, outline: pose.outline() }
+}
+
 pub fn Project.new(title: Str, frames: FrameCount = 4) -> Project {
   Project { title, grating: Grating { frames, strip: 5 }, shapes: [] }
 }
@@ -28,14 +34,15 @@ pub fn Project.file_name(self) -> Text {
 
 pub fn Project.frame(self, index: Int) -> Frame { Frame { index, count: @grating.frames } }
 
-// What's drawn on a frame, from back to front.
-pub fn Project.figures(self, index: Int) -> List<Figure> {
-  @shapes.filter_map(shape => {
-    pose = shape.track.pose(@frame(index))
-    if pose.is_hidden { return none }
-    Figure { id: shape.id, ink: shape.ink, outline: pose.outline() }
-  })
+// Each shape's figure on a frame, or none if it's hidden there.
+pub fn Project.layers(self, index: Int) -> List<Figure?> {
+  claim result.size == @shapes.size
+
+  @shapes.map(shape => shape.figure(@frame(index)))
 }
+
+// What's drawn on a frame, from back to front.
+pub fn Project.figures(self, index: Int) -> List<Figure> { @layers(index).filter_map(it => it) }
 
 // What's drawn on each frame.
 pub fn Project.drawings(self) -> List<List<Figure>> {

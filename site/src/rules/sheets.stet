@@ -1,8 +1,6 @@
 // What goes on the two printed sheets, for the SVG and PDF writers to share. Places are measured
 // from the picture's top left corner, so the sheets line up when one is laid on the other.
-import ./grating {
-  Band, Grating, millimetres, picture_height, picture_width, prints_one_frame, shows_one_frame,
-}
+import ./grating { Band, Grating, millimetres, picture_height, picture_width, shows_one_frame }
 import ./project { Figure, Project }
 
 // A4, on its side.
@@ -42,29 +40,96 @@ pub spec fn covers(blocks: [Block], x: Int, y: Int) -> Bool {
   blocks.any(it => it.x <= x < it.x + it.width and it.y <= y < it.y + it.height)
 }
 
+pub spec fn Piece.is_on(self, frame: Int) -> Bool { @frame is none or @frame == frame }
+
+pub spec fn figures_on(pieces: [Piece], frame: Int) -> [Figure] {
+  pieces.filter(piece => piece.is_on(frame)).map(piece => piece.figure)
+}
+
 pub fn picture(project: Project) -> Sheet {
+  spec frames = project.grating.frames
+  spec strip = project.grating.strip
+
+  // A frame's pieces are just its drawing, from back to front.
+  claim every frame in 0..frames {
+    if project.figures(frame) returns drawn { figures_on(result.pieces, frame) == drawn }
+  }
+
+  // A piece is printed in all the strips of the frames that it's on, and nowhere else.
+  claim every piece in result.pieces {
+    every x: Int {
+      result.bands_for(piece).any(band => band.has(x))
+        == (0 <= x < picture_width and piece.is_on(x / strip % frames))
+    }
+  }
+
   claim result.blocks == guides
 
-  drawings = project.drawings()
+  layers = List.filled_by(project.grating.frames, frame => project.layers(frame))
   Sheet {
-    strips: List.filled_by(project.grating.frames, frame => project.grating.bands_of(frame)),
-    pieces: project.shapes.flat_map(shape => pieces_of(shape.id, drawings)),
+    strips: strips_by_frame(project.grating),
+    pieces: all_pieces(layers, project.shapes.size),
     blocks: guides,
     captions: captions("PICTURE, for paper", project.grating),
   }
 }
 
-// A shape that never moves is the same in every strip. It's left whole, so it can't show seams.
-fn pieces_of(id: Int, drawings: [List<Figure>]) -> List<Piece> {
-  var pieces = List<Piece>()
-  for frame, figures in drawings {
-    if figures.first_where(it => it.id == id) is some(figure) {
-      pieces.push(Piece { figure, frame })
+fn strips_by_frame(grating: Grating) -> List<List<Band>> {
+  claim result.size == grating.frames
+  claim every frame, bands in result {
+    every x: Int {
+      bands.any(band => band.has(x))
+        == (0 <= x < picture_width and frame == x / grating.strip % grating.frames)
     }
   }
 
-  is_still = pieces.size == drawings.size and pieces.all(it => it.figure == pieces[0].figure)
-  if is_still { [Piece { ..pieces[0], frame: none }] } else { pieces }
+  List.filled_by(grating.frames, frame => grating.bands_of(frame))
+}
+
+// Takes each frame's layers, and goes through them a shape at a time.
+fn all_pieces(frames: [List<Figure?>], shapes: Int) -> List<Piece> {
+  proved require frames.size > 0 and every layers in frames { layers.size == shapes }
+  claim every piece in result { 0 <= (piece.frame else 0) < frames.size }
+  claim every frame, layers in frames { figures_on(result, frame) == layers.filter_map(it => it) }
+
+  var pieces = List<Piece>()
+  for shape in 0..shapes {
+    invariant every piece in pieces { 0 <= (piece.frame else 0) < frames.size }
+    invariant every frame, layers in frames {
+      figures_on(pieces, frame) == layers[..shape].filter_map(it => it)
+    }
+
+    pieces += pieces_of(frames.map(layers => layers[shape]))
+  }
+
+  pieces
+}
+
+// Takes one shape's figure on each frame. A shape that never moves is the same in every strip. It's
+// left whole, so it can't show seams.
+fn pieces_of(figures: [Figure?]) -> List<Piece> {
+  require figures.size > 0
+  claim every piece in result { 0 <= (piece.frame else 0) < figures.size }
+  claim every frame, drawn in figures {
+    figures_on(result, frame) == if drawn is some(figure) { [figure] } else { [] }
+  }
+
+  if figures[0] is some(figure) and figures.all(other => other == figure) {
+    return [Piece { figure, frame: none }]
+  }
+
+  var pieces = List<Piece>()
+  for frame, drawn in figures {
+    invariant every piece in pieces { 0 <= (piece.frame else 0) < figures.size }
+    invariant every other, seen in figures {
+      figures_on(pieces, other)
+        == if other < frame and seen is some(figure) { [figure] } else { [] }
+    }
+
+    if drawn is some(figure) { pieces.push(Piece { figure, frame }) }
+  }
+
+  pieces
 }
 
 // The bars run this far above and below the picture, for a hand that doesn't slide quite level.
@@ -138,6 +203,5 @@ pub proof fn overlay_shows_one_frame(grating: Grating, frame: Int, x: Int, y: In
   spec is_covered = covers(overlay(grating).blocks, x - frame * grating.strip, y)
   claim is_covered == (x / grating.strip % grating.frames != frame)
 
-  prints_one_frame(grating, frame, x)
   shows_one_frame(grating, frame, x)
 }

@@ -33,6 +33,8 @@ pub type Track { keys: List<Key> }
 pub Track is Json
 
 fn key_at(frame: Frame, pose: Pose) -> Key {
+  claim result.frame(frame.count) == frame.index and identical(result.pose, pose)
+
   Key { tick: frame.index * loop_ticks / frame.count, pose }
 }
 
@@ -67,6 +69,13 @@ fn Track.next_key(self, frame: Frame, direction: Int) -> (Int, Pose) {
 
 // allow(slow-guard): a track has only a few keys.
 pub fn Track.set_key(edit self, frame: Frame, pose: Pose) {
+  // The frame's key is then this one, and every other frame keeps the keys that it had.
+  claim identical(@key_on(frame), some(pose))
+  claim every key: Key {
+    key.frame(frame.count) == frame.index
+      or @keys.any(it => identical(it, key)) == (old @keys).any(it => identical(it, key))
+  }
+
   @keys = @keys_off(frame) + [key_at(frame, pose)]
 }
 

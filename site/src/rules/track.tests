@@ -66,3 +66,35 @@ test "a node is added to every frame" {
   track.change(:add_node(0), of_six(0), :this_frame)
   expect track.pose(of_six(each(0..6))).nodes.size == 5
 }
+
+test "every choice of keyframes is filled in evenly, in a loop of any length" {
+  count: FrameCount = each(2..=8)
+  for choice in 1..1 << count {
+    keyed = List.filled_by(count, i => i).filter(i => ((choice >> i) & 1) == 1)
+    var track = Track(Frame { index: keyed[0], count }, box(0, 0, 2, 2))
+    for index in keyed {
+      track.set_key(Frame { index, count }, box(index * index - 1, 0, 2, 2))
+    }
+
+    shown = places(track, count: count)
+    for i, from in keyed {
+      to = keyed.get(i + 1) else (keyed[0] + count)
+      step = F64((to % count).pow(2) - from * from) / F64(to - from)
+      for index in from..to {
+        expect shown[index % count].is_near(F64(from * from) + step * F64(index - from), 0.001)
+      }
+    }
+  }
+}
+
+test "a key moves to the nearest frame of any other loop, or the later of two" {
+  before: FrameCount = each(2..=8)
+  count: FrameCount = each(2..=8)
+  for drawn_on in 0..before {
+    track = Track(Frame { index: drawn_on, count: before }, box(0, 0, 2, 2))
+    nearest = (F64(drawn_on * count) / F64(before)).round().to_int_clamped() % count
+    for index in 0..count {
+      expect track.has_key(Frame { index, count }) == (index == nearest)
+    }
+  }
+}

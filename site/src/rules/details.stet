@@ -12,8 +12,20 @@ const rows_in_a_tip = 10
 // A stretch of one colour along a row.
 pub data Run { top: Int, band: Band, ink: Ink }
 
-// Thin runs that carry on from row to row. It's attached if it joins something wide of its colour.
+// Thin runs that join from row to row, listed from the top down. It's attached if it joins
+// something wide of its colour.
 data Patch { runs: List<Run>, is_attached: Bool = false }
+
+fn Patch.rows(self) -> Int { (@runs[@runs.size - 1].top - @runs[0].top) / row_height + 1 }
+
+fn Patch.leads_to(self, run: Run, repeat: Int) -> Bool {
+  for above in reverse @runs {
+    if above.top < run.top - row_height { break }
+    if are_joined(above, run, repeat) { return true }
+  }
+
+  false
+}
 
 // The runs to mark on a frame, whose strips come once in every `repeat`.
 pub fn thin_details(figures: [Figure], repeat: Int) -> List<Run> {
@@ -30,13 +42,22 @@ pub fn thin_details(figures: [Figure], repeat: Int) -> List<Run> {
     }
   }
 
-  patches.retain(patch => patch.runs.size >= rows_in_a_tip or not patch.is_attached)
+  patches.retain(patch => patch.rows() >= rows_in_a_tip or not patch.is_attached)
   patches.flat_map(patch => patch.runs)
 }
 
+// A run that joins several patches makes one of them all.
 fn extend(edit patches: List<Patch>, run: Run, is_attached: Bool, repeat: Int) {
-  above = patches.find_last_where(it => are_joined(it.runs[it.runs.size - 1], run, repeat))
-  index = above else return patches.push(Patch { runs: [run], is_attached })
+  first = patches.find_where(patch => patch.leads_to(run, repeat))
+  index = first else return patches.push(Patch { runs: [run], is_attached })
+  for later in reverse index + 1..patches.size {
+    if not patches[later].leads_to(run, repeat) { continue }
+    other = patches.remove(later)
+    patches[index].runs += other.runs
+    patches[index].runs.sort_by(it => it.top)
+    if other.is_attached { patches[index].is_attached = true }
+  }
+
   patches[index].runs.push(run)
   if is_attached { patches[index].is_attached = true }
 }

@@ -37,3 +37,72 @@ test "the ends of round and square shapes aren't details" {
   circle = Pose.drawn(sketch.oval(vec(500.0, 501.0), vec(560.0, 561.0)), vec(0.0, 0.0))
   expect marked([(:black, circle), (:black, body.changed(:turn(45.0)))]) is none
 }
+
+type Step = Int where 0 <= it <= 11
+type Pen = black | red | paper
+data Bar { pen: Pen, left: Step, top: Step, width: Step, height: Step }
+type Bars = List<Bar> where it.size <= 8
+
+// The stretches of one colour along a row, found by asking what's in front at each place.
+fn stretches(figures: [Figure], top: Int) -> List<Run> {
+  inks = List.filled_by(130, x => {
+    place = vec(F64(x) + 0.5, F64(top + 2))
+    figures.last_where(figure => figure.outline.contains(place))?.ink else Ink.paper
+  })
+
+  var runs = List<Run>(), left = 0
+  for x in 1..inks.size {
+    if inks[x] == inks[left] { continue }
+    runs.push(Run { top, band: Band { left, right: x }, ink: inks[left] })
+    left = x
+  }
+
+  runs + [Run { top, band: Band { left, right: picture_width }, ink: inks[left] }]
+}
+
+// The shapes have to be within 13 mm of the picture's left, and 16 mm of its top.
+fn expect_fair_marks(shapes: [(Ink, Pose)]) {
+  figures = project_of(shapes).figures(0)
+  runs = List.filled_by(40, row => stretches(figures, 4 * row)).flat_map(row => row)
+  thin = runs.filter(run => run.band.width() < 20)
+  marks = thin_details(figures, 20)
+  expect marks.filter(mark => not thin.has(mark)) == []
+
+  for run in thin {
+    if not runs.any(other => other.ink == run.ink and other.band.width() >= 20) {
+      expect marks.has(run)
+    }
+
+    upright = List.filled_by(10, row => Run { ..run, top: run.top + 4 * row })
+    if upright.all(part => thin.has(part)) {
+      expect upright.filter(part => not marks.has(part)) == []
+    }
+  }
+}
+
+test "only thin stretches are marked, and all are that stand 4 mm tall or alone" (bars: Bars) {
+  expect_fair_marks(
+    bars.map(
+      bar => (
+        Ink.from_name(bar.pen.name) else panic("every pen is an ink"),
+        box(6 * bar.left, 8 * bar.top, 4 + 4 * bar.width, 4 + 4 * bar.height),
+      )
+    )
+  )
+}
+
+test "a comb's teeth are marked all the way up, however close together they are" {
+  teeth = List.filled_by(5, i => (Ink.black, box(30 + 16 * i, 8, 8, 40)))
+  expect_fair_marks(teeth + [(Ink.black, box(30, 0, 72, 8))])
+}
+
+test "a tall gap is marked all the way up, though a speck makes a second gap beside it" {
+  expect_fair_marks([(:black, box(6, 0, 4, 40)), (:black, box(12, 0, 4, 4))])
+}
+
+test "a stub is marked once it's 4 mm tall, and two short ones don't add up to that" {
+  expect marked([(:black, body), (:black, box(200, 200, 9, 40))]) == (200, 200, 209, 240)
+  expect marked([(:black, body), (:black, box(200, 200, 9, 36))]) is none
+  expect marked([(:black, body), (:black, box(200, 200, 9, 36)), (:black, box(215, 200, 9, 36))])
+    is none
+}

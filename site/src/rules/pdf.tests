@@ -1,8 +1,10 @@
+import ./geometry { vec }
 import ./grating { Grating }
 import ./pdf_reader { read_pdf }
+import ./pose { Change }
 import ./printout { expect_overlay, expect_picture }
 import ./project { Project }
-import ./samples { blinking, busy_page }
+import ./samples { blinking, box, busy_page, project_of }
 
 fn expect_reads_back(project: Project) {
   pages = read_pdf(write([sheets.picture(project), sheets.overlay(project.grating)]))
@@ -50,4 +52,9 @@ test "the index leads to every object" {
     at = index[2 + number][..10].to_int() else panic("no offset")
     expect file[at..].starts_with("{number} 0 obj\n")
   }
+}
+
+test "a shape of any size that a file can hold is still printed as a plain polygon" {
+  huge = Change.stretch(vec(0.0, 0.0), vec(each(1e6, 1e306), 1e306))
+  expect_reads_back(project_of([(:red, box(0, 0, 300, 300).changed(huge).changed(:turn(30.0)))]))
 }

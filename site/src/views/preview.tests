@@ -1,5 +1,10 @@
 import test_tabs { BrowserTab, css, open_tab, wait }
-import ./steps { on_paper, open_paused }
+import ../rules/grating { Grating }
+import ../rules/ink { Ink }
+import ../rules/project { Project }
+import ../rules/samples { box }
+import ../rules/track { Track }
+import ./steps { on_paper, open_paused, open_with }
 
 with test_tabs
 
@@ -47,4 +52,36 @@ test "the loop plays at the chosen speed, and pauses on a whole frame" {
   tab.click("Pause")
   wait(1s)
   expect tab.texts(css("#slid")) == ["Slid 1.00 mm: frame 3"]
+}
+
+// Each frame is all of one ink, in the order that the inks are listed.
+fn flashing(grating: Grating) -> Project {
+  var project = Project { title: "Flashing", grating, shapes: [] }
+  for own in 0..grating.frames {
+    var track = Track(project.frame(own), box(0, 0, 1600, 1200))
+    for index in 0..grating.frames {
+      track.change(:set_hidden(index != own), project.frame(index), :this_frame)
+    }
+
+    project.add("Flash", Ink.all[own], track)
+  }
+
+  project
+}
+
+test "the strips and the overlay are still in step at the picture's far corner" {
+  set_time_limit(2m)
+  grating = each(Grating { frames: 2, strip: 2 }, Grating { frames: 8, strip: 15 })
+  tab = open_with(flashing(grating))
+  last_strips = List.filled_by(grating.frames, i => 1599 - i * grating.strip)
+  owners = last_strips.map(x => x / grating.strip % grating.frames)
+  for frame in 0..grating.frames {
+    tab.click("Frame {frame + 1}")
+    expect last_strips.map(x => on_paper(tab, x, 1199))
+      == owners.map(owner => if owner == frame { "{Ink.all[owner].color}" } else { "{bar}" })
+    expect (on_paper(tab, 0, 5) == bar) == (frame != 0)
+  }
+
+  tab.click("Overlay off")
+  expect last_strips.map(x => on_paper(tab, x, 1199)) == owners.map(it => "{Ink.all[it].color}")
 }

@@ -60,3 +60,17 @@ test "a vine and a flattened shape are listed, ringed, and mentioned before prin
   tab.click("Print")
   expect tab.texts(css(".caution")) == ["2 shapes are narrower than one repeat, and could vanish."]
 }
+
+test "the flags follow the number of frames, and leave out a frame where the shape is hidden" {
+  var project = project_of([(:red, box(80, 100, 30, 300))])
+  for index in [2, 3] {
+    project.shapes[0].track.change(:set_hidden(index == 2), project.frame(index), :this_frame)
+  }
+
+  tab = open_with(project)
+  expect tab.count(css(".flag")) == 0
+  tab.type("Frames", "8")
+  expect tab.texts(css(".thumbnail:has(.thin)")) == ["1", "2", "3", "4", "7", "8"]
+  expect tab.texts(css(".flag.lost"))
+    == ["Frame 7: 3.0 mm, not printed", "Frame 8: 3.0 mm, not printed"]
+}

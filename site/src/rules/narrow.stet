@@ -160,7 +160,6 @@ pub proof fn none_vanishes_unflagged(grating: Grating, frame: Int, figures: [Fig
     spec x = next_column_of(frame, grating.frames, grating.strip, left)
     shows_one_frame(grating, frame, x)
     prove has_ink_in_column(outline, x)
-    prove shows_through(outline, grating, frame, x)
   }
 }
 

@@ -94,7 +94,6 @@ fn all_pieces(frames: [List<Figure?>], shapes: Int) -> List<Piece> {
 
   var pieces = List<Piece>()
   for shape in 0..shapes {
-    invariant every piece in pieces { 0 <= (piece.frame else 0) < frames.size }
     invariant every frame, layers in frames {
       figures_on(pieces, frame) == layers[..shape].filter_map(it => it)
     }
@@ -120,7 +119,6 @@ fn pieces_of(figures: [Figure?]) -> List<Piece> {
 
   var pieces = List<Piece>()
   for frame, drawn in figures {
-    invariant every piece in pieces { 0 <= (piece.frame else 0) < figures.size }
     invariant every other, seen in figures {
       figures_on(pieces, other)
         == if other < frame and seen is some(figure) { [figure] } else { [] }

@@ -21,28 +21,39 @@ The browser keeps the drawing, and *Save* and *Open* move it as a file. The **?*
 
 ## The rules that it keeps
 
-A *repeat* is one strip from every frame. These are **proved** for every setting: 2 to 8 frames, and strips of 0.2 to 1.5 mm.
+A *repeat* is one strip from every frame. These are **proved** for every drawing and every setting: 2 to 8 frames, and strips of 0.2 to 1.5 mm.
 
-- **Every strip belongs to exactly one frame, in a strictly repeating order.** The strips fill the picture with no gap or overlap, and only the last can be cut short.
-- **The overlay's spacing matches the frame count and strip width.** A slit is one strip wide, and a bar covers the rest of the repeat. Slid to a frame, the overlay shows all of that frame's strips and none of any other's.
-- **A shape narrower than one repeat is flagged on the frames where it could vanish.** Of the outlines on a frame, just those that are narrower than a repeat are flagged. Every other one reaches across some of that frame's strips.
+- **Every strip belongs to exactly one frame, in a strictly repeating order.** The strips fill the picture with no gap or overlap, and only the last can be cut short ([grating.stet](site/src/rules/grating.stet)). On the picture's sheet, each strip has just its own frame's shapes, in their order, and no shape runs past the picture's sides ([sheets.stet](site/src/rules/sheets.stet)).
+- **The overlay's spacing matches the frame count and strip width.** A slit is one strip wide, and a bar covers the rest of the repeat. Slid to a frame, the overlay's sheet shows all of that frame's strips and none of any other's, from the picture's top to its bottom. Both sheets have their crosses and ruler in the same places.
+- **A shape narrower than one repeat is flagged on the frames where it could vanish.** Of the shapes on a frame, just those whose ink on the picture is narrower than a repeat are flagged. Every other one has ink under a slit when the overlay is slid to that frame. A flag has the right width, and says "not printed" just when none of the ink is in the frame's strips ([narrow.stet](site/src/rules/narrow.stet), [coverage.stet](site/src/rules/coverage.stet)).
+- **A new key lands on its own frame,** and the other frames keep the keys that they had ([track.stet](site/src/rules/track.stet)).
 
-The proofs are in [grating.stet](site/src/rules/grating.stet) and [narrow.stet](site/src/rules/narrow.stet), and are about the lists of strips, bars and flags. All that comes before and after those is **only tested**:
+**Where the proofs stop.**
 
-- working out each frame's outlines from the keys;
-- drawing those lists on the screen, and writing them to the SVG and PDF files;
-- a flag's width in millimetres, and its "not printed";
-- the hatching, the print flaws and the sharpness figure;
-- the tools, undo and saving.
+- The first three begin at each frame's outlines, and end at the lists of flags and of what goes on each sheet. They don't reach the screen or the files.
+- Ink is counted in squares of 0.1 mm, and a square has ink if its middle is inside the outline. So a finer hairline may count as none.
+- A shape is judged by itself. One that's covered by others, or is white on white, still counts as ink. The hatching is what marks a sliver that peeps out, or a thin part of a wide shape.
+- They're about calls that finish, and don't show that the page never panics.
+
+These are **only tested**:
+
+- Writing the PDF and SVG files. At all 98 settings, the tests read the whole of each file for one busy drawing, and check every column, bar, cross, colour and caption. They do that for the page's own downloads at the two extreme settings. The readers are the tests' own, and not a press's.
+- Working out each frame's outlines from the keys, and leaving out hidden shapes.
+- Showing the strips, the overlay and the flags on the screen, and the caution before printing.
+- The hatching, which is compared with a place-by-place look at generated boxes.
+- The print flaws, the sharpness figure, the tools, undo and saving.
+
+These are **checked at run time**, and a file that breaks one is refused: the settings are in range, no two shapes share an id, every shape has a key, and its keys all have the same number of points, which is at least three.
 
 Nothing has been tried on real paper. The flaws are a simple model, and the four printers are guesses. The files are in RGB, so a press will have to convert them.
 
 ## What it decides where the brief is silent
 
-- The picture is 160 by 120 mm, and the overlay slides sideways. So only width makes a shape thin.
-- A shape's width runs from its leftmost point to its rightmost, leaving out what's past the picture's sides. A narrow one is flagged even if it happens to lie on a strip, or is behind another shape. It isn't flagged on frames where it's hidden.
-- Hatching goes by the colours that show, in rows 0.4 mm apart. It leaves out thin tips under 4 mm tall, since every curve has those.
-- When the number of frames changes, each key moves to the nearest frame. Changing it back brings them all back, unless a frame that they shared was edited meanwhile.
+- The picture is 160 by 120 mm, and the overlay slides sideways. So a shape can be as short as 0.1 mm, as long as it's wide enough.
+- A shape's width is its longest unbroken stretch of ink across the picture, at whatever height. What's past any of the four edges doesn't count, and if an edge cuts it into pieces with gaps between them, it's as wide as the widest. One that's squashed flat or wholly off the picture is 0.0 mm wide, and "not printed".
+- A narrow shape is flagged even if it happens to lie on a strip, or is behind another shape. It isn't flagged on frames where it's hidden, so hide one that's meant to be off the picture.
+- Hatching goes by the colours that show, in rows 0.4 mm apart. It leaves out thin tips under 4 mm tall, since every curve has those. Thin parts of one colour that are less than a repeat apart count as one. Print's caution counts flagged shapes, and not hatching.
+- When the number of frames changes, each key moves to the nearest frame. Changing it back brings them all back, except on a frame that was edited meanwhile, whose new key replaces them.
 - Between keys a shape turns the short way, so a full spin needs three keys.
 
 ## The code

@@ -23,6 +23,11 @@ test "a wide shape that's nearly covered is a sliver" {
   expect marked([(:red, box(90, 100, 300, 100)), (:black, body)]) == (90, 100, 100, 200)
 }
 
+test "a short sliver is marked, though something wide of its colour stands close by" {
+  (covered, cover) = (box(415, 120, 300, 32), box(425, 50, 400, 200))
+  expect marked([(:red, body), (:red, covered), (:black, cover)]) == (415, 120, 425, 152)
+}
+
 test "a narrow gap is marked, and a thin shape that's covered isn't" {
   expect marked([(:black, body), (:black, box(408, 100, 300, 100))]) == (400, 100, 408, 200)
   expect marked([(:red, box(200, 120, 5, 60)), (:black, body)]) is none

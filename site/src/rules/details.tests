@@ -65,6 +65,25 @@ fn stretches(figures: [Figure], top: Int) -> List<Run> {
   runs + [Run { top, band: Band { left, right: picture_width }, ink: inks[left] }]
 }
 
+// The runs that are in one piece with something wide, even if only by a corner.
+fn held_by_wide(runs: [Run]) -> List<Run> {
+  var held = runs.filter(run => run.band.width() >= 20), done = 0
+  while done < held.size {
+    from = copy held[done]
+    held += runs.filter(run => {
+      run.ink == from.ink
+        and (run.top - from.top).abs() == 4
+        and run.band.left <= from.band.right
+        and from.band.left <= run.band.right
+        and not held.has(run)
+    })
+
+    done += 1
+  }
+
+  held
+}
+
 // The shapes have to be within 13 mm of the picture's left, and 16 mm of its top.
 fn expect_fair_marks(shapes: [(Ink, Pose)]) {
   figures = project_of(shapes).figures(0)
@@ -73,11 +92,10 @@ fn expect_fair_marks(shapes: [(Ink, Pose)]) {
   marks = thin_details(figures, 20)
   expect marks.filter(mark => not thin.has(mark)) == []
 
-  for run in thin {
-    if not runs.any(other => other.ink == run.ink and other.band.width() >= 20) {
-      expect marks.has(run)
-    }
+  held = held_by_wide(runs)
+  expect thin.filter(run => not held.has(run) and not marks.has(run)) == []
 
+  for run in thin {
     upright = List.filled_by(10, row => Run { ..run, top: run.top + 4 * row })
     if upright.all(part => thin.has(part)) {
       expect upright.filter(part => not marks.has(part)) == []
@@ -85,7 +103,7 @@ fn expect_fair_marks(shapes: [(Ink, Pose)]) {
   }
 }
 
-test "only thin stretches are marked, and all are that stand 4 mm tall or alone" (bars: Bars) {
+test "only thin stretches are marked, and all are that stand 4 mm tall or apart" (bars: Bars) {
   expect_fair_marks(
     bars.map(
       bar => (

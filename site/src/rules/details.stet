@@ -12,16 +12,15 @@ const rows_in_a_tip = 10
 // A stretch of one colour along a row.
 pub data Run { top: Int, band: Band, ink: Ink }
 
-// Thin runs that join from row to row, listed from the top down. It's attached if it joins
-// something wide of its colour.
-data Patch { runs: List<Run>, is_attached: Bool = false }
+// Thin runs that join from row to row, listed from the top down.
+data Patch { runs: List<Run> }
 
 fn Patch.rows(self) -> Int { (@runs[@runs.size - 1].top - @runs[0].top) / row_height + 1 }
 
-fn Patch.leads_to(self, run: Run, repeat: Int) -> Bool {
+fn Patch.leads_to(self, run: Run, figures: [Figure], repeat: Int) -> Bool {
   for above in reverse @runs {
     if above.top < run.top - row_height { break }
-    if are_joined(above, run, repeat) { return true }
+    if are_joined(above, run, figures, repeat) { return true }
   }
 
   false
@@ -29,51 +28,76 @@ fn Patch.leads_to(self, run: Run, repeat: Int) -> Bool {
 
 // The runs to mark on a frame, whose strips come once in every `repeat`.
 pub fn thin_details(figures: [Figure], repeat: Int) -> List<Run> {
-  rows = List.filled_by(picture_height / row_height, i => read_row(figures, i * row_height))
+  rows = List.filled_by(picture_height / row_height, i => read_row(figures, middle(i * row_height)))
   var patches = List<Patch>()
-  for i, row in rows {
+  for row in rows {
     for run in row {
-      if run.band.width() >= repeat { continue }
-      is_attached = rows[max(i - 1, 0)..min(i + 2, rows.size)].any(near => {
-        near.any(other => other.band.width() >= repeat and are_joined(run, other, repeat))
-      })
-
-      extend(edit patches, run, is_attached, repeat)
+      if run.band.width() < repeat { extend(edit patches, run, figures, repeat) }
     }
   }
 
-  patches.retain(patch => patch.rows() >= rows_in_a_tip or not patch.is_attached)
+  patches.retain(patch => {
+    patch.rows() >= rows_in_a_tip or not patch.runs.any(run => is_held(run, rows, figures, repeat))
+  })
+
   patches.flat_map(patch => patch.runs)
 }
 
+fn middle(top: Int) -> F64 { F64(top + row_height / 2) }
+
 // A run that joins several patches makes one of them all.
-fn extend(edit patches: List<Patch>, run: Run, is_attached: Bool, repeat: Int) {
-  first = patches.find_where(patch => patch.leads_to(run, repeat))
-  index = first else return patches.push(Patch { runs: [run], is_attached })
+fn extend(edit patches: List<Patch>, run: Run, figures: [Figure], repeat: Int) {
+  first = patches.find_where(patch => patch.leads_to(run, figures, repeat))
+  index = first else return patches.push(Patch { runs: [run] })
   for later in reverse index + 1..patches.size {
-    if not patches[later].leads_to(run, repeat) { continue }
+    if not patches[later].leads_to(run, figures, repeat) { continue }
     other = patches.remove(later)
     patches[index].runs += other.runs
     patches[index].runs.sort_by(it => it.top)
-    if other.is_attached { patches[index].is_attached = true }
   }
 
   patches[index].runs.push(run)
-  if is_attached { patches[index].is_attached = true }
 }
 
-// A slanting edge steps sideways between rows, so the runs needn't quite overlap.
-fn are_joined(a: Run, b: Run, repeat: Int) -> Bool {
-  gap = max(a.band.left, b.band.left) - min(a.band.right, b.band.right)
-  a.ink == b.ink and (a.top - b.top).abs() == row_height and gap < repeat
+// Whether it joins something wide, in the row above or below.
+fn is_held(run: Run, rows: [List<Run>], figures: [Figure], repeat: Int) -> Bool {
+  own = run.top / row_height
+  rows[max(own - 1, 0)..min(own + 2, rows.size)].any(row => {
+    row.any(other => other.band.width() >= repeat and are_joined(run, other, figures, repeat))
+  })
+}
+
+fn are_joined(a: Run, b: Run, figures: [Figure], repeat: Int) -> Bool {
+  a.ink == b.ink
+    and (a.top - b.top).abs() == row_height
+    and gap(a, b).width() < repeat
+    and are_bridged(a, middle(a.top), b, middle(b.top), figures)
+}
+
+// Its width is 0 if the runs just touch, and negative if they overlap.
+fn gap(a: Run, b: Run) -> Band {
+  Band { left: min(a.band.right, b.band.right), right: max(a.band.left, b.band.left) }
+}
+
+// A slanting edge steps sideways between rows, so two runs needn't overlap to be in one piece. Then
+// their colour goes on half way between them, and each look there at least halves the gap.
+fn are_bridged(a: Run, a_level: F64, b: Run, b_level: F64, figures: [Figure]) -> Bool {
+  between = gap(a, b)
+  if between.width() <= 0 { return true }
+  (x, level) = ((between.left + between.right) / 2, (a_level + b_level) / 2.0)
+  bridge = read_row(figures, level).first_where(run => run.band.has(x)) else panic("a row is full")
+  bridge.ink == a.ink
+    and are_bridged(a, a_level, bridge, level, figures)
+    and are_bridged(bridge, level, b, b_level, figures)
 }
 
 data Edge { x: Int, figure: Int, winding: Int }
 
-// The colours that show along a row, from left to right.
-fn read_row(figures: [Figure], top: Int) -> List<Run> {
+// The colours that show along a level line, from left to right.
+fn read_row(figures: [Figure], level: F64) -> List<Run> {
+  top = level.floor().to_int_clamped() / row_height * row_height
   var runs = List<Run>(), windings = List.filled(figures.size, 0)
-  for edge in edges(figures, F64(top + row_height / 2)) {
+  for edge in edges(figures, level) {
     front = windings.find_last_where(winding => winding != 0)
     paint(edit runs, top, edge.x, front.map(index => figures[index].ink) else :paper)
     windings[edge.figure] += edge.winding

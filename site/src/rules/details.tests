@@ -1,6 +1,6 @@
 import ./geometry { vec }
 import ./pose { Pose }
-import ./samples { box, project_of }
+import ./samples { box, polygon, project_of }
 import ./sketch
 
 // The left, top, right and bottom of all that's marked, with a repeat of 20.
@@ -41,6 +41,11 @@ test "a speck is marked however short it is, and so is a corner that pokes into 
 test "the ends of round and square shapes aren't details" {
   circle = Pose.drawn(sketch.oval(vec(500.0, 501.0), vec(560.0, 561.0)), vec(0.0, 0.0))
   expect marked([(:black, circle), (:black, body.changed(:turn(45.0)))]) is none
+}
+
+test "a corner is still a tip when its edges slant so far that its rows don't overlap" {
+  expect marked([(:black, box(300, 500, 600, 100).changed(:turn(F64(each(0..180)))))]) is none
+  expect marked([(:black, polygon([(100, 100), (700, 200), (100, 150)]))]) is none
 }
 
 type Step = Int where 0 <= it <= 11

@@ -2,7 +2,7 @@ import test_tabs { css }
 import ../rules/grating { Grating }
 import ../rules/pdf_reader { read_pdf }
 import ../rules/printout { expect_overlay, expect_picture }
-import ../rules/samples { busy_page }
+import ../rules/samples { box, busy_page, project_of }
 import ../rules/svg_reader { read_svg }
 import ./steps { open_paused, open_with }
 
@@ -48,4 +48,10 @@ test "a shape that could vanish is mentioned before printing" {
   expect tab.texts(css(".caution")) == ["1 shape is narrower than one repeat, and could vanish."]
   for button in ["Close", "Loose feather", "Delete", "Print"] { tab.click(button) }
   expect tab.count(css(".caution")) == 0
+}
+
+test "a wide shape that's covered but for a sliver is mentioned before printing" {
+  tab = open_with(project_of([(:red, box(90, 100, 300, 100)), (:black, box(100, 50, 400, 200))]))
+  tab.click("Print")
+  expect tab.texts(css(".caution")) == ["4 frames have hatched details, which could vanish."]
 }

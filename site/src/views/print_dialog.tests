@@ -4,6 +4,7 @@ import ../rules/pdf_reader { read_pdf }
 import ../rules/printout { expect_overlay, expect_picture }
 import ../rules/samples { box, busy_page, project_of }
 import ../rules/svg_reader { read_svg }
+import ../rules/track { Frame }
 import ./steps { open_paused, open_with }
 
 with test_tabs
@@ -54,4 +55,26 @@ test "a wide shape that's covered but for a sliver is mentioned before printing"
   tab = open_with(project_of([(:red, box(90, 100, 300, 100)), (:black, box(100, 50, 400, 200))]))
   tab.click("Print")
   expect tab.texts(css(".caution")) == ["4 frames have hatched details, which could vanish."]
+}
+
+test "Print has a caution just when the editor warns of something, on any frame" {
+  (is_narrow, is_sliver) = (each(false, true), each(false, true))
+  var project = project_of([
+    (:red, box(200, 100, if is_narrow { 10 } else { 100 }, 100)),
+    (:green, box(if is_sliver { 90 } else { 50 }, 100, 300, 100)),
+    (:black, box(100, 50, 400, 200)),
+  ])
+
+  // They show on the last frame alone, which isn't the one that's open.
+  for edit shape in project.shapes {
+    for index in 0..4 {
+      shape.track.change(:set_hidden(index < 3), Frame { index, count: 4 }, :this_frame)
+    }
+  }
+
+  tab = open_with(project)
+  warnings = tab.count(css("#warnings li"))
+  expect warnings == [is_narrow, is_sliver].count(it => it)
+  tab.click("Print")
+  expect tab.count(css(".caution")) == warnings
 }

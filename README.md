@@ -52,7 +52,7 @@ Nothing has been tried on real paper. The flaws are a simple model, and the four
 - The picture is 160 by 120 mm, and the overlay slides sideways. So a shape can be as short as 0.1 mm, as long as it's wide enough.
 - A shape's width is its longest unbroken stretch of ink across the picture, at whatever height. What's past any of the four edges doesn't count, and if an edge cuts it into pieces with gaps between them, it's as wide as the widest. One that's squashed flat or wholly off the picture is 0.0 mm wide, and "not printed".
 - A narrow shape is flagged even if it happens to lie on a strip, or is behind another shape. It isn't flagged on frames where it's hidden, so hide one that's meant to be off the picture.
-- Hatching goes by the colours that show, in rows 0.4 mm apart. It leaves out thin tips under 4 mm tall, since every curve has those. A thin part that stands apart is hatched however short it is, as long as a row crosses it. Print's caution counts flagged shapes, and not hatching.
+- Hatching goes by the colours that show, in rows 0.4 mm apart. It leaves out thin tips under 4 mm tall, since every curve has those. A thin part that stands apart is hatched however short it is, as long as a row crosses it. Print cautions of both flags and hatching, and still lets her print.
 - When the number of frames changes, each key moves to the nearest frame. Changing it back brings them all back, except on a frame that was edited meanwhile, whose new key replaces them.
 - Between keys a shape turns the short way, so a full spin needs three keys.
 

@@ -10,7 +10,6 @@ import ../state/editor
 pub view PrintDialog(on.close) {
   live picture = sheets.picture(editor.settled)
   live overlay = sheets.overlay(editor.settled.grating)
-  live narrow = editor.settled.shapes.count(it => checks.flags.any(flag => flag.shape == it.id))
 
   fn download_pdf() {
     name = "{editor.settled.file_name()}.pdf"
@@ -19,12 +18,7 @@ pub view PrintDialog(on.close) {
 
   <dialog.Dialog class="print" aria-label="Print" on.close={on.close()}>
     <h2>"Two sheets make the page move"</h2>
-    if @narrow > 0 {
-      <p class="caution">
-        <Icon name={icons.triangle_alert} class="thin"/>
-        "{@narrow.with_noun("shape is", "shapes are")} narrower than one repeat, and could vanish."
-      </p>
-    }
+    <Cautions/>
     <div class="pair">
       <SheetCard kind="picture" material="On white paper" sheet={@picture}/>
       <SheetCard kind="overlay" material="On clear film" sheet={@overlay}/>
@@ -43,6 +37,26 @@ pub view PrintDialog(on.close) {
       </button>
     </footer>
   </dialog.Dialog>
+}
+
+view Cautions() {
+  live narrow = editor.settled.shapes.count(it => checks.flags.any(flag => flag.shape == it.id))
+  live hatched = checks.are_marked.count(is_marked => is_marked)
+
+  if @narrow > 0 {
+    <Caution>
+      "{@narrow.with_noun("shape is", "shapes are")} narrower than one repeat, and could vanish."
+    </Caution>
+  }
+  if @hatched > 0 {
+    <Caution>
+      "{@hatched.with_noun("frame has", "frames have")} hatched details, which could vanish."
+    </Caution>
+  }
+}
+
+view Caution(children: view()) {
+  <p class="caution"><Icon name={icons.triangle_alert} class="thin"/>children()</p>
 }
 
 view SheetCard(kind: Str, material: Str, sheet: Sheet) {

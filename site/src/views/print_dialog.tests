@@ -46,9 +46,12 @@ test "the downloads hold the whole drawing, whatever the preview is showing" {
 test "a shape that could vanish is mentioned before printing" {
   tab = open_paused()
   tab.click("Print")
-  expect tab.texts(css(".caution")) == ["1 shape is narrower than one repeat, and could vanish."]
+  expect tab.texts(css(".caution")) == [
+    "1 shape is narrower than one repeat, and could vanish.",
+    "4 frames have hatched details, which could vanish.",
+  ]
   for button in ["Close", "Loose feather", "Delete", "Print"] { tab.click(button) }
-  expect tab.count(css(".caution")) == 0
+  expect tab.texts(css(".caution")) == ["3 frames have hatched details, which could vanish."]
 }
 
 test "a wide shape that's covered but for a sliver is mentioned before printing" {

@@ -58,7 +58,10 @@ test "a vine and a flattened shape are listed, ringed, and mentioned before prin
   ]
   expect tab.texts(css(".ring-label")) == ["Too thin: 0.0 mm", "Too thin: 1.0 mm"]
   tab.click("Print")
-  expect tab.texts(css(".caution")) == ["2 shapes are narrower than one repeat, and could vanish."]
+  expect tab.texts(css(".caution")) == [
+    "2 shapes are narrower than one repeat, and could vanish.",
+    "4 frames have hatched details, which could vanish.",
+  ]
 }
 
 test "the flags follow the number of frames, and leave out a frame where the shape is hidden" {

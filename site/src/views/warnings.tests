@@ -77,3 +77,9 @@ test "the flags follow the number of frames, and leave out a frame where the sha
   expect tab.texts(css(".flag.lost"))
     == ["Frame 7: 3.0 mm, not printed", "Frame 8: 3.0 mm, not printed"]
 }
+
+test "a vine's ring goes round the vine, and not the branch that's off the picture" {
+  tab = open_with(project_of([(:green, vine())]))
+  expect ["x", "y", "width", "height"].map(name => tab.attribute(css(".ring"), name) else "")
+    == ["483", "-22", "54", "644"]
+}

@@ -1,7 +1,7 @@
 // An outline is a shape as it's printed: a polygon whose corners are on the strips' own grid. The
 // screen, the warnings and the files all go by the same outlines.
 import json { Json }
-import ./geometry { Vec }
+import ./geometry { Bounds, Vec, vec }
 
 // Ten metres is far enough off the page that nobody could miss what's beyond it.
 const farthest = 100_000
@@ -83,6 +83,11 @@ pub fn Outline.crossings(self, y: F64) -> List<Crossing> {
 // This is the nonzero rule, by which SVG, PDF and a canvas all fill a path.
 pub fn Outline.contains(self, place: Vec) -> Bool {
   @crossings(place.y).sum(it => if it.x <= place.x { it.winding } else { 0 }) != 0
+}
+
+// The box round the part that's on the picture, or round all of an outline that misses it.
+pub fn Outline.bounds_in_sight(self) -> Bounds {
+  Bounds.around(@points.map(point => vec(F64(point.x), F64(point.y))))
 }
 
 // The outline as SVG path data.

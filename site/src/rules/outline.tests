@@ -25,3 +25,21 @@ test "the middle of a star that crosses itself is inside it" {
   tips = List.filled_by(5, i => turned(vec(100.0, 0.0), 144.0 * F64(i)))
   expect polygon(tips.map(tip => (tip.x, tip.y))).contains(vec(1.0, 1.0))
 }
+
+// In steps of 20 mm, from off one edge of the picture to off the other.
+type Step = Int where -3 <= it <= 11
+type Corners = List<(Step, Step)> where 3 <= it.size <= 7
+
+test "the box in sight holds all of the ink on the picture, and stays on it" (corners: Corners) {
+  outline = Outline { points: corners.map(((x, y)) => Point { x: 200 * x, y: 200 * y }) }
+  bounds = outline.bounds_in_sight()
+  for x in 7..1600 by 53 {
+    for y in 3..1200 by 59 {
+      place = vec(F64(x), F64(y)) + vec(0.3, 0.1)
+      if not outline.contains(place) { continue }
+      expect place.max(bounds.low).min(bounds.high) == place
+      expect bounds.low.x > -0.001 and bounds.low.y > -0.001
+      expect bounds.high.x < 1600.001 and bounds.high.y < 1200.001
+    }
+  }
+}

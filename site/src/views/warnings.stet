@@ -1,7 +1,7 @@
 // Tells the illustrator what's too thin, in a list and on the drawing itself.
 import icons { Icon }
 import ../rules/details { row_height }
-import ../rules/geometry { Bounds, picture_size, vec }
+import ../rules/geometry { picture_size, vec }
 import ../rules/grating { millimetres }
 import ../rules/narrow { Flag }
 import ../rules/project { Figure, Shape }
@@ -94,7 +94,7 @@ pub view ThinMarks() {
 }
 
 view Ring(figure: Figure, flag: Flag) {
-  bounds = Bounds.around(figure.outline.points.map(point => vec(F64(point.x), F64(point.y))))
+  bounds = figure.outline.bounds_in_sight()
   low = bounds.low - 22.0
   size = bounds.size() + 44.0
 

@@ -98,3 +98,10 @@ test "a key moves to the nearest frame of any other loop, or the later of two" {
     }
   }
 }
+
+test "a key that a shorter loop doesn't show comes back, though its frame was edited meanwhile" {
+  var track = shuttle()
+  track.change(:move(vec(7.0, 0.0)), of_six(4), :this_frame)
+  track.change(:move(vec(5.0, 0.0)), Frame { index: 1, count: 2 }, :this_frame)
+  expect places(track)[3..5] == [505.0, 407.0]
+}

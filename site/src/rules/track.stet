@@ -76,6 +76,12 @@ pub fn Track.set_key(edit self, frame: Frame, pose: Pose) {
       or @keys.any(it => identical(it, key)) == (old @keys).any(it => identical(it, key))
   }
 
+  // Every key keeps its time, and no pose is lost but the one that the frame was showing.
+  claim every key in old @keys {
+    @keys.any(it => it.tick == key.tick)
+      and (@keys.any(it => identical(it, key)) or identical(old @key_on(frame), some(key.pose)))
+  }
+
   @keys = @keys_off(frame) + [key_at(frame, pose)]
 }
 

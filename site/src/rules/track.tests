@@ -105,3 +105,18 @@ test "a key that a shorter loop doesn't show comes back, though its frame was ed
   track.change(:move(vec(5.0, 0.0)), Frame { index: 1, count: 2 }, :this_frame)
   expect places(track)[3..5] == [505.0, 407.0]
 }
+
+test "an edit in a loop of any other length changes at most one of the poses that she made" {
+  made: FrameCount = each(2..=8)
+  count: FrameCount = each(2..=8)
+  var track = Track(Frame { index: 0, count: made }, box(0, 0, 2, 2))
+  for index in 1..made {
+    track.set_key(Frame { index, count: made }, box(100 * index, 0, 2, 2))
+  }
+
+  before = places(track, count: made)
+  track.change(:move(vec(5.0, 0.0)), Frame { index: each(0..count), count }, :this_frame)
+  after = places(track, count: made)
+  moves = List.filled_by(made, i => after[i] - before[i]).filter(by => by != 0.0)
+  expect moves.is_empty() or moves == [5.0]
+}

@@ -26,7 +26,7 @@ A *repeat* is one strip from every frame. These are **proved** for every drawing
 - **Every strip belongs to exactly one frame, in a strictly repeating order.** The strips fill the picture with no gap or overlap, and only the last can be cut short ([grating.stet](site/src/rules/grating.stet)). On the picture's sheet, each strip has just its own frame's shapes, in their order, and no shape runs past the picture's sides ([sheets.stet](site/src/rules/sheets.stet)).
 - **The overlay's spacing matches the frame count and strip width.** A slit is one strip wide, and a bar covers the rest of the repeat. Slid to a frame, the overlay's sheet shows all of that frame's strips and none of any other's, from the picture's top to its bottom. Both sheets have their crosses and ruler in the same places.
 - **A shape narrower than one repeat is flagged on the frames where it could vanish.** Of the shapes on a frame, just those whose ink on the picture is narrower than a repeat are flagged. Every other one has ink under a slit when the overlay is slid to that frame. A flag has the right width, and says "not printed" just when none of the ink is in the frame's strips ([narrow.stet](site/src/rules/narrow.stet), [coverage.stet](site/src/rules/coverage.stet)).
-- **A new key lands on its own frame,** and the other frames keep the keys that they had ([track.stet](site/src/rules/track.stet)).
+- **A new key lands on its own frame, and replaces only the pose that was showing there.** Every other key is kept, even one that a shorter loop doesn't show ([track.stet](site/src/rules/track.stet)).
 
 **Where the proofs stop.**
 
@@ -53,7 +53,7 @@ Nothing has been tried on real paper. The flaws are a simple model, and the four
 - A shape's width is its longest unbroken stretch of ink across the picture, at whatever height. What's past any of the four edges doesn't count, and if an edge cuts it into pieces with gaps between them, it's as wide as the widest. One that's squashed flat or wholly off the picture is 0.0 mm wide, and "not printed".
 - A narrow shape is flagged even if it happens to lie on a strip, or is behind another shape. It isn't flagged on frames where it's hidden, so hide one that's meant to be off the picture.
 - Hatching goes by the colours that show, in rows 0.4 mm apart. It leaves out thin tips under 4 mm tall, since every curve has those. A thin part that stands apart is hatched however short it is, as long as a row crosses it. Print cautions of both flags and hatching, and still lets her print.
-- When the number of frames changes, each key moves to the nearest frame. Changing it back brings them all back, except on a frame that was edited meanwhile, whose new key replaces them.
+- When the number of frames changes, each key moves to the nearest frame. If several fall on one frame, the nearest shows, and an edit changes just that one. So changing the number back brings them all back, unless *Remove this key* was used on their frame, which removes them all.
 - Between keys a shape turns the short way, so a full spin needs three keys.
 
 ## The code

@@ -40,10 +40,14 @@ fn key_at(frame: Frame, pose: Pose) -> Key {
 
 pub fn Track.new(frame: Frame, pose: Pose) -> Track { Track { keys: [key_at(frame, pose)] } }
 
-pub fn Track.key_on(self, frame: Frame) -> Pose? {
-  here = @keys.filter(key => key.frame(frame.count) == frame.index)
-  nearest = try here.min_by(key => key.distance_from_frame(frame.count))
-  nearest.pose
+pub fn Track.key_on(self, frame: Frame) -> Pose? { @keys[try @shown_on(frame)].pose }
+
+// Of the keys that fall on a frame, the nearest is shown, or the older of two.
+fn Track.shown_on(self, frame: Frame) -> Int? {
+  List
+    .filled_by(@keys.size, i => i)
+    .filter(i => @keys[i].frame(frame.count) == frame.index)
+    .min_by(i => @keys[i].distance_from_frame(frame.count))
 }
 
 pub fn Track.has_key(self, frame: Frame) -> Bool {
@@ -82,7 +86,10 @@ pub fn Track.set_key(edit self, frame: Frame, pose: Pose) {
       and (@keys.any(it => identical(it, key)) or identical(old @key_on(frame), some(key.pose)))
   }
 
-  @keys = @keys_off(frame) + [key_at(frame, pose)]
+  match @shown_on(frame) {
+    some(shown) => @keys[shown].pose = pose
+    none => @keys.push(key_at(frame, pose))
+  }
 }
 
 pub fn Track.has_key_besides(self, frame: Frame) -> Bool {

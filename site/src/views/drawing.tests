@@ -49,3 +49,13 @@ test "a polygon that's left open goes when the tool is put down" {
   tab.click("Oval tool")
   expect tab.count(css("#stage .handle")) == 0 and on_stage(tab).is_empty()
 }
+
+test "Undo takes back a polygon's last corner, and not the shape that was drawn before it" {
+  tab = open_with_tool("Box tool")
+  stroke(tab, [(800, 300), (900, 500)])
+  tab.click("Polygon tool")
+  for place in [(100, 100), (500, 100), (700, 700)] { stroke(tab, [place]) }
+  tab.press("ctrl+z")
+  for place in [(300, 400), (100, 100)] { stroke(tab, [place]) }
+  expect on_stage(tab) == ["M800 300L900 300L900 500L800 500Z", "M100 100L500 100L300 400Z"]
+}

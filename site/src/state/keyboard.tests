@@ -1,5 +1,6 @@
-import test_tabs { BrowserTab }
+import test_tabs { BrowserTab, css }
 import ../rules/samples { box, project_of }
+import ./tools { Tool }
 import ../views/steps { hold, on_stage, open_with, point, stroke }
 
 with test_tabs
@@ -37,4 +38,17 @@ test "Backspace deletes a shape, but not from its name or from behind a dialog" 
   expect on_stage(tab) == [at_rest]
   tab.press("backspace")
   expect on_stage(tab).is_empty()
+}
+
+test "with any tool, Undo takes back what's unfinished before any finished step" {
+  tab = open_box()
+  stroke(tab, [(300, 300), (400, 300)])
+  finished = on_stage(tab)
+  tab.click("{Tool.all[each(0..Tool.all.size)].label} tool")
+  hold(tab, [(400, 250), (900, 250), (900, 700)])
+  tab.press("ctrl+z")
+  tab.pointer_up()
+  expect on_stage(tab) == finished and tab.attribute(css("polyline"), "points") == ""
+  tab.press("ctrl+z")
+  expect on_stage(tab) == [at_rest]
 }

@@ -7,6 +7,7 @@ import ./pointer
 import ./posing
 import ./selection
 import ./tools { Tool }
+import ./undoing
 
 pub type Action =
   | pick(Tool)
@@ -54,7 +55,7 @@ pub fn press(event: KeyEvent) {
     } else {
       posing.remove_picked_node()
     }
-    :undo => editor.step_back()
+    :undo => undoing.undo()
     :redo => editor.step_forward()
     :cancel => cancel()
   }

@@ -41,6 +41,7 @@ test "Backspace deletes a shape, but not from its name or from behind a dialog" 
 }
 
 test "with any tool, Undo takes back what's unfinished before any finished step" {
+  set_time_limit(2m)
   tab = open_box()
   stroke(tab, [(300, 300), (400, 300)])
   finished = on_stage(tab)

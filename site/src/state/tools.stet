@@ -69,3 +69,5 @@ pub fn add_corner(place: Vec, within: F64) {
     @corners.push(place)
   }
 }
+
+pub fn remove_corner() { _ = @corners.pop() }

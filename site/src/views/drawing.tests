@@ -46,6 +46,8 @@ test "a polygon that's left open goes when the tool is put down" {
   tab = open_with_tool("Polygon tool")
   for place in [(100, 100), (500, 100)] { stroke(tab, [place]) }
   expect tab.count(css("#stage .handle")) == 2
+  tab.click("Undo")
+  expect tab.count(css("#stage .handle")) == 1
   tab.click("Oval tool")
   expect tab.count(css("#stage .handle")) == 0 and on_stage(tab).is_empty()
 }

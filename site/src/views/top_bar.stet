@@ -5,6 +5,7 @@ import ../rules/hornbill { hornbill }
 import ../rules/project { Project }
 import ../state/editor
 import ../state/project_files
+import ../state/undoing
 import ./controls { IconButton }
 import ./help { Help }
 import ./print_dialog { PrintDialog }
@@ -28,8 +29,8 @@ pub view TopBar() {
       <IconButton
         icon={icons.undo_2}
         label="Undo"
-        disabled={not editor.can_undo}
-        on.click={editor.step_back()}
+        disabled={not undoing.can_undo}
+        on.click={undoing.undo()}
       />
       <IconButton
         icon={icons.redo_2}

@@ -11,5 +11,10 @@ test "a traced triangle keeps its corners" {
   expect freehand(trail) == polygon(corners)
 }
 
+test "a slim feather that's drawn down one side and up the other is kept" {
+  corners = [vec(300.0, 300.0), vec(312.0, 700.0), vec(325.0, 300.0)]
+  expect freehand(corners).map(node => node.at) == corners
+}
+
 expect pose_of(freehand([vec(1.0, 1.0)])) is none
 expect pose_of(box(vec(0.0, 5.0), vec(90.0, 5.0))) is none

@@ -23,15 +23,28 @@ const shake = 7.0
 // A smooth shape with few enough nodes to reshape by hand. Sharp turns stay sharp.
 pub fn freehand(trail: [Vec]) -> List<Node> {
   var places = simplified(trail)
-  if places.size > 1 and (places[0] - places[places.size - 1]).length() < 4.0 * shake {
-    _ = places.pop()
-  }
+  if places.size > 1 and ends_at_its_start(places) { _ = places.pop() }
 
   List.filled_by(places.size, i => {
     arriving = places[i] - places[(i - 1).floor_mod(places.size)]
     leaving = places[(i + 1) % places.size] - places[i]
     Node { at: places[i], is_corner: angle_between(arriving, leaving).abs() > 75.0 }
   })
+}
+
+// A hand seldom meets its own line exactly. But a slim shape's ends are close together too, and
+// there the last place holds much of the shape.
+fn ends_at_its_start(places: [Vec]) -> Bool {
+  last = places.size - 1
+  miss = (places[0] - places[last]).length()
+  held = area([places[last - 1], places[last], places[0]])
+  miss < shake or (miss < 4.0 * shake and held < area(places) / 5.0)
+}
+
+fn area(corners: [Vec]) -> F64 {
+  var twice = 0.0
+  for i, corner in corners { twice += corner.cross(corners[(i + 1) % corners.size]) }
+  twice.abs() / 2.0
 }
 
 // Keeps a point only when the trail since the last one is no longer straight.

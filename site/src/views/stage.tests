@@ -107,6 +107,22 @@ test "undoing a new point takes its buttons away" {
   expect not tab.is_visible("Make sharp") and on_stage(tab) == [at_rest]
 }
 
+test "a point that's pulled out of an edge goes again if the drag is called off" {
+  tab = open_to_reshape()
+  hold(tab, [(400, 200), (400, 100)])
+  tab.press("escape")
+  tab.pointer_up()
+  expect on_stage(tab) == [at_rest] and tab.is_disabled("Undo")
+}
+
+test "undoing a new point doesn't leave one of the old corners picked in its place" {
+  tab = open_to_reshape()
+  stroke(tab, [(400, 200)])
+  expect tab.is_visible("Remove point")
+  tab.click("Undo")
+  expect not tab.is_visible("Remove point")
+}
+
 test "a shape turns about wherever its pivot was put" {
   tab = open_to_reshape()
   stroke(tab, [(400, 300), (400, 400)])

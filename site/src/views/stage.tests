@@ -130,3 +130,27 @@ test "a shape turns about wherever its pivot was put" {
   stroke(tab, [(400, 110), (400, 900)])
   expect on_stage(tab) == ["M600 600L200 600L200 400L600 400Z"]
 }
+
+test "with any handle, a drag is one step to undo, and one that's called off is none" {
+  set_time_limit(2m)
+  (tool, x, y) = each(
+    ("Move tool", 400, 300),
+    ("Move tool", 630, 430),
+    ("Move tool", 400, 110),
+    ("Reshape tool", 400, 300),
+    ("Reshape tool", 600, 200),
+    ("Reshape tool", 600, 300),
+  )
+  tab = open_box()
+  for button in ["Box", tool] { tab.click(button) }
+  saved = tab.stored(:unsent, "project")
+  hold(tab, [(x, y), (900, 700)])
+  expect tab.stored(:unsent, "project") == saved
+  tab.press("escape")
+  tab.pointer_up()
+  expect on_stage(tab) == [at_rest] and tab.is_disabled("Undo")
+
+  stroke(tab, [(x, y), (900, 700)])
+  tab.click("Undo")
+  expect tab.stored(:unsent, "project") == saved and tab.is_disabled("Undo")
+}

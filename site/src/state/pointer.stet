@@ -54,7 +54,7 @@ pub fn move(event: PointerEvent) {
   trail = before.trail + [to]
   @latest = Drag { ..before, trail }
   match before.hold {
-    some(hold) => posing.try_out(hold.grip.dragged(hold.pose, from, to))
+    some(hold) => posing.try_out(hold, from, to)
     none => tools.try_out(trail)
   }
 }

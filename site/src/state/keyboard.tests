@@ -53,3 +53,14 @@ test "with any tool, Undo takes back what's unfinished before any finished step"
   tab.press("ctrl+z")
   expect on_stage(tab) == [at_rest]
 }
+
+test "Delete that's held a moment too long removes a point, and not the whole shape" {
+  key = each("delete", "backspace")
+  tab = open_box()
+  for button in ["Box", "Reshape tool"] { tab.click(button) }
+  stroke(tab, [(200, 400)])
+  tab.key_down(key)
+  tab.key_repeat(key)
+  tab.key_up(key)
+  expect on_stage(tab) == ["M200 200L600 200L600 400Z"]
+}

@@ -64,3 +64,23 @@ test "Delete that's held a moment too long removes a point, and not the whole sh
   tab.key_up(key)
   expect on_stage(tab) == ["M200 200L600 200L600 400Z"]
 }
+
+test "a key that's held acts once, unless it steps, turns, undoes or redoes" {
+  set_time_limit(2m)
+  tab = open_box()
+  for command in commands {
+    if command.id is :step(_) | :turn(_) | :undo | :redo { continue }
+    if tab.is_visible("Pause") { tab.click("Pause") }
+    for button in ["Reshape tool", "Box", "Duplicate", "Box 2"] { tab.click(button) }
+    tab.key_down(command.keys)
+    once = tab.screen()
+    tab.key_repeat(command.keys)
+    tab.key_up(command.keys)
+    expect (command.label, tab.screen()) == (command.label, once)
+  }
+
+  tab.click("Frame 1")
+  tab.key_down(".")
+  tab.key_repeat(".")
+  expect tab.attribute("Frame 3", "aria-pressed") == "true"
+}

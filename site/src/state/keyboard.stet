@@ -44,6 +44,7 @@ var listener = shortcuts.Listener()
 
 pub fn press(event: KeyEvent) {
   command = @listener.press(event, commands) else return
+  if event.repeat and command is not :step(_) | :turn(_) | :undo | :redo { return }
   match command {
     :pick(tool) => tools.pick(tool)
     :step(frames) => playback.go_to_frame(editor.frame + frames)

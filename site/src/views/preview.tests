@@ -2,7 +2,7 @@ import test_tabs { BrowserTab, css, open_tab, wait }
 import ../rules/grating { Grating }
 import ../rules/ink { Ink }
 import ../rules/project { Project }
-import ../rules/samples { box }
+import ../rules/samples { box, project_of }
 import ../rules/track { Track }
 import ./steps { on_paper, open_paused, open_with }
 
@@ -84,4 +84,17 @@ test "the strips and the overlay are still in step at the picture's far corner" 
 
   tab.click("Overlay off")
   expect last_strips.map(x => on_paper(tab, x, 1199)) == owners.map(it => "{Ink.all[it].color}")
+}
+
+// How light a stretch of the preview is, from 0 to 1, going by the middles of the screen's pixels.
+fn lightness(tab: BrowserTab, left: Int, pixels: Int) -> F64 {
+  levels =
+    List.filled_by(pixels, i => tab.color_at(css("#printed-page"), F64(left + i) + 0.5, 9.5).r)
+  F64(levels.sum(level => Int(level))) / F64(255 * pixels)
+}
+
+test "on a small laptop, a blank page under a fine overlay has no dark bands" {
+  tab = open_with(Project { ..project_of([]), grating: Grating { frames: 3, strip: 2 } })
+  tab.resize(1280, 720)
+  for left in 0..60 by 12 { expect lightness(tab, left, 12).is_near(1.0 / 3.0, 0.03) }
 }

@@ -98,3 +98,21 @@ test "on a small laptop, a blank page under a fine overlay has no dark bands" {
   tab.resize(1280, 720)
   for left in 0..60 by 12 { expect lightness(tab, left, 12).is_near(1.0 / 3.0, 0.03) }
 }
+
+test "in any window, every part of the preview lets through a slit's share of the light" {
+  set_time_limit(3m)
+  (width, height) = each((1280, 720), (1440, 1000), (446, 2000), (366, 2000))
+  tab = open_with(project_of([]))
+  tab.resize(width, height)
+  across = tab.bounding_box(css("#printed-page")).width
+  for (frames, strip) in [(2, 2), (5, 2), (3, 4)] {
+    tab.type("Frames", "{frames}")
+    tab.type("Strip width", "{strip}")
+
+    // Each stretch is 6 mm, which is a whole number of each of these repeats.
+    pixels = (60.0 * across / 1600.0).round().to_int_clamped()
+    for left in [0, pixels, 5 * pixels] {
+      expect lightness(tab, left, pixels).is_near(1.0 / F64(frames), 0.03)
+    }
+  }
+}

@@ -66,21 +66,32 @@ pub fn Press.lay_overlay(self, grating: Grating, position: F64, expected: Flaws)
 
 pub fn Press.show(self, screen: HTMLCanvasElement, grating: Grating, expected: Flaws, look: Look) {
   pen = screen.get_context("2d") else return
+  pixel = F64(picture_width) / F64(screen.width)
+  pen.reset()
+  pen.scale(1.0 / pixel, F64(screen.height) / F64(picture_height))
   match look {
-    :lifted => pen.draw_image(@print, 0, 0)
-    :covered => pen.draw_image(@covered, -overhang, 0)
+    :lifted => shrink(pen, @print, 0, pixel)
+    :covered => shrink(pen, @covered, -overhang, pixel)
     :blended => @blend(pen, grating.frames, F64(grating.strip) * expected.scale())
+  }
+}
+
+// A browser shrinks a picture by looking at one spot for each pixel, and where those spots keep
+// missing the slits it shows dark bands. This takes the average of spots all across the pixel.
+fn shrink(pen: CanvasRenderingContext2D, sheet: OffscreenCanvas, left: Int, pixel: F64) {
+  spots = pixel.ceil().to_int_clamped()
+  for spot in 0..spots {
+    pen.global_alpha = 1.0 / F64(spot + 1)
+    pen.draw_image(sheet, F64(left) + pixel * ((F64(spot) + 0.5) / F64(spots) - 0.5), 0)
   }
 }
 
 // Spreads the light from each slit over the whole repeat round it.
 fn Press.blend(self, pen: CanvasRenderingContext2D, frames: Int, slit: F64) {
-  pen.save()
   pen.fill_rect(0, 0, picture_width, picture_height)
   pen.global_composite_operation = :lighter
   first = -F64(overhang) - (F64(frames - 1) * slit / 2.0).floor()
   for i in 0..frames { pen.draw_image(@covered, first + F64(i) * slit, 0) }
-  pen.restore()
 }
 
 fn blank(canvas: OffscreenCanvas, color: Str) -> OffscreenCanvasRenderingContext2D? {

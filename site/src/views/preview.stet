@@ -35,6 +35,24 @@ pub view Preview() {
 view PrintedPage(look: Look) {
   var press = Press()
   var prints = 0
+  var zoom = zoomable.Zoom.new()
+  var shown_width = F64(picture_width)
+  var density = window.device_pixel_ratio
+
+  // The canvas has no more pixels than the screen gives it, so the browser has none to skip.
+  live width = (@shown_width * @density * @zoom.scale).round().to_int_clamped(4, picture_width)
+
+  fn follow_width(canvas: HTMLElement) {
+    ResizeObserver(_ => @shown_width = F64(canvas.client_width)).observe(canvas)
+  }
+
+  // It changes when the browser is zoomed, or its window is moved to another screen.
+  task follow_density {
+    loop {
+      _ = await window.match_media("(resolution: {@density}dppx)").next_change()
+      @density = window.device_pixel_ratio
+    }
+  }
 
   task print {
     restart on editor.settled.grating, editor.settled_drawings, printer.expected
@@ -45,7 +63,7 @@ view PrintedPage(look: Look) {
   }
 
   task show {
-    restart on @prints, playback.position, look
+    restart on @prints, playback.position, look, @width
 
     await next_draw()
     screen = document.element("canvas#printed-page")
@@ -54,13 +72,14 @@ view PrintedPage(look: Look) {
   }
 
   <div class="paper">
-    <Zoomable label="The printed page">
+    <Zoomable label="The printed page" zoom={edit @zoom}>
       <canvas
         id="printed-page"
-        width={picture_width}
-        height={picture_height}
+        width={@width}
+        height={@width * picture_height / picture_width}
         role="img"
         aria-label={look.hint}
+        on.mount={follow_width(element)}
       ></canvas>
     </Zoomable>
   </div>

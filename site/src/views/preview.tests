@@ -116,3 +116,10 @@ test "in any window, every part of the preview lets through a slit's share of th
     }
   }
 }
+
+test "zooming in brings back a pixel for each tenth of a millimetre" {
+  tab = open_paused()
+  expect tab.attribute(css("#printed-page"), "width") != "1600"
+  for _ in 0..2 { tab.click("Zoom in") }
+  expect tab.attribute(css("#printed-page"), "width") == "1600"
+}

@@ -19,8 +19,10 @@ pub fn open_with(project: Project) -> BrowserTab {
   tab
 }
 
-// The colour of the preview at a place on the picture, such as "#ffffff".
+// The colour of the preview at a place on the picture, such as "#ffffff". It's looked at on a
+// screen that's fine enough to have a pixel for each tenth of a millimetre.
 pub fn on_paper(tab: BrowserTab, x: Int, y: Int) -> Text {
+  tab.resize(1280, 800, pixel_ratio: 3.0)
   canvas = css("#printed-page")
   scale = tab.bounding_box(canvas).width / 1600.0
   color = tab.color_at(canvas, (F64(x) + 0.5) * scale, (F64(y) + 0.5) * scale)

@@ -84,3 +84,13 @@ test "a key that's held acts once, unless it steps, turns, undoes or redoes" {
   tab.key_repeat(".")
   expect tab.attribute("Frame 3", "aria-pressed") == "true"
 }
+
+test "a shape is drawn and widened with the keyboard alone" {
+  tab = open_with(project_of([]))
+  for key in ["b", "n"] { tab.press(key) }
+  expect on_stage(tab) == ["M650 450L950 450L950 750L650 750Z"]
+  for key in ["h", "h", "h", "h", "shift+right"] { tab.press(key) }
+  expect on_stage(tab) == ["M650 450L1000 450L1000 750L650 750Z"]
+  for key in ["escape", "left"] { tab.press(key) }
+  expect on_stage(tab) == ["M645 450L995 450L995 750L645 750Z"]
+}

@@ -1,4 +1,5 @@
 import test_tabs { BrowserTab, css }
+import ../rules/handles
 import ../rules/samples { box, project_of }
 import ./tools { Tool }
 import ../views/steps { hold, on_stage, open_with, point, stroke }
@@ -93,4 +94,43 @@ test "a shape is drawn and widened with the keyboard alone" {
   expect on_stage(tab) == ["M650 450L1000 450L1000 750L650 750Z"]
   for key in ["escape", "left"] { tab.press(key) }
   expect on_stage(tab) == ["M645 450L995 450L995 750L645 750Z"]
+}
+
+test "every tool that draws can make a shape from the keyboard" {
+  tab = open_with(project_of([]))
+  for command in commands {
+    if command.id is :pick(tool) {
+      for key in [command.keys, "n"] { tab.press(key) }
+      expect tab.texts(css(".shape-name")).has(tool.label) == tool.draws()
+    }
+  }
+
+  expect tab.count(css(".flag")) == 0
+}
+
+test "the keys can move every handle, to just where the pointer would" {
+  set_time_limit(3m)
+  pose = box(200, 200, 400, 200)
+  (tool, found) = each(("m", handles.for_posing(pose)), ("r", handles.for_reshaping(pose)))
+  tab = open_box()
+  tab.click("Box")
+  tab.press(tool)
+  for index, handle in found {
+    (x, y) = (handle.at.x.to_int_clamped(), handle.at.y.to_int_clamped())
+    stroke(tab, [(x, y), (x + 50, y)])
+    by_pointer = stage_marks(tab)
+    for key in ["ctrl+z", "escape", "escape", "escape"] { tab.press(key) }
+    tab.click("Box")
+    tab.press(tool)
+    for _ in 0..=index { tab.press("h") }
+    tab.press("shift+right")
+    expect (index, stage_marks(tab)) == (index, by_pointer)
+    tab.press("ctrl+z")
+    expect on_stage(tab) == [at_rest] and tab.is_disabled("Undo")
+  }
+}
+
+// The outlines, and where the pivot is to the nearest pixel.
+fn stage_marks(tab: BrowserTab) -> (List<Text>, F64) {
+  (on_stage(tab), tab.bounding_box(css("path.handle")).x.round())
 }

@@ -17,7 +17,7 @@ It's a web page with no server, written in Stet. Stet's pages are experimental, 
 4. **Mend what's pink.** A shape that could vanish is ringed, and thin parts of wider shapes are hatched. The hornbill's loose feather is too thin on purpose.
 5. **Print** the picture on paper and the overlay on clear film, at actual size. They come as one A4 PDF or two SVG files, with crosses to line up and a ruler to check.
 
-The browser keeps the drawing, and *Save* and *Open* move it as a file. The **?** button lists the keys.
+The browser keeps the drawing, and *Save* and *Open* move it as a file. The **?** button lists the keys. Without a mouse, **N** makes a plain shape with the tool in hand, and **H** picks a handle for the arrows to move.
 
 ## The rules that it keeps
 

@@ -11,6 +11,8 @@ import ./undoing
 
 pub type Action =
   | pick(Tool)
+  | place
+  | handle(step: Int)
   | step(Int)
   | turn(Int)
   | play
@@ -27,6 +29,9 @@ pub const commands: List<Command<Action>> = [
   Command { id: :pick(:box), label: "Box", keys: "b" },
   Command { id: :pick(:freehand), label: "Freehand", keys: "f" },
   Command { id: :pick(:polygon), label: "Polygon", keys: "g" },
+  Command { id: :place, label: "New shape, with this tool", keys: "n" },
+  Command { id: :handle(1), label: "Next handle", keys: "h" },
+  Command { id: :handle(-1), label: "Previous handle", keys: "shift+h" },
   Command { id: :turn(-5), label: "Turn left", keys: "[" },
   Command { id: :turn(5), label: "Turn right", keys: "]" },
   Command { id: :step(-1), label: "Previous frame", keys: "," },
@@ -44,9 +49,11 @@ var listener = shortcuts.Listener()
 
 pub fn press(event: KeyEvent) {
   command = @listener.press(event, commands) else return
-  if event.repeat and command is not :step(_) | :turn(_) | :undo | :redo { return }
+  if event.repeat and command is not :handle(_) | :step(_) | :turn(_) | :undo | :redo { return }
   match command {
     :pick(tool) => tools.pick(tool)
+    :place => tools.place_shape()
+    :handle(step) => posing.pick_next(step)
     :step(frames) => playback.go_to_frame(editor.frame + frames)
     :turn(degrees) => posing.make(:turn(F64(degrees)), run: :nudges)
     :play => playback.toggle()
@@ -60,12 +67,17 @@ pub fn press(event: KeyEvent) {
     :redo => editor.step_forward()
     :cancel => cancel()
   }
+
+  // The arrows come next.
+  if command is :place | :handle(_) { Window.focus("stage") }
 }
 
-// Each press backs out of one thing: a drag, then a tool, then the selection.
+// Each press backs out of one thing: a drag, a handle, a tool, and then the selection.
 fn cancel() {
   if pointer.is_dragging {
     editor.interrupt()
+  } else if posing.picked is not none {
+    posing.let_go()
   } else if tools.tool != :move {
     tools.pick(:move)
   } else {
@@ -85,5 +97,5 @@ pub fn nudge(event: KeyEvent) {
 
   if editor.selected is none { return }
   event.prevent_default()
-  posing.make(:move(direction * (if event.shift { 50.0 } else { 5.0 })), run: :nudges)
+  posing.nudge(direction * (if event.shift { 50.0 } else { 5.0 }))
 }

@@ -70,7 +70,7 @@ test "a key that's held acts once, unless it steps, turns, undoes or redoes" {
   set_time_limit(2m)
   tab = open_box()
   for command in commands {
-    if command.id is :step(_) | :turn(_) | :undo | :redo { continue }
+    if command.id is :handle(_) | :step(_) | :turn(_) | :undo | :redo { continue }
     if tab.is_visible("Pause") { tab.click("Pause") }
     for button in ["Reshape tool", "Box", "Duplicate", "Box 2"] { tab.click(button) }
     tab.key_down(command.keys)
@@ -90,7 +90,7 @@ test "a shape is drawn and widened with the keyboard alone" {
   tab = open_with(project_of([]))
   for key in ["b", "n"] { tab.press(key) }
   expect on_stage(tab) == ["M650 450L950 450L950 750L650 750Z"]
-  for key in ["h", "h", "h", "h", "shift+right"] { tab.press(key) }
+  for key in ["shift+h", "h", "h", "h", "h", "shift+right"] { tab.press(key) }
   expect on_stage(tab) == ["M650 450L1000 450L1000 750L650 750Z"]
   for key in ["escape", "left"] { tab.press(key) }
   expect on_stage(tab) == ["M645 450L995 450L995 750L645 750Z"]
@@ -106,6 +106,14 @@ test "every tool that draws can make a shape from the keyboard" {
   }
 
   expect tab.count(css(".flag")) == 0
+}
+
+test "the key for a new shape closes a polygon that's begun" {
+  tab = open_with(project_of([]))
+  tab.press("g")
+  for place in [(100, 100), (500, 100), (300, 400)] { stroke(tab, [place]) }
+  tab.press("n")
+  expect on_stage(tab) == ["M100 100L500 100L300 400Z"]
 }
 
 test "the keys can move every handle, to just where the pointer would" {

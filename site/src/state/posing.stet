@@ -11,7 +11,7 @@ import ./tools
 pub data Hold { grip: Grip, pose: Pose }
 
 // A node is known by its place in the list, so this holds only while the shape has as many.
-data Touch { shape: Int, nodes: Int, index: Int }
+data Touch { shape: Int, nodes: Int, grip: Grip }
 
 pub var reach = Reach.this_frame
 var touched: Touch? = none
@@ -25,17 +25,23 @@ pub live shown_handles: List<Handle> = match (@current, tools.tool) {
   else => []
 }
 
-// The node that was touched last, as long as it's still there to be changed.
-pub live picked_node = still_picked(@touched)
+// The handle that the arrow keys move, as long as it's still there to be changed.
+pub live picked = @shown_handles.first_where(handle => @touched == touch(handle.grip))
+pub live picked_node: Int? = if @picked?.grip is some(:node(index)) { index } else { none }
 
-fn still_picked(latest: Touch?) -> Int? {
-  index = try latest?.index
-  if tools.tool == :reshape and latest == touch(index) { index } else { none }
+fn touch(grip: Grip) -> Touch? {
+  Touch { shape: try editor.selected?.id, nodes: (try @current).nodes.size, grip }
 }
 
-fn touch(index: Int) -> Touch? {
-  Touch { shape: try editor.selected?.id, nodes: (try @current).nodes.size, index }
+// Goes on to the next handle, or back to the one before.
+pub fn pick_next(step: Int) {
+  if @shown_handles.is_empty() { return }
+  at = @shown_handles.find_where(handle => handle == @picked) else (if step > 0 { -1 } else { 0 })
+  @touched = touch(@shown_handles[(at + step).floor_mod(@shown_handles.size)].grip)
+  editor.interrupt()
 }
+
+pub fn let_go() { @touched = none }
 
 pub fn set_reach(chosen: Reach) { @reach = chosen }
 
@@ -43,10 +49,10 @@ pub fn set_reach(chosen: Reach) { @reach = chosen }
 pub fn take_hold(place: Vec, within: F64) -> Hold? {
   @touched = none
   if handles.nearest(@shown_handles, place, within) is some(handle) {
-    if handle.grip is :node(index) { @touched = touch(index) }
+    if handle.grip is :node(_) { @touched = touch(handle.grip) }
     if handle.grip is :edge(after) {
       editor.try_out(it => apply(edit it, :add_node(after)))
-      @touched = touch(after + 1)
+      @touched = touch(:node(after + 1))
     }
 
     return Hold { grip: handle.grip, pose: try @current }
@@ -65,11 +71,19 @@ pub fn make(change: Change, run: editor.Run? = none) {
   editor.change(it => apply(edit it, change), run: run)
 }
 
-pub fn try_out(hold: Hold, from: Vec, to: Vec) {
-  editor.try_out(it => {
-    if hold.grip is :edge(after) { apply(edit it, :add_node(after)) }
-    apply(edit it, hold.grip.dragged(hold.pose, from, to))
-  })
+// Moves the picked handle, or else the whole shape.
+pub fn nudge(by: Vec) {
+  handle = copy @picked else return make(:move(by), run: :nudges)
+  hold = Hold { grip: handle.grip, pose: @current else return }
+  editor.change(it => pull(edit it, hold, handle.at, handle.at + by), run: :nudges)
+  if handle.grip is :edge(after) { @touched = touch(:node(after + 1)) }
+}
+
+pub fn try_out(hold: Hold, from: Vec, to: Vec) { editor.try_out(it => pull(edit it, hold, from, to)) }
+
+fn pull(edit changed: Project, hold: Hold, from: Vec, to: Vec) {
+  if hold.grip is :edge(after) { apply(edit changed, :add_node(after)) }
+  apply(edit changed, hold.grip.dragged(hold.pose, from, to))
 }
 
 fn apply(edit changed: Project, change: Change) {

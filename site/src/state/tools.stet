@@ -1,5 +1,5 @@
 // The tool and the ink in the illustrator's hand, and the shape that she's drawing with them.
-import ../rules/geometry { Vec }
+import ../rules/geometry { Vec, picture_size, turned, vec }
 import ../rules/ink { Ink }
 import ../rules/pose { Pose }
 import ../rules/project { Project }
@@ -58,6 +58,20 @@ pub fn finish(trail: [Vec]) {
   editor.change(it => id = add(edit it, drawn))
   editor.select(id)
   pick(:move)
+}
+
+// For the keyboard: a plain shape, 30 mm across, to move and reshape from the picture's middle.
+// A polygon that's begun is closed instead, so that its corners aren't lost.
+pub fn place_shape() {
+  if not @corners.is_empty() { return finish(copy @corners) }
+  from_middle: List<Vec> = match @tool {
+    :move | :reshape => return
+    :oval | :box => [vec(-150.0, -150.0), vec(150.0, 150.0)]
+    :polygon => [vec(0.0, -150.0), vec(150.0, 150.0), vec(-150.0, 150.0)]
+    :freehand => List.filled_by(6, i => turned(vec(150.0, 0.0), 60.0 * F64(i)))
+  }
+
+  finish(from_middle.map(place => picture_size / 2.0 + place))
 }
 
 // A click on the first corner closes the polygon, and so does a second click on the last.

@@ -19,7 +19,10 @@ pub view Help(on.close) {
       <li><b>"Print"</b>" the picture on paper, and its overlay on clear film."</li>
     </ol>
     <h3>"Keys"</h3>
-    <p>"On the drawing, the arrows move a shape by 0.5 mm, or by 5 mm with Shift."</p>
+    <p>
+      "On the drawing, the arrows move a shape by 0.5 mm, or by 5 mm with Shift. If a handle is "
+      "circled, they move that instead."
+    </p>
     <shortcuts.Sheet
       class="keys"
       commands={keyboard.commands.filter(it => it.keys != "backspace")}

@@ -58,6 +58,7 @@ view Selection() {
 
 view HandleMark(handle: Handle) {
   <g transform="translate({handle.at.x} {handle.at.y})">
+    if handle == posing.picked { <circle class="edge" r="30"/> }
     match handle.grip {
       :side(_) => <rect class="handle" x="-11" y="-11" width="22" height="22" rx="4"/>
       :knob => <circle class="handle solid" r="15"/>

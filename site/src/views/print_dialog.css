@@ -1,5 +1,5 @@
 .print { width: 56rem; max-width: calc(100vw - 2rem); }
-.caution { display: flex; gap: 0.5rem; align-items: center; }
+.caution { display: flex; gap: 0.5rem; align-items: center; color: var(--foreground); }
 
 figure { display: grid; gap: 0.5rem; margin: 0; }
 

@@ -54,6 +54,19 @@ test "the loop plays at the chosen speed, and pauses on a whole frame" {
   expect tab.texts(css("#slid")) == ["Slid 1.00 mm: frame 3"]
 }
 
+test "while the loop plays, the playhead names the frame that shows most" {
+  tab = open_paused()
+  tab.set_frame_rate(10)
+  tab.type("Speed", "2")
+  tab.click("Play")
+  for _ in 0..22 {
+    wait(100ms)
+    reading = tab.texts(css("#slid"))[0].words().list()
+    slid = reading[1].to_float() else panic("no distance")
+    expect (slid, reading[4].to_int()) == (slid, (slid / 0.5).round().to_int_clamped() % 4 + 1)
+  }
+}
+
 // Each frame is all of one ink, in the order that the inks are listed.
 fn flashing(grating: Grating) -> Project {
   var project = Project { title: "Flashing", grating, shapes: [] }

@@ -105,7 +105,7 @@ view Playhead() {
       <span class="reading" id="slid">
         "Slid {(F64(@tenths * @grating.strip) / 100.0).to_fixed(2)} mm: "
         if @tenths % 10 == 0 or playback.is_playing {
-          "frame {@frame + 1}"
+          "frame {playback.frame_shown + 1}"
         } else {
           "frames {@frame + 1} and {(@frame + 1) % @grating.frames + 1}"
         }

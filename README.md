@@ -9,6 +9,13 @@ It's a web page with no server, written in Stet. Stet's pages are experimental, 
     stet prove
     stet release        # writes the site to site/dist
 
+## Questions for the owner
+
+- **Should short thin parts be marked?** One that joins something wide and is under 4 mm tall counts as a tip. So a claw of 1 by 3.6 mm can vanish with no warning. A lower limit would catch it, and would hatch more ordinary corners.
+- **Should a shape be flagged by what shows of it?** A wide shape that others cover is hatched where a sliver shows, but isn't named in the list. A sliver under 0.4 mm tall can be missed, and a shape that's wholly covered, or white on white, gets no warning.
+- **Should a flip skip its flat frame?** Half way between a pose and its mirror image, a shape is 0.0 mm wide. It's flagged, but stretching can't widen it, so she has to move its points or change a key.
+- **Should paper at the picture's side be hatched?** A gap there that's narrower than a repeat is, though the sheet's white margin carries it on.
+
 ## Using it
 
 1. **Draw** ovals, boxes, polygons or freehand shapes, or start from the hornbill.
@@ -26,22 +33,23 @@ A *repeat* is one strip from every frame. These are **proved** for every drawing
 - **Every strip belongs to exactly one frame, in a strictly repeating order.** The strips fill the picture with no gap or overlap, and only the last can be cut short ([grating.stet](site/src/rules/grating.stet)). On the picture's sheet, each strip has just its own frame's shapes, in their order, and no shape runs past the picture's sides ([sheets.stet](site/src/rules/sheets.stet)).
 - **The overlay's spacing matches the frame count and strip width.** A slit is one strip wide, and a bar covers the rest of the repeat. Slid to a frame, the overlay's sheet shows all of that frame's strips and none of any other's, from the picture's top to its bottom. Both sheets have their crosses and ruler in the same places.
 - **A shape narrower than one repeat is flagged on the frames where it could vanish.** Of the shapes on a frame, just those whose ink on the picture is narrower than a repeat are flagged. Every other one has ink under a slit when the overlay is slid to that frame. A flag has the right width, and says "not printed" just when none of the ink is in the frame's strips ([narrow.stet](site/src/rules/narrow.stet), [coverage.stet](site/src/rules/coverage.stet)).
-- **A new key lands on its own frame, and replaces only the pose that was showing there.** Every other key is kept, even one that a shorter loop doesn't show ([track.stet](site/src/rules/track.stet)).
+- **A new key lands on its own frame, and no pose is lost but the one that was showing there,** not even one that a shorter loop doesn't show. The other frames keep the keys that they had ([track.stet](site/src/rules/track.stet)).
 
 **Where the proofs stop.**
 
 - The first three begin at each frame's outlines, and end at the lists of flags and of what goes on each sheet. They don't reach the screen or the files.
+- The fourth is about setting one key. That an edit goes through it, and which frame a key falls on, are only tested.
 - Ink is counted in squares of 0.1 mm, and a square has ink if its middle is inside the outline. So a finer hairline may count as none.
 - A shape is judged by itself. One that's covered by others, or is white on white, still counts as ink. The hatching is what marks a sliver that peeps out, or a thin part of a wide shape.
 - They're about calls that finish, and don't show that the page never panics.
 
 These are **only tested**:
 
-- Writing the PDF and SVG files. At all 98 settings, the tests read the whole of each file for one busy drawing, and check every column, bar, cross, colour and caption. They do that for the page's own downloads at the two extreme settings. The readers are the tests' own, and not a press's.
+- Writing the PDF and SVG files. At all 98 settings, the tests read the whole of each file for one busy drawing, and check every column, bar, cross, colour and caption. They do that for the page's own downloads at the two extreme settings. The readers are the tests' own, and not a press's. The hornbill's files have also been looked at in Chromium's PDF and SVG viewers.
 - Working out each frame's outlines from the keys, and leaving out hidden shapes.
-- Showing the strips, the overlay and the flags on the screen, and the caution before printing.
+- Showing the strips, the overlay and the flags on the screen, and the cautions before printing. The preview is tested to be evenly lit in four windows, but strips that are finer than the screen's pixels still show a faint ripple until it's zoomed in.
 - The hatching, which is compared with a place-by-place look at generated boxes.
-- The print flaws, the sharpness figure, the tools, undo and saving.
+- The print flaws, the sharpness figure, the tools, the keys, undo and saving.
 
 These are **checked at run time**, and a file that breaks one is refused: the settings are in range, no two shapes share an id, every shape has a key, and its keys all have the same number of points, which is at least three.
 
@@ -54,6 +62,7 @@ Nothing has been tried on real paper. The flaws are a simple model, and the four
 - A narrow shape is flagged even if it happens to lie on a strip, or is behind another shape. It isn't flagged on frames where it's hidden, so hide one that's meant to be off the picture.
 - Hatching goes by the colours that show, in rows 0.4 mm apart. It leaves out thin tips under 4 mm tall, since every curve has those. A thin part that stands apart is hatched however short it is, as long as a row crosses it. Print cautions of both flags and hatching, and still lets her print.
 - When the number of frames changes, each key moves to the nearest frame. If several fall on one frame, the nearest shows, and an edit changes just that one. So changing the number back brings them all back, unless *Remove this key* was used on their frame, which removes them all.
+- Undo first takes back a drag that's under way, or the last corner of an open polygon. Putting the tool down drops that polygon.
 - Between keys a shape turns the short way, so a full spin needs three keys.
 
 ## The code

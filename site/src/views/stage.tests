@@ -123,6 +123,15 @@ test "undoing a new point doesn't leave one of the old corners picked in its pla
   expect not tab.is_visible("Remove point")
 }
 
+test "a new point can't be changed by a key or a button until it's let go" {
+  tab = open_to_reshape()
+  hold(tab, [(400, 200), (400, 100)])
+  has_buttons = tab.is_visible("Remove point")
+  tab.press("right")
+  tab.pointer_up()
+  expect on_stage(tab) == ["M205 200L605 200L605 400L205 400Z"] and not has_buttons
+}
+
 test "a shape turns about wherever its pivot was put" {
   tab = open_to_reshape()
   stroke(tab, [(400, 300), (400, 400)])

@@ -25,8 +25,16 @@ pub live shown_handles: List<Handle> = match (@current, tools.tool) {
   else => []
 }
 
+// Keys and buttons change the saved shape, which lacks a new node until its drag has ended.
+live saved_nodes = editor.settled.shapes
+  .first_where(shape => shape.id == @touched?.shape)
+  .map(shape => shape.track.pose(editor.settled.frame(0)).nodes.size)
+
 // The handle that the arrow keys move, as long as it's still there to be changed.
-pub live picked = @shown_handles.first_where(handle => @touched == touch(handle.grip))
+pub live picked = @shown_handles.first_where(handle => {
+  @touched == touch(handle.grip) and @touched?.nodes == @saved_nodes
+})
+
 pub live picked_node: Int? = if @picked?.grip is some(:node(index)) { index } else { none }
 
 fn touch(grip: Grip) -> Touch? {
@@ -79,7 +87,9 @@ pub fn nudge(by: Vec) {
   if handle.grip is :edge(after) { @touched = touch(:node(after + 1)) }
 }
 
-pub fn try_out(hold: Hold, from: Vec, to: Vec) { editor.try_out(it => pull(edit it, hold, from, to)) }
+pub fn try_out(hold: Hold, from: Vec, to: Vec) {
+  editor.try_out(it => pull(edit it, hold, from, to))
+}
 
 fn pull(edit changed: Project, hold: Hold, from: Vec, to: Vec) {
   if hold.grip is :edge(after) { apply(edit changed, :add_node(after)) }

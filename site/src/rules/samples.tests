@@ -29,6 +29,15 @@ pub fn vine() -> Pose {
   ])
 }
 
+// A box that's 30 by 10 mm, with a claw that hangs from (20, 20) mm.
+pub fn foot(claw_width: Int, claw_height: Int) -> Pose {
+  (right, end) = (200 + claw_width, 200 + claw_height)
+  polygon([
+    (100, 100), (400, 100), (400, 200), (right, 200), (right, end), (200, end), (200, 200),
+    (100, 200),
+  ])
+}
+
 // Four frames of 0.5 mm strips, so a repeat is 2 mm. The shapes stand still, with ids from 1.
 pub fn project_of(shapes: [(Ink, Pose)]) -> Project {
   var project = Project { title: "Sample", grating: Grating { frames: 4, strip: 5 }, shapes: [] }

@@ -1,5 +1,5 @@
 import test_tabs { BrowserTab, css }
-import ../rules/samples { box, polygon, project_of, vine }
+import ../rules/samples { box, foot, polygon, project_of, vine }
 import ./steps { on_paper, open_with }
 
 with test_tabs
@@ -82,4 +82,13 @@ test "a vine's ring goes round the vine, and not the branch that's off the pictu
   tab = open_with(project_of([(:green, vine())]))
   expect ["x", "y", "width", "height"].map(name => tab.attribute(css(".ring"), name) else "")
     == ["483", "-22", "54", "644"]
+}
+
+test "a claw of 1 by 3.6 mm is hatched and mentioned before printing, and its foot isn't flagged" {
+  tab = open_with(project_of([(:black, foot(10, 36))]))
+  expect tab.attribute(css("#hatching"), "d")
+    == List.filled_by(9, row => "M200 {200 + 4 * row}H210v4H200Z").join("")
+  expect tab.count(css(".flag")) == 0
+  tab.click("Print")
+  expect tab.texts(css(".caution")) == ["4 frames have hatched details, which could vanish."]
 }

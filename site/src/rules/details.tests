@@ -1,6 +1,6 @@
 import ./geometry { vec }
 import ./pose { Pose }
-import ./samples { box, polygon, project_of }
+import ./samples { box, foot, polygon, project_of }
 import ./sketch
 
 // The left, top, right and bottom of all that's marked, with a repeat of 20.
@@ -70,45 +70,43 @@ fn stretches(figures: [Figure], top: Int) -> List<Run> {
   runs + [Run { top, band: Band { left, right: picture_width }, ink: inks[left] }]
 }
 
-// The runs that are in one piece with something wide, even if only by a corner.
-fn held_by_wide(runs: [Run]) -> List<Run> {
-  var held = runs.filter(run => run.band.width() >= 20), done = 0
-  while done < held.size {
-    from = copy held[done]
-    held += runs.filter(run => {
-      run.ink == from.ink
-        and (run.top - from.top).abs() == 4
-        and run.band.left <= from.band.right
-        and from.band.left <= run.band.right
-        and not held.has(run)
-    })
+// A corner is enough.
+fn touch(a: Run, b: Run) -> Bool {
+  a.ink == b.ink
+    and (a.top - b.top).abs() == 4
+    and a.band.left <= b.band.right
+    and b.band.left <= a.band.right
+}
 
+// The runs that are in one piece with `first`.
+fn piece_with(first: Run, runs: [Run]) -> List<Run> {
+  var piece: List<Run> = [first], done = 0
+  while done < piece.size {
+    from = copy piece[done]
+    piece += runs.filter(run => touch(run, from) and not piece.has(run))
     done += 1
   }
 
-  held
+  piece
+}
+
+fn is_only_a_tip(part: [Run], wide: [Run]) -> Bool {
+  height = 4 * Set.of(part.map(run => run.top)).size
+  is_slender = height >= 20 and part.all(run => height >= 2 * run.band.width())
+  height < 40 and not is_slender and part.any(run => wide.any(other => touch(run, other)))
 }
 
 // The shapes have to be within 13 mm of the picture's left, and 16 mm of its top.
 fn expect_fair_marks(shapes: [(Ink, Pose)]) {
   figures = project_of(shapes).figures(0)
   runs = List.filled_by(40, row => stretches(figures, 4 * row)).flat_map(row => row)
-  thin = runs.filter(run => run.band.width() < 20)
-  marks = thin_details(figures, 20)
-  expect marks.filter(mark => not thin.has(mark)) == []
-
-  held = held_by_wide(runs)
-  expect thin.filter(run => not held.has(run) and not marks.has(run)) == []
-
-  for run in thin {
-    upright = List.filled_by(10, row => Run { ..run, top: run.top + 4 * row })
-    if upright.all(part => thin.has(part)) {
-      expect upright.filter(part => not marks.has(part)) == []
-    }
-  }
+  wide = runs.filter(run => run.band.width() >= 20)
+  thin = runs.filter(run => not wide.has(run))
+  wanted = thin.filter(run => not is_only_a_tip(piece_with(run, thin), wide))
+  expect thin_details(figures, 20).sorted_by(run => (run.top, run.band.left)) == wanted
 }
 
-test "only thin stretches are marked, and all are that stand 4 mm tall or apart" (bars: Bars) {
+test "every thin stretch is marked, unless it's in a short or blunt tip" (bars: Bars) {
   expect_fair_marks(
     bars.map(
       bar => (
@@ -128,9 +126,46 @@ test "a tall gap is marked all the way up, though a speck makes a second gap bes
   expect_fair_marks([(:black, box(6, 0, 4, 40)), (:black, box(12, 0, 4, 4))])
 }
 
-test "a stub is marked once it's 4 mm tall, and two short ones don't add up to that" {
-  expect marked([(:black, body), (:black, box(200, 200, 9, 40))]) == (200, 200, 209, 240)
-  expect marked([(:black, body), (:black, box(200, 200, 9, 36))]) is none
-  expect marked([(:black, body), (:black, box(200, 200, 9, 36)), (:black, box(215, 200, 9, 36))])
+test "a blunt stub is marked once it's 4 mm tall, and two short ones don't add up to that" {
+  expect marked([(:black, body), (:black, box(200, 200, 19, 40))]) == (200, 200, 219, 240)
+  expect marked([(:black, body), (:black, box(200, 200, 19, 36))]) is none
+  expect marked([(:black, body), (:black, box(200, 200, 19, 36)), (:black, box(225, 200, 19, 36))])
     is none
+}
+
+test "a claw is marked once it's 2 mm tall, and twice as tall as it's wide" {
+  expect marked([(:black, foot(10, 20))]) == (200, 200, 210, 220)
+  expect marked([(:black, foot(12, 24))]) == (200, 200, 212, 224)
+  expect marked([(:black, foot(10, 16))]) is none
+  expect marked([(:black, foot(12, 20))]) is none
+}
+
+test "a square's corners aren't claws, even with a repeat of 4 mm" {
+  square = polygon([(800, 400), (1000, 600), (800, 800), (600, 600)])
+  expect thin_details(project_of([(:black, square)]).figures(0), 40) == []
+}
+
+test "a claw or a notch of any size goes by its own height, wherever the rows fall on it" {
+  (ink, points_down, shift) = (each(Ink.black, Ink.paper), each(true, false), each(0..4))
+  for width in 1..20 {
+    for height in 1..=36 {
+      top = if points_down == (ink == :black) { 200 } else { 100 }
+      claw = box(200, shift + (if points_down { top } else { top - height }), width, height)
+      is_marked = marked([(:black, box(100, 100 + shift, 300, 100)), (ink, claw)]) is not none
+      expect (width, height, is_marked) == (width, height, height >= 20 and height >= 2 * width)
+    }
+  }
+}
+
+test "what's past the picture's top or bottom doesn't add to a claw's height" {
+  height = each(19, 20)
+  hanging = marked([(:black, box(100, height, 300, 99)), (:black, box(200, -50, 5, 99))])
+  standing = marked([(:black, box(100, 1101 - height, 300, 99)), (:black, box(200, 1150, 5, 99))])
+  expect (hanging is not none, standing is not none) == (height == 20, height == 20)
+}
+
+test "a claw goes by its widest row, and not by its point" {
+  half = each(6, 9)
+  claw = polygon([(200 - half, 200), (200 + half, 200), (202, 226), (198, 226)])
+  expect (marked([(:black, body), (:black, claw)]) is not none) == (half == 6)
 }

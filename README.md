@@ -11,7 +11,6 @@ It's a web page with no server, written in Stet. Stet's pages are experimental, 
 
 ## Questions for the owner
 
-- **Should short thin parts be marked?** One that joins something wide and is under 4 mm tall counts as a tip. So a claw of 1 by 3.6 mm can vanish with no warning. A lower limit would catch it, and would hatch more ordinary corners.
 - **Should a shape be flagged by what shows of it?** A wide shape that others cover is hatched where a sliver shows, but isn't named in the list. A sliver under 0.4 mm tall can be missed, and a shape that's wholly covered, or white on white, gets no warning.
 - **Should a flip skip its flat frame?** Half way between a pose and its mirror image, a shape is 0.0 mm wide. It's flagged, but stretching can't widen it, so she has to move its points or change a key.
 - **Should paper at the picture's side be hatched?** A gap there that's narrower than a repeat is, though the sheet's white margin carries it on.
@@ -48,7 +47,7 @@ These are **only tested**:
 - Writing the PDF and SVG files. At all 98 settings, the tests read the whole of each file for one busy drawing, and check every column, bar, cross, colour and caption. They do that for the page's own downloads at the two extreme settings. The readers are the tests' own, and not a press's. The hornbill's files have also been looked at in Chromium's PDF and SVG viewers.
 - Working out each frame's outlines from the keys, and leaving out hidden shapes.
 - Showing the strips, the overlay and the flags on the screen, and the cautions before printing. The preview is tested to be evenly lit in four windows, but strips that are finer than the screen's pixels still show a faint ripple until it's zoomed in.
-- The hatching, which is compared with a place-by-place look at generated boxes.
+- The hatching, which is compared with a place-by-place look at generated boxes, and tried on upright claws of every size.
 - The print flaws, the sharpness figure, the tools, the keys, undo and saving.
 
 These are **checked at run time**, and a file that breaks one is refused: the settings are in range, no two shapes share an id, every shape has a key, and its keys all have the same number of points, which is at least three.
@@ -60,7 +59,7 @@ Nothing has been tried on real paper. The flaws are a simple model, and the four
 - The picture is 160 by 120 mm, and the overlay slides sideways. So a shape can be as short as 0.1 mm, as long as it's wide enough.
 - A shape's width is its longest unbroken stretch of ink across the picture, at whatever height. What's past any of the four edges doesn't count, and if an edge cuts it into pieces with gaps between them, it's as wide as the widest. One that's squashed flat or wholly off the picture is 0.0 mm wide, and "not printed".
 - A narrow shape is flagged even if it happens to lie on a strip, or is behind another shape. It isn't flagged on frames where it's hidden, so hide one that's meant to be off the picture.
-- Hatching goes by the colours that show, in rows 0.4 mm apart. It leaves out thin tips under 4 mm tall, since every curve has those. A thin part that stands apart is hatched however short it is, as long as a row crosses it. Print cautions of both flags and hatching, and still lets her print.
+- Hatching goes by the colours that show, in rows 0.4 mm apart. A thin part that joins something wide is hatched if it's 4 mm tall, which is ten rows, or if it's at least 2 mm tall and twice as tall as its widest row is wide. That height is measured to 0.1 mm. Shorter or blunter tips are left out, since every curve has those. A thin part that stands apart is hatched however short it is, as long as a row crosses it. Print cautions of both flags and hatching, and still lets her print.
 - When the number of frames changes, each key moves to the nearest frame. If several fall on one frame, the nearest shows, and an edit changes just that one. So changing the number back brings them all back, unless *Remove this key* was used on their frame, which removes them all.
 - Undo first takes back a drag that's under way, or the last corner of an open polygon. Putting the tool down drops that polygon.
 - Between keys a shape turns the short way, so a full spin needs three keys.

@@ -6,8 +6,10 @@ import ./project { Figure }
 
 pub const row_height = 4
 
-// Every curve and corner is thin at its very end. That's only missed if it's 4 mm tall or more.
+// Every curve and corner is thin at its very end. That's only missed if it's 4 mm tall or more, or
+// is a claw, which is at least 2 mm tall and twice as tall as it's wide.
 const rows_in_a_tip = 10
+const shortest_claw = 20
 
 // A stretch of one colour along a row.
 pub data Run { top: Int, band: Band, ink: Ink }
@@ -16,6 +18,29 @@ pub data Run { top: Int, band: Band, ink: Ink }
 data Patch { runs: List<Run> }
 
 fn Patch.rows(self) -> Int { (@runs[@runs.size - 1].top - @runs[0].top) / row_height + 1 }
+
+// Its ends lie between the rows, so its height is found to a tenth of a millimetre.
+fn Patch.is_claw(self, figures: [Figure], repeat: Int) -> Bool {
+  widest = @runs.map(run => run.band.width()).max() else panic("a patch has a run")
+  least = max(shortest_claw, 2 * widest)
+  if (@rows() + 1) * row_height <= least { return false }
+
+  (first, last) = (@runs[0].top, @runs[@runs.size - 1].top)
+  above = @reach(first, -1, figures, repeat)
+  below = @reach(last, 1, figures, repeat)
+  above + (last - first + 1) + below >= least
+}
+
+// How many tenths it goes on for, up or down, from the line where one of its rows was read.
+fn Patch.reach(self, top: Int, direction: Int, figures: [Figure], repeat: Int) -> Int {
+  ends = @runs.filter(run => run.top == top)
+  for steps in 1..row_height {
+    level = middle(top) + F64(steps * direction)
+    if not ends.any(run => is_thin_as_far_as(run, level, figures, repeat)) { return steps - 1 }
+  }
+
+  row_height - 1
+}
 
 fn Patch.leads_to(self, run: Run, figures: [Figure], repeat: Int) -> Bool {
   for above in reverse @runs {
@@ -37,7 +62,9 @@ pub fn thin_details(figures: [Figure], repeat: Int) -> List<Run> {
   }
 
   patches.retain(patch => {
-    patch.rows() >= rows_in_a_tip or not patch.runs.any(run => is_held(run, rows, figures, repeat))
+    patch.rows() >= rows_in_a_tip
+      or not patch.runs.any(run => is_held(run, rows, figures, repeat))
+      or patch.is_claw(figures, repeat)
   })
 
   patches.flat_map(patch => patch.runs)
@@ -64,6 +91,17 @@ fn is_held(run: Run, rows: [List<Run>], figures: [Figure], repeat: Int) -> Bool 
   own = run.top / row_height
   rows[max(own - 1, 0)..min(own + 2, rows.size)].any(row => {
     row.any(other => other.band.width() >= repeat and are_joined(run, other, figures, repeat))
+  })
+}
+
+// Whether its colour goes on to a line that's close by, and is still thin there.
+fn is_thin_as_far_as(run: Run, level: F64, figures: [Figure], repeat: Int) -> Bool {
+  if level < 0.0 or level >= F64(picture_height) { return false }
+  read_row(figures, level).any(next => {
+    next.ink == run.ink
+      and next.band.width() < repeat
+      and gap(run, next).width() < repeat
+      and are_bridged(run, middle(run.top), next, level, figures)
   })
 }
 

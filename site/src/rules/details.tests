@@ -4,8 +4,9 @@ import ./samples { box, foot, polygon, project_of }
 import ./sketch
 
 // The left, top, right and bottom of all that's marked, with a repeat of 20.
-fn marked(shapes: [(Ink, Pose)]) -> (Int, Int, Int, Int)? {
-  runs = thin_details(project_of(shapes).figures(0), 20)
+fn marked(shapes: [(Ink, Pose)], only: Ink? = none) -> (Int, Int, Int, Int)? {
+  runs =
+    thin_details(project_of(shapes).figures(0), 20).filter(run => only is none or only == run.ink)
   left = try runs.map(run => run.band.left).min()
   right = try runs.map(run => run.band.right).max()
   tops = runs.map(run => run.top)
@@ -25,7 +26,10 @@ test "a wide shape that's nearly covered is a sliver" {
 
 test "a short sliver is marked, though something wide of its colour stands close by" {
   (covered, cover) = (box(415, 120, 300, 32), box(425, 50, 400, 200))
-  expect marked([(:red, body), (:red, covered), (:black, cover)]) == (415, 120, 425, 152)
+  shapes: List<(Ink, Pose)> = [(:red, body), (:red, covered), (:black, cover)]
+  expect marked(shapes, only: :red) == (415, 120, 425, 152)
+  expect marked(shapes, only: :paper) == (400, 120, 415, 152)
+  expect marked(shapes, only: :black) is none
 }
 
 test "a narrow gap is marked, and a thin shape that's covered isn't" {
@@ -129,8 +133,9 @@ test "a tall gap is marked all the way up, though a speck makes a second gap bes
 test "a blunt stub is marked once it's 4 mm tall, and two short ones don't add up to that" {
   expect marked([(:black, body), (:black, box(200, 200, 19, 40))]) == (200, 200, 219, 240)
   expect marked([(:black, body), (:black, box(200, 200, 19, 36))]) is none
-  expect marked([(:black, body), (:black, box(200, 200, 19, 36)), (:black, box(225, 200, 19, 36))])
-    is none
+  pair = [body, box(200, 200, 19, 36), box(225, 200, 19, 36)].map(pose => (Ink.black, pose))
+  expect marked(pair, only: :black) is none
+  expect marked(pair, only: :paper) == (219, 200, 225, 236)
 }
 
 test "a claw is marked once it's 2 mm tall, and twice as tall as it's wide" {

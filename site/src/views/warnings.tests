@@ -1,4 +1,7 @@
 import test_tabs { BrowserTab, css }
+import ../rules/ink { Ink }
+import ../rules/pose { Pose }
+import ../rules/project { Project }
 import ../rules/samples { box, foot, polygon, project_of, vine }
 import ./steps { on_paper, open_with }
 
@@ -85,10 +88,64 @@ test "a vine's ring goes round the vine, and not the branch that's off the pictu
 }
 
 test "a claw of 1 by 3.6 mm is hatched and mentioned before printing, and its foot isn't flagged" {
-  tab = open_with(project_of([(:black, foot(10, 36))]))
+  tab = open_with(named([("Foot", :black, foot(10, 36))]))
   expect tab.attribute(css("#hatching"), "d")
     == List.filled_by(9, row => "M200 {200 + 4 * row}H210v4H200Z").join("")
+  expect listed(tab) == [hatched_throughout("Foot")]
   expect tab.count(css(".flag")) == 0
   tab.click("Print")
   expect tab.texts(css(".caution")) == ["4 frames have hatched details, which could vanish."]
+}
+
+fn named(shapes: [(Text, Ink, Pose)]) -> Project {
+  var project = project_of(shapes.map(((_, ink, pose)) => (ink, pose)))
+  for index, (name, _, _) in shapes { project.shapes[index].name = name }
+  project
+}
+
+// Each row of the list, as its name and then its buttons.
+fn listed(tab: BrowserTab) -> List<List<Text>> {
+  List.filled_by(tab.count(css("#warnings li")), i => {
+    tab.texts(css("#warnings li:nth-child({i + 1}) :is(b, button)"))
+  })
+}
+
+fn hatched_throughout(name: Str) -> List<Text> {
+  var row: List<Text> = [name]
+  for frame in 1..=4 { row.push("Frame {frame}: hatched") }
+  row
+}
+
+test "a sun that peeps out from behind a hill is named, and a click leads to it" {
+  (sun, hill) = (box(90, 100, 300, 100), box(100, 100, 300, 100))
+  tab = open_with(named([("Sun", :red, sun), ("Hill", :black, hill)]))
+  expect listed(tab) == [hatched_throughout("Sun")]
+  expect tab.count(css(".flag")) == 0
+
+  tab.click("Sun, frame 3: hatched")
+  expect tab.texts(css(".shape-row.selected .shape-name")) == ["Sun"]
+  expect tab.is_visible("The drawing on frame 3")
+}
+
+test "a hatched gap names neither of the shapes beside it" {
+  tab = open_with(project_of([
+    (:black, box(100, 100, 300, 100)), (:black, box(408, 100, 300, 100)),
+  ]))
+  expect listed(tab) == [hatched_throughout("Gaps")]
+  tab.click("Gaps, frame 2: hatched")
+  expect tab.is_visible("The drawing on frame 2")
+}
+
+test "a narrow box is hatched, but is listed only by its flags" {
+  tab = open_with(project_of([(:black, box(200, 200, 10, 100))]))
+  expect tab.attribute(css("#hatching"), "d") != ""
+  expect listed(tab) == [
+    [
+      "Box",
+      "Frame 1: 1.0 mm",
+      "Frame 2: 1.0 mm",
+      "Frame 3: 1.0 mm, not printed",
+      "Frame 4: 1.0 mm, not printed",
+    ],
+  ]
 }

@@ -1,9 +1,13 @@
+import json
+import random
 import test_tabs { BrowserTab, css }
+import ../rules/geometry { vec }
 import ../rules/ink { Ink }
 import ../rules/pose { Pose }
 import ../rules/project { Project }
 import ../rules/samples { box, foot, polygon, project_of, vine }
-import ./steps { on_paper, open_with }
+import ../rules/track { Track }
+import ./steps { hold, on_paper, open_with }
 
 with test_tabs
 
@@ -148,4 +152,75 @@ test "a narrow box is hatched, but is listed only by its flags" {
       "Frame 4: 1.0 mm, not printed",
     ],
   ]
+}
+
+// What a click would find at each place that's hatched on the stage.
+fn under_hatching(tab: BrowserTab, project: Project, frame: Int) -> List<Text> {
+  path = tab.attribute(css("#hatching"), "d") else panic("the hatching has no path")
+  var names = List<Text>()
+  for run in path.split('Z') {
+    words = run.replace("M", "").replace("H", " ").replace("v", " ")
+    [left, top, right, ..] = words.split(' ').list().filter_map(word => word.to_int()) else continue
+    for x in left..right {
+      id = project.shape_at(frame, vec(F64(x) + 0.5, F64(top + 2)))
+      name = project.shapes.first_where(shape => shape.id == id)?.name else "Gaps"
+      if not names.has(name) { names.push(name) }
+    }
+  }
+
+  names
+}
+
+// Boxes that crowd together in a few colours, and stand somewhere else on each frame.
+fn crowd(seed: Int) -> Project {
+  var rng = random.new(seed), project = project_of([])
+  for _ in 0..7 {
+    var track = Track(project.frame(0), box(0, 0, 1, 1))
+    for index in 0..4 {
+      pose = box(6 * rng.below(12), 8 * rng.below(6), 4 + 4 * rng.below(12), 8 + 8 * rng.below(6))
+      track.set_key(project.frame(index), pose)
+    }
+
+    project.add("Box", [Ink.black, :red, :paper][rng.below(3)], track)
+  }
+
+  project
+}
+
+test "whatever shows in a hatched place is listed once for that frame, and nothing else is" {
+  set_time_limit(3m)
+  tab = open_with(project_of([]))
+  for seed in 0..6 {
+    project = crowd(seed)
+    tab.store(:unsent, "project", json.encode(project))
+    rows = listed(tab)
+    for frame in 0..4 {
+      tab.click("Frame {frame + 1}")
+      flagged = narrow.flags(project.grating, frame, project.figures(frame)).map(flag => flag.shape)
+      wanted = under_hatching(tab, project, frame).filter(name => {
+        not project.shapes.any(shape => shape.name == name and flagged.has(shape.id))
+      })
+
+      hatched = rows.filter(row => row.has("Frame {frame + 1}: hatched")).map(row => row[0])
+      expect (seed, frame, hatched.sorted()) == (seed, frame, wanted.sorted())
+    }
+  }
+}
+
+test "hatching that a drag makes is listed before she lets go" {
+  tab = open_with(named([
+    ("Sun", :red, box(100, 100, 300, 100)),
+    ("Hill", :black, box(600, 100, 300, 100)),
+  ]))
+  hold(tab, [(700, 150), (210, 150)])
+  expect listed(tab) == [["Sun", "Frame 1: hatched"]]
+  tab.pointer_up()
+  expect listed(tab) == [hatched_throughout("Sun")]
+}
+
+test "a narrow shape leaves the list as soon as a drag has brought enough of it in" {
+  tab = open_with(project_of([(:black, box(-285, 100, 300, 100))]))
+  expect tab.count(css(".flag")) == 4
+  hold(tab, [(8, 120), (508, 120)])
+  expect listed(tab) == []
 }

@@ -11,7 +11,6 @@ It's a web page with no server, written in Stet. Stet's pages are experimental, 
 
 ## Questions for the owner
 
-- **Should a shape be flagged by what shows of it?** A wide shape that others cover is hatched where a sliver shows, but isn't named in the list. A sliver under 0.4 mm tall can be missed, and a shape that's wholly covered, or white on white, gets no warning.
 - **Should a flip skip its flat frame?** Half way between a pose and its mirror image, a shape is 0.0 mm wide. It's flagged, but stretching can't widen it, so she has to move its points or change a key.
 - **Should paper at the picture's side be hatched?** A gap there that's narrower than a repeat is, though the sheet's white margin carries it on.
 
@@ -20,7 +19,7 @@ It's a web page with no server, written in Stet. Stet's pages are experimental, 
 1. **Draw** ovals, boxes, polygons or freehand shapes, or start from the hornbill.
 2. **Keyframe.** Pick a frame, and move, turn, stretch or reshape a shape there. The frames between its keys are filled in. With *All frames*, a change applies to the whole loop.
 3. **Watch it on paper.** The playhead slides the overlay across the strips. Add spreading ink, or a crooked or missized overlay, to see the ghosts that they cause.
-4. **Mend what's pink.** A shape that could vanish is ringed, and thin parts of wider shapes are hatched. The hornbill's loose feather is too thin on purpose.
+4. **Mend what's pink.** A shape that could vanish is ringed, and thin parts of wider shapes are hatched. The list names each one, and a click on a frame there picks the shape and goes to it. The hornbill's loose feather is too thin on purpose.
 5. **Print** the picture on paper and the overlay on clear film, at actual size. They come as one A4 PDF or two SVG files, with crosses to line up and a ruler to check.
 
 The browser keeps the drawing, and *Save* and *Open* move it as a file. The **?** button lists the keys. Without a mouse, **N** makes a plain shape with the tool in hand, and **H** picks a handle for the arrows to move.
@@ -33,11 +32,13 @@ A *repeat* is one strip from every frame. These are **proved** for every drawing
 - **The overlay's spacing matches the frame count and strip width.** A slit is one strip wide, and a bar covers the rest of the repeat. Slid to a frame, the overlay's sheet shows all of that frame's strips and none of any other's, from the picture's top to its bottom. Both sheets have their crosses and ruler in the same places.
 - **A shape narrower than one repeat is flagged on the frames where it could vanish.** Of the shapes on a frame, just those whose ink on the picture is narrower than a repeat are flagged. Every other one has ink under a slit when the overlay is slid to that frame. A flag has the right width, and says "not printed" just when none of the ink is in the frame's strips ([narrow.stet](site/src/rules/narrow.stet), [coverage.stet](site/src/rules/coverage.stet)).
 - **A new key lands on its own frame, and no pose is lost but the one that was showing there,** not even one that a shorter loop doesn't show. The other frames keep the keys that they had ([track.stet](site/src/rules/track.stet)).
+- **Every hatched place is accounted for in the list.** Given a frame's hatched places and what shows in each, just those shapes are named as hatched, but for any that are flagged on that frame. Bare paper is named as "Gaps" ([listing.stet](site/src/rules/listing.stet)).
 
 **Where the proofs stop.**
 
 - The first three begin at each frame's outlines, and end at the lists of flags and of what goes on each sheet. They don't reach the screen or the files.
 - The fourth is about setting one key. That an edit goes through it, and which frame a key falls on, are only tested.
+- The fifth is about one frame's list. Finding the hatched places and what shows in them, and putting the list on the screen, are only tested.
 - Ink is counted in squares of 0.1 mm, and a square has ink if its middle is inside the outline. So a finer hairline may count as none.
 - A shape is judged by itself. One that's covered by others, or is white on white, still counts as ink. The hatching is what marks a sliver that peeps out, or a thin part of a wide shape.
 - They're about calls that finish, and don't show that the page never panics.
@@ -60,9 +61,15 @@ Nothing has been tried on real paper. The flaws are a simple model, and the four
 - A shape's width is its longest unbroken stretch of ink across the picture, at whatever height. What's past any of the four edges doesn't count, and if an edge cuts it into pieces with gaps between them, it's as wide as the widest. One that's squashed flat or wholly off the picture is 0.0 mm wide, and "not printed".
 - A narrow shape is flagged even if it happens to lie on a strip, or is behind another shape. It isn't flagged on frames where it's hidden, so hide one that's meant to be off the picture.
 - Hatching goes by the colours that show, in rows 0.4 mm apart. A thin part that joins something wide is hatched if it's 4 mm tall, which is ten rows, or if it's at least 2 mm tall and twice as tall as its widest row is wide. That height is measured to 0.1 mm. Shorter or blunter tips are left out, since every curve has those. A thin part that stands apart is hatched however short it is, as long as a row crosses it. Print cautions of both flags and hatching, and still lets her print.
+- Only the shape that's in front counts as showing in a hatched place, even if the one behind has its colour. During a drag, the list follows the hatching on the open frame, and catches up on the others when she lets go.
 - When the number of frames changes, each key moves to the nearest frame. If several fall on one frame, the nearest shows, and an edit changes just that one. So changing the number back brings them all back, unless *Remove this key* was used on their frame, which removes them all.
 - Undo first takes back a drag that's under way, or the last corner of an open polygon. Putting the tool down drops that polygon.
 - Between keys a shape turns the short way, so a full spin needs three keys.
+
+## Limits
+
+- A shape that's wholly covered, or is white on white, gets no warning for that.
+- A sliver under 0.4 mm tall can lie between two rows, and be missed.
 
 ## The code
 

@@ -11,8 +11,11 @@ pub const row_height = 4
 const rows_in_a_tip = 10
 const shortest_claw = 20
 
-// A stretch of one colour along a row.
-pub data Run { top: Int, band: Band, ink: Ink }
+// What shows at a place: the shape that's in front, or bare paper.
+pub type Source = shape(id: Int) | gap
+
+// A stretch of one colour along a row, and all that shows in it, from left to right.
+pub data Run { top: Int, band: Band, ink: Ink, sources: List<Source> } where sources.size > 0
 
 // Thin runs that join from row to row, listed from the top down.
 data Patch { runs: List<Run> }
@@ -137,11 +140,15 @@ fn read_row(figures: [Figure], level: F64) -> List<Run> {
   var runs = List<Run>(), windings = List.filled(figures.size, 0)
   for edge in edges(figures, level) {
     front = windings.find_last_where(winding => winding != 0)
-    paint(edit runs, top, edge.x, front.map(index => figures[index].ink) else :paper)
+    match front {
+      some(index) => paint(edit runs, top, edge.x, figures[index].ink, :shape(figures[index].id))
+      none => paint(edit runs, top, edge.x, :paper, :gap)
+    }
+
     windings[edge.figure] += edge.winding
   }
 
-  paint(edit runs, top, picture_width, :paper)
+  paint(edit runs, top, picture_width, :paper, :gap)
   runs
 }
 
@@ -158,12 +165,14 @@ fn edges(figures: [Figure], y: F64) -> List<Edge> {
 }
 
 // Carries a row on as far as `right`.
-fn paint(edit runs: List<Run>, top: Int, right: Int, ink: Ink) {
+fn paint(edit runs: List<Run>, top: Int, right: Int, ink: Ink, source: Source) {
   left = runs.last()?.band.right else 0
   if right == left { return }
   if runs.last()?.ink == ink {
-    runs[runs.size - 1].band.right = right
+    edit run = runs[runs.size - 1]
+    run.band.right = right
+    if not run.sources.has(source) { run.sources.push(source) }
   } else {
-    runs.push(Run { top, band: Band { left, right }, ink })
+    runs.push(Run { top, band: Band { left, right }, ink, sources: [source] })
   }
 }

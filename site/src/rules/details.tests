@@ -59,19 +59,26 @@ type Bars = List<Bar> where it.size <= 8
 
 // The stretches of one colour along a row, found by asking what's in front at each place.
 fn stretches(figures: [Figure], top: Int) -> List<Run> {
-  inks = List.filled_by(130, x => {
+  fronts = List.filled_by(130, x => {
     place = vec(F64(x) + 0.5, F64(top + 2))
-    figures.last_where(figure => figure.outline.contains(place))?.ink else Ink.paper
+    front = figures.last_where(figure => figure.outline.contains(place))
+    (front?.ink else Ink.paper, front.map(figure => Source.shape(figure.id)) else Source.gap)
   })
 
   var runs = List<Run>(), left = 0
-  for x in 1..inks.size {
-    if inks[x] == inks[left] { continue }
-    runs.push(Run { top, band: Band { left, right: x }, ink: inks[left] })
+  for x in 1..=fronts.size {
+    if x < fronts.size and fronts[x].0 == fronts[left].0 { continue }
+    var sources = List<Source>()
+    for (_, source) in fronts[left..x] {
+      if not sources.has(source) { sources.push(source) }
+    }
+
+    right = if x == fronts.size { picture_width } else { x }
+    runs.push(Run { top, band: Band { left, right }, ink: fronts[left].0, sources })
     left = x
   }
 
-  runs + [Run { top, band: Band { left, right: picture_width }, ink: inks[left] }]
+  runs
 }
 
 // A corner is enough.

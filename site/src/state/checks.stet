@@ -1,5 +1,6 @@
 // What's too thin on each frame, kept up to date as the illustrator draws.
 import ../rules/details { thin_details }
+import ../rules/listing { hatched_sources }
 import ../rules/narrow
 import ./editor
 
@@ -14,7 +15,18 @@ pub live flags = @flags_by_frame.flat_map(found => found)
 // The thin details of the frame that's being drawn.
 pub live marks = thin_details(editor.drawings[editor.frame], @grating.repeat())
 
+live settled_marks = editor.settled_drawings.map(figures => thin_details(figures, @grating.repeat()))
+
 // Whether each frame has any.
-pub live are_marked = editor.settled_drawings.map(figures => {
-  not thin_details(figures, @grating.repeat()).is_empty()
+pub live are_marked = @settled_marks.map(found => not found.is_empty())
+
+live settled_flags = List.filled_by(@grating.frames, frame => {
+  narrow.flags(@grating, frame, editor.settled_drawings[frame])
+})
+
+// What's listed as hatched on each frame. During a drag, the other frames' marks are those from
+// before it, so they leave out the shapes that were flagged then too.
+pub live hatched = List.filled_by(@grating.frames, frame => {
+  if frame == editor.frame { return hatched_sources(@marks, @flags_by_frame[frame]) }
+  hatched_sources(@settled_marks[frame], @settled_flags[frame] + @flags_by_frame[frame])
 })

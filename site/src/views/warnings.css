@@ -11,8 +11,11 @@ li b {
 
 .chips { display: flex; flex-wrap: wrap; gap: 0.3rem; }
 .flag.lost { background: var(--thin); color: white; }
+.hatched { border: 1px dashed var(--thin); }
+.hatched .hatch-sample { width: 0.75rem; height: 0.75rem; }
 
 .hatch-sample {
+  flex: none;
   width: 1rem;
   height: 1rem;
   border-radius: 3px;

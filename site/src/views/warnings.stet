@@ -1,21 +1,21 @@
 // Tells the illustrator what's too thin, in a list and on the drawing itself.
 import icons { Icon }
-import ../rules/details { row_height }
+import ../rules/details { Source, row_height }
 import ../rules/geometry { picture_size, vec }
 import ../rules/grating { millimetres }
 import ../rules/narrow { Flag }
-import ../rules/project { Figure, Shape }
+import ../rules/project { Figure }
 import ../state/checks
 import ../state/editor
 import ../state/playback
 
 pub view Warnings() {
   live repeat = millimetres(editor.project.grating.repeat())
-  live has_marks = checks.are_marked.has(true)
+  live has_hatched = checks.hatched.any(sources => sources.size > 0)
 
   <section class="panel" id="warnings" aria-label="Too thin to survive">
     <h2>"Too thin to survive"</h2>
-    if checks.flags.is_empty() and not @has_marks {
+    if checks.flags.is_empty() and not @has_hatched {
       <p class="note">"Nothing. Every shape is at least one repeat wide, which is {@repeat}."</p>
       return
     }
@@ -26,47 +26,46 @@ pub view Warnings() {
     <ul>
       for shape in editor.project.shapes.reversed() {
         found = checks.flags.filter(flag => flag.shape == shape.id)
-        if not found.is_empty() { <NarrowShape shape={shape} flags={found}/> }
+        <Row name={shape.name} source={:shape(shape.id)} flags={found}/>
       }
-      if @has_marks { <HatchedFrames/> }
+      <Row name="Gaps" source={:gap} flags={[]}/>
     </ul>
   </section>
 }
 
-view NarrowShape(shape: Shape, flags: [Flag]) {
-  <li>
-    <b><Icon name={icons.triangle_alert} class="thin"/>{shape.name}</b>
-    <div class="chips">
-      for flag in flags key flag.frame {
-        <button
-          class="small flag"
-          class.lost={flag.is_lost}
-          on.click={
-            editor.select(shape.id)
-            playback.go_to_frame(flag.frame)
-          }
-        >
-          "Frame {flag.frame + 1}: {millimetres(flag.width)}"
-          if flag.is_lost { ", not printed" }
-        </button>
-      }
-    </div>
-  </li>
-}
+view Row(name: Str, source: Source, flags: [Flag]) {
+  fn show(frame: Int) {
+    if source is :shape(id) { editor.select(id) }
+    playback.go_to_frame(frame)
+  }
 
-view HatchedFrames() {
+  if flags.is_empty() and not checks.hatched.any(sources => sources.has(source)) { return }
   <li>
-    <b><i class="hatch-sample"></i>"Hatched details"</b>
+    <b>
+      if flags.is_empty() {
+        <i class="hatch-sample"></i>
+      } else {
+        <Icon name={icons.triangle_alert} class="thin"/>
+      }
+      {name}
+    </b>
     <div class="chips">
-      for frame, is_marked in checks.are_marked key frame {
-        if not is_marked { continue }
-        <button
-          class="small hatched"
-          aria-label="Details on frame {frame + 1}"
-          on.click={playback.go_to_frame(frame)}
-        >
-          "Frame {frame + 1}"
-        </button>
+      for frame, sources in checks.hatched key frame {
+        if flags.first_where(it => it.frame == frame) is some(flag) {
+          <button class="small flag" class.lost={flag.is_lost} on.click={show(frame)}>
+            "Frame {frame + 1}: {millimetres(flag.width)}"
+            if flag.is_lost { ", not printed" }
+          </button>
+        }
+        if sources.has(source) {
+          <button
+            class="small hatched"
+            aria-label="{name}, frame {frame + 1}: hatched"
+            on.click={show(frame)}
+          >
+            <i class="hatch-sample"></i>"Frame {frame + 1}: hatched"
+          </button>
+        }
       }
     </div>
   </li>

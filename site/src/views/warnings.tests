@@ -45,7 +45,7 @@ test "a sliver of a wide shape is hatched on the frames where it shows" {
   project.shapes[0].track.change(:set_hidden(true), project.frame(2), :this_frame)
   tab = open_with(project)
   expect tab.attribute(css("#hatching"), "d") == "M90 100H100v4H90ZM90 104H100v4H90Z"
-  expect tab.texts(css("#warnings button")) == ["Frame 1", "Frame 2"]
+  expect tab.texts(css("#warnings button")) == ["Frame 1: hatched", "Frame 2: hatched"]
   tab.click("Frame 3")
   expect tab.attribute(css("#hatching"), "d") == ""
 }
@@ -223,4 +223,17 @@ test "a narrow shape leaves the list as soon as a drag has brought enough of it 
   expect tab.count(css(".flag")) == 4
   hold(tab, [(8, 120), (508, 120)])
   expect listed(tab) == []
+}
+
+test "a shape is flagged on one frame, and hatched on another, in the same row" {
+  var project =
+    named([("Sun", :red, box(90, 100, 300, 100)), ("Hill", :black, box(100, 50, 400, 200))])
+  for index, pose in [box(90, 100, 300, 100), box(90, 100, 15, 100), box(200, 100, 50, 100)] {
+    project.shapes[0].track.set_key(project.frame(index), pose)
+  }
+
+  tab = open_with(project)
+  expect listed(tab) == [["Sun", "Frame 1: hatched", "Frame 2: 1.5 mm, not printed"]]
+  expect tab.texts(css(".hatched:has(.hatch-sample)")) == ["Frame 1: hatched"]
+  expect tab.texts(css(".flag:not(:has(.hatch-sample))")) == ["Frame 2: 1.5 mm, not printed"]
 }

@@ -1,0 +1,23 @@
+// What the list of warnings names for a frame's hatching.
+import ./details { Run, Source }
+import ./narrow { Flag }
+
+fn is_flagged(source: Source, flags: [Flag]) -> Bool {
+  flags.any(flag => source == :shape(flag.shape))
+}
+
+// Takes one frame's marks and flags. A shape that's flagged there is in the list already.
+pub fn hatched_sources(marks: [Run], flags: [Flag]) -> Set<Source> {
+  claim every source: Source {
+    result.has(source)
+      == (marks.any(mark => mark.sources.has(source)) and not is_flagged(source, flags))
+  }
+
+  // She never has to hunt: each hatched place is listed under something that shows there.
+  claim every mark in marks {
+    mark.sources.any(source => result.has(source))
+      or flags.any(flag => mark.sources.has(:shape(flag.shape)))
+  }
+
+  Set.of(marks.flat_map(mark => mark.sources).filter(source => not is_flagged(source, flags)))
+}

@@ -237,3 +237,19 @@ test "a shape is flagged on one frame, and hatched on another, in the same row" 
   expect tab.texts(css(".hatched:has(.hatch-sample)")) == ["Frame 1: hatched"]
   expect tab.texts(css(".flag:not(:has(.hatch-sample))")) == ["Frame 2: 1.5 mm, not printed"]
 }
+
+test "paper between a tree and the picture's side isn't hatched, or mentioned before printing" {
+  tab = open_with(named([("Tree", :green, box(each(10, 1290), 100, 300, 600))]))
+  expect tab.attribute(css("#hatching"), "d") == ""
+  expect listed(tab) == []
+  tab.click("Print")
+  expect tab.is_visible("Two sheets make the page move") and tab.count(css(".caution")) == 0
+}
+
+test "a sliver of sky between a tree and the picture's side is hatched" {
+  (sky, tree) = (box(0, 0, 1600, 1200), box(10, 100, 300, 600))
+  tab = open_with(named([("Sky", :sky, sky), ("Tree", :green, tree)]))
+  expect tab.attribute(css("#hatching"), "d")
+    == List.filled_by(150, row => "M0 {100 + 4 * row}H10v4H0Z").join("")
+  expect listed(tab) == [hatched_throughout("Sky")]
+}

@@ -111,7 +111,9 @@ fn is_only_a_tip(part: [Run], wide: [Run]) -> Bool {
 fn expect_fair_marks(shapes: [(Ink, Pose)]) {
   figures = project_of(shapes).figures(0)
   runs = List.filled_by(40, row => stretches(figures, 4 * row)).flat_map(row => row)
-  wide = runs.filter(run => run.band.width() >= 20)
+
+  // White goes on into the sheet's margin.
+  wide = runs.filter(run => run.band.width() >= 20 or (run.ink == :paper and run.band.left == 0))
   thin = runs.filter(run => not wide.has(run))
   wanted = thin.filter(run => not is_only_a_tip(piece_with(run, thin), wide))
   expect thin_details(figures, 20).sorted_by(run => (run.top, run.band.left)) == wanted
@@ -134,7 +136,9 @@ test "a comb's teeth are marked all the way up, however close together they are"
 }
 
 test "a tall gap is marked all the way up, though a speck makes a second gap beside it" {
-  expect_fair_marks([(:black, box(6, 0, 4, 40)), (:black, box(12, 0, 4, 4))])
+  posts = [box(6, 0, 4, 40), box(12, 0, 4, 4)].map(pose => (Ink.black, pose))
+  expect_fair_marks(posts)
+  expect_fair_marks(posts + [(Ink.red, box(0, 0, 1, 40))])
 }
 
 test "a blunt stub is marked once it's 4 mm tall, and two short ones don't add up to that" {
@@ -180,4 +184,27 @@ test "a claw goes by its widest row, and not by its point" {
   half = each(6, 9)
   claw = polygon([(200 - half, 200), (200 + half, 200), (202, 226), (198, 226)])
   expect (marked([(:black, body), (:black, claw)]) is not none) == (half == 6)
+}
+
+test "a sliver at either side is marked in every colour but white, which has to reach the side" {
+  (ink, is_left, inset) = (each(Ink.all), each(true, false), each(0, 1))
+  back = if ink == :black { Ink.red } else { Ink.black }
+  left = if is_left { inset } else { 1590 - inset }
+  shapes = [(back, box(-50, -50, 1700, 1300)), (ink, box(left, 100, 10, 600))]
+  is_in_the_margin = ink == :paper and inset == 0
+  expect marked(shapes, only: ink)
+    == if is_in_the_margin { none } else { some((left, 100, left + 10, 700)) }
+}
+
+test "a short tip of white is held by the white at the side, and a slender one is still marked" {
+  (is_left, height) = (each(true, false), each(16, 20))
+  (side, tip) = if is_left { (0, 5) } else { (1590, 1590) }
+  shapes: List<(Ink, Pose)> = [
+    (:black, box(0, 0, 1600, 1200)),
+    (:paper, box(side, 100, 10, 100)),
+    (:paper, box(tip, 200, 5, height)),
+  ]
+
+  expect marked(shapes, only: :paper)
+    == if height == 20 { some((tip, 200, tip + 5, 220)) } else { none }
 }

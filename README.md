@@ -12,7 +12,6 @@ It's a web page with no server, written in Stet. Stet's pages are experimental, 
 ## Questions for the owner
 
 - **Should a flip skip its flat frame?** Half way between a pose and its mirror image, a shape is 0.0 mm wide. It's flagged, but stretching can't widen it, so she has to move its points or change a key.
-- **Should paper at the picture's side be hatched?** A gap there that's narrower than a repeat is, though the sheet's white margin carries it on.
 
 ## Using it
 
@@ -61,6 +60,7 @@ Nothing has been tried on real paper. The flaws are a simple model, and the four
 - A shape's width is its longest unbroken stretch of ink across the picture, at whatever height. What's past any of the four edges doesn't count, and if an edge cuts it into pieces with gaps between them, it's as wide as the widest. One that's squashed flat or wholly off the picture is 0.0 mm wide, and "not printed".
 - A narrow shape is flagged even if it happens to lie on a strip, or is behind another shape. It isn't flagged on frames where it's hidden, so hide one that's meant to be off the picture.
 - Hatching goes by the colours that show, in rows 0.4 mm apart. A thin part that joins something wide is hatched if it's 4 mm tall, which is ten rows, or if it's at least 2 mm tall and twice as tall as its widest row is wide. That height is measured to 0.1 mm. Shorter or blunter tips are left out, since every curve has those. A thin part that stands apart is hatched however short it is, as long as a row crosses it. Print cautions of both flags and hatching, and still lets her print.
+- White that reaches the left or right side counts as wide for the hatching, since the sheet's margin carries it on. That goes for bare paper and for a white shape, though a narrow white shape is still flagged.
 - Only the shape that's in front counts as showing in a hatched place, even if the one behind has its colour. During a drag, the list follows the hatching on the open frame, and catches up on the others when she lets go.
 - When the number of frames changes, each key moves to the nearest frame. If several fall on one frame, the nearest shows, and an edit changes just that one. So changing the number back brings them all back, unless *Remove this key* was used on their frame, which removes them all.
 - Undo first takes back a drag that's under way, or the last corner of an open polygon. Putting the tool down drops that polygon.

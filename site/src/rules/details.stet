@@ -17,6 +17,12 @@ pub type Source = shape(id: Int) | gap
 // A stretch of one colour along a row, and all that shows in it, from left to right.
 pub data Run { top: Int, band: Band, ink: Ink, sources: List<Source> } where sources.size > 0
 
+// White that reaches either side goes on into the sheet's margin.
+fn Run.is_thin(self, repeat: Int) -> Bool {
+  meets_margin = @ink == :paper and (@band.left == 0 or @band.right == picture_width)
+  @band.width() < repeat and not meets_margin
+}
+
 // Thin runs that join from row to row, listed from the top down.
 data Patch { runs: List<Run> }
 
@@ -60,7 +66,7 @@ pub fn thin_details(figures: [Figure], repeat: Int) -> List<Run> {
   var patches = List<Patch>()
   for row in rows {
     for run in row {
-      if run.band.width() < repeat { extend(edit patches, run, figures, repeat) }
+      if run.is_thin(repeat) { extend(edit patches, run, figures, repeat) }
     }
   }
 
@@ -93,7 +99,7 @@ fn extend(edit patches: List<Patch>, run: Run, figures: [Figure], repeat: Int) {
 fn is_held(run: Run, rows: [List<Run>], figures: [Figure], repeat: Int) -> Bool {
   own = run.top / row_height
   rows[max(own - 1, 0)..min(own + 2, rows.size)].any(row => {
-    row.any(other => other.band.width() >= repeat and are_joined(run, other, figures, repeat))
+    row.any(other => not other.is_thin(repeat) and are_joined(run, other, figures, repeat))
   })
 }
 
@@ -102,7 +108,7 @@ fn is_thin_as_far_as(run: Run, level: F64, figures: [Figure], repeat: Int) -> Bo
   if level < 0.0 or level >= F64(picture_height) { return false }
   read_row(figures, level).any(next => {
     next.ink == run.ink
-      and next.band.width() < repeat
+      and next.is_thin(repeat)
       and gap(run, next).width() < repeat
       and are_bridged(run, middle(run.top), next, level, figures)
   })

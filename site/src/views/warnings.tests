@@ -253,3 +253,30 @@ test "a sliver of sky between a tree and the picture's side is hatched" {
     == List.filled_by(150, row => "M0 {100 + 4 * row}H10v4H0Z").join("")
   expect listed(tab) == [hatched_throughout("Sky")]
 }
+
+const draw_wider = "Anything narrower than one repeat, 2.0 mm, can fall between its frame's strips. Draw it wider, or use narrower strips or fewer frames."
+
+const hide_it =
+  "A shape that's off the picture isn't printed. If that's meant, hide it on that frame."
+
+const move_points =
+  "A shape that's squashed flat has no ink. Move its points on that frame, or change a key."
+
+test "a wing in mid flip is squashed flat, and a bird that hasn't flown in is off the picture" {
+  (here, away) = (box(600, 400, 400, 200), box(-500, 400, 400, 200))
+  var project = named([("Wing", :red, here), ("Bird", :black, away)])
+  project.shapes[0].track.change(:mirror, project.frame(2), :this_frame)
+  project.shapes[1].track.set_key(project.frame(2), here)
+  tab = open_with(project)
+  expect listed(tab) == [
+    ["Bird", "Frame 1: off the picture, not printed"],
+    ["Wing", "Frame 2: squashed flat, not printed", "Frame 4: squashed flat, not printed"],
+  ]
+  expect tab.texts(css("#warnings p")) == [move_points, hide_it]
+  expect tab.texts(css(".ring-label")) == ["off the picture"]
+  tab.click("Frame 4")
+  expect tab.texts(css(".ring-label")) == ["squashed flat"]
+  tab.click("Print")
+  expect tab.texts(css(".caution"))
+    == ["2 shapes are off the picture or squashed flat on some frames, and won't be printed there."]
+}

@@ -125,6 +125,7 @@ test "a sun that peeps out from behind a hill is named, and a click leads to it"
   tab = open_with(named([("Sun", :red, sun), ("Hill", :black, hill)]))
   expect listed(tab) == [hatched_throughout("Sun")]
   expect tab.count(css(".flag")) == 0
+  expect tab.texts(css("#warnings p")) == [draw_wider]
 
   tab.click("Sun, frame 3: hatched")
   expect tab.texts(css(".shape-row.selected .shape-name")) == ["Sun"]
@@ -254,7 +255,9 @@ test "a sliver of sky between a tree and the picture's side is hatched" {
   expect listed(tab) == [hatched_throughout("Sky")]
 }
 
-const draw_wider = "Anything narrower than one repeat, 2.0 mm, can fall between its frame's strips. Draw it wider, or use narrower strips or fewer frames."
+const draw_wider =
+  "Anything narrower than one repeat, 2.0 mm, can fall between its frame's strips. "
+    + "Draw it wider, or use narrower strips or fewer frames."
 
 const hide_it =
   "A shape that's off the picture isn't printed. If that's meant, hide it on that frame."
@@ -279,4 +282,68 @@ test "a wing in mid flip is squashed flat, and a bird that hasn't flown in is of
   tab.click("Print")
   expect tab.texts(css(".caution"))
     == ["2 shapes are off the picture or squashed flat on some frames, and won't be printed there."]
+}
+
+test "a shape with no ink is off the picture just when none of its outline is inside the edges" {
+  off = [
+    box(-400, 100, 400, 200),
+    box(1600, 100, 400, 200),
+    box(100, -200, 400, 200),
+    box(100, 1200, 400, 200),
+    polygon([(-900, 100), (-100, 100), (-500, 100)]),
+    polygon([(100, 0), (900, 0), (500, 0)]),
+    polygon([(-300, 300), (300, -300), (-300, -300)]),
+    polygon([(-90, -90), (900, -90), (900, -9), (-9, -9), (-9, 900), (-90, 900)]),
+  ]
+
+  flat = [
+    box(100, 100, 0, 200),
+    box(100, 100, 400, 0),
+    box(100, 100, 0, 0),
+    box(-400, 100, 401, 0),
+    box(-400, 100, 2400, 0),
+    polygon([(-300, 301), (301, -300), (-300, 301)]),
+  ]
+
+  tab = open_with(project_of((off[..] + flat).map(pose => (Ink.black, pose))))
+  reasons =
+    List<Text>.filled(off.size, "off the picture") + List<Text>.filled(flat.size, "squashed flat")
+  expect tab.texts(css(".ring-label")) == reasons
+  expect tab.texts(css(".flag")) == reasons.reversed().flat_map(why => {
+    [1, 2, 3, 4].map(frame => "Frame {frame}: {why}, not printed")
+  })
+}
+
+test "each piece of advice and each caution is given just when some frame calls for it" {
+  set_time_limit(3m)
+  tab = open_with(project_of([]))
+  for mix in 0..8 {
+    (is_narrow, is_flat, is_off) = (mix % 2 == 1, mix / 2 % 2 == 1, mix / 4 == 1)
+
+    // It's behind a cover, so nothing is hatched.
+    var project = project_of([(:red, box(100, 100, 300, 100)), (:black, box(0, 0, 900, 900))])
+    widths = [300, if is_narrow { 10 } else { 300 }, if is_flat { 0 } else { 300 }, 300]
+    for index, width in widths {
+      left = if index == 3 and is_off { 1700 } else { 100 }
+      project.shapes[0].track.set_key(project.frame(index), box(left, 100, width, 100))
+    }
+
+    tab.store(:unsent, "project", json.encode(project))
+    expect [draw_wider, move_points, hide_it].map(advice => tab.is_visible(advice))
+      == [is_narrow, is_flat, is_off]
+    tab.click("Print")
+    var wanted = List<Text>()
+    if is_narrow {
+      wanted.push("1 shape is narrower than one repeat, and could vanish.")
+    }
+
+    if is_flat or is_off {
+      wanted.push(
+        "1 shape is off the picture or squashed flat on some frames, and won't be printed there."
+      )
+    }
+
+    expect tab.texts(css(".caution")) == wanted
+    tab.click("Close")
+  }
 }

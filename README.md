@@ -9,10 +9,6 @@ It's a web page with no server, written in Stet. Stet's pages are experimental, 
     stet prove
     stet release        # writes the site to site/dist
 
-## Questions for the owner
-
-- **Should a flip skip its flat frame?** Half way between a pose and its mirror image, a shape is 0.0 mm wide. It's flagged, but stretching can't widen it, so she has to move its points or change a key.
-
 ## Using it
 
 1. **Draw** ovals, boxes, polygons or freehand shapes, or start from the hornbill.
@@ -29,7 +25,7 @@ A *repeat* is one strip from every frame. These are **proved** for every drawing
 
 - **Every strip belongs to exactly one frame, in a strictly repeating order.** The strips fill the picture with no gap or overlap, and only the last can be cut short ([grating.stet](site/src/rules/grating.stet)). On the picture's sheet, each strip has just its own frame's shapes, in their order, and no shape runs past the picture's sides ([sheets.stet](site/src/rules/sheets.stet)).
 - **The overlay's spacing matches the frame count and strip width.** A slit is one strip wide, and a bar covers the rest of the repeat. Slid to a frame, the overlay's sheet shows all of that frame's strips and none of any other's, from the picture's top to its bottom. Both sheets have their crosses and ruler in the same places.
-- **A shape narrower than one repeat is flagged on the frames where it could vanish.** Of the shapes on a frame, just those whose ink on the picture is narrower than a repeat are flagged. Every other one has ink under a slit when the overlay is slid to that frame. A flag has the right width, and says "not printed" just when none of the ink is in the frame's strips ([narrow.stet](site/src/rules/narrow.stet), [coverage.stet](site/src/rules/coverage.stet)).
+- **A shape narrower than one repeat is flagged on the frames where it could vanish.** Of the shapes on a frame, just those whose ink on the picture is narrower than a repeat are flagged. Every other one has ink under a slit when the overlay is slid to that frame. A flag has the right width, and says "not printed" just when none of the ink is in the frame's strips. It gives a reason in place of a width just when the shape has no ink on the picture ([narrow.stet](site/src/rules/narrow.stet), [coverage.stet](site/src/rules/coverage.stet)).
 - **A new key lands on its own frame, and no pose is lost but the one that was showing there,** not even one that a shorter loop doesn't show. The other frames keep the keys that they had ([track.stet](site/src/rules/track.stet)).
 - **Every hatched place is accounted for in the list.** Given a frame's hatched places and what shows in each, just those shapes are named as hatched, but for any that are flagged on that frame. Bare paper is named as "Gaps" ([listing.stet](site/src/rules/listing.stet)).
 
@@ -46,6 +42,7 @@ These are **only tested**:
 
 - Writing the PDF and SVG files. At all 98 settings, the tests read the whole of each file for one busy drawing, and check every column, bar, cross, colour and caption. They do that for the page's own downloads at the two extreme settings. The readers are the tests' own, and not a press's. The hornbill's files have also been looked at in Chromium's PDF and SVG viewers.
 - Working out each frame's outlines from the keys, and leaving out hidden shapes.
+- Whether an outline is inside the picture's edges, which tells "squashed flat" from "off the picture".
 - Showing the strips, the overlay and the flags on the screen, and the cautions before printing. The preview is tested to be evenly lit in four windows, but strips that are finer than the screen's pixels still show a faint ripple until it's zoomed in.
 - The hatching, which is compared with a place-by-place look at generated boxes, and tried on upright claws of every size.
 - The print flaws, the sharpness figure, the tools, the keys, undo and saving.
@@ -57,7 +54,8 @@ Nothing has been tried on real paper. The flaws are a simple model, and the four
 ## What it decides where the brief is silent
 
 - The picture is 160 by 120 mm, and the overlay slides sideways. So a shape can be as short as 0.1 mm, as long as it's wide enough.
-- A shape's width is its longest unbroken stretch of ink across the picture, at whatever height. What's past any of the four edges doesn't count, and if an edge cuts it into pieces with gaps between them, it's as wide as the widest. One that's squashed flat or wholly off the picture is 0.0 mm wide, and "not printed".
+- A shape's width is its longest unbroken stretch of ink across the picture, at whatever height. What's past any of the four edges doesn't count, and if an edge cuts it into pieces with gaps between them, it's as wide as the widest.
+- A shape with no ink on the picture is flagged as "not printed", with a reason in place of a width. It's "off the picture" if no part of its outline is inside the picture's edges, which one that only touches them isn't. Otherwise it's "squashed flat", as on the middle frame of a flip. Each has its own advice. Print cautions of these shapes in a line of their own, and calls a shape narrower than one repeat only for a frame where it has ink.
 - A narrow shape is flagged even if it happens to lie on a strip, or is behind another shape. It isn't flagged on frames where it's hidden, so hide one that's meant to be off the picture.
 - Hatching goes by the colours that show, in rows 0.4 mm apart. A thin part that joins something wide is hatched if it's 4 mm tall, which is ten rows, or if it's at least 2 mm tall and twice as tall as its widest row is wide. That height is measured to 0.1 mm. Shorter or blunter tips are left out, since every curve has those. A thin part that stands apart is hatched however short it is, as long as a row crosses it. Print cautions of both flags and hatching, and still lets her print.
 - White that reaches the left or right side counts as wide for the hatching, since the sheet's margin carries it on. That goes for bare paper and for a white shape, though a narrow white shape is still flagged.

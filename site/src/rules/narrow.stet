@@ -4,8 +4,11 @@ import ./grating { Band, FrameCount, Grating, StripWidth, picture_width, shows_o
 import ./outline { Outline }
 import ./project { Figure }
 
+// A narrow shape has some ink on the picture, and the others have none.
+pub type Cause = narrow | flat | off_picture
+
 // `is_lost` says that it has happened: where the shape stands now, none of it is printed.
-pub data Flag { shape: Int, frame: Int, width: Int, is_lost: Bool }
+pub data Flag { shape: Int, frame: Int, cause: Cause, width: Int, is_lost: Bool }
 
 // The picture's edge can cut a shape into pieces, and each of those can miss the strips by itself.
 // So a shape is only as wide as its longest unbroken stretch of inked columns.
@@ -30,6 +33,8 @@ pub spec fn Flag.describes(self, figure: Figure, grating: Grating) -> Bool {
     and is_as_wide_as(figure.outline, @width)
     and not is_as_wide_as(figure.outline, @width + 1)
     and @is_lost != is_printed(figure.outline, grating, @frame)
+    and (@cause == :narrow) == (any x in 0..picture_width { has_ink_in_column(figure.outline, x) })
+    and (@cause == :narrow or (@cause == :flat) == figure.outline.enters_picture())
 }
 
 pub fn flags(grating: Grating, frame: Int, figures: [Figure]) -> List<Flag> {
@@ -49,11 +54,16 @@ pub fn flags(grating: Grating, frame: Int, figures: [Figure]) -> List<Flag> {
   for figure in figures {
     if width_under(figure.outline, grating.repeat()) is some(width) {
       is_lost = not meets_a_strip(figure.outline, grating, frame)
-      found.push(Flag { shape: figure.id, frame, width, is_lost })
+      cause = cause_of(figure.outline, width)
+      found.push(Flag { shape: figure.id, frame, cause, width, is_lost })
     }
   }
 
   found
+}
+
+fn cause_of(outline: Outline, width: Int) -> Cause {
+  if width > 0 { :narrow } else if outline.enters_picture() { :flat } else { :off_picture }
 }
 
 // Gives none for a shape that's as wide as the limit.

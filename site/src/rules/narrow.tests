@@ -22,8 +22,8 @@ test "a shape that flips over is flagged on the frames in between its keys" {
   var project = project_of([(:black, box(100, 0, 300, 50))])
   project.shapes[0].track.change(:mirror, project.frame(2), :this_frame)
   expect all_flags(project) == [
-    Flag { shape: 1, frame: 1, width: 0, is_lost: true },
-    Flag { shape: 1, frame: 3, width: 0, is_lost: true },
+    Flag { shape: 1, frame: 1, cause: :flat, width: 0, is_lost: true },
+    Flag { shape: 1, frame: 3, cause: :flat, width: 0, is_lost: true },
   ]
 }
 

@@ -85,9 +85,21 @@ pub fn Outline.contains(self, place: Vec) -> Bool {
   @crossings(place.y).sum(it => if it.x <= place.x { it.winding } else { 0 }) != 0
 }
 
+fn Outline.places(self) -> List<Vec> { @points.map(point => vec(F64(point.x), F64(point.y))) }
+
+// Whether any of the line itself is inside the picture's edges. Touching one isn't enough.
+pub fn Outline.enters_picture(self) -> Bool {
+  places = @places()
+  for i, from in places {
+    if not ends_in_sight(from, places[(i + 1) % places.size]).is_empty() { return true }
+  }
+
+  false
+}
+
 // The box round the part that's on the picture, or round all of an outline that misses it.
 pub fn Outline.bounds_in_sight(self) -> Bounds {
-  places = @points.map(point => vec(F64(point.x), F64(point.y)))
+  places = @places()
 
   // The picture's corners are taken from just inside it, since an edge may run right through one.
   (low, high) = (vec(0.001, 0.002), picture_size - vec(0.001, 0.002))

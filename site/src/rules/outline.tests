@@ -43,3 +43,39 @@ test "the box in sight holds all of the ink on the picture, and stays on it" (co
     }
   }
 }
+
+// A line misses the picture if it's all past one edge, or no two corners are on its opposite sides.
+fn crosses_picture(from: Point, to: Point) -> Bool {
+  sides = [(0, 0), (1600, 0), (0, 1200), (1600, 1200)].map(((x, y)) => {
+    Int(to.x - from.x) * (y - from.y) - Int(to.y - from.y) * (x - from.x)
+  })
+
+  max(from.x, to.x) > 0
+    and min(from.x, to.x) < 1600
+    and max(from.y, to.y) > 0
+    and min(from.y, to.y) < 1200
+    and (from == to or (sides.any(side => side < 0) and sides.any(side => side > 0)))
+}
+
+test "an outline enters the picture if any of its edges does, even the one that closes it" (
+  corners: Corners,
+) {
+  points = corners.map(((x, y)) => Point { x: 200 * x, y: 200 * y })
+  edges =
+    List.filled_by(points.size, i => crosses_picture(points[i], points[(i + 1) % points.size]))
+  expect Outline { points }.enters_picture() == edges.has(true)
+}
+
+test "a line enters the picture only by passing inside its edges, and not by touching them" {
+  var grid = List<Point>()
+  for x in -600..=2200 by 200 {
+    for y in -600..=1800 by 200 { grid.push(Point { x, y }) }
+  }
+
+  for from in grid {
+    for to in grid {
+      expect (from, to, Outline { points: [from, to] }.enters_picture())
+        == (from, to, crosses_picture(from, to))
+    }
+  }
+}

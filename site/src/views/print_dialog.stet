@@ -1,6 +1,7 @@
 // Shows the two finished sheets, and offers them to download.
 import icons { Icon }
 import widgets/dialog
+import ../rules/narrow { Flag }
 import ../rules/pdf
 import ../rules/sheets { Sheet }
 import ../rules/svg
@@ -39,13 +40,22 @@ pub view PrintDialog(on.close) {
   </dialog.Dialog>
 }
 
+fn shapes_in(flags: [Flag]) -> Int { Set.of(flags.map(flag => flag.shape)).size }
+
 view Cautions() {
-  live narrow = editor.settled.shapes.count(it => checks.flags.any(flag => flag.shape == it.id))
+  live too_thin = shapes_in(checks.flags.filter(flag => flag.cause == :narrow))
+  live inkless = shapes_in(checks.flags.filter(flag => flag.cause != :narrow))
   live hatched = checks.are_marked.count(is_marked => is_marked)
 
-  if @narrow > 0 {
+  if @too_thin > 0 {
     <Caution>
-      "{@narrow.with_noun("shape is", "shapes are")} narrower than one repeat, and could vanish."
+      "{@too_thin.with_noun("shape is", "shapes are")} narrower than one repeat, and could vanish."
+    </Caution>
+  }
+  if @inkless > 0 {
+    <Caution>
+      "{@inkless.with_noun("shape is", "shapes are")} off the picture or squashed flat on some "
+      "frames, and won't be printed there."
     </Caution>
   }
   if @hatched > 0 {

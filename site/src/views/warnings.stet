@@ -19,10 +19,22 @@ pub view Warnings() {
       <p class="note">"Nothing. Every shape is at least one repeat wide, which is {@repeat}."</p>
       return
     }
-    <p class="note">
-      "Anything narrower than one repeat, {@repeat}, can fall between its frame's strips. "
-      "Draw it wider, or use narrower strips or fewer frames."
-    </p>
+    if @has_hatched or checks.flags.any(flag => flag.cause == :narrow) {
+      <p class="note">
+        "Anything narrower than one repeat, {@repeat}, can fall between its frame's strips. "
+        "Draw it wider, or use narrower strips or fewer frames."
+      </p>
+    }
+    if checks.flags.any(flag => flag.cause == :flat) {
+      <p class="note">
+        "A shape that's squashed flat has no ink. Move its points on that frame, or change a key."
+      </p>
+    }
+    if checks.flags.any(flag => flag.cause == :off_picture) {
+      <p class="note">
+        "A shape that's off the picture isn't printed. If that's meant, hide it on that frame."
+      </p>
+    }
     <ul>
       for shape in editor.project.shapes.reversed() {
         found = checks.flags.filter(flag => flag.shape == shape.id)
@@ -31,6 +43,15 @@ pub view Warnings() {
       <Row name="Gaps" source={:gap} flags={[]}/>
     </ul>
   </section>
+}
+
+// A shape's width, or why it has none.
+fn reading(flag: Flag) -> Text {
+  match flag.cause {
+    :narrow => millimetres(flag.width)
+    :flat => "squashed flat"
+    :off_picture => "off the picture"
+  }
 }
 
 view Row(name: Str, source: Source, flags: [Flag]) {
@@ -53,7 +74,7 @@ view Row(name: Str, source: Source, flags: [Flag]) {
       for frame, sources in checks.hatched key frame {
         if flags.first_where(it => it.frame == frame) is some(flag) {
           <button class="small flag" class.lost={flag.is_lost} on.click={show(frame)}>
-            "Frame {frame + 1}: {millimetres(flag.width)}"
+            "Frame {frame + 1}: {reading(flag)}"
             if flag.is_lost { ", not printed" }
           </button>
         }
@@ -102,5 +123,8 @@ view Ring(figure: Figure, flag: Flag) {
     vec(bounds.middle().x, low.y - 14.0).max(vec(180.0, 40.0)).min(picture_size - vec(180.0, 20.0))
 
   <rect class="ring" x={low.x} y={low.y} width={size.x} height={size.y} rx="22"/>
-  <text class="ring-label" x={label.x} y={label.y}>"Too thin: {millimetres(flag.width)}"</text>
+  <text class="ring-label" x={label.x} y={label.y}>
+    if flag.cause == :narrow { "Too thin: " }
+    {reading(flag)}
+  </text>
 }

@@ -58,15 +58,16 @@ test "a vine and a flattened shape are listed, ringed, and mentioned before prin
     "Frame 2: 1.0 mm",
     "Frame 3: 1.0 mm",
     "Frame 4: 1.0 mm, not printed",
-    "Frame 1: 0.0 mm, not printed",
-    "Frame 2: 0.0 mm, not printed",
-    "Frame 3: 0.0 mm, not printed",
-    "Frame 4: 0.0 mm, not printed",
+    "Frame 1: squashed flat, not printed",
+    "Frame 2: squashed flat, not printed",
+    "Frame 3: squashed flat, not printed",
+    "Frame 4: squashed flat, not printed",
   ]
-  expect tab.texts(css(".ring-label")) == ["Too thin: 0.0 mm", "Too thin: 1.0 mm"]
+  expect tab.texts(css(".ring-label")) == ["squashed flat", "Too thin: 1.0 mm"]
   tab.click("Print")
   expect tab.texts(css(".caution")) == [
-    "2 shapes are narrower than one repeat, and could vanish.",
+    "1 shape is narrower than one repeat, and could vanish.",
+    "1 shape is off the picture or squashed flat on some frames, and won't be printed there.",
     "4 frames have hatched details, which could vanish.",
   ]
 }

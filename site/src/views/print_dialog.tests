@@ -81,3 +81,20 @@ test "Print has a caution just when the editor warns of something, on any frame"
   tab.click("Print")
   expect tab.count(css(".caution")) == warnings
 }
+
+test "the hornbill's two headings don't touch when its sheets are laid together" {
+  tab = open_paused()
+  expect tab.texts(css(".flag")).map(text => text.cut(',').0)
+    == ["Frame 1: 1.8 mm", "Frame 3: 1.8 mm"]
+  tab.click("Print")
+  for what in ["the picture as SVG", "the overlay as SVG", "both as a PDF"] {
+    tab.click("Download {what}")
+  }
+
+  files = tab.downloads()
+  for sheets in [read_pdf(files[2].text()), files[..2].map(file => read_svg(file.text()))] {
+    (upper, lower) = (sheets[0].words[1], sheets[1].words[1])
+    expect upper.text.starts_with("PICTURE") and lower.text.starts_with("OVERLAY")
+    expect lower.at.y - upper.at.y >= lower.height + upper.height / 4
+  }
+}

@@ -27,3 +27,24 @@ test "the overlay fits on its sheet with 10 mm to spare" (grating: Grating) {
     expect 100 <= top_margin + block.y <= sheet_height - 100 - block.height
   }
 }
+
+// The top and bottom of a line of letters, tails and all.
+fn extent(caption: Caption) -> (Int, Int) {
+  (caption.y - letter_height, caption.y + letter_height / 4)
+}
+
+test "no words lie over different ones, however far it's slid, or come within 10 mm of an edge" {
+  grating = Grating { frames: each(2..=8), strip: each(2..=15) }
+  both = picture(Project { ..Project(""), grating }).captions + overlay(grating).captions
+  for caption in both {
+    (top, bottom) = extent(caption)
+    for other in both {
+      expect other == caption or extent(other).0 > bottom or extent(other).1 < top
+    }
+
+    // A line's letters are on average less than three quarters as wide as they're high.
+    width = caption.text.size * letter_height * 3 / 4
+    expect 100 <= left_margin + caption.x <= sheet_width - 100 - width
+    expect 100 <= top_margin + top and top_margin + bottom <= sheet_height - 100
+  }
+}

@@ -15,7 +15,7 @@ It's a web page with no server, written in Stet. Stet's pages are experimental, 
 2. **Keyframe.** Pick a frame, and move, turn, stretch or reshape a shape there. The frames between its keys are filled in. With *All frames*, a change applies to the whole loop.
 3. **Watch it on paper.** The playhead slides the overlay across the strips. Add spreading ink, or a crooked or missized overlay, to see the ghosts that they cause.
 4. **Mend what's pink.** A shape that could vanish is ringed, and thin parts of wider shapes are hatched. The list names each one, and a click on a frame there picks the shape and goes to it. The hornbill's loose feather is too thin on purpose.
-5. **Print** the picture on paper and the overlay on clear film, at actual size. They come as one A4 PDF or two SVG files, with crosses to line up and a ruler to check.
+5. **Print** the picture on paper and the overlay on clear film, at actual size. They come as one A4 PDF or two SVG files, with crosses to line up and a ruler to check. The overlay's heading is a line below the picture's, so she can read both with the film in place.
 
 The browser keeps the drawing, and *Save* and *Open* move it as a file. The **?** button lists the keys. Without a mouse, **N** makes a plain shape with the tool in hand, and **H** picks a handle for the arrows to move.
 

@@ -51,7 +51,7 @@ pub fn expect_picture(sheet: Printout, project: Project) {
   }
 
   expect_guides(black_rects(sheet))
-  expect_labelled_a4(sheet, "PICTURE, for paper", project.grating)
+  expect_labelled_a4(sheet, "PICTURE, for paper", 1570, project.grating)
 }
 
 // The slits are over the first frame's strips, and go on for 15 mm past each side of the picture.
@@ -64,7 +64,7 @@ pub fn expect_overlay(sheet: Printout, grating: Grating) {
   }
 
   expect_guides(black_rects(sheet).filter(rect => not is_bar(rect)))
-  expect_labelled_a4(sheet, "OVERLAY, for clear film", grating)
+  expect_labelled_a4(sheet, "OVERLAY, for clear film", 1615, grating)
 }
 
 fn is_bar(rect: Rect) -> Bool { (rect.top, rect.bottom) == (-60, 1260) }
@@ -91,12 +91,12 @@ fn expect_guides(rects: [Rect]) {
   expect rects.filter(rect => not wanted.has(rect)) == []
 }
 
-fn expect_labelled_a4(sheet: Printout, heading: Str, grating: Grating) {
+fn expect_labelled_a4(sheet: Printout, heading: Str, line: Int, grating: Grating) {
   (strip, repeat) = (grating.strip, grating.frames * grating.strip)
   spacing = "{strip / 10}.{strip % 10} mm strips, {repeat / 10}.{repeat % 10} mm repeat"
   expect (sheet.width, sheet.height) == (2970, 2100)
   expect sheet.words.map(it => (it.at.x, it.at.y, it.height, it.text)) == [
     (1030, 1490, 32, "At actual size, this ruler is 100 mm."),
-    (0, 1570, 32, "{heading}: {grating.frames} frames, {spacing}."),
+    (0, line, 32, "{heading}: {grating.frames} frames, {spacing}."),
   ]
 }

@@ -70,7 +70,7 @@ pub fn picture(project: Project) -> Sheet {
     strips: strips_by_frame(project.grating),
     pieces: all_pieces(layers, project.shapes.size),
     blocks: guides,
-    captions: captions("PICTURE, for paper", project.grating),
+    captions: captions("PICTURE, for paper", picture_line, project.grating),
   }
 }
 
@@ -157,7 +157,10 @@ pub fn overlay(grating: Grating) -> Sheet {
     height: picture_height + 2 * bar_spare,
   })
 
-  Sheet { blocks: bars + guides, captions: captions("OVERLAY, for clear film", grating) }
+  Sheet {
+    blocks: bars + guides,
+    captions: captions("OVERLAY, for clear film", overlay_line, grating),
+  }
 }
 
 const ruler_top = picture_height + 290
@@ -181,11 +184,15 @@ fn lay_out_guides() -> List<Block> {
   blocks
 }
 
-fn captions(heading: Str, grating: Grating) -> List<Caption> {
+// Each sheet's heading has its own line, so both can be read with the film on the picture.
+const picture_line = ruler_top + 80
+const overlay_line = picture_line + 45
+
+fn captions(heading: Str, line: Int, grating: Grating) -> List<Caption> {
   spacing = "{millimetres(grating.strip)} strips, {millimetres(grating.repeat())} repeat"
   [
     Caption { x: 1030, y: ruler_top, text: "At actual size, this ruler is 100 mm." },
-    Caption { x: 0, y: ruler_top + 80, text: "{heading}: {grating.frames} frames, {spacing}." },
+    Caption { x: 0, y: line, text: "{heading}: {grating.frames} frames, {spacing}." },
   ]
 }
 

@@ -14,7 +14,7 @@ It's a web page with no server, written in Stet. Stet's pages are experimental, 
 1. **Draw** ovals, boxes, polygons or freehand shapes, or start from the hornbill.
 2. **Keyframe.** Pick a frame, and move, turn, stretch or reshape a shape there. The frames between its keys are filled in. With *All frames*, a change applies to the whole loop.
 3. **Watch it on paper.** The playhead slides the overlay across the strips. Add spreading ink, or a crooked or missized overlay, to see the ghosts that they cause.
-4. **Mend what's pink.** A shape that could vanish is ringed, and thin parts of wider shapes are hatched. The list names each one, and a click on a frame there picks the shape and goes to it. The hornbill's loose feather is too thin on purpose.
+4. **Mend what's pink.** A shape that could vanish is ringed, and thin parts of wider shapes are hatched. The list names each such shape with its frames, and hatched paper as "Gaps". A click there picks the shape and goes to the frame. The hornbill's loose feather is too thin on purpose.
 5. **Print** the picture on paper and the overlay on clear film, at actual size. They come as one A4 PDF or two SVG files, with crosses to line up and a ruler to check. The overlay's heading is a line below the picture's, so she can read both with the film in place.
 
 The browser keeps the drawing, and *Save* and *Open* move it as a file. The **?** button lists the keys. Without a mouse, **N** makes a plain shape with the tool in hand, and **H** picks a handle for the arrows to move.
@@ -27,7 +27,7 @@ A *repeat* is one strip from every frame. These are **proved** for every drawing
 - **The overlay's spacing matches the frame count and strip width.** A slit is one strip wide, and a bar covers the rest of the repeat. Slid to a frame, the overlay's sheet shows all of that frame's strips and none of any other's, from the picture's top to its bottom. Both sheets have their crosses and ruler in the same places.
 - **A shape narrower than one repeat is flagged on the frames where it could vanish.** Of the shapes on a frame, just those whose ink on the picture is narrower than a repeat are flagged. Every other one has ink under a slit when the overlay is slid to that frame. A flag has the right width, and says "not printed" just when none of the ink is in the frame's strips. It gives a reason in place of a width just when the shape has no ink on the picture ([narrow.stet](site/src/rules/narrow.stet), [coverage.stet](site/src/rules/coverage.stet)).
 - **A new key lands on its own frame, and no pose is lost but the one that was showing there,** not even one that a shorter loop doesn't show. The other frames keep the keys that they had ([track.stet](site/src/rules/track.stet)).
-- **Every hatched place is accounted for in the list.** Given a frame's hatched places and what shows in each, just those shapes are named as hatched, but for any that are flagged on that frame. Bare paper is named as "Gaps" ([listing.stet](site/src/rules/listing.stet)).
+- **Every hatched place is accounted for in the list.** Given a frame's hatched places and what shows in each, just those shapes are named as hatched, but for any that are flagged on that frame. Bare paper is listed too, if any is hatched ([listing.stet](site/src/rules/listing.stet)).
 
 **Where the proofs stop.**
 
@@ -44,7 +44,7 @@ These are **only tested**:
 - Working out each frame's outlines from the keys, and leaving out hidden shapes.
 - Whether an outline is inside the picture's edges, which tells "squashed flat" from "off the picture".
 - Showing the strips, the overlay and the flags on the screen, and the cautions before printing. The preview is tested to be evenly lit in four windows, but strips that are finer than the screen's pixels still show a faint ripple until it's zoomed in.
-- The hatching, which is compared with a place-by-place look at generated boxes, and tried on upright claws of every size.
+- The hatching, which is compared with a place-by-place look at generated boxes, and tried on upright claws and notches of every size up to 1.9 by 3.6 mm.
 - The print flaws, the sharpness figure, the tools, the keys, undo and saving.
 
 These are **checked at run time**, and a file that breaks one is refused: the settings are in range, no two shapes share an id, every shape has a key, and its keys all have the same number of points, which is at least three.
@@ -57,10 +57,10 @@ Nothing has been tried on real paper. The flaws are a simple model, and the four
 - A shape's width is its longest unbroken stretch of ink across the picture, at whatever height. What's past any of the four edges doesn't count, and if an edge cuts it into pieces with gaps between them, it's as wide as the widest.
 - A shape with no ink on the picture is flagged as "not printed", with a reason in place of a width. It's "off the picture" if no part of its outline is inside the picture's edges, which one that only touches them isn't. Otherwise it's "squashed flat", as on the middle frame of a flip. Each has its own advice. Print cautions of these shapes in a line of their own, and calls a shape narrower than one repeat only for a frame where it has ink.
 - A narrow shape is flagged even if it happens to lie on a strip, or is behind another shape. It isn't flagged on frames where it's hidden, so hide one that's meant to be off the picture.
-- Hatching goes by the colours that show, in rows 0.4 mm apart. A thin part that joins something wide is hatched if it's 4 mm tall, which is ten rows, or if it's at least 2 mm tall and twice as tall as its widest row is wide. That height is measured to 0.1 mm. Shorter or blunter tips are left out, since every curve has those. A thin part that stands apart is hatched however short it is, as long as a row crosses it. Print cautions of both flags and hatching, and still lets her print.
+- Hatching goes by the colours that show, in rows 0.4 mm apart, and paper is one of them. A thin part that joins something wide of its colour is hatched if it's 4 mm tall, which is ten rows, or if it's at least 2 mm tall and twice as tall as its widest row is wide. For that second rule, its height is measured to 0.1 mm. Shorter or blunter tips are left out, since every curve has those. A thin part that stands apart is hatched however short it is, as long as a row crosses it. Print cautions of both flags and hatching, and still lets her print.
 - White that reaches the left or right side counts as wide for the hatching, since the sheet's margin carries it on. That goes for bare paper and for a white shape, though a narrow white shape is still flagged.
 - Only the shape that's in front counts as showing in a hatched place, even if the one behind has its colour. During a drag, the list follows the hatching on the open frame, and catches up on the others when she lets go.
-- When the number of frames changes, each key moves to the nearest frame. If several fall on one frame, the nearest shows, and an edit changes just that one. So changing the number back brings them all back, unless *Remove this key* was used on their frame, which removes them all.
+- When the number of frames changes, each key moves to the nearest frame. If several fall on one frame, the nearest shows, and an edit changes just that one. So changing the number back brings them all back, unless they were removed.
 - Undo first takes back a drag that's under way, or the last corner of an open polygon. Putting the tool down drops that polygon.
 - Between keys a shape turns the short way, so a full spin needs three keys.
 
@@ -68,6 +68,7 @@ Nothing has been tried on real paper. The flaws are a simple model, and the four
 
 - A shape that's wholly covered, or is white on white, gets no warning for that.
 - A sliver under 0.4 mm tall can lie between two rows, and be missed.
+- *Remove this key* removes every key that falls on its frame, even one that only a longer loop would show.
 
 ## The code
 

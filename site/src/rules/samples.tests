@@ -33,7 +33,13 @@ pub fn vine() -> Pose {
 pub fn foot(claw_width: Int, claw_height: Int) -> Pose {
   (right, end) = (200 + claw_width, 200 + claw_height)
   polygon([
-    (100, 100), (400, 100), (400, 200), (right, 200), (right, end), (200, end), (200, 200),
+    (100, 100),
+    (400, 100),
+    (400, 200),
+    (right, 200),
+    (right, end),
+    (200, end),
+    (200, 200),
     (100, 200),
   ])
 }

@@ -15,7 +15,8 @@ pub live flags = @flags_by_frame.flat_map(found => found)
 // The thin details of the frame that's being drawn.
 pub live marks = thin_details(editor.drawings[editor.frame], @grating.repeat())
 
-live settled_marks = editor.settled_drawings.map(figures => thin_details(figures, @grating.repeat()))
+live settled_marks =
+  editor.settled_drawings.map(figures => thin_details(figures, @grating.repeat()))
 
 // Whether each frame has any.
 pub live are_marked = @settled_marks.map(found => not found.is_empty())

@@ -51,9 +51,19 @@ These are **checked at run time**, and a file that breaks one is refused: the se
 
 Nothing has been tried on real paper. The flaws are a simple model, and the four printers are guesses. The files are in RGB, so a press will have to convert them.
 
+## The page, its bleed and its sheets
+
+- **Size.** The picture is a book's page as it's trimmed, 80 to 300 whole millimetres each way. When the size changes, shapes keep their size and their place from the top left corner. With *Scale the drawing*, every pose is instead scaled by the smaller of the two ratios of new to old, and the scaled page is centred on the new one. No shape, key or pose is lost, and the strips keep their width.
+- **Bleed.** Shapes are printed 0 to 5 whole millimetres past all four edges. Frame 1's first strip begins at the page's left edge, and the strips carry on both ways. The stage shows the bleed beyond a trim line. The thumbnails, preview, flags, hatching and sharpness go by the trimmed page alone.
+- **Short of the bleed.** With a bleed, a shape is listed for each side where it has ink in the page's outermost 0.1 mm, but none in the bleed's. Each shape is judged by itself. Print cautions of them, and still lets her print.
+- **Sheets.** Both use the first of A4 on its side, A3 on its side, A3 upright and A2 on its side that's at least 85 mm wider and taller than the page. The page is centred across it, and ends 54 mm above its bottom. With a bleed, the picture's sheet has two trim marks at each corner, and in the PDF a trim box and a bleed box.
+- **Keeping it.** Size and bleed are saved with the drawing, and a change, with its scaling, is one step of Undo. Any other value, typed or in a file, is refused with its range. New drawings, and those saved before there were sizes, are 160 by 120 mm with no bleed.
+
 ## What it decides where the brief is silent
 
-- The picture is 160 by 120 mm, and the overlay slides sideways. So a shape can be as short as 0.1 mm, as long as it's wide enough.
+- A typed width and height take effect together, at *Set size* or Enter, since scaling to one and then the other would give a different drawing. *Scale the drawing* is off when the page opens, and isn't saved.
+- The bleed's outermost 0.1 mm on a side runs the whole length of that side, corners and all.
+- The overlay slides sideways. So a shape can be as short as 0.1 mm, as long as it's wide enough.
 - A shape's width is its longest unbroken stretch of ink across the picture, at whatever height. What's past any of the four edges doesn't count, and if an edge cuts it into pieces with gaps between them, it's as wide as the widest.
 - A shape with no ink on the picture is flagged as "not printed", with a reason in place of a width. It's "off the picture" if no part of its outline is inside the picture's edges, which one that only touches them isn't. Otherwise it's "squashed flat", as on the middle frame of a flip. Each has its own advice. Print cautions of these shapes in a line of their own, and calls a shape narrower than one repeat only for a frame where it has ink.
 - A narrow shape is flagged even if it happens to lie on a strip, or is behind another shape. It isn't flagged on frames where it's hidden, so hide one that's meant to be off the picture.

@@ -5,7 +5,11 @@ import ./outline { Outline }
 import ./project { Figure }
 
 // A narrow shape has some ink on the picture, and the others have none.
-pub type Cause = narrow | flat | off_picture
+pub table Cause | label: Str {
+  narrow | "too thin"
+  flat | "squashed flat"
+  off_picture | "off the picture"
+}
 
 // `is_lost` says that it has happened: where the shape stands now, none of it is printed.
 pub data Flag { shape: Int, frame: Int, cause: Cause, width: Int, is_lost: Bool }

@@ -83,8 +83,8 @@ table Mark | label: Str {
 // The filmstrip and the names reach the same places by keyboard, so Tab skips these.
 view Cell(shape: Shape, index: Int) {
   frame = editor.project.frame(index)
-  is_thin = checks.flags.any(flag => flag.shape == shape.id and flag.frame == index)
-  warning = if is_thin { ", too thin" } else { "" }
+  flag = checks.flags.first_where(it => it.shape == shape.id and it.frame == index)
+  warning = flag.map(it => ", {it.cause.label}") else ""
   mark: Mark = if shape.track.pose(frame).is_hidden {
     :hidden
   } else if shape.track.has_key(frame) {
@@ -104,6 +104,6 @@ view Cell(shape: Shape, index: Int) {
     }
   >
     <i class="mark {mark.name}"></i>
-    if is_thin { <Icon name={icons.triangle_alert} class="thin"/> }
+    if flag is not none { <Icon name={icons.triangle_alert} class="thin"/> }
   </button>
 }

@@ -37,3 +37,18 @@ test "moving a row down puts its shape behind" {
   expect tab.texts(css(".shape-name")) == ["Box", "Box 2"]
   expect on_stage(tab)[1] == still
 }
+
+test "a screen reader is told why a shape is flagged on each frame" {
+  var project = project_of([(:red, box(100, 100, 300, 100))])
+  for index, pose in [box(100, 100, 10, 100), box(100, 100, 0, 100), box(1700, 100, 300, 100)] {
+    project.shapes[0].track.set_key(project.frame(index + 1), pose)
+  }
+
+  tab = open_with(project)
+  expect [1, 2, 3, 4].filter_map(i => tab.attribute(css(".cell:nth-child({i})"), "aria-label")) == [
+    "Box, frame 1: key",
+    "Box, frame 2: key, too thin",
+    "Box, frame 3: key, squashed flat",
+    "Box, frame 4: key, off the picture",
+  ]
+}

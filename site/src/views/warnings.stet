@@ -47,11 +47,7 @@ pub view Warnings() {
 
 // A shape's width, or why it has none.
 fn reading(flag: Flag) -> Text {
-  match flag.cause {
-    :narrow => millimetres(flag.width)
-    :flat => "squashed flat"
-    :off_picture => "off the picture"
-  }
+  if flag.cause == :narrow { millimetres(flag.width) } else { flag.cause.label }
 }
 
 view Row(name: Str, source: Source, flags: [Flag]) {

@@ -6,9 +6,9 @@ import ./project { Figure }
 
 // A narrow shape has some ink on the picture, and the others have none.
 pub table Cause | label: Str {
-  narrow | "too thin"
-  flat | "squashed flat"
-  off_picture | "off the picture"
+  narrow        | "too thin"
+  flat          | "squashed flat"
+  off_picture   | "off the picture"
 }
 
 // `is_lost` says that it has happened: where the shape stands now, none of it is printed.

@@ -11,13 +11,15 @@ pub table Look | label: Str    | hint: Str {
   blended      | "From afar"   | "The picture as it seems once the eye has blended the stripes."
 }
 
-// `covered` is the print with the overlay on it, and has some of the paper on each side.
-pub type Press { print: OffscreenCanvas, covered: OffscreenCanvas }
+// `covered` is the print with the overlay on it, and has some of the paper on each side. `film` is
+// for blending, and has some all round.
+pub type Press { print: OffscreenCanvas, covered: OffscreenCanvas, film: OffscreenCanvas }
 
 pub fn Press.new() -> Press {
   Press {
     print: OffscreenCanvas(picture_width, picture_height),
     covered: OffscreenCanvas(picture_width + 2 * overhang, picture_height),
+    film: OffscreenCanvas(picture_width + 2 * overhang, picture_height + 2 * overhang),
   }
 }
 
@@ -51,28 +53,43 @@ pub fn Press.spread_ink(self, distance: F64) {
 }
 
 // `position` is how many strips the overlay has been slid to the right.
-pub fn Press.lay_overlay(self, grating: Grating, position: F64, expected: Flaws) {
+pub fn Press.show(
+  self,
+  screen: HTMLCanvasElement,
+  grating: Grating,
+  position: F64,
+  expected: Flaws,
+  look: Look,
+) {
+  pen = screen.get_context("2d") else return
+  pixel = F64(picture_width) / F64(screen.width)
+  slid = position * F64(grating.strip)
+  pen.reset()
+  pen.scale(1.0 / pixel, F64(screen.height) / F64(picture_height))
+  match look {
+    :lifted => shrink(pen, @print, 0, pixel)
+    :covered => {
+      @lay_overlay(grating, slid, expected)
+      shrink(pen, @covered, -overhang, pixel)
+    }
+    :blended => @blend(pen, grating, slid, expected)
+  }
+}
+
+fn Press.lay_overlay(self, grating: Grating, slid: F64, expected: Flaws) {
   pen = blank(@covered, "white") else return
   pen.draw_image(@print, overhang, 0)
   pen.translate(overhang + picture_width / 2, picture_height / 2)
   pen.rotate(expected.degrees().to_radians())
   pen.scale(expected.scale(), expected.scale())
-  pen.translate(position * F64(grating.strip) - F64(picture_width / 2), 0)
-  pen.fill_style = "black"
-  for bar in grating.bars() {
-    pen.fill_rect(bar.left, -picture_height, bar.width(), 2 * picture_height)
-  }
+  pen.translate(slid - F64(picture_width / 2), 0)
+  draw_bars(pen, grating)
 }
 
-pub fn Press.show(self, screen: HTMLCanvasElement, grating: Grating, expected: Flaws, look: Look) {
-  pen = screen.get_context("2d") else return
-  pixel = F64(picture_width) / F64(screen.width)
-  pen.reset()
-  pen.scale(1.0 / pixel, F64(screen.height) / F64(picture_height))
-  match look {
-    :lifted => shrink(pen, @print, 0, pixel)
-    :covered => shrink(pen, @covered, -overhang, pixel)
-    :blended => @blend(pen, grating.frames, F64(grating.strip) * expected.scale())
+fn draw_bars(pen: OffscreenCanvasRenderingContext2D, grating: Grating) {
+  pen.fill_style = "black"
+  for bar in grating.bars() {
+    pen.fill_rect(bar.left, -picture_height, bar.width(), 3 * picture_height)
   }
 }
 
@@ -86,12 +103,41 @@ fn shrink(pen: CanvasRenderingContext2D, sheet: OffscreenCanvas, left: Int, pixe
   }
 }
 
-// Spreads the light from each slit over the whole repeat round it.
-fn Press.blend(self, pen: CanvasRenderingContext2D, frames: Int, slit: F64) {
-  pen.fill_rect(0, 0, picture_width, picture_height)
-  pen.global_composite_operation = :lighter
-  first = -F64(overhang) - (F64(frames - 1) * slit / 2.0).floor()
-  for i in 0..frames { pen.draw_image(@covered, first + F64(i) * slit, 0) }
+// Spreads the light from each slit over the whole repeat round it. Slits whose edges fell between
+// pixels would leave streaks where they meet. So here the overlay lies square on the pixels, and
+// it's the print under it that's crooked, until the result is turned back on the screen.
+fn Press.blend(self, screen: CanvasRenderingContext2D, grating: Grating, slid: F64, flaws: Flaws) {
+  // It needs no more rows than the screen has.
+  rows = (picture_height + 2 * overhang) * screen.canvas.height / picture_height
+  if @film.height != rows { @film.height = rows }
+  pen = blank(@film, "white") else return
+  pen.scale(1.0, F64(rows) / F64(picture_height + 2 * overhang))
+  (x, y, angle) = (picture_width / 2, picture_height / 2, flaws.degrees().to_radians())
+  between_pixels = slid - slid.floor()
+  pen.translate(F64(overhang + x) - between_pixels, overhang + y)
+  pen.scale(1.0 / flaws.scale(), 1.0 / flaws.scale())
+  pen.rotate(-angle)
+  pen.draw_image(@print, -x, -y)
+
+  pen.reset_transform()
+  pen.translate(F64(overhang) + slid.floor(), 0)
+  draw_bars(pen, grating)
+
+  pen.reset_transform()
+  pen.global_composite_operation = :lighten
+  var lit = grating.strip
+  while lit < grating.repeat() {
+    step = min(lit, grating.repeat() - lit)
+    pen.draw_image(@film, step, 0)
+    lit += step
+  }
+
+  screen.translate(x, y)
+  screen.rotate(angle)
+  screen.scale(flaws.scale(), flaws.scale())
+  half_a_bar = (grating.repeat() - grating.strip) / 2
+  left = between_pixels - F64(overhang + x + half_a_bar)
+  screen.draw_image(@film, left, -overhang - y, @film.width, 2 * (overhang + y))
 }
 
 fn blank(canvas: OffscreenCanvas, color: Str) -> OffscreenCanvasRenderingContext2D? {

@@ -67,8 +67,7 @@ view PrintedPage(look: Look) {
 
     await next_draw()
     screen = document.element("canvas#printed-page")
-    @press.lay_overlay(editor.project.grating, playback.position, printer.expected)
-    @press.show(screen, editor.project.grating, printer.expected, look)
+    @press.show(screen, editor.project.grating, playback.position, printer.expected, look)
   }
 
   <div class="paper">

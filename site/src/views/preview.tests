@@ -136,3 +136,41 @@ test "zooming in brings back a pixel for each tenth of a millimetre" {
   for _ in 0..2 { tab.click("Zoom in") }
   expect tab.attribute(css("#printed-page"), "width") == "1600"
 }
+
+// The least and the most red in the preview, at both sides and across more than a repeat between.
+fn range_of_red(tab: BrowserTab) -> (Int, Int) {
+  canvas = css("#printed-page")
+  size = tab.bounding_box(canvas)
+  var levels = List<Int>()
+  for x in [0.5, size.width.floor() - 1.5][..] + List.filled_by(14, i => F64(40 + 3 * i) + 0.5) {
+    for y in [3.5, size.height / 3.0] { levels.push(tab.color_at(canvas, x, y).r) }
+  }
+
+  levels.sort()
+  (levels[0], levels[levels.size - 1])
+}
+
+test "from afar a blank page is an even white, with any printer and wherever the overlay is" {
+  set_time_limit(3m)
+  tab = open_with(project_of([]))
+  tab.click("From afar")
+  for (printer, frames, strip, playhead) in [
+    ("Copier", 4, 5, 0),
+    ("Office", 4, 5, 0),
+    ("Copier", 3, 2, 13),
+    ("Copier", 8, 15, 79),
+  ] {
+    tab.click(printer)
+    for (slider, to) in [("Frames", frames), ("Strip width", strip), ("Playhead", playhead)] {
+      tab.type(slider, "{to}")
+    }
+
+    expect (printer, frames, range_of_red(tab)) == (printer, frames, (255, 255))
+  }
+}
+
+test "from afar a page that's all one colour has no streaks either" {
+  tab = open_with(project_of([(:indigo, box(0, 0, 1600, 1200))]))
+  for button in ["Copier", "From afar"] { tab.click(button) }
+  for x in 300..320 { expect (x, on_paper(tab, x, 200)) == (x, wing) }
+}

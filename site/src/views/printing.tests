@@ -52,3 +52,16 @@ test "choosing a printer sets all three flaws" {
   tab.click("Copier")
   expect tab.texts(css(`[aria-label="Print flaws"] .slider b`)) == ["0.10 mm", "0.25°", "-0.50%"]
 }
+
+test "from afar the ghosts are in the same places, and not on the other side" {
+  tab = open_flash()
+  tab.click("From afar")
+  tab.type("Overlay size error", "100")
+  expect [302, 802, 1307].map(x => is_red(tab, x, 600)) == [false, false, true]
+  tab.click("Perfect")
+  tab.type("Crooked overlay", "50")
+  expect [27, 600, 1173].map(y => is_red(tab, 807, y)) == [true, false, false]
+}
+
+// Red has hardly any green in it, and paper is full of it.
+fn is_red(tab: BrowserTab, x: Int, y: Int) -> Bool { on_paper(tab, x, y)[3..5] < "50" }

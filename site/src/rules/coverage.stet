@@ -1,18 +1,17 @@
 // Which columns of the picture an outline puts ink in. The picture is a grid of squares a tenth of
 // a millimetre wide, and one has ink if its middle is inside the outline. It's all in whole
 // numbers, so an outline that doubles back on itself cancels out exactly.
-import ./grating { Band, picture_height, picture_width }
+import ./grating { Band }
 import ./outline { Outline, Point }
-
-type Column = Int where 0 <= it < picture_width
+import ./page { Page }
 
 // This is the nonzero rule, by which SVG, PDF and a canvas all fill a path.
 pub spec fn has_ink(outline: Outline, x: Int, y: Int) -> Bool {
   range_list(0, outline.points.size).sum(i => winding_after(outline.points, i, x, y)) != 0
 }
 
-pub spec fn has_ink_in_column(outline: Outline, x: Int) -> Bool {
-  any y in 0..picture_height { has_ink(outline, x, y) }
+pub spec fn has_ink_in_column(outline: Outline, page: Page, x: Int) -> Bool {
+  any y in 0..page.height() { has_ink(outline, x, y) }
 }
 
 data Edge { from: Point, to: Point }
@@ -35,18 +34,20 @@ spec fn passes_over(left: Point, right: Point, x: Int, y: Int) -> Bool {
 }
 
 // Whether each of a band's columns has ink, from left to right.
-pub fn inked_columns(outline: Outline, band: Band) -> List<Bool> {
-  require 0 <= band.left <= band.right <= picture_width
+pub fn inked_columns(outline: Outline, page: Page, band: Band) -> List<Bool> {
+  require 0 <= band.left <= band.right <= page.width()
   claim result.size == band.right - band.left
-  claim every x in band.left..band.right { result[x - band.left] == has_ink_in_column(outline, x) }
+  claim every x in band.left..band.right {
+    result[x - band.left] == has_ink_in_column(outline, page, x)
+  }
 
   edges = edges_in(outline.points, band)
-  List.filled_by(band.width(), i => encloses_a_row(cuts(edges, band.left + i)))
+  List.filled_by(band.width(), i => encloses_a_row(cuts(edges, band.left + i), page))
 }
 
 fn edges_in(points: [Point], band: Band) -> List<Edge> {
   claim every x in band.left..band.right {
-    every y in 0..picture_height {
+    every y: Int {
       result.sum(edge => edge.winding(x, y))
         == range_list(0, points.size).sum(i => winding_after(points, i, x, y))
     }
@@ -55,7 +56,7 @@ fn edges_in(points: [Point], band: Band) -> List<Edge> {
   var found = List<Edge>()
   for done, from in points {
     invariant every x in band.left..band.right {
-      every y in 0..picture_height {
+      every y: Int {
         found.sum(edge => edge.winding(x, y))
           == range_list(0, done).sum(i => winding_after(points, i, x, y))
       }
@@ -73,12 +74,12 @@ fn edges_in(points: [Point], band: Band) -> List<Edge> {
 // An edge that cuts across a column passes over every square from `row` down.
 data Cut { row: Int, winding: Int } where -1 <= winding <= 1
 
-fn cuts(edges: [Edge], x: Column) -> List<Cut> {
-  claim every y in 0..picture_height { winding(result, y) == edges.sum(edge => edge.winding(x, y)) }
+fn cuts(edges: [Edge], x: Int) -> List<Cut> {
+  claim every y: Int { winding(result, y) == edges.sum(edge => edge.winding(x, y)) }
 
   var found = List<Cut>()
   for done, edge in edges {
-    invariant every y in 0..picture_height {
+    invariant every y: Int {
       winding(found, y) == edges[..done].sum(seen => seen.winding(x, y))
     }
 
@@ -95,9 +96,9 @@ fn cuts(edges: [Edge], x: Column) -> List<Cut> {
   found
 }
 
-fn first_row_under(left: Point, right: Point, x: Column) -> Int {
+fn first_row_under(left: Point, right: Point, x: Int) -> Int {
   require left.x <= x < right.x
-  claim every y in 0..picture_height { (result <= y) == passes_over(left, right, x, y) }
+  claim every y: Int { (result <= y) == passes_over(left, right, x, y) }
 
   (run, fall) = (right.x - left.x, right.y - left.y)
   left.y + ((2 * (x - left.x) + 1) * fall - run).ceil_div(2 * run)
@@ -108,15 +109,15 @@ fn winding(cuts: [Cut], y: Int) -> Int {
 }
 
 // Ink can begin only at the top of the picture, or just under an edge.
-fn encloses_a_row(cuts: [Cut]) -> Bool {
-  claim result == any y in 0..picture_height { winding(cuts, y) != 0 }
+fn encloses_a_row(cuts: [Cut], page: Page) -> Bool {
+  claim result == any y in 0..page.height() { winding(cuts, y) != 0 }
 
   winding(cuts, 0) != 0
-    or cuts.any(cut => 0 < cut.row < picture_height and winding(cuts, cut.row) != 0)
+    or cuts.any(cut => 0 < cut.row < page.height() and winding(cuts, cut.row) != 0)
 }
 
 // So a shape's ink is never wider than its outline.
-pub proof fn ink_is_between_points(outline: Outline, x: Int) {
-  require has_ink_in_column(outline, x)
+pub proof fn ink_is_between_points(outline: Outline, page: Page, x: Int) {
+  require has_ink_in_column(outline, page, x)
   claim outline.points.any(point => point.x <= x) and outline.points.any(point => point.x > x)
 }

@@ -1,12 +1,13 @@
 import ./geometry { vec }
+import ./page { default_page }
 
 fn outline_of(places: [(Int, Int)]) -> Outline {
   Outline { points: places.map(((x, y)) => Point { x, y }) }
 }
 
 fn inked(places: [(Int, Int)]) -> List<Int> {
-  columns = inked_columns(outline_of(places), Band { left: 0, right: picture_width })
-  List.filled_by(picture_width, x => x).filter(x => columns[x])
+  columns = inked_columns(outline_of(places), default_page, Band { left: 0, right: 1600 })
+  List.filled_by(1600, x => x).filter(x => columns[x])
 }
 
 test inked {
@@ -33,7 +34,7 @@ test "the ink is where a click would find the shape" (places: List<(Nearby, Near
   outline = outline_of(places.map(((x, y)) => (Int(x), Int(y))))
   for x in 0..13 {
     middles = List.filled_by(13, y => vec(F64(x) + 0.5, F64(y) + 0.5001))
-    expect inked_columns(outline, Band { left: x, right: x + 1 })
+    expect inked_columns(outline, default_page, Band { left: x, right: x + 1 })
       == [middles.any(middle => outline.contains(middle))]
   }
 }

@@ -1,12 +1,17 @@
 import ./geometry { vec }
+import ./page { default_page }
 import ./pose { Pose }
 import ./samples { box, foot, polygon, project_of }
 import ./sketch
 
 // The left, top, right and bottom of all that's marked, with a repeat of 20.
-fn marked(shapes: [(Ink, Pose)], only: Ink? = none) -> (Int, Int, Int, Int)? {
-  runs =
-    thin_details(project_of(shapes).figures(0), 20).filter(run => only is none or only == run.ink)
+fn marked(
+  shapes: [(Ink, Pose)],
+  only: Ink? = none,
+  page: Page = default_page,
+) -> (Int, Int, Int, Int)? {
+  runs = thin_details(project_of(shapes).figures(0), page, 20)
+    .filter(run => only is none or only == run.ink)
   left = try runs.map(run => run.band.left).min()
   right = try runs.map(run => run.band.right).max()
   tops = runs.map(run => run.top)
@@ -73,7 +78,7 @@ fn stretches(figures: [Figure], top: Int) -> List<Run> {
       if not sources.has(source) { sources.push(source) }
     }
 
-    right = if x == fronts.size { picture_width } else { x }
+    right = if x == fronts.size { 1600 } else { x }
     runs.push(Run { top, band: Band { left, right }, ink: fronts[left].0, sources })
     left = x
   }
@@ -116,7 +121,8 @@ fn expect_fair_marks(shapes: [(Ink, Pose)]) {
   wide = runs.filter(run => run.band.width() >= 20 or (run.ink == :paper and run.band.left == 0))
   thin = runs.filter(run => not wide.has(run))
   wanted = thin.filter(run => not is_only_a_tip(piece_with(run, thin), wide))
-  expect thin_details(figures, 20).sorted_by(run => (run.top, run.band.left)) == wanted
+  expect thin_details(figures, default_page, 20).sorted_by(run => (run.top, run.band.left))
+    == wanted
 }
 
 test "every thin stretch is marked, unless it's in a short or blunt tip" (bars: Bars) {
@@ -158,7 +164,7 @@ test "a claw is marked once it's 2 mm tall, and twice as tall as it's wide" {
 
 test "a square's corners aren't claws, even with a repeat of 4 mm" {
   square = polygon([(800, 400), (1000, 600), (800, 800), (600, 600)])
-  expect thin_details(project_of([(:black, square)]).figures(0), 40) == []
+  expect thin_details(project_of([(:black, square)]).figures(0), default_page, 40) == []
 }
 
 test "a claw or a notch of any size goes by its own height, wherever the rows fall on it" {
@@ -207,4 +213,20 @@ test "a short tip of white is held by the white at the side, and a slender one i
 
   expect marked(shapes, only: :paper)
     == if height == 20 { some((tip, 200, tip + 5, 220)) } else { none }
+}
+
+test "on any page the marks stop at its own edges, and white at its own side is wide" {
+  page = Page { width_mm: each(80, 213, 300), height_mm: each(80, 125, 300) }
+  (right, bottom) = (page.width(), page.height())
+  corner = box(right - 10, bottom - 100, 500, 500)
+  first_row = (bottom - 100) / 4 * 4
+  expect marked([(:red, corner)], page: page) == (right - 10, first_row, right, bottom / 4 * 4)
+  expect marked([(:red, box(right - 310, 100, 300, 600))], page: page) is none
+  expect marked([(:red, box(right, 0, 5, 99)), (:red, box(9, bottom, 5, 99))], page: page) is none
+}
+
+test "a claw goes by its height on the page, though the rows don't come out even at the bottom" {
+  (height, page) = (each(19, 20), Page { width_mm: 160, height_mm: 125 })
+  shapes = [box(100, 1151 - height, 300, 99), box(200, 1200, 5, 99)].map(it => (Ink.black, it))
+  expect (marked(shapes, page: page) is not none) == (height == 20)
 }

@@ -1,7 +1,8 @@
 // The ways that real printing falls short, and how much of a frame survives them.
 import json { Json }
-import ./geometry { Vec, picture_size, turned, vec }
+import ./geometry { Vec, turned, vec }
 import ./grating { Grating }
+import ./page { Page }
 
 // Each is in hundredths. Ink spreads by millimetres, the overlay is crooked by degrees, and it's
 // too large or too small by a percentage.
@@ -26,8 +27,8 @@ pub fn Flaws.degrees(self) -> F64 { F64(@tilt) / 100.0 }
 pub fn Flaws.scale(self) -> F64 { 1.0 + F64(@misfit) / 10_000.0 }
 
 // The overlay is lined up at the middle of the picture, and is this far to the right elsewhere.
-fn Flaws.drift(self, place: Vec) -> F64 {
-  from_middle = place - picture_size / 2.0
+fn Flaws.drift(self, page: Page, place: Vec) -> F64 {
+  from_middle = place - page.size() / 2.0
   turned(from_middle * @scale(), @degrees()).x - from_middle.x
 }
 
@@ -35,12 +36,12 @@ const samples_each_way = 20
 
 // With the overlay lined up on a frame, this is the share of its slits that can show only that
 // frame. The rest lies over other frames' strips, or within reach of their ink.
-pub fn Flaws.sharpness(self, grating: Grating) -> F64 {
+pub fn Flaws.sharpness(self, page: Page, grating: Grating) -> F64 {
   var total = 0.0
   for row in 0..samples_each_way {
     for column in 0..samples_each_way {
-      place = (vec(F64(column), F64(row)) + 0.5) * picture_size / F64(samples_each_way)
-      total += @clean_share(grating, @drift(place))
+      place = (vec(F64(column), F64(row)) + 0.5) * page.size() / F64(samples_each_way)
+      total += @clean_share(grating, @drift(page, place))
     }
   }
 

@@ -1,10 +1,13 @@
 import ./geometry { vec }
+import ./ink { Ink }
 import ./pose { Change, Pose }
 import ./project { Project }
 import ./samples { box, polygon, project_of, vine }
 
 fn all_flags(project: Project) -> List<Flag> {
-  [0, 1, 2, 3].flat_map(frame => flags(project.grating, frame, project.figures(frame)))
+  [0, 1, 2, 3].flat_map(
+    frame => flags(project.page, project.grating, frame, project.figures(frame))
+  )
 }
 
 fn flags_of(pose: Pose) -> List<Flag> { all_flags(project_of([(:black, pose)])) }
@@ -86,4 +89,21 @@ test "a shape that the picture's edge cuts in two is as wide as its wider piece"
   expect readings(two_stalks(12)) == [(15, true), (15, false), (15, false), (15, false)]
   expect readings(two_stalks(19)) == List.filled(4, (19, false))
   expect readings(two_stalks(20)) == []
+}
+
+test "on a tall, narrow page the flags go by its own edges" {
+  boxes = [box(985, 200, 115, 200), box(1005, 600, 95, 200), box(200, 1300, 400, 150)]
+  var project = project_of(boxes.map(pose => (Ink.black, pose)))
+  project.page = Page { width_mm: 100, height_mm: 150 }
+  expect all_flags(project) == [0, 1, 2, 3].flat_map(frame => [
+    Flag { shape: 1, frame, cause: :narrow, width: 15, is_lost: frame == 0 },
+    Flag { shape: 2, frame, cause: :off_picture, width: 0, is_lost: true },
+  ])
+}
+
+test "a flat shape is off the picture or not by the page's own size" {
+  var project = project_of([(:black, box(each(100, 1700), 1300, 200, 0))])
+  expect all_flags(project)[0].cause == :off_picture
+  project.page = Page { width_mm: 200, height_mm: 200 }
+  expect all_flags(project)[0].cause == :flat
 }

@@ -1,7 +1,8 @@
 // An outline is a shape as it's printed: a polygon whose corners are on the strips' own grid. The
 // screen, the warnings and the files all go by the same outlines.
 import json { Json }
-import ./geometry { Bounds, Vec, picture_size, vec }
+import ./geometry { Bounds, Vec, vec }
+import ./page { Page }
 
 // Ten metres is far enough off the page that nobody could miss what's beyond it.
 const farthest = 100_000
@@ -88,33 +89,33 @@ pub fn Outline.contains(self, place: Vec) -> Bool {
 fn Outline.places(self) -> List<Vec> { @points.map(point => vec(F64(point.x), F64(point.y))) }
 
 // Whether any of the line itself is inside the picture's edges. Touching one isn't enough.
-pub fn Outline.enters_picture(self) -> Bool {
+pub fn Outline.enters_picture(self, page: Page) -> Bool {
   places = @places()
   for i, from in places {
-    if not ends_in_sight(from, places[(i + 1) % places.size]).is_empty() { return true }
+    if not ends_in_sight(from, places[(i + 1) % places.size], page).is_empty() { return true }
   }
 
   false
 }
 
 // The box round the part that's on the picture, or round all of an outline that misses it.
-pub fn Outline.bounds_in_sight(self) -> Bounds {
+pub fn Outline.bounds_in_sight(self, page: Page) -> Bounds {
   places = @places()
 
   // The picture's corners are taken from just inside it, since an edge may run right through one.
-  (low, high) = (vec(0.001, 0.002), picture_size - vec(0.001, 0.002))
+  (low, high) = (vec(0.001, 0.002), page.size() - vec(0.001, 0.002))
   var in_sight = [low, vec(high.x, low.y), high, vec(low.x, high.y)].filter(it => @contains(it))
   for i, from in places {
-    in_sight += ends_in_sight(from, places[(i + 1) % places.size])
+    in_sight += ends_in_sight(from, places[(i + 1) % places.size], page)
   }
 
   Bounds.around(if in_sight.is_empty() { places } else { in_sight })
 }
 
 // The two ends of what's left of a line once it's cut to the picture, unless that's nothing.
-fn ends_in_sight(from: Vec, to: Vec) -> List<Vec> {
+fn ends_in_sight(from: Vec, to: Vec, page: Page) -> List<Vec> {
   var enters = 0.0, leaves = 1.0
-  for (start, end, size) in [(from.x, to.x, picture_size.x), (from.y, to.y, picture_size.y)] {
+  for (start, end, size) in [(from.x, to.x, page.size().x), (from.y, to.y, page.size().y)] {
     if max(start, end) <= 0.0 or min(start, end) >= size { return [] }
     if start == end { continue }
     (at_zero, at_size) = (-start / (end - start), (size - start) / (end - start))

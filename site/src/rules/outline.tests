@@ -1,4 +1,5 @@
 import ./geometry { turned, vec }
+import ./page { default_page }
 
 fn polygon(places: [(F64, F64)]) -> Outline {
   Outline.through(places.map(((x, y)) => Node { at: vec(x, y), is_corner: true }))
@@ -32,7 +33,7 @@ type Corners = List<(Step, Step)> where 3 <= it.size <= 7
 
 test "the box in sight holds all of the ink on the picture, and stays on it" (corners: Corners) {
   outline = Outline { points: corners.map(((x, y)) => Point { x: 200 * x, y: 200 * y }) }
-  bounds = outline.bounds_in_sight()
+  bounds = outline.bounds_in_sight(default_page)
   for x in 7..1600 by 53 {
     for y in 3..1200 by 59 {
       place = vec(F64(x), F64(y)) + vec(0.3, 0.1)
@@ -63,7 +64,7 @@ test "an outline enters the picture if any of its edges does, even the one that 
   points = corners.map(((x, y)) => Point { x: 200 * x, y: 200 * y })
   edges =
     List.filled_by(points.size, i => crosses_picture(points[i], points[(i + 1) % points.size]))
-  expect Outline { points }.enters_picture() == edges.has(true)
+  expect Outline { points }.enters_picture(default_page) == edges.has(true)
 }
 
 test "a line enters the picture only by passing inside its edges, and not by touching them" {
@@ -74,7 +75,7 @@ test "a line enters the picture only by passing inside its edges, and not by tou
 
   for from in grid {
     for to in grid {
-      expect (from, to, Outline { points: [from, to] }.enters_picture())
+      expect (from, to, Outline { points: [from, to] }.enters_picture(default_page))
         == (from, to, crosses_picture(from, to))
     }
   }

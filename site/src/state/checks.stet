@@ -5,24 +5,25 @@ import ../rules/narrow
 import ./editor
 
 live grating = editor.project.grating
+live page = editor.project.page
 
 live flags_by_frame = List.filled_by(@grating.frames, frame => {
-  narrow.flags(@grating, frame, editor.drawings[frame])
+  narrow.flags(@page, @grating, frame, editor.drawings[frame])
 })
 
 pub live flags = @flags_by_frame.flat_map(found => found)
 
 // The thin details of the frame that's being drawn.
-pub live marks = thin_details(editor.drawings[editor.frame], @grating.repeat())
+pub live marks = thin_details(editor.drawings[editor.frame], @page, @grating.repeat())
 
 live settled_marks =
-  editor.settled_drawings.map(figures => thin_details(figures, @grating.repeat()))
+  editor.settled_drawings.map(figures => thin_details(figures, @page, @grating.repeat()))
 
 // Whether each frame has any.
 pub live are_marked = @settled_marks.map(found => not found.is_empty())
 
 live settled_flags = List.filled_by(@grating.frames, frame => {
-  narrow.flags(@grating, frame, editor.settled_drawings[frame])
+  narrow.flags(@page, @grating, frame, editor.settled_drawings[frame])
 })
 
 // What's listed as hatched on each frame. During a drag, the other frames' marks are those from

@@ -8,7 +8,8 @@ fn hundredths(amount: Int) -> Text { (F64(amount) / 100.0).to_fixed(2) }
 
 pub view Printing() {
   live now = printer.expected
-  live percent = (@now.sharpness(editor.project.grating) * 100.0).round().to_int_clamped(0, 100)
+  live sharpness = @now.sharpness(editor.project.page, editor.project.grating)
+  live percent = (@sharpness * 100.0).round().to_int_clamped(0, 100)
 
   <section class="panel" aria-label="Print flaws">
     <h2>"Print flaws"</h2>

@@ -1,7 +1,7 @@
 // Tells the illustrator what's too thin, in a list and on the drawing itself.
 import icons { Icon }
 import ../rules/details { Source, row_height }
-import ../rules/geometry { picture_size, vec }
+import ../rules/geometry { vec }
 import ../rules/grating { millimetres }
 import ../rules/narrow { Flag }
 import ../rules/project { Figure }
@@ -110,13 +110,14 @@ pub view ThinMarks() {
 }
 
 view Ring(figure: Figure, flag: Flag) {
-  bounds = figure.outline.bounds_in_sight()
+  page = editor.project.page
+  bounds = figure.outline.bounds_in_sight(page)
   low = bounds.low - 22.0
   size = bounds.size() + 44.0
 
   // The label stays on the picture, even if the shape doesn't.
   label =
-    vec(bounds.middle().x, low.y - 14.0).max(vec(180.0, 40.0)).min(picture_size - vec(180.0, 20.0))
+    vec(bounds.middle().x, low.y - 14.0).max(vec(180.0, 40.0)).min(page.size() - vec(180.0, 20.0))
 
   <rect class="ring" x={low.x} y={low.y} width={size.x} height={size.y} rx="22"/>
   <text class="ring-label" x={label.x} y={label.y}>

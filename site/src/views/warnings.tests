@@ -198,7 +198,8 @@ test "whatever shows in a hatched place is listed once for that frame, and nothi
     rows = listed(tab)
     for frame in 0..4 {
       tab.click("Frame {frame + 1}")
-      flagged = narrow.flags(project.grating, frame, project.figures(frame)).map(flag => flag.shape)
+      flagged = narrow.flags(project.page, project.grating, frame, project.figures(frame))
+        .map(flag => flag.shape)
       wanted = under_hatching(tab, project, frame).filter(name => {
         not project.shapes.any(shape => shape.name == name and flagged.has(shape.id))
       })

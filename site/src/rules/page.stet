@@ -1,0 +1,22 @@
+// The book's page that the picture fills.
+import json { Json }
+import ./geometry { Vec, vec }
+
+pub const shortest_side = 80
+pub const longest_side = 300
+
+pub type Millimetres = Int where shortest_side <= it <= longest_side
+
+// Its size once it's trimmed.
+pub data Page { width_mm: Millimetres, height_mm: Millimetres }
+pub Page is Json
+
+// A drawing that was saved with no size has this one.
+pub const default_page = Page { width_mm: 160, height_mm: 120 }
+
+// These are in tenths of a millimetre, as the picture is measured.
+pub fn Page.width(self) -> Int { 10 * @width_mm }
+
+pub fn Page.height(self) -> Int { 10 * @height_mm }
+
+pub fn Page.size(self) -> Vec { vec(F64(@width()), F64(@height())) }

@@ -1,10 +1,9 @@
 // Places on the picture, in tenths of a millimetre from its top left corner.
 import vectors { Vec2 }
-import ./grating { picture_height, picture_width }
 
 pub type Vec = Vec2<F64>
 
-pub const picture_size = vec(F64(picture_width), F64(picture_height))
+pub const picture_size = vec(1600.0, 1200.0)
 
 pub fn vec(x: F64, y: F64) -> Vec { Vec2 { x, y } }
 

@@ -1,9 +1,7 @@
 // How the picture is cut into strips, and the striped overlay that shows one frame at a time.
 // Lengths are whole tenths of a millimetre, so no rounding can build up across the page.
 import json { Json }
-
-pub const picture_width = 1600
-pub const picture_height = 1200
+import ./page { Page, longest_side }
 
 // The overlay reaches at least this far past each side of the picture, so that it can slide.
 pub const overhang = 150
@@ -31,10 +29,10 @@ pub Grating is Json
 pub fn Grating.repeat(self) -> Int { @frames * @strip }
 
 // The picture's strips, from left to right.
-pub fn Grating.strips(self) -> List<Strip> {
+pub fn Grating.strips(self, page: Page) -> List<Strip> {
   // They fill the picture, and each begins where the one before it ends.
   claim result.size > 0 and result[0].band.left == 0
-  claim result[result.size - 1].band.right == picture_width
+  claim result[result.size - 1].band.right == page.width()
   claim every i in 1..result.size { result[i].band.left == result[i - 1].band.right }
 
   // Only the last can be cut short, by the picture's edge.
@@ -44,25 +42,25 @@ pub fn Grating.strips(self) -> List<Strip> {
   // The frames take strict turns.
   claim every i in 0..result.size { result[i].frame == i % @frames }
 
-  List.filled_by(picture_width.ceil_div(@strip), i => Strip {
-    band: Band { left: i * @strip, right: min((i + 1) * @strip, picture_width) },
+  List.filled_by(page.width().ceil_div(@strip), i => Strip {
+    band: Band { left: i * @strip, right: min((i + 1) * @strip, page.width()) },
     frame: i % @frames,
   })
 }
 
 // The parts of the picture where this frame is printed.
-pub fn Grating.bands_of(self, frame: Int) -> List<Band> {
+pub fn Grating.bands_of(self, page: Page, frame: Int) -> List<Band> {
   // No part of the picture is left out, and none is printed from two frames.
   claim every x: Int {
-    result.any(band => band.has(x)) == (0 <= x < picture_width and frame == x / @strip % @frames)
+    result.any(band => band.has(x)) == (0 <= x < page.width() and frame == x / @strip % @frames)
   }
 
-  strips = @strips()
+  strips = @strips(page)
   prove every x: Int {
     strips.any(strip => strip.frame == frame and strip.band.has(x))
-      == (0 <= x < picture_width and frame == x / @strip % @frames)
+      == (0 <= x < page.width() and frame == x / @strip % @frames)
   } by {
-    if 0 <= x < picture_width {
+    if 0 <= x < page.width() {
       spec own = x / @strip
       prove strips[own].band.has(x) and strips[own].frame == own % @frames
       prove every i in 0..strips.size { i == own or not strips[i].band.has(x) }
@@ -73,13 +71,13 @@ pub fn Grating.bands_of(self, frame: Int) -> List<Band> {
 }
 
 // The overlay's black bars, from left to right, as they lie when it shows the first frame.
-pub fn Grating.bars(self) -> List<Band> {
+pub fn Grating.bars(self, page: Page) -> List<Band> {
   // A bar hides a strip of every frame but one, and a slit is one strip wide.
   claim every bar in result { bar.width() == (@frames - 1) * @strip }
   claim every i in 1..result.size { result[i].left - result[i - 1].right == @strip }
 
   spare = overhang.ceil_div(@repeat())
-  count = picture_width.ceil_div(@repeat()) + 2 * spare
+  count = page.width().ceil_div(@repeat()) + 2 * spare
   List.filled_by(count, i => Band {
     left: (i - spare) * @repeat() + @strip,
     right: (i - spare + 1) * @repeat(),
@@ -87,21 +85,22 @@ pub fn Grating.bars(self) -> List<Band> {
 }
 
 // Slid along by a strip for each frame, the overlay shows all of that frame and none of any other.
-pub proof fn shows_one_frame(grating: Grating, frame: Int, x: Int) {
-  require 0 <= x < picture_width and 0 <= frame < grating.frames
+pub proof fn shows_one_frame(page: Page, grating: Grating, frame: Int, x: Int) {
+  require 0 <= x < page.width() and 0 <= frame < grating.frames
 
-  spec is_covered = grating.bars().any(bar => bar.has(x - frame * grating.strip))
-  claim is_covered != grating.bands_of(frame).any(band => band.has(x))
+  spec is_covered = grating.bars(page).any(bar => bar.has(x - frame * grating.strip))
+  claim is_covered != grating.bands_of(page, frame).any(band => band.has(x))
 
-  covers_all_but_slits(grating, x - frame * grating.strip)
+  covers_all_but_slits(page, grating, x - frame * grating.strip)
   slit_meets_strip(grating.frames, grating.strip, frame, x)
 }
 
-proof fn covers_all_but_slits(grating: Grating, x: Int) {
-  require -overhang <= x < picture_width + overhang
-  claim grating.bars().any(bar => bar.has(x)) == (x.floor_mod(grating.repeat()) >= grating.strip)
+proof fn covers_all_but_slits(page: Page, grating: Grating, x: Int) {
+  require -overhang <= x < page.width() + overhang
+  claim grating.bars(page).any(bar => bar.has(x))
+    == (x.floor_mod(grating.repeat()) >= grating.strip)
 
-  spec bars = grating.bars()
+  spec bars = grating.bars(page)
   spec nearest = x.floor_div(grating.repeat()) + overhang.ceil_div(grating.repeat())
   prove 0 <= nearest < bars.size
   prove bars[nearest].has(x) == (x.floor_mod(grating.repeat()) >= grating.strip)
@@ -109,7 +108,7 @@ proof fn covers_all_but_slits(grating: Grating, x: Int) {
 }
 
 proof fn slit_meets_strip(frames: FrameCount, strip: StripWidth, frame: Int, x: Int) {
-  require 0 <= x < picture_width and 0 <= frame < frames
+  require 0 <= x < 10 * longest_side and 0 <= frame < frames
   claim ((x - frame * strip).floor_mod(frames * strip) < strip) == (x / strip % frames == frame)
 }
 

@@ -160,8 +160,8 @@ fn span(outline: Outline, page: Page) -> Band {
 // It has ink in a strip where the frame is printed, and no bar is over that once it's slid there.
 spec fn shows_through(outline: Outline, page: Page, grating: Grating, frame: Int, x: Int) -> Bool {
   has_ink_in_column(outline, page, x)
-    and grating.bands_of(frame).any(strip => strip.has(x))
-    and not grating.bars().any(bar => bar.left <= x - frame * grating.strip < bar.right)
+    and grating.bands_of(page, frame).any(strip => strip.has(x))
+    and not grating.bars(page).any(bar => bar.left <= x - frame * grating.strip < bar.right)
 }
 
 // No shape vanishes without a warning.
@@ -182,7 +182,7 @@ pub proof fn none_vanishes_unflagged(
   spec lefts = range_list(0, page.width() - repeat + 1)
   if lefts.first_where(it => is_inked_across(outline, page, it, it + repeat)) is some(left) {
     spec x = next_column_of(frame, grating.frames, grating.strip, left)
-    shows_one_frame(grating, frame, x)
+    shows_one_frame(page, grating, frame, x)
     prove has_ink_in_column(outline, page, x)
   }
 }

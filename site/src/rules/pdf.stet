@@ -1,8 +1,10 @@
 // Writes sheets as the pages of a PDF, at their true size. Everything in it is a vector, and the
 // overlay's bars are plain black, so a press needs only one plate for them.
-import ./grating { Band, picture_height }
+import ./grating { Band }
+import ./page { Page }
+import ./paper { Layout }
 import ./project { Figure }
-import ./sheets { Sheet, left_margin, letter_height, sheet_height, sheet_width, top_margin }
+import ./sheets { Sheet, letter_height }
 
 // A PDF measures in points, of which there are 72 to an inch.
 fn points(length: Int) -> Text { (F64(length) * 72.0 / 254.0).to_fixed(8) }
@@ -17,8 +19,9 @@ pub fn write(pages: [Sheet]) -> Text {
   ]
 
   for sheet in pages {
+    paper = Layout.of(sheet.page).paper
     objects.push("""
-      << /Type /Page /Parent 2 0 R /MediaBox [0 0 {points(sheet_width)} {points(sheet_height)}]
+      << /Type /Page /Parent 2 0 R /MediaBox [0 0 {points(paper.width)} {points(paper.height)}]
       /Resources << /Font << /F1 3 0 R >> >> /Contents {objects.size + 2} 0 R >>
       """)
     content = drawing(sheet)
@@ -41,10 +44,11 @@ fn with_index(objects: [Text]) -> Text {
 
 fn drawing(sheet: Sheet) -> Text {
   // From here on, places are the picture's own, with y running down the page.
-  origin = "{points(left_margin)} {points(sheet_height - top_margin)}"
+  layout = Layout.of(sheet.page)
+  origin = "{points(layout.left_margin)} {points(layout.paper.height - layout.top_margin)}"
   var lines: List<Text> = ["{points(1)} 0 0 {points(-1)} {origin} cm"]
   for piece in sheet.pieces {
-    lines += ["q", clip(sheet.bands_for(piece)), fill(piece.figure), "Q"]
+    lines += ["q", clip(sheet.bands_for(piece), sheet.page), fill(piece.figure), "Q"]
   }
 
   lines.push("0 g")
@@ -60,8 +64,8 @@ fn drawing(sheet: Sheet) -> Text {
   lines.join("\n")
 }
 
-fn clip(bands: [Band]) -> Text {
-  "{bands.map(band => "{band.left} 0 {band.width()} {picture_height} re").join("\n")} W n"
+fn clip(bands: [Band], page: Page) -> Text {
+  "{bands.map(band => "{band.left} 0 {band.width()} {page.height()} re").join("\n")} W n"
 }
 
 fn fill(figure: Figure) -> Text {

@@ -1,5 +1,8 @@
+import codec
+import sha256
 import ./geometry { vec }
 import ./grating { Grating }
+import ./hornbill { hornbill }
 import ./pdf_reader { read_pdf }
 import ./pose { Change }
 import ./printout { expect_overlay, expect_picture }
@@ -7,20 +10,30 @@ import ./project { Project }
 import ./samples { blinking, box, busy_page, project_of }
 
 fn expect_reads_back(project: Project) {
-  pages = read_pdf(write([sheets.picture(project), sheets.overlay(project.grating)]))
+  pages = read_pdf(
+    write([sheets.picture(project), sheets.overlay(project.page, project.grating)]),
+    project.page,
+  )
   expect pages.size == 2
   expect_picture(pages[0], project)
-  expect_overlay(pages[1], project.grating)
+  expect_overlay(pages[1], project)
 }
 
 test "both pages print all that they should and nothing else, at every setting" {
   expect_reads_back(busy_page(Grating { frames: each(2..=8), strip: each(2..=15) }))
 }
 
+test "both pages print all that they should and nothing else, at any size" (
+  page: Page,
+  grating: Grating,
+) {
+  expect_reads_back(busy_page(grating, page: page))
+}
+
 test "a blank page prints its guides" { expect_reads_back(Project("")) }
 
 fn both_sheets() -> Text {
-  write([sheets.picture(blinking()), sheets.overlay(blinking().grating)])
+  write([sheets.picture(blinking()), sheets.overlay(blinking().page, blinking().grating)])
 }
 
 test "each page is A4, with the picture 68.5 mm from its left and 36 mm from its top" {
@@ -57,4 +70,10 @@ test "the index leads to every object" {
 test "a shape of any size that a file can hold is still printed as a plain polygon" {
   huge = Change.stretch(vec(0.0, 0.0), vec(each(1e6, 1e306), 1e306))
   expect_reads_back(project_of([(:red, box(0, 0, 300, 300).changed(huge).changed(:turn(30.0)))]))
+}
+
+test "the hornbill's PDF is byte for byte what it was before pages had sizes" {
+  file = write([sheets.picture(hornbill()), sheets.overlay(hornbill().page, hornbill().grating)])
+  expect codec.hex(sha256.sha256(file))
+    == "a64a47e17a80e017e91efd18517f91d4c470beeaf7c2cf7032323633f8bd99a4"
 }

@@ -1,15 +1,16 @@
 // Reads a PDF as a printer would: from its index to its pages, and then through their operators.
 // It knows only a few of those, and panics at any other, so nothing is drawn that it doesn't see.
 import ./outline { Point }
+import ./page { Page }
 import ./printout { Mark, Printout, Rect, Words, from_sheet, on_grid }
 
 const tenths_in_a_point = 254.0 / 72.0
 
-pub fn read_pdf(file: Str) -> List<Printout> {
+pub fn read_pdf(file: Str, page: Page) -> List<Printout> {
   catalog = object(file, between(file, "/Root ", " 0 R"))
   pages = object(file, between(catalog, "/Pages ", " 0 R"))
   kids = between(pages, "/Kids [", "]").replace(" 0 R", "")
-  sheets = kids.words().list().map(kid => read_page(file, object(file, kid)))
+  sheets = kids.words().list().map(kid => read_page(file, object(file, kid), page))
   expect between(pages, "/Count ", " ") == "{sheets.size}"
   sheets
 }
@@ -32,10 +33,10 @@ fn object(file: Str, number: Str) -> Text {
   between(file[start..], "obj\n", "\nendobj")
 }
 
-fn read_page(file: Str, page: Str) -> Printout {
-  box = between(page, "/MediaBox [0 0 ", "]")
+fn read_page(file: Str, entry: Str, page: Page) -> Printout {
+  box = between(entry, "/MediaBox [0 0 ", "]")
   [width, height] = box.words().list().filter_map(it => it.to_float()) else panic("it has no size")
-  contents = object(file, between(page, "/Contents ", " 0 R"))
+  contents = object(file, between(entry, "/Contents ", " 0 R"))
   stream = between(contents, "stream\n", "\nendstream")
   expect between(contents, "/Length ", " ") == "{stream.size}"
 
@@ -44,7 +45,7 @@ fn read_page(file: Str, page: Str) -> Printout {
     height: on_grid(height * tenths_in_a_point),
   }
 
-  var pen = Pen { sheet }, operands = List<F64>(), quoted = List<Text>()
+  var pen = Pen { sheet, page }, operands = List<F64>(), quoted = List<Text>()
   for word in stream.words() {
     if word == "Tj" {
       pen.write(between(replace(edit quoted, []).join(" "), "(", ")"))
@@ -71,6 +72,7 @@ data Style {
 
 data Pen {
   sheet: Printout,
+  page: Page,
   style: Style = Style {},
   saved: List<Style> = [],
   path: List<List<Point>> = [],
@@ -116,7 +118,7 @@ fn Pen.write(edit self, text: Str) {
 fn Pen.place(self, x: F64, y: F64) -> Point {
   across = (@style.origin.0 + x * @style.scale.0) * tenths_in_a_point
   up = (@style.origin.1 + y * @style.scale.1) * tenths_in_a_point
-  from_sheet(across, F64(@sheet.height) - up)
+  from_sheet(@page, across, F64(@sheet.height) - up)
 }
 
 fn color(levels: [F64]) -> Text {

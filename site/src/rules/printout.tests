@@ -1,7 +1,7 @@
 // What a printer would put on a sheet, and what it ought to. The answers here are worked out from
 // the brief, and use none of the code that lays the sheets out.
-import ./grating { Grating }
 import ./outline { Point }
+import ./page { Page }
 import ./project { Project }
 
 pub data Rect { left: Int, top: Int, right: Int, bottom: Int }
@@ -20,9 +20,25 @@ pub fn on_grid(tenths: F64) -> Int {
   tenths.round().to_int_clamped()
 }
 
-// Takes a place that's measured from the sheet's top left corner, and measures it from the
-// picture's.
-pub fn from_sheet(x: F64, y: F64) -> Point { Point { x: on_grid(x) - 685, y: on_grid(y) - 360 } }
+fn sheet_size(page: Page) -> (Int, Int) {
+  (width, height) = match (page.width_mm, page.height_mm) {
+    (80..=212, 80..=125) => (297, 210)
+    (_, 80..=212) => (420, 297)
+    (80..=212, _) => (297, 420)
+    else => (594, 420)
+  }
+
+  (10 * width, 10 * height)
+}
+
+// Takes a place that's measured from the sheet's top left corner, and measures it from the page's.
+pub fn from_sheet(page: Page, x: F64, y: F64) -> Point {
+  (width, height) = sheet_size(page)
+  Point {
+    x: on_grid(x) - (width / 2 - 5 * page.width_mm),
+    y: on_grid(y) - (height - 10 * (54 + page.height_mm)),
+  }
+}
 
 pub fn Rect.through(corners: [Point]) -> Rect {
   [a, b, c, d] = corners else panic("a rectangle has four corners")
@@ -32,10 +48,11 @@ pub fn Rect.through(corners: [Point]) -> Rect {
 
 // Every column of the picture has just its own frame's shapes, from back to front.
 pub fn expect_picture(sheet: Printout, project: Project) {
-  var columns = List.filled(1600, List<Int>())
+  (width, height) = (10 * project.page.width_mm, 10 * project.page.height_mm)
+  var columns = List.filled(width, List<Int>())
   for index, mark in sheet.marks {
     for rect in mark.clip else [] {
-      expect 0 <= rect.left and rect.right <= 1600 and (rect.top, rect.bottom) == (0, 1200)
+      expect 0 <= rect.left and rect.right <= width and (rect.top, rect.bottom) == (0, height)
       for x in rect.left..rect.right { columns[x].push(index) }
     }
   }
@@ -50,24 +67,24 @@ pub fn expect_picture(sheet: Printout, project: Project) {
     expect (x, column) == (x, columns[x / strip % frames * strip])
   }
 
-  expect_guides(black_rects(sheet))
-  expect_labelled_a4(sheet, "PICTURE, for paper", 1570, project.grating)
+  expect_guides(black_rects(sheet), width, height)
+  expect_labelled(sheet, "PICTURE, for paper", height + 370, project)
 }
 
 // The slits are over the first frame's strips, and go on for 15 mm past each side of the picture.
-pub fn expect_overlay(sheet: Printout, grating: Grating) {
+pub fn expect_overlay(sheet: Printout, project: Project) {
+  (width, height) = (10 * project.page.width_mm, 10 * project.page.height_mm)
+  grating = project.grating
   expect sheet.marks.all(mark => mark.clip is none)
-  bars = black_rects(sheet).filter(is_bar)
-  for x in -150..1750 {
+  bars = black_rects(sheet).filter(rect => (rect.top, rect.bottom) == (-60, height + 60))
+  for x in -150..width + 150 {
     is_slit = x.floor_mod(grating.frames * grating.strip) < grating.strip
     expect (x, bars.any(bar => bar.left <= x < bar.right)) == (x, not is_slit)
   }
 
-  expect_guides(black_rects(sheet).filter(rect => not is_bar(rect)))
-  expect_labelled_a4(sheet, "OVERLAY, for clear film", 1615, grating)
+  expect_guides(black_rects(sheet).filter(rect => not bars.has(rect)), width, height)
+  expect_labelled(sheet, "OVERLAY, for clear film", height + 415, project)
 }
-
-fn is_bar(rect: Rect) -> Bool { (rect.top, rect.bottom) == (-60, 1260) }
 
 fn black_rects(sheet: Printout) -> List<Rect> {
   unclipped = sheet.marks.filter(mark => mark.clip is none)
@@ -76,13 +93,13 @@ fn black_rects(sheet: Printout) -> List<Rect> {
 }
 
 // Both sheets have a cross 14 mm above or below each corner of the picture, and a 100 mm ruler.
-fn expect_guides(rects: [Rect]) {
-  var wanted: List<Rect> = [Rect { left: 0, top: 1490, right: 1000, bottom: 1492 }]
+fn expect_guides(rects: [Rect], width: Int, height: Int) {
+  var wanted: List<Rect> = [Rect { left: 0, top: height + 290, right: 1000, bottom: height + 292 }]
   for x in 0..=1000 by 100 {
-    wanted.push(Rect { left: x - 1, top: 1470, right: x + 1, bottom: 1492 })
+    wanted.push(Rect { left: x - 1, top: height + 270, right: x + 1, bottom: height + 292 })
   }
 
-  for (x, y) in [(0, -140), (1600, -140), (0, 1340), (1600, 1340)] {
+  for (x, y) in [(0, -140), (width, -140), (0, height + 140), (width, height + 140)] {
     wanted.push(Rect { left: x - 40, top: y - 1, right: x + 40, bottom: y + 1 })
     wanted.push(Rect { left: x - 1, top: y - 40, right: x + 1, bottom: y + 40 })
   }
@@ -91,12 +108,13 @@ fn expect_guides(rects: [Rect]) {
   expect rects.filter(rect => not wanted.has(rect)) == []
 }
 
-fn expect_labelled_a4(sheet: Printout, heading: Str, line: Int, grating: Grating) {
+fn expect_labelled(sheet: Printout, heading: Str, line: Int, project: Project) {
+  grating = project.grating
   (strip, repeat) = (grating.strip, grating.frames * grating.strip)
   spacing = "{strip / 10}.{strip % 10} mm strips, {repeat / 10}.{repeat % 10} mm repeat"
-  expect (sheet.width, sheet.height) == (2970, 2100)
+  expect (sheet.width, sheet.height) == sheet_size(project.page)
   expect sheet.words.map(it => (it.at.x, it.at.y, it.height, it.text)) == [
-    (1030, 1490, 32, "At actual size, this ruler is 100 mm."),
+    (1030, 10 * project.page.height_mm + 290, 32, "At actual size, this ruler is 100 mm."),
     (0, line, 32, "{heading}: {grating.frames} frames, {spacing}."),
   ]
 }

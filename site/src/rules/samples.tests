@@ -4,6 +4,7 @@ import ./outline { Node }
 import ./grating { Grating }
 import ./hornbill { hornbill }
 import ./ink { Ink }
+import ./page { Page, default_page }
 import ./pose { Pose }
 import ./project { Project }
 import ./track { Track }
@@ -63,14 +64,14 @@ pub fn blinking() -> Project {
 
 // The hornbill, with a box that blinks behind it and one in front that hangs off two of its edges.
 // That one is somewhere else on every frame, so no two frames are alike.
-pub fn busy_page(grating: Grating) -> Project {
-  var project = Project { ..hornbill(), grating }
-  var walker = Track(project.frame(0), box(1500, -50, 300, 200))
+pub fn busy_page(grating: Grating, page: Page = default_page) -> Project {
+  var project = Project { ..hornbill(), grating, page }
+  var walker = Track(project.frame(0), box(page.width() - 100, -50, 300, 200))
   for index in 1..grating.frames {
-    walker.set_key(project.frame(index), box(1500 - 7 * index, -50, 300, 200))
+    walker.set_key(project.frame(index), box(page.width() - 100 - 7 * index, -50, 300, 200))
   }
 
-  var blinker = Track(project.frame(0), box(-20, 1100, 90, 190))
+  var blinker = Track(project.frame(0), box(-20, page.height() - 100, 90, 190))
   blinker.change(:set_hidden(true), project.frame(grating.frames - 1), :this_frame)
   project.add("Blinker", :brown, blinker)
   project.shapes =

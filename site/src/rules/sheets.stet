@@ -1,13 +1,8 @@
 // What goes on the two printed sheets, for the SVG and PDF writers to share. Places are measured
 // from the picture's top left corner, so the sheets line up when one is laid on the other.
-import ./grating { Band, Grating, millimetres, picture_height, picture_width, shows_one_frame }
+import ./grating { Band, Grating, millimetres, shows_one_frame }
+import ./page { Page }
 import ./project { Figure, Project }
-
-// A4, on its side.
-pub const sheet_width = 2970
-pub const sheet_height = 2100
-pub const left_margin = (sheet_width - picture_width) / 2
-pub const top_margin = 360
 
 pub const letter_height = 32
 
@@ -22,17 +17,18 @@ pub data Caption { x: Int, y: Int, text: Text }
 
 // `strips` has the bands of each frame.
 pub data Sheet {
+  page: Page,
   strips: List<List<Band>> = [],
   pieces: List<Piece> = [],
   blocks: List<Block>,
   captions: List<Caption>,
 }
 
-pub const whole_picture = Band { left: 0, right: picture_width }
+pub fn Sheet.whole_picture(self) -> Band { Band { left: 0, right: @page.width() } }
 
 // Where a piece may be printed. Even a whole one stops at the picture's edges.
 pub fn Sheet.bands_for(self, piece: Piece) -> List<Band> {
-  frame = piece.frame else return [whole_picture]
+  frame = piece.frame else return [@whole_picture()]
   @strips[frame]
 }
 
@@ -59,31 +55,33 @@ pub fn picture(project: Project) -> Sheet {
   claim every piece in result.pieces {
     every x: Int {
       result.bands_for(piece).any(band => band.has(x))
-        == (0 <= x < picture_width and piece.is_on(x / strip % frames))
+        == (0 <= x < project.page.width() and piece.is_on(x / strip % frames))
     }
   }
 
-  claim result.blocks == guides
+  claim result.blocks == guides(project.page)
 
+  page = project.page
   layers = List.filled_by(project.grating.frames, frame => project.layers(frame))
   Sheet {
-    strips: strips_by_frame(project.grating),
+    page,
+    strips: strips_by_frame(page, project.grating),
     pieces: all_pieces(layers, project.shapes.size),
-    blocks: guides,
-    captions: captions("PICTURE, for paper", picture_line, project.grating),
+    blocks: guides(page),
+    captions: captions(page, "PICTURE, for paper", picture_line, project.grating),
   }
 }
 
-fn strips_by_frame(grating: Grating) -> List<List<Band>> {
+fn strips_by_frame(page: Page, grating: Grating) -> List<List<Band>> {
   claim result.size == grating.frames
   claim every frame, bands in result {
     every x: Int {
       bands.any(band => band.has(x))
-        == (0 <= x < picture_width and frame == x / grating.strip % grating.frames)
+        == (0 <= x < page.width() and frame == x / grating.strip % grating.frames)
     }
   }
 
-  List.filled_by(grating.frames, frame => grating.bands_of(frame))
+  List.filled_by(grating.frames, frame => grating.bands_of(page, frame))
 }
 
 // Takes each frame's layers, and goes through them a shape at a time.
@@ -133,49 +131,55 @@ fn pieces_of(figures: [Figure?]) -> List<Piece> {
 // The bars run this far above and below the picture, for a hand that doesn't slide quite level.
 const bar_spare = 60
 
-pub fn overlay(grating: Grating) -> Sheet {
+pub fn overlay(page: Page, grating: Grating) -> Sheet {
   // Over the picture it has every bar, from top to bottom, and nothing else.
   claim every x: Int {
-    every y in 0..picture_height {
-      covers(result.blocks, x, y) == grating.bars().any(bar => bar.has(x))
+    every y in 0..page.height() {
+      covers(result.blocks, x, y) == grating.bars(page).any(bar => bar.has(x))
     }
   }
 
   // Above and below the bars, it has just the marks that the picture has, in the same places.
   claim every x: Int {
     every y: Int {
-      if y < -bar_spare or y >= picture_height + bar_spare {
-        covers(result.blocks, x, y) == covers(guides, x, y)
+      if y < -bar_spare or y >= page.height() + bar_spare {
+        covers(result.blocks, x, y) == covers(guides(page), x, y)
       }
     }
   }
 
-  bars = grating.bars().map(bar => Block {
+  bars = grating.bars(page).map(bar => Block {
     x: bar.left,
     y: -bar_spare,
     width: bar.width(),
-    height: picture_height + 2 * bar_spare,
+    height: page.height() + 2 * bar_spare,
   })
 
   Sheet {
-    blocks: bars + guides,
-    captions: captions("OVERLAY, for clear film", overlay_line, grating),
+    page,
+    blocks: bars + guides(page),
+    captions: captions(page, "OVERLAY, for clear film", overlay_line, grating),
   }
 }
 
-const ruler_top = picture_height + 290
+// How far it is below the page.
+const ruler_drop = 290
 
 // Four crosses to line the sheets up by, and a ruler that shows whether a printer has scaled them.
-const guides = lay_out_guides()
+fn guides(page: Page) -> List<Block> {
+  // No guide is on the picture or among the bars, where it would spoil a frame or be lost.
+  claim every guide in result {
+    guide.y + guide.height <= -bar_spare or guide.y >= page.height() + bar_spare
+  }
 
-fn lay_out_guides() -> List<Block> {
+  ruler_top = page.height() + ruler_drop
   var blocks: List<Block> = [Block { x: 0, y: ruler_top, width: 1000, height: 2 }]
   for x in 0..=1000 by 100 {
     blocks.push(Block { x: x - 1, y: ruler_top - 20, width: 2, height: 22 })
   }
 
-  for x in [0, picture_width] {
-    for y in [-140, picture_height + 140] {
+  for x in [0, page.width()] {
+    for y in [-140, page.height() + 140] {
       blocks.push(Block { x: x - 40, y: y - 1, width: 80, height: 2 })
       blocks.push(Block { x: x - 1, y: y - 40, width: 2, height: 80 })
     }
@@ -184,29 +188,25 @@ fn lay_out_guides() -> List<Block> {
   blocks
 }
 
-// Each sheet's heading has its own line, so both can be read with the film on the picture.
-const picture_line = ruler_top + 80
+// Each sheet's heading has its own line under the ruler, so both can be read with the film on.
+const picture_line = 80
 const overlay_line = picture_line + 45
 
-fn captions(heading: Str, line: Int, grating: Grating) -> List<Caption> {
+fn captions(page: Page, heading: Str, line: Int, grating: Grating) -> List<Caption> {
+  ruler_top = page.height() + ruler_drop
   spacing = "{millimetres(grating.strip)} strips, {millimetres(grating.repeat())} repeat"
   [
     Caption { x: 1030, y: ruler_top, text: "At actual size, this ruler is 100 mm." },
-    Caption { x: 0, y: line, text: "{heading}: {grating.frames} frames, {spacing}." },
+    Caption { x: 0, y: ruler_top + line, text: "{heading}: {grating.frames} frames, {spacing}." },
   ]
 }
 
-// No guide is on the picture or among the bars, where it would spoil a frame or be lost.
-claim every guide in guides {
-  guide.y + guide.height <= -bar_spare or guide.y >= picture_height + bar_spare
-}
-
 // Lined up, and then slid by a strip for each frame, the overlay is clear over just that frame.
-pub proof fn overlay_shows_one_frame(grating: Grating, frame: Int, x: Int, y: Int) {
-  require 0 <= frame < grating.frames and 0 <= x < picture_width and 0 <= y < picture_height
+pub proof fn overlay_shows_one_frame(page: Page, grating: Grating, frame: Int, x: Int, y: Int) {
+  require 0 <= frame < grating.frames and 0 <= x < page.width() and 0 <= y < page.height()
 
-  spec is_covered = covers(overlay(grating).blocks, x - frame * grating.strip, y)
+  spec is_covered = covers(overlay(page, grating).blocks, x - frame * grating.strip, y)
   claim is_covered == (x / grating.strip % grating.frames != frame)
 
-  shows_one_frame(grating, frame, x)
+  shows_one_frame(page, grating, frame, x)
 }

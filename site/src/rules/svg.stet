@@ -1,31 +1,33 @@
 // Writes a sheet as an SVG file, at its true size.
 import markup
-import ./grating { Band, picture_height }
-import ./sheets {
-  Block, Caption, Piece, Sheet, left_margin, letter_height, sheet_height, sheet_width, top_margin,
-}
+import ./grating { Band }
+import ./page { Page }
+import ./paper { Layout }
+import ./sheets { Block, Caption, Piece, Sheet, letter_height }
 
 pub fn write(sheet: Sheet) -> Text {
-  var clips: List<Html> = [clip(none, [sheets.whole_picture])]
-  for frame, bands in sheet.strips { clips.push(clip(frame, bands)) }
+  var clips: List<Html> = [clip(none, [sheet.whole_picture()], sheet.page)]
+  for frame, bands in sheet.strips { clips.push(clip(frame, bands, sheet.page)) }
+  layout = Layout.of(sheet.page)
+  paper = layout.paper
   file: Html = """
-    <svg xmlns="http://www.w3.org/2000/svg" width="{sheet_width / 10}mm" height="{sheet_height / 10}mm"
-      viewBox="{-left_margin} {-top_margin} {sheet_width} {sheet_height}"
+    <svg xmlns="http://www.w3.org/2000/svg" width="{paper.width / 10}mm" height="{paper.height / 10}mm"
+      viewBox="{layout.view_box()}"
       font-family="Helvetica, Arial, sans-serif" font-size="{letter_height}">
     {clips}{sheet.pieces.map(path)}{sheet.blocks.map(rect)}{sheet.captions.map(text)}</svg>
     """
   file.text()
 }
 
-pub fn bands_path(bands: [Band]) -> Text {
-  bands.map(band => "M{band.left} 0H{band.right}V{picture_height}H{band.left}Z").join("")
+pub fn bands_path(bands: [Band], page: Page) -> Text {
+  bands.map(band => "M{band.left} 0H{band.right}V{page.height()}H{band.left}Z").join("")
 }
 
 // Each frame's clip has the frame's number, and the whole picture's is 0.
 fn clip_number(frame: Int?) -> Int { frame.map(index => index + 1) else 0 }
 
-fn clip(frame: Int?, bands: [Band]) -> Html {
-  "<clipPath id=\"frame-{clip_number(frame)}\"><path d=\"{bands_path(bands)}\"/></clipPath>\n"
+fn clip(frame: Int?, bands: [Band], page: Page) -> Html {
+  "<clipPath id=\"frame-{clip_number(frame)}\"><path d=\"{bands_path(bands, page)}\"/></clipPath>\n"
 }
 
 fn path(piece: Piece) -> Html {

@@ -1,16 +1,28 @@
+import codec
+import sha256
 import ./grating { Grating }
+import ./hornbill { hornbill }
+import ./page { default_page }
 import ./printout { expect_overlay, expect_picture }
 import ./project { Project }
 import ./samples { blinking, busy_page }
 import ./svg_reader { read_svg }
 
 fn expect_reads_back(project: Project) {
-  expect_picture(read_svg(write(sheets.picture(project))), project)
-  expect_overlay(read_svg(write(sheets.overlay(project.grating))), project.grating)
+  page = project.page
+  expect_picture(read_svg(write(sheets.picture(project)), page), project)
+  expect_overlay(read_svg(write(sheets.overlay(page, project.grating)), page), project)
 }
 
 test "both files print all that they should and nothing else, at every setting" {
   expect_reads_back(busy_page(Grating { frames: each(2..=8), strip: each(2..=15) }))
+}
+
+test "both files print all that they should and nothing else, at any size" (
+  page: Page,
+  grating: Grating,
+) {
+  expect_reads_back(busy_page(grating, page: page))
 }
 
 test "a blank page prints its guides" { expect_reads_back(Project("")) }
@@ -26,7 +38,7 @@ test "the picture is at its true size, with a moving shape cut to its frame's st
 }
 
 test "the overlay has a bar for each repeat, and says what it was made for" {
-  file = write(sheets.overlay(Grating { frames: 5, strip: 8 }))
+  file = write(sheets.overlay(default_page, Grating { frames: 5, strip: 8 }))
   bars = file.lines().filter(line => line.contains(`height="1320"`))
   expect bars.size == 48
   for i, bar in bars {
@@ -34,4 +46,12 @@ test "the overlay has a bar for each repeat, and says what it was made for" {
   }
 
   expect file.contains("OVERLAY, for clear film: 5 frames, 0.8 mm strips, 4.0 mm repeat.")
+}
+
+test "the hornbill's files are byte for byte what they were before pages had sizes" {
+  both = [sheets.picture(hornbill()), sheets.overlay(hornbill().page, hornbill().grating)]
+  expect both.map(sheet => codec.hex(sha256.sha256(write(sheet)))) == [
+    "92a7b7d0ea81071e93ab44588ebb846f66c3a85da2a5d0073df0c4689abb4b17",
+    "68481d41ac9bbf1c20a09b5f35c73876acd5b3b12baefe0af77eb648dba52cb1",
+  ]
 }

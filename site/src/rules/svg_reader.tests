@@ -2,21 +2,23 @@
 // nothing can be moved, hidden or drawn without its seeing.
 import html { Tag }
 import ./outline { Point }
+import ./page { Page }
 import ./printout { Mark, Printout, Rect, Words, from_sheet, on_grid }
 
 // `open` has the tags round the next one, from the outermost in.
 data Reader {
+  page: Page,
   sheet: Printout = Printout { width: 0, height: 0 },
   origin: (F64, F64) = (0.0, 0.0),
   clips: Map<Text, List<Rect>> = Map(),
   open: List<Tag> = [],
 }
 
-pub fn read_svg(file: Str) -> Printout {
+pub fn read_svg(file: Str, page: Page) -> Printout {
   // The tokenizer ignores the case of a name, but a printer doesn't.
   expect file.contains(" viewBox=") and not file.contains("clippath")
 
-  var reader = Reader {}
+  var reader = Reader { page }
   for token in html.tokens(file) {
     match token {
       :start(tag) => {
@@ -100,7 +102,7 @@ fn Reader.polygons(self, path: Str) -> List<List<Point>> {
   polygons
 }
 
-fn Reader.place(self, x: F64, y: F64) -> Point { from_sheet(x - @origin.0, y - @origin.1) }
+fn Reader.place(self, x: F64, y: F64) -> Point { from_sheet(@page, x - @origin.0, y - @origin.1) }
 
 fn value(tag: Tag, name: Str) -> Text { tag.get(name) else panic("there's no {name}") }
 

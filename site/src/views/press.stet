@@ -2,7 +2,8 @@
 // number of them, and the screen adds no ghosts of its own.
 import browser
 import ../rules/flaws { Flaws }
-import ../rules/grating { Grating, overhang, picture_height, picture_width }
+import ../rules/grating { Grating, overhang }
+import ../rules/page { Page }
 import ../rules/project { Figure }
 
 pub table Look | label: Str    | hint: Str {
@@ -13,13 +14,19 @@ pub table Look | label: Str    | hint: Str {
 
 // `covered` is the print with the overlay on it, and has some of the paper on each side. `film` is
 // for blending, and has some all round.
-pub type Press { print: OffscreenCanvas, covered: OffscreenCanvas, film: OffscreenCanvas }
+pub type Press {
+  pub readonly page: Page,
+  print: OffscreenCanvas,
+  covered: OffscreenCanvas,
+  film: OffscreenCanvas,
+}
 
-pub fn Press.new() -> Press {
+pub fn Press.new(page: Page) -> Press {
   Press {
-    print: OffscreenCanvas(picture_width, picture_height),
-    covered: OffscreenCanvas(picture_width + 2 * overhang, picture_height),
-    film: OffscreenCanvas(picture_width + 2 * overhang, picture_height + 2 * overhang),
+    page,
+    print: OffscreenCanvas(page.width(), page.height()),
+    covered: OffscreenCanvas(page.width() + 2 * overhang, page.height()),
+    film: OffscreenCanvas(page.width() + 2 * overhang, page.height() + 2 * overhang),
   }
 }
 
@@ -28,7 +35,10 @@ pub fn Press.print_picture(self, grating: Grating, drawings: [List<Figure>]) {
   for frame, figures in drawings {
     pen.save()
     pen.begin_path()
-    for band in grating.bands_of(frame) { pen.rect(band.left, 0, band.width(), picture_height) }
+    for band in grating.bands_of(@page, frame) {
+      pen.rect(band.left, 0, band.width(), @page.height())
+    }
+
     pen.clip()
     for figure in figures {
       pen.fill_style = figure.ink.color
@@ -62,10 +72,10 @@ pub fn Press.show(
   look: Look,
 ) {
   pen = screen.get_context("2d") else return
-  pixel = F64(picture_width) / F64(screen.width)
+  pixel = F64(@page.width()) / F64(screen.width)
   slid = position * F64(grating.strip)
   pen.reset()
-  pen.scale(1.0 / pixel, F64(screen.height) / F64(picture_height))
+  pen.scale(1.0 / pixel, F64(screen.height) / F64(@page.height()))
   match look {
     :lifted => shrink(pen, @print, 0, pixel)
     :covered => {
@@ -79,17 +89,17 @@ pub fn Press.show(
 fn Press.lay_overlay(self, grating: Grating, slid: F64, expected: Flaws) {
   pen = blank(@covered, "white") else return
   pen.draw_image(@print, overhang, 0)
-  pen.translate(overhang + picture_width / 2, picture_height / 2)
+  pen.translate(overhang + @page.width() / 2, @page.height() / 2)
   pen.rotate(expected.degrees().to_radians())
   pen.scale(expected.scale(), expected.scale())
-  pen.translate(slid - F64(picture_width / 2), 0)
-  draw_bars(pen, grating)
+  pen.translate(slid - F64(@page.width() / 2), 0)
+  @draw_bars(pen, grating)
 }
 
-fn draw_bars(pen: OffscreenCanvasRenderingContext2D, grating: Grating) {
+fn Press.draw_bars(self, pen: OffscreenCanvasRenderingContext2D, grating: Grating) {
   pen.fill_style = "black"
-  for bar in grating.bars() {
-    pen.fill_rect(bar.left, -picture_height, bar.width(), 3 * picture_height)
+  for bar in grating.bars(@page) {
+    pen.fill_rect(bar.left, -@page.height(), bar.width(), 3 * @page.height())
   }
 }
 
@@ -108,11 +118,11 @@ fn shrink(pen: CanvasRenderingContext2D, sheet: OffscreenCanvas, left: Int, pixe
 // it's the print under it that's crooked, until the result is turned back on the screen.
 fn Press.blend(self, screen: CanvasRenderingContext2D, grating: Grating, slid: F64, flaws: Flaws) {
   // It needs no more rows than the screen has.
-  rows = (picture_height + 2 * overhang) * screen.canvas.height / picture_height
+  rows = (@page.height() + 2 * overhang) * screen.canvas.height / @page.height()
   if @film.height != rows { @film.height = rows }
   pen = blank(@film, "white") else return
-  pen.scale(1.0, F64(rows) / F64(picture_height + 2 * overhang))
-  (x, y, angle) = (picture_width / 2, picture_height / 2, flaws.degrees().to_radians())
+  pen.scale(1.0, F64(rows) / F64(@page.height() + 2 * overhang))
+  (x, y, angle) = (@page.width() / 2, @page.height() / 2, flaws.degrees().to_radians())
   between_pixels = slid - slid.floor()
   pen.translate(F64(overhang + x) - between_pixels, overhang + y)
   pen.scale(1.0 / flaws.scale(), 1.0 / flaws.scale())
@@ -121,7 +131,7 @@ fn Press.blend(self, screen: CanvasRenderingContext2D, grating: Grating, slid: F
 
   pen.reset_transform()
   pen.translate(F64(overhang) + slid.floor(), 0)
-  draw_bars(pen, grating)
+  @draw_bars(pen, grating)
 
   pen.reset_transform()
   pen.global_composite_operation = :lighten

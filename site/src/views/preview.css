@@ -1,7 +1,5 @@
 .preview :global([role="tabpanel"]) { margin: 0; padding: 0; }
 
-canvas { aspect-ratio: 4 / 3; }
-
 .playhead { display: flex; gap: 1rem; align-items: center; }
 .playhead label { gap: 0; }
 .playhead input { width: 100%; min-width: 0; }

@@ -3,7 +3,6 @@ import browser
 import icons { Icon }
 import extra/zoomable { Zoomable }
 import widgets/tabs
-import ../rules/grating { picture_height, picture_width }
 import ../state/editor
 import ../state/playback
 import ../state/printer
@@ -33,14 +32,15 @@ pub view Preview() {
 }
 
 view PrintedPage(look: Look) {
-  var press = Press()
+  live page = editor.settled.page
+  var press = Press(editor.settled.page)
   var prints = 0
   var zoom = zoomable.Zoom.new()
-  var shown_width = F64(picture_width)
+  var shown_width = F64(editor.settled.page.width())
   var density = window.device_pixel_ratio
 
   // The canvas has no more pixels than the screen gives it, so the browser has none to skip.
-  live width = (@shown_width * @density * @zoom.scale).round().to_int_clamped(4, picture_width)
+  live width = (@shown_width * @density * @zoom.scale).round().to_int_clamped(4, @page.width())
 
   fn follow_width(canvas: HTMLElement) {
     ResizeObserver(_ => @shown_width = F64(canvas.client_width)).observe(canvas)
@@ -55,8 +55,9 @@ view PrintedPage(look: Look) {
   }
 
   task print {
-    restart on editor.settled.grating, editor.settled_drawings, printer.expected
+    restart on @page, editor.settled.grating, editor.settled_drawings, printer.expected
 
+    if @press.page != @page { @press = Press(@page) }
     @press.print_picture(editor.settled.grating, editor.settled_drawings)
     @press.spread_ink(printer.expected.ink_spread())
     @prints += 1
@@ -75,7 +76,8 @@ view PrintedPage(look: Look) {
       <canvas
         id="printed-page"
         width={@width}
-        height={@width * picture_height / picture_width}
+        height={@width * @page.height() / @page.width()}
+        style.aspect-ratio="{@page.width_mm} / {@page.height_mm}"
         role="img"
         aria-label={look.hint}
         on.mount={follow_width(element)}

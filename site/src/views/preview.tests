@@ -1,6 +1,7 @@
 import test_tabs { BrowserTab, css, open_tab, wait }
 import ../rules/grating { Grating }
 import ../rules/ink { Ink }
+import ../rules/page { Page }
 import ../rules/project { Project }
 import ../rules/samples { box, project_of }
 import ../rules/track { Track }
@@ -71,7 +72,7 @@ test "while the loop plays, the playhead names the frame that shows most" {
 fn flashing(grating: Grating) -> Project {
   var project = Project { title: "Flashing", grating, shapes: [] }
   for own in 0..grating.frames {
-    var track = Track(project.frame(own), box(0, 0, 1600, 1200))
+    var track = Track(project.frame(own), box(0, 0, 3000, 3000))
     for index in 0..grating.frames {
       track.change(:set_hidden(index != own), project.frame(index), :this_frame)
     }
@@ -97,6 +98,19 @@ test "the strips and the overlay are still in step at the picture's far corner" 
 
   tab.click("Overlay off")
   expect last_strips.map(x => on_paper(tab, x, 1199)) == owners.map(it => "{Ink.all[it].color}")
+}
+
+test "the preview takes the page's shape, and shows one frame right to its far corner" {
+  set_time_limit(2m)
+  page = each(Page { width_mm: 100, height_mm: 150 }, Page { width_mm: 200, height_mm: 80 })
+  tab = open_with(Project { ..flashing(Grating { frames: 4, strip: 5 }), page })
+  size = tab.bounding_box(css("#printed-page"))
+  expect (size.width / size.height).is_near(page.size().x / page.size().y, 0.01)
+
+  tab.click("Frame 4")
+  (right, bottom) = (page.width(), page.height())
+  expect [3, 8, 18, 23].map(back => on_paper(tab, right - back, bottom - 1, page: page))
+    == ["{Ink.green.color}", bar, bar, "{Ink.green.color}"]
 }
 
 // How light a stretch of the preview is, from 0 to 1, going by the middles of the screen's pixels.

@@ -2,6 +2,7 @@
 import icons { Icon }
 import widgets/dialog
 import ../rules/narrow { Flag }
+import ../rules/paper { Layout }
 import ../rules/pdf
 import ../rules/sheets { Sheet }
 import ../rules/svg
@@ -10,7 +11,8 @@ import ../state/editor
 
 pub view PrintDialog(on.close) {
   live picture = sheets.picture(editor.settled)
-  live overlay = sheets.overlay(editor.settled.grating)
+  live overlay = sheets.overlay(editor.settled.page, editor.settled.grating)
+  live paper = Layout.of(editor.settled.page).paper
 
   fn download_pdf() {
     name = "{editor.settled.file_name()}.pdf"
@@ -26,7 +28,8 @@ pub view PrintDialog(on.close) {
     </div>
     <ol>
       <li>
-        "Print both on A4 at "<b>"actual size"</b>", on the same printer, and compare their rulers."
+        "Print both on "<b id="sheet-size">{@paper.label}</b>" at "<b>"actual size"</b>
+        ", on the same printer, and compare their rulers."
       </li>
       <li>"Lay the film flat on the picture, with the four crosses on top of each other."</li>
       <li>"Slide it slowly to the right."</li>
@@ -85,10 +88,11 @@ view SheetCard(kind: Str, material: Str, sheet: Sheet) {
 }
 
 view SmallSheet(sheet: Sheet, ...svg) {
-  corner = "{-sheets.left_margin} {-sheets.top_margin}"
-  <svg viewBox="{corner} {sheets.sheet_width} {sheets.sheet_height}" role="img" ...>
+  <svg viewBox={Layout.of(sheet.page).view_box()} role="img" ...>
     for i, piece in sheet.pieces key i {
-      <clipPath id="piece{i}"><path d={svg.bands_path(sheet.bands_for(piece))}/></clipPath>
+      <clipPath id="piece{i}">
+        <path d={svg.bands_path(sheet.bands_for(piece), sheet.page)}/>
+      </clipPath>
       <path
         d={piece.figure.outline.path()}
         fill={piece.figure.ink.color}

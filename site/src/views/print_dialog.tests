@@ -1,5 +1,6 @@
 import test_tabs { css }
 import ../rules/grating { Grating }
+import ../rules/page { Page, default_page }
 import ../rules/pdf_reader { read_pdf }
 import ../rules/printout { expect_overlay, expect_picture }
 import ../rules/samples { box, busy_page, project_of }
@@ -29,7 +30,11 @@ test "every download is made with the latest settings" {
 }
 
 test "the downloads hold the whole drawing, whatever the preview is showing" {
-  project = busy_page(each(Grating { frames: 2, strip: 2 }, Grating { frames: 8, strip: 15 }))
+  set_time_limit(2m)
+  grating = each(Grating { frames: 2, strip: 2 }, Grating { frames: 8, strip: 15 })
+  (page, paper) =
+    each((default_page, "A4 on its side"), (Page { width_mm: 210, height_mm: 297 }, "A3 upright"))
+  project = busy_page(grating, page: page)
   tab = open_with(project)
   for button in ["Copier", "Frame 2", "Print"] { tab.click(button) }
   for what in ["the picture as SVG", "the overlay as SVG", "both as a PDF"] {
@@ -37,10 +42,11 @@ test "the downloads hold the whole drawing, whatever the preview is showing" {
   }
 
   files = tab.downloads()
-  printed = read_pdf(files[2].text())
-  expect printed == [read_svg(files[0].text()), read_svg(files[1].text())]
+  printed = read_pdf(files[2].text(), page)
+  expect tab.texts(css("#sheet-size")) == [paper]
+  expect printed == files[..2].map(file => read_svg(file.text(), page))
   expect_picture(printed[0], project)
-  expect_overlay(printed[1], project.grating)
+  expect_overlay(printed[1], project)
 }
 
 test "a shape that could vanish is mentioned before printing" {
@@ -92,7 +98,8 @@ test "the hornbill's two headings don't touch when its sheets are laid together"
   }
 
   files = tab.downloads()
-  for sheets in [read_pdf(files[2].text()), files[..2].map(file => read_svg(file.text()))] {
+  as_svg = files[..2].map(file => read_svg(file.text(), default_page))
+  for sheets in [read_pdf(files[2].text(), default_page), as_svg] {
     (upper, lower) = (sheets[0].words[1], sheets[1].words[1])
     expect upper.text.starts_with("PICTURE") and lower.text.starts_with("OVERLAY")
     expect lower.at.y - upper.at.y >= lower.height + upper.height / 4

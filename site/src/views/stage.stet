@@ -1,6 +1,5 @@
 // The frame that's being drawn.
 import ../rules/geometry { Vec }
-import ../rules/grating { picture_height, picture_width }
 import ../rules/handles { Handle, surround }
 import ../state/editor
 import ../state/keyboard
@@ -15,7 +14,7 @@ pub view Stage() {
     <svg
       id="stage"
       class.sketching={tools.tool.draws()}
-      viewBox="0 0 {picture_width} {picture_height}"
+      viewBox="0 0 {editor.project.page.width()} {editor.project.page.height()}"
       role="application"
       aria-label="The drawing on frame {editor.frame + 1}"
       tabindex="0"

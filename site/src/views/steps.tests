@@ -1,6 +1,7 @@
 // Steps and questions that the page tests share.
 import json
 import test_tabs { BrowserTab, css, open_blank_tab }
+import ../rules/page { Page, default_page }
 import ../rules/project { Project }
 
 // The loop doesn't play by itself for someone who has asked for less motion. The printing is
@@ -21,10 +22,10 @@ pub fn open_with(project: Project) -> BrowserTab {
 
 // The colour of the preview at a place on the picture, such as "#ffffff". It's looked at on a
 // screen that's fine enough to have a pixel for each tenth of a millimetre.
-pub fn on_paper(tab: BrowserTab, x: Int, y: Int) -> Text {
-  tab.resize(1280, 800, pixel_ratio: 3.0)
+pub fn on_paper(tab: BrowserTab, x: Int, y: Int, page: Page = default_page) -> Text {
+  tab.resize(1280, 800, pixel_ratio: if page == default_page { 3.0 } else { 5.0 })
   canvas = css("#printed-page")
-  scale = tab.bounding_box(canvas).width / 1600.0
+  scale = tab.bounding_box(canvas).width / page.size().x
   color = tab.color_at(canvas, (F64(x) + 0.5) * scale, (F64(y) + 0.5) * scale)
   "#{color.r.hex(2)}{color.g.hex(2)}{color.b.hex(2)}"
 }

@@ -47,7 +47,7 @@ view CrossSection() {
     role="img"
     aria-label="The overlay on the first strips, enlarged"
   >
-    for i, strip in @grating.strips()[..strips_shown] key i {
+    for i, strip in @grating.strips(editor.project.page)[..strips_shown] key i {
       <rect
         class="strip"
         class.current={strip.frame == playback.frame_shown}
@@ -58,7 +58,7 @@ view CrossSection() {
       <text x={i * 10 + 5} y="8">"{strip.frame + 1}"</text>
     }
     <g transform="translate({playback.position * 10.0} 11)">
-      for bar in @grating.bars() key bar.left {
+      for bar in @grating.bars(editor.project.page) key bar.left {
         if bar.left < strips_shown * @grating.strip {
           <rect x={F64(bar.left) * @scale} width={F64(bar.width()) * @scale} height="13"/>
         }

@@ -2,7 +2,6 @@
 import icons { Icon }
 import extra/sortable { Sortable }
 import ../rules/project { Shape }
-import ../rules/grating { picture_height, picture_width }
 import ../state/checks
 import ../state/editor
 import ../state/playback
@@ -48,7 +47,10 @@ view Filmstrip() {
         aria-pressed={index == editor.frame}
         on.click={playback.go_to_frame(index)}
       >
-        <svg viewBox="0 0 {picture_width} {picture_height}" aria-hidden="true">
+        <svg
+          viewBox="0 0 {editor.project.page.width()} {editor.project.page.height()}"
+          aria-hidden="true"
+        >
           <Figures figures={figures}/>
         </svg>
         <span class="frame-number">"{index + 1}"</span>

@@ -3,8 +3,6 @@ import vectors { Vec2 }
 
 pub type Vec = Vec2<F64>
 
-pub const picture_size = vec(1600.0, 1200.0)
-
 pub fn vec(x: F64, y: F64) -> Vec { Vec2 { x, y } }
 
 // Turns clockwise on the screen, about the origin.

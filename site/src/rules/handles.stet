@@ -1,11 +1,15 @@
 // The places where a shape can be taken hold of, and what dragging each one does.
-import ./geometry { Vec, angle_between, picture_size, turned, vec }
+import ./geometry { Bounds, Vec, angle_between, turned, vec }
 import ./outline { along_edge }
 import ./pose { Change, Pose }
 
 pub type Grip = body | side(Vec) | knob | pivot | node(index: Int) | edge(after: Int)
 
 pub data Handle { grip: Grip, at: Vec }
+
+// `stage` is what the stage shows. The more that is, the smaller it's drawn, so the handles and
+// other marks are measured this many times larger, and keep their size on the screen.
+pub fn mark_scale(stage: Bounds) -> F64 { max(stage.size().x / 1600.0, stage.size().y / 1200.0) }
 
 // The handles stand clear of the shape, so that a thin one can still be picked up.
 const clearance = 30.0
@@ -22,43 +26,43 @@ const sides = [
   vec(1.0, 1.0), vec(0.0, 1.0), vec(-1.0, 1.0), vec(-1.0, 0.0),
 ]
 
-// One that would be off the picture waits at its edge, where it can be reached.
-fn Handle.new(grip: Grip, at: Vec) -> Handle {
-  margin = vec(14.0, 14.0)
-  Handle { grip, at: at.max(margin).min(picture_size - margin) }
+// One that would be off the stage waits at its edge, where it can be reached.
+fn Handle.new(grip: Grip, at: Vec, stage: Bounds) -> Handle {
+  margin = 14.0 * mark_scale(stage)
+  Handle { grip, at: at.max(stage.low + margin).min(stage.high - margin) }
 }
 
-fn beside(pose: Pose, side: Vec, distance: F64) -> Vec {
-  pose.to_picture(pose.edge(side) + side * distance)
+fn beside(pose: Pose, side: Vec, distance: F64, stage: Bounds) -> Vec {
+  pose.to_picture(pose.edge(side) + side * distance * mark_scale(stage))
 }
 
 // The corners and the middles of the sides of the frame that's drawn round a shape.
-pub fn surround(pose: Pose) -> List<Vec> { sides.map(side => beside(pose, side, clearance)) }
+pub fn surround(pose: Pose, stage: Bounds) -> List<Vec> {
+  sides.map(side => beside(pose, side, clearance, stage))
+}
 
 // The handle on the pivot moves a shape even when others cover it.
-pub fn for_posing(pose: Pose) -> List<Handle> {
-  var found = sides.map(side => Handle(:side(side), beside(pose, side, clearance)))
-  found.push(knob(pose))
-  found.push(Handle(:body, pose.pivot))
+pub fn for_posing(pose: Pose, stage: Bounds) -> List<Handle> {
+  var found = sides.map(side => Handle(:side(side), beside(pose, side, clearance, stage), stage))
+  found.push(knob(pose, stage))
+  found.push(Handle(:body, pose.pivot, stage))
   found
 }
 
 // The knob for turning is above the shape, or on another side if there's no room there.
-fn knob(pose: Pose) -> Handle {
-  places = [1, 3, 5, 7].map(i => beside(pose, sides[i], clearance + knob_reach))
-  Handle(
-    :knob,
-    places.first_where(at => Handle(:knob, at).at == at) else (pose.pivot - vec(0.0, knob_reach)),
-  )
+fn knob(pose: Pose, stage: Bounds) -> Handle {
+  places = [1, 3, 5, 7].map(i => beside(pose, sides[i], clearance + knob_reach, stage))
+  in_reach = places.first_where(at => Handle(:knob, at, stage).at == at)
+  Handle(:knob, in_reach else (pose.pivot - vec(0.0, knob_reach * mark_scale(stage))), stage)
 }
 
-pub fn for_reshaping(pose: Pose) -> List<Handle> {
+pub fn for_reshaping(pose: Pose, stage: Bounds) -> List<Handle> {
   nodes = pose.placed_nodes()
-  var found: List<Handle> = [Handle(:pivot, pose.pivot)]
+  var found: List<Handle> = [Handle(:pivot, pose.pivot, stage)]
   for i, node in nodes {
-    found.push(Handle(:node(i), node.at))
-    if (nodes[(i + 1) % nodes.size].at - node.at).length() >= shortest_edge {
-      found.push(Handle(:edge(i), along_edge(nodes, i, 0.5)))
+    found.push(Handle(:node(i), node.at, stage))
+    if (nodes[(i + 1) % nodes.size].at - node.at).length() >= shortest_edge * mark_scale(stage) {
+      found.push(Handle(:edge(i), along_edge(nodes, i, 0.5), stage))
     }
   }
 
@@ -77,11 +81,11 @@ pub fn nearest(handles: [Handle], place: Vec, within: F64) -> Handle? {
 }
 
 // `pose` is how the shape stood when the drag began.
-pub fn Grip.dragged(self, pose: Pose, from: Vec, to: Vec) -> Change {
+pub fn Grip.dragged(self, pose: Pose, from: Vec, to: Vec, stage: Bounds) -> Change {
   along_own_axes = turned(to - from, -pose.turn)
   match self {
-    // The point that's held stays on the picture, so a shape can't be dragged out of sight.
-    :body => :move(to.max(vec(0.0, 0.0)).min(picture_size) - from)
+    // The point that's held stays on the stage, so a shape can't be dragged out of sight.
+    :body => :move(to.max(stage.low).min(stage.high) - from)
     :knob => :turn(angle_between(from - pose.pivot, to - pose.pivot))
     :pivot => :move_pivot(along_own_axes)
     :node(index) => :move_node(index, along_own_axes)

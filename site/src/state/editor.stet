@@ -1,6 +1,7 @@
 // The project that's open, its history, and where the illustrator is in it.
 import storage
 import extra/undo
+import ../rules/geometry { Bounds, vec }
 import ../rules/grating { FrameCount, StripWidth }
 import ../rules/hornbill { hornbill }
 import ../rules/project { Project }
@@ -27,6 +28,9 @@ pub live is_unreadable = @slot.is_unreadable
 pub live can_undo = @history.can_undo()
 pub live can_redo = @history.can_redo()
 pub live drawings = @project.drawings()
+
+// The part of the drawing that the stage shows.
+pub live stage = Bounds { low: vec(0.0, 0.0), high: @project.page.size() }
 
 // The project without the draft, for work that's too slow to do at each move of the pointer.
 pub live settled = @slot.value

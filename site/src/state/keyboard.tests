@@ -1,4 +1,5 @@
 import test_tabs { BrowserTab, css }
+import ../rules/geometry { Bounds, vec }
 import ../rules/handles
 import ../rules/samples { box, project_of }
 import ./tools { Tool }
@@ -119,7 +120,9 @@ test "the key for a new shape closes a polygon that's begun" {
 test "the keys can move every handle, to just where the pointer would" {
   set_time_limit(3m)
   pose = box(200, 200, 400, 200)
-  (tool, found) = each(("m", handles.for_posing(pose)), ("r", handles.for_reshaping(pose)))
+  stage = Bounds { low: vec(0.0, 0.0), high: vec(1600.0, 1200.0) }
+  (tool, found) =
+    each(("m", handles.for_posing(pose, stage)), ("r", handles.for_reshaping(pose, stage)))
   tab = open_box()
   tab.click("Box")
   tab.press(tool)

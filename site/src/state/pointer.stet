@@ -1,6 +1,6 @@
 // Follows a mouse, a pen or a finger on the stage. A drag only changes the editor's draft, so
 // nothing is saved until it ends, and one that's interrupted leaves no trace.
-import ../rules/geometry { Vec, picture_size, vec }
+import ../rules/geometry { Vec, vec }
 import ./editor
 import ./posing { Hold }
 import ./tools
@@ -26,9 +26,11 @@ pub live guide: List<Vec> = if tools.tool == :freehand {
   tools.corners
 }
 
-fn pixel_size(event: PointerEvent) -> F64 { picture_size.x / event.width }
+fn pixel_size(event: PointerEvent) -> F64 { editor.stage.size().x / event.width }
 
-fn place_of(event: PointerEvent) -> Vec { vec(event.x, event.y) * pixel_size(event) }
+fn place_of(event: PointerEvent) -> Vec {
+  editor.stage.low + vec(event.x, event.y) * pixel_size(event)
+}
 
 pub fn press(event: PointerEvent) {
   if event.button != 0 { return }

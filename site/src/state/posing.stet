@@ -20,8 +20,8 @@ pub live current =
   editor.selected.map(shape => shape.track.pose(editor.project.frame(editor.frame)))
 
 pub live shown_handles: List<Handle> = match (@current, tools.tool) {
-  (some(it), :move) => handles.for_posing(it)
-  (some(it), :reshape) => handles.for_reshaping(it)
+  (some(it), :move) => handles.for_posing(it, editor.stage)
+  (some(it), :reshape) => handles.for_reshaping(it, editor.stage)
   else => []
 }
 
@@ -93,7 +93,7 @@ pub fn try_out(hold: Hold, from: Vec, to: Vec) {
 
 fn pull(edit changed: Project, hold: Hold, from: Vec, to: Vec) {
   if hold.grip is :edge(after) { apply(edit changed, :add_node(after)) }
-  apply(edit changed, hold.grip.dragged(hold.pose, from, to))
+  apply(edit changed, hold.grip.dragged(hold.pose, from, to, editor.stage))
 }
 
 fn apply(edit changed: Project, change: Change) {

@@ -1,5 +1,5 @@
 // The tool and the ink in the illustrator's hand, and the shape that she's drawing with them.
-import ../rules/geometry { Vec, picture_size, turned, vec }
+import ../rules/geometry { Vec, turned, vec }
 import ../rules/ink { Ink }
 import ../rules/pose { Pose }
 import ../rules/project { Project }
@@ -71,7 +71,7 @@ pub fn place_shape() {
     :freehand => List.filled_by(6, i => turned(vec(150.0, 0.0), 60.0 * F64(i)))
   }
 
-  finish(from_middle.map(place => picture_size / 2.0 + place))
+  finish(from_middle.map(place => editor.project.page.size() / 2.0 + place))
 }
 
 // A click on the first corner closes the polygon, and so does a second click on the last.

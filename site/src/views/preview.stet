@@ -6,6 +6,7 @@ import widgets/tabs
 import ../state/editor
 import ../state/playback
 import ../state/printer
+import ./fitting { Fitted }
 import ./press { Look, Press }
 
 pub view Preview() {
@@ -71,7 +72,7 @@ view PrintedPage(look: Look) {
     @press.show(screen, editor.project.grating, playback.position, printer.expected, look)
   }
 
-  <div class="paper">
+  <Fitted size={@page.size()}>
     <Zoomable label="The printed page" zoom={edit @zoom}>
       <canvas
         id="printed-page"
@@ -83,7 +84,7 @@ view PrintedPage(look: Look) {
         on.mount={follow_width(element)}
       ></canvas>
     </Zoomable>
-  </div>
+  </Fitted>
 }
 
 // The slider moves in tenths of a strip.

@@ -1,20 +1,25 @@
 // The frame that's being drawn.
 import ../rules/geometry { Vec }
-import ../rules/handles { Handle, surround }
+import ../rules/handles { Handle, mark_scale, surround }
 import ../state/editor
 import ../state/keyboard
 import ../state/pointer
 import ../state/posing
 import ../state/tools
 import ./figures { Figures }
+import ./fitting { Fitted }
 import ./warnings { ThinMarks }
 
 pub view Stage() {
-  <div class="paper">
+  live corner = editor.stage.low
+  live size = editor.stage.size()
+
+  <Fitted size={@size}>
     <svg
       id="stage"
       class.sketching={tools.tool.draws()}
-      viewBox="0 0 {editor.project.page.width()} {editor.project.page.height()}"
+      viewBox="{@corner.x} {@corner.y} {@size.x} {@size.y}"
+      style.--mark-scale={mark_scale(editor.stage)}
       role="application"
       aria-label="The drawing on frame {editor.frame + 1}"
       tabindex="0"
@@ -30,7 +35,7 @@ pub view Stage() {
       <Selection/>
       <Guide/>
     </svg>
-  </div>
+  </Fitted>
 }
 
 // Where the selected shape is on the frames before and after this one.
@@ -50,13 +55,13 @@ view Selection() {
 
   <path class="edge" d={pose.outline().path()}/>
   if tools.tool == :move {
-    <polygon class="surround" points={points(surround(pose))}/>
+    <polygon class="surround" points={points(surround(pose, editor.stage))}/>
   }
   for i, handle in posing.shown_handles key i { <HandleMark handle={handle}/> }
 }
 
 view HandleMark(handle: Handle) {
-  <g transform="translate({handle.at.x} {handle.at.y})">
+  <g transform="translate({handle.at.x} {handle.at.y}) scale({mark_scale(editor.stage)})">
     if handle == posing.picked { <circle class="edge" r="30"/> }
     match handle.grip {
       :side(_) => <rect class="handle" x="-11" y="-11" width="22" height="22" rx="4"/>
@@ -74,6 +79,13 @@ view HandleMark(handle: Handle) {
 view Guide() {
   <polyline class="edge" points={points(pointer.guide)}/>
   for i, corner in tools.corners key i {
-    <circle class="handle" class.solid={i == 0} cx={corner.x} cy={corner.y} r="14"/>
+    <circle
+      class="handle"
+      class.solid={i == 0}
+      cx={corner.x}
+      cy={corner.y}
+      r={14.0 * mark_scale(editor.stage)}
+      style.stroke-width={4.0 * mark_scale(editor.stage)}
+    />
   }
 }

@@ -1,5 +1,7 @@
 import json
 import test_tabs { BrowserTab, css }
+import ../rules/page { Page }
+import ../rules/project { Project }
 import ../rules/samples { box, project_of }
 import ./steps { hold, on_stage, open_with, point, stroke }
 
@@ -162,4 +164,40 @@ test "with any handle, a drag is one step to undo, and one that's called off is 
   stroke(tab, [(x, y), (900, 700)])
   tab.click("Undo")
   expect tab.stored(:unsent, "project") == saved and tab.is_disabled("Undo")
+}
+
+fn open_sized(width_mm: Int, height_mm: Int) -> BrowserTab {
+  project = project_of([(:red, box(200, 200, 400, 200))])
+  open_with(Project { ..project, page: Page { width_mm, height_mm } })
+}
+
+test "on a tall page a shape is dragged as far as the corner, and a new one is put in the middle" {
+  tab = open_sized(100, 250)
+  stroke(tab, [(300, 300), (1200, 2600)])
+  for key in ["b", "n"] { tab.press(key) }
+  expect on_stage(tab)
+    == ["M900 2400L1300 2400L1300 2600L900 2600Z", "M350 1100L650 1100L650 1400L350 1400Z"]
+}
+
+test "the stage, thumbnails and preview take the page's shape, and a tall one fits the window" {
+  set_time_limit(3m)
+  (width_mm, height_mm) = each((80, 300), (148, 210), (300, 300), (300, 80))
+  tab = open_sized(width_mm, height_mm)
+  for (across, down) in [(1280, 720), (800, 600), (360, 760)] {
+    tab.resize(across, down)
+    expect not tab.overflows_horizontally(css("html"))
+    for picture in ["#stage", ".thumbnail:first-child > svg", "#printed-page"] {
+      size = tab.bounding_box(css(picture))
+      expect size.height.is_near(size.width * F64(height_mm) / F64(width_mm), 1.0)
+      expect size.height <= 0.7 * F64(down)
+    }
+  }
+}
+
+test "a handle is much the same size on the screen, whatever the page's size" {
+  (width_mm, height_mm) = each((80, 80), (160, 120), (300, 300))
+  tab = open_sized(width_mm, height_mm)
+  tab.resize(1280, 720)
+  tab.click("Box")
+  expect 7.0 < tab.bounding_boxes(css("rect.handle"))[0].width < 11.0
 }

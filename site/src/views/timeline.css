@@ -23,12 +23,19 @@
   padding: 0;
   overflow: hidden;
   border-radius: 5px;
-  background: white;
+  background: var(--muted);
   box-shadow: 0 0 0 1px var(--border);
 }
 
 .thumbnail[aria-pressed="true"] { box-shadow: 0 0 0 3px var(--primary); }
-.thumbnail > svg { display: block; width: 100%; max-width: 8rem; height: auto; margin: auto; }
+
+.thumbnail > svg {
+  display: block;
+  width: min(100%, 8rem, 6rem * var(--aspect));
+  height: auto;
+  margin: auto;
+  background: white;
+}
 
 .frame-number {
   position: absolute;

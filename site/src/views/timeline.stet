@@ -39,7 +39,9 @@ fn reorder(move: sortable.Move<Int>) {
 }
 
 view Filmstrip() {
-  <div class="frames">
+  live size = editor.project.page.size()
+
+  <div class="frames" style.--aspect={@size.x / @size.y}>
     for index, figures in editor.drawings key index {
       <button
         class="plain thumbnail"
@@ -47,10 +49,7 @@ view Filmstrip() {
         aria-pressed={index == editor.frame}
         on.click={playback.go_to_frame(index)}
       >
-        <svg
-          viewBox="0 0 {editor.project.page.width()} {editor.project.page.height()}"
-          aria-hidden="true"
-        >
+        <svg viewBox="0 0 {@size.x} {@size.y}" aria-hidden="true">
           <Figures figures={figures}/>
         </svg>
         <span class="frame-number">"{index + 1}"</span>

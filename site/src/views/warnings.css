@@ -23,8 +23,13 @@ li b {
 }
 
 .hatch-ink { fill: var(--thin); }
-.halo { fill: none; stroke: var(--thin); stroke-width: 26; stroke-linejoin: round; opacity: 0.3; }
-.ring { fill: none; stroke: var(--thin); stroke-width: 5; stroke-dasharray: 14 9; }
+.halo, .ring { fill: none; stroke: var(--thin); }
+.halo { stroke-width: calc(26px * var(--mark-scale)); stroke-linejoin: round; opacity: 0.3; }
+
+.ring {
+  stroke-width: calc(5px * var(--mark-scale));
+  stroke-dasharray: calc(14px * var(--mark-scale)) calc(9px * var(--mark-scale));
+}
 
 .ring-label {
   fill: var(--thin);

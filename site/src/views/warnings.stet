@@ -3,6 +3,7 @@ import icons { Icon }
 import ../rules/details { Source, row_height }
 import ../rules/geometry { vec }
 import ../rules/grating { millimetres }
+import ../rules/handles { mark_scale }
 import ../rules/narrow { Flag }
 import ../rules/project { Figure }
 import ../state/checks
@@ -95,7 +96,13 @@ pub view ThinMarks() {
   })
 
   <g pointer-events="none">
-    <pattern id="hatch" width="12" height="12" patternUnits="userSpaceOnUse">
+    <pattern
+      id="hatch"
+      width="12"
+      height="12"
+      patternUnits="userSpaceOnUse"
+      patternTransform="scale({mark_scale(editor.stage)})"
+    >
       <rect class="hatch-ink" width="12" height="12"/>
       <rect width="12" height="4" fill="white"/>
     </pattern>
@@ -112,15 +119,17 @@ pub view ThinMarks() {
 view Ring(figure: Figure, flag: Flag) {
   page = editor.project.page
   bounds = figure.outline.bounds_in_sight(page)
-  low = bounds.low - 22.0
-  size = bounds.size() + 44.0
 
-  // The label stays on the picture, even if the shape doesn't.
-  label =
-    vec(bounds.middle().x, low.y - 14.0).max(vec(180.0, 40.0)).min(page.size() - vec(180.0, 20.0))
+  // The label stays on the picture, even if the shape doesn't, so it can't be wider than that.
+  scale = min(mark_scale(editor.stage), page.size().x / 360.0)
+  low = bounds.low - 22.0 * scale
+  size = bounds.size() + 44.0 * scale
+  label = vec(bounds.middle().x, low.y - 14.0 * scale)
+    .max(vec(180.0, 40.0) * scale)
+    .min(page.size() - vec(180.0, 20.0) * scale)
 
-  <rect class="ring" x={low.x} y={low.y} width={size.x} height={size.y} rx="22"/>
-  <text class="ring-label" x={label.x} y={label.y}>
+  <rect class="ring" x={low.x} y={low.y} width={size.x} height={size.y} rx={22.0 * scale}/>
+  <text class="ring-label" transform="translate({label.x} {label.y}) scale({scale})">
     if flag.cause == :narrow { "Too thin: " }
     {reading(flag)}
   </text>

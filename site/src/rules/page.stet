@@ -20,3 +20,13 @@ pub fn Page.width(self) -> Int { 10 * @width_mm }
 pub fn Page.height(self) -> Int { 10 * @height_mm }
 
 pub fn Page.size(self) -> Vec { vec(F64(@width()), F64(@height())) }
+
+// Where a drawing goes when it's scaled to another page.
+pub data Fit { factor: F64, shift: Vec }
+
+// As large as will fit, and in the middle.
+pub fn Page.fit_to(self, other: Page) -> Fit {
+  ratios = other.size() / @size()
+  factor = min(ratios.x, ratios.y)
+  Fit { factor, shift: (other.size() - @size() * factor) / 2.0 }
+}

@@ -2,6 +2,7 @@
 import json { Json }
 import ./geometry { Bounds, Vec, shortest_turn, turned, vec }
 import ./outline { Node, Outline, along_edge }
+import ./page { Fit }
 
 pub const fewest_nodes = 3
 
@@ -64,6 +65,17 @@ pub fn Pose.toward(self, other: Pose, share: F64) -> Pose {
       at: @nodes[i].at.mix(other.nodes[i].at, share),
     }),
     is_hidden: @is_hidden,
+  }
+}
+
+pub fn Pose.scaled(self, fit: Fit) -> Pose {
+  claim result.nodes.size == @nodes.size and result.is_hidden == @is_hidden
+  claim identical(result.turn, @turn)
+
+  Pose {
+    ..self,
+    pivot: @pivot * fit.factor + fit.shift,
+    nodes: @nodes.map(node => Node { ..node, at: node.at * fit.factor }),
   }
 }
 

@@ -76,6 +76,23 @@ fn Project.unused_name(self, wanted: Str) -> Text {
 // allow(slow-guard): a project has only dozens of shapes.
 pub fn Project.remove(edit self, id: Int) { @shapes.retain(shape => shape.id != id) }
 
+pub fn Project.resized(self, page: Page, scales_drawing: Bool) -> Project {
+  // Only the page and the shapes can change, so the strips never do.
+  claim identical(result, Project { ..self, page, shapes: result.shapes })
+  claim scales_drawing or identical(result.shapes, @shapes)
+
+  // Scaling loses no shape, key or pose.
+  claim result.shapes.size == @shapes.size
+  claim every i, shape in result.shapes {
+    identical(shape, Shape { ..@shapes[i], track: shape.track })
+      and (not scales_drawing or shape.track.is_scaled_from(@shapes[i].track, @page.fit_to(page)))
+  }
+
+  if not scales_drawing { return Project { ..self, page } }
+  fit = @page.fit_to(page)
+  Project { ..self, page, shapes: @shapes.map(it => Shape { ..it, track: it.track.scaled(fit) }) }
+}
+
 // This does nothing if the shape has gone.
 pub fn Project.change_shape(edit self, id: Int, change: fn(edit Shape)) {
   index = @shapes.find_where(shape => shape.id == id) else return

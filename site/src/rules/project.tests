@@ -1,4 +1,6 @@
 import ./geometry { vec }
+import ./hornbill { hornbill }
+import ./narrow
 import ./samples { box, project_of }
 
 fn overlapping() -> Project {
@@ -45,3 +47,61 @@ test "a damaged project is refused" {
   )
   expect json.try_decode<Project>(json.encode(overlapping()).replace(good, bad)) is none
 }
+
+const square = Page { width_mm: 200, height_mm: 200 }
+
+test "a reed that's scaled to a square page moves down with the page, and is then wide enough" {
+  reed = project_of([(:green, box(100, 100, 16, 200))])
+  scaled = reed.resized(square, true)
+  expect scaled.figures(0)[0].outline.path() == "M125 375L145 375L145 625L125 625Z"
+  expect [reed, scaled].map(
+    it => narrow.flags(it.page, it.grating, 0, it.figures(0)).map(flag => flag.width)
+  ) == [[16], []]
+  expect scaled.grating.strip == 5
+}
+
+test "scaling in a short loop scales the keys that only a longer one shows" {
+  var project = project_of([(:red, box(0, 0, 40, 80))])
+  project.grating.frames = 8
+  for index in 1..8 {
+    project.shapes[0].track.set_key(project.frame(index), box(40 * index * index, 0, 40, 80))
+  }
+
+  project.grating.frames = 2
+  project = project.resized(square, true)
+  project.grating.frames = 8
+  for index in 0..8 {
+    expect project.shapes[0].track.key_on(project.frame(index))
+      == box(50 * index * index, 250, 50, 100)
+  }
+}
+
+test "a scaled page is centred on the new one, inside it, and touches two of its sides" (
+  before: Page,
+  after: Page,
+) {
+  whole = Project {
+    ..project_of([(:red, box(0, 0, before.width(), before.height()))]),
+    page: before,
+  }
+
+  nodes = whole.resized(after, true).shapes[0].track.pose(whole.frame(0)).placed_nodes()
+  (low, high) = (nodes[0].at, nodes[2].at)
+  expect (low + high - after.size()).length() < 0.001
+  expect min(low.x, low.y).is_near(0.0, 0.001)
+  expect ((high.x - low.x) / (high.y - low.y)).is_near(before.size().x / before.size().y, 0.001)
+}
+
+test "every node on every frame is scaled, though its shape is turned or between keys" {
+  scaled = hornbill().resized(Page { width_mm: 300, height_mm: 90 }, true)
+  frame = scaled.frame(each(0..4))
+  for i, shape in hornbill().shapes {
+    after = scaled.shapes[i].track.pose(frame).placed_nodes()
+    for j, node in shape.track.pose(frame).placed_nodes() {
+      expect (after[j].at - (node.at * 0.75 + vec(900.0, 0.0))).length() < 0.001
+      expect after[j].is_corner == node.is_corner
+    }
+  }
+}
+
+expect hornbill().resized(default_page, true) == hornbill()

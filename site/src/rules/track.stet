@@ -1,6 +1,7 @@
 // A shape's keyframes, and the poses in between them.
 import json { Json }
 import ./grating { FrameCount }
+import ./page { Fit }
 import ./pose { Change, Pose }
 
 // Every frame count divides this, so every frame begins on a whole tick.
@@ -108,6 +109,21 @@ pub fn Track.toggle_key(edit self, frame: Frame) {
 
 fn Track.keys_off(self, frame: Frame) -> List<Key> {
   @keys.filter(key => key.frame(frame.count) != frame.index)
+}
+
+// It has the same keys at the same times, even those that the loop doesn't show, each with its own
+// pose scaled.
+pub spec fn Track.is_scaled_from(self, other: Track, fit: Fit) -> Bool {
+  @keys.size == other.keys.size and every i, key in other.keys {
+    @keys[i].tick == key.tick and identical(@keys[i].pose, key.pose.scaled(fit))
+  }
+}
+
+// allow(slow-guard): a track has only a few keys.
+pub fn Track.scaled(self, fit: Fit) -> Track {
+  claim result.is_scaled_from(self, fit)
+
+  Track { keys: @keys.map(key => Key { ..key, pose: key.pose.scaled(fit) }) }
 }
 
 pub type Reach = this_frame | all_frames

@@ -3,6 +3,7 @@ import widgets/toasts
 import widgets/tooltips
 import ./state/keyboard
 import ./views/warnings { Warnings }
+import ./views/page_setup { PageSetup }
 import ./views/printing { Printing }
 import ./views/strips { Strips }
 import ./views/top_bar { TopBar }
@@ -24,6 +25,7 @@ view Page() {
           <Strips/>
           <Printing/>
         </div>
+        <PageSetup/>
         <Warnings/>
       </div>
     </main>

@@ -7,6 +7,9 @@ pub const longest_side = 300
 
 pub type Millimetres = Int where shortest_side <= it <= longest_side
 
+pub const size_range =
+  "The width and height must each be a whole number from {shortest_side} to {longest_side} mm."
+
 // Its size once it's trimmed.
 pub data Page { width_mm: Millimetres, height_mm: Millimetres }
 pub Page is Json

@@ -76,21 +76,28 @@ fn Project.unused_name(self, wanted: Str) -> Text {
 // allow(slow-guard): a project has only dozens of shapes.
 pub fn Project.remove(edit self, id: Int) { @shapes.retain(shape => shape.id != id) }
 
-pub fn Project.resized(self, page: Page, scales_drawing: Bool) -> Project {
+// allow(slow-guard): a project has only dozens of shapes.
+pub fn Project.resize(edit self, page: Page, scales_drawing: Bool) {
+  spec before = old self
+
   // Only the page and the shapes can change, so the strips never do.
-  claim identical(result, Project { ..self, page, shapes: result.shapes })
-  claim scales_drawing or identical(result.shapes, @shapes)
+  claim identical(self, Project { ..before, page, shapes: @shapes })
+  claim scales_drawing or identical(@shapes, before.shapes)
 
   // Scaling loses no shape, key or pose.
-  claim result.shapes.size == @shapes.size
-  claim every i, shape in result.shapes {
-    identical(shape, Shape { ..@shapes[i], track: shape.track })
-      and (not scales_drawing or shape.track.is_scaled_from(@shapes[i].track, @page.fit_to(page)))
+  claim @shapes.size == before.shapes.size
+  claim every i, shape in before.shapes {
+    identical(@shapes[i], Shape { ..shape, track: @shapes[i].track })
+      and (not scales_drawing
+        or @shapes[i].track.is_scaled_from(shape.track, before.page.fit_to(page)))
   }
 
-  if not scales_drawing { return Project { ..self, page } }
-  fit = @page.fit_to(page)
-  Project { ..self, page, shapes: @shapes.map(it => Shape { ..it, track: it.track.scaled(fit) }) }
+  if scales_drawing {
+    fit = @page.fit_to(page)
+    @shapes = @shapes.map(shape => Shape { ..shape, track: shape.track.scaled(fit) })
+  }
+
+  @page = page
 }
 
 // This does nothing if the shape has gone.

@@ -48,11 +48,16 @@ test "a damaged project is refused" {
   expect json.try_decode<Project>(json.encode(overlapping()).replace(good, bad)) is none
 }
 
+fn scaled_to(take project: Project, page: Page) -> Project {
+  project.resize(page, true)
+  project
+}
+
 const square = Page { width_mm: 200, height_mm: 200 }
 
 test "a reed that's scaled to a square page moves down with the page, and is then wide enough" {
   reed = project_of([(:green, box(100, 100, 16, 200))])
-  scaled = reed.resized(square, true)
+  scaled = scaled_to(reed, square)
   expect scaled.figures(0)[0].outline.path() == "M125 375L145 375L145 625L125 625Z"
   expect [reed, scaled].map(
     it => narrow.flags(it.page, it.grating, 0, it.figures(0)).map(flag => flag.width)
@@ -68,7 +73,7 @@ test "scaling in a short loop scales the keys that only a longer one shows" {
   }
 
   project.grating.frames = 2
-  project = project.resized(square, true)
+  project.resize(square, true)
   project.grating.frames = 8
   for index in 0..8 {
     expect project.shapes[0].track.key_on(project.frame(index))
@@ -85,7 +90,7 @@ test "a scaled page is centred on the new one, inside it, and touches two of its
     page: before,
   }
 
-  nodes = whole.resized(after, true).shapes[0].track.pose(whole.frame(0)).placed_nodes()
+  nodes = scaled_to(whole, after).shapes[0].track.pose(whole.frame(0)).placed_nodes()
   (low, high) = (nodes[0].at, nodes[2].at)
   expect (low + high - after.size()).length() < 0.001
   expect min(low.x, low.y).is_near(0.0, 0.001)
@@ -93,7 +98,7 @@ test "a scaled page is centred on the new one, inside it, and touches two of its
 }
 
 test "every node on every frame is scaled, though its shape is turned or between keys" {
-  scaled = hornbill().resized(Page { width_mm: 300, height_mm: 90 }, true)
+  scaled = scaled_to(hornbill(), Page { width_mm: 300, height_mm: 90 })
   frame = scaled.frame(each(0..4))
   for i, shape in hornbill().shapes {
     after = scaled.shapes[i].track.pose(frame).placed_nodes()
@@ -104,4 +109,4 @@ test "every node on every frame is scaled, though its shape is turned or between
   }
 }
 
-expect hornbill().resized(default_page, true) == hornbill()
+expect scaled_to(hornbill(), default_page) == hornbill()

@@ -4,6 +4,7 @@ import extra/undo
 import ../rules/geometry { Bounds, vec }
 import ../rules/grating { FrameCount, StripWidth }
 import ../rules/hornbill { hornbill }
+import ../rules/page { Page }
 import ../rules/project { Project }
 
 // Changes that come in a run, and are undone together.
@@ -83,6 +84,8 @@ pub fn set_title(title: Str) { change(it => it.title = title, run: :title) }
 pub fn set_frames(count: FrameCount) { change(it => it.grating.frames = count, run: :frame_count) }
 
 pub fn set_strip(width: StripWidth) { change(it => it.grating.strip = width, run: :strip_width) }
+
+pub fn set_page(page: Page, scales_drawing: Bool) { change(it => it.resize(page, scales_drawing)) }
 
 fn save(changed: Project) {
   @slot.set(changed)

@@ -3,6 +3,7 @@ import json
 import widgets/dialog
 import widgets/toasts
 import ../rules/hornbill { hornbill }
+import ../rules/page { size_range }
 import ../rules/project { Project }
 import ./editor
 import ./playback
@@ -17,10 +18,18 @@ pub action open(file: File) {
   queue if running
 
   text = await Files.read_text(file) else ""
-  match json.try_decode<Project>(text) {
-    some(opened) => await switch_to(opened)
-    none => toasts.show("{Files.name(file)} isn't a drawing that was saved here.", kind: :error)
+  opened = json.decode<Project>(text) catch e {
+    toasts.show("{Files.name(file)} {refusal(e.path)}", kind: :error)
+    return
   }
+
+  await switch_to(opened)
+}
+
+// `path` is the part of the file that couldn't be read.
+fn refusal(path: Str) -> Text {
+  if path.starts_with("page") { return "can't be opened. {size_range}" }
+  "isn't a drawing that was saved here."
 }
 
 pub action start(fresh: Project) {

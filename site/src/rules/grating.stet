@@ -1,7 +1,7 @@
 // How the picture is cut into strips, and the striped overlay that shows one frame at a time.
 // Lengths are whole tenths of a millimetre, so no rounding can build up across the page.
 import json { Json }
-import ./page { Page, longest_side }
+import ./page { Bleed, Page, longest_side }
 
 // The overlay reaches at least this far past each side of the picture, so that it can slide.
 pub const overhang = 150
@@ -28,41 +28,53 @@ pub Grating is Json
 // The width of one strip from every frame.
 pub fn Grating.repeat(self) -> Int { @frames * @strip }
 
+// The frame that a column belongs to. The first frame's strip begins at the page's left edge.
+pub spec fn Grating.owner_of(self, x: Int) -> Int { x.floor_div(@strip).floor_mod(@frames) }
+
 // The picture's strips, from left to right.
-pub fn Grating.strips(self, page: Page) -> List<Strip> {
-  // They fill the picture, and each begins where the one before it ends.
-  claim result.size > 0 and result[0].band.left == 0
-  claim result[result.size - 1].band.right == page.width()
+pub fn Grating.strips(self, page: Page, bleed_mm: Bleed = 0) -> List<Strip> {
+  // They fill the page and its bleed, and each begins where the one before it ends.
+  claim result.size > 0 and result[0].band.left == -10 * bleed_mm
+  claim result[result.size - 1].band.right == page.width() + 10 * bleed_mm
   claim every i in 1..result.size { result[i].band.left == result[i - 1].band.right }
 
-  // Only the last can be cut short, by the picture's edge.
-  claim every i in 0..result.size - 1 { result[i].band.width() == @strip }
+  // Only the outermost can be cut short, where the printing stops.
+  claim every i in 1..result.size - 1 { result[i].band.width() == @strip }
   claim every strip in result { 0 < strip.band.width() <= @strip }
 
-  // The frames take strict turns.
-  claim every i in 0..result.size { result[i].frame == i % @frames }
+  // The frames take strict turns, both ways from a whole strip at the page's left edge.
+  spec in_left_bleed = (10 * bleed_mm).ceil_div(@strip)
+  claim result.get(in_left_bleed)?.band == Band { left: 0, right: @strip }
+  claim every i in 0..result.size { result[i].frame == (i - in_left_bleed).floor_mod(@frames) }
 
-  List.filled_by(page.width().ceil_div(@strip), i => Strip {
-    band: Band { left: i * @strip, right: min((i + 1) * @strip, page.width()) },
-    frame: i % @frames,
+  area = page.with_bleed(bleed_mm)
+  first = -(-area.left).ceil_div(@strip)
+  List.filled_by(area.right.ceil_div(@strip) - first, i => Strip {
+    band: Band {
+      left: max((first + i) * @strip, area.left),
+      right: min((first + i + 1) * @strip, area.right),
+    },
+    frame: (first + i).floor_mod(@frames),
   })
 }
 
 // The parts of the picture where this frame is printed.
-pub fn Grating.bands_of(self, page: Page, frame: Int) -> List<Band> {
-  // No part of the picture is left out, and none is printed from two frames.
+pub fn Grating.bands_of(self, page: Page, frame: Int, bleed_mm: Bleed = 0) -> List<Band> {
+  spec past = 10 * bleed_mm
+
+  // No part of the page or its bleed is left out, and none is printed from two frames.
   claim every x: Int {
-    result.any(band => band.has(x)) == (0 <= x < page.width() and frame == x / @strip % @frames)
+    result.any(band => band.has(x)) == (-past <= x < page.width() + past and frame == @owner_of(x))
   }
 
-  strips = @strips(page)
+  strips = @strips(page, bleed_mm: bleed_mm)
   prove every x: Int {
     strips.any(strip => strip.frame == frame and strip.band.has(x))
-      == (0 <= x < page.width() and frame == x / @strip % @frames)
+      == (-past <= x < page.width() + past and frame == @owner_of(x))
   } by {
-    if 0 <= x < page.width() {
-      spec own = x / @strip
-      prove strips[own].band.has(x) and strips[own].frame == own % @frames
+    if -past <= x < page.width() + past {
+      spec own = x.floor_div(@strip) + past.ceil_div(@strip)
+      prove strips[own].band.has(x) and strips[own].frame == @owner_of(x)
       prove every i in 0..strips.size { i == own or not strips[i].band.has(x) }
     }
   }

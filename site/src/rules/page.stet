@@ -24,6 +24,19 @@ pub fn Page.height(self) -> Int { 10 * @height_mm }
 
 pub fn Page.size(self) -> Vec { vec(F64(@width()), F64(@height())) }
 
+pub const widest_bleed = 5
+
+// How many millimetres the shapes are printed past each edge, for the knife to trim into.
+pub type Bleed = Int where 0 <= it <= widest_bleed
+
+// Part of the picture, up to but not including `right` and `bottom`.
+pub data Area { left: Int, top: Int, right: Int, bottom: Int }
+
+pub fn Page.with_bleed(self, bleed_mm: Bleed) -> Area {
+  past = 10 * bleed_mm
+  Area { left: -past, top: -past, right: @width() + past, bottom: @height() + past }
+}
+
 // Where a drawing goes when it's scaled to another page.
 pub data Fit { factor: F64, shift: Vec }
 

@@ -1,7 +1,7 @@
 // Writes sheets as the pages of a PDF, at their true size. Everything in it is a vector, and the
 // overlay's bars are plain black, so a press needs only one plate for them.
 import ./grating { Band }
-import ./page { Page }
+import ./page { Area }
 import ./paper { Layout }
 import ./project { Figure }
 import ./sheets { Sheet, letter_height }
@@ -21,7 +21,7 @@ pub fn write(pages: [Sheet]) -> Text {
   for sheet in pages {
     paper = Layout.of(sheet.page).paper
     objects.push("""
-      << /Type /Page /Parent 2 0 R /MediaBox [0 0 {points(paper.width)} {points(paper.height)}]
+      << /Type /Page /Parent 2 0 R /MediaBox [0 0 {points(paper.width)} {points(paper.height)}]{boxes(sheet)}
       /Resources << /Font << /F1 3 0 R >> >> /Contents {objects.size + 2} 0 R >>
       """)
     content = drawing(sheet)
@@ -29,6 +29,19 @@ pub fn write(pages: [Sheet]) -> Text {
   }
 
   with_index(objects)
+}
+
+// These tell a press where to cut, and how far past that the ink goes.
+fn boxes(sheet: Sheet) -> Text {
+  if sheet.bleed_mm == 0 { return "" }
+  layout = Layout.of(sheet.page)
+  "\n/TrimBox {rectangle(sheet.page.with_bleed(0), layout)}\n/BleedBox {rectangle(sheet.area(), layout)}"
+}
+
+// A box is measured from the sheet's bottom left corner.
+fn rectangle(area: Area, layout: Layout) -> Text {
+  (x, y) = (layout.left_margin, layout.paper.height - layout.top_margin)
+  "[{[x + area.left, y - area.bottom, x + area.right, y - area.top].map(points).join(" ")}]"
 }
 
 fn with_index(objects: [Text]) -> Text {
@@ -48,7 +61,7 @@ fn drawing(sheet: Sheet) -> Text {
   origin = "{points(layout.left_margin)} {points(layout.paper.height - layout.top_margin)}"
   var lines: List<Text> = ["{points(1)} 0 0 {points(-1)} {origin} cm"]
   for piece in sheet.pieces {
-    lines += ["q", clip(sheet.bands_for(piece), sheet.page), fill(piece.figure), "Q"]
+    lines += ["q", clip(sheet.bands_for(piece), sheet.area()), fill(piece.figure), "Q"]
   }
 
   lines.push("0 g")
@@ -64,8 +77,9 @@ fn drawing(sheet: Sheet) -> Text {
   lines.join("\n")
 }
 
-fn clip(bands: [Band], page: Page) -> Text {
-  "{bands.map(band => "{band.left} 0 {band.width()} {page.height()} re").join("\n")} W n"
+fn clip(bands: [Band], area: Area) -> Text {
+  height = area.bottom - area.top
+  "{bands.map(band => "{band.left} {area.top} {band.width()} {height} re").join("\n")} W n"
 }
 
 fn fill(figure: Figure) -> Text {

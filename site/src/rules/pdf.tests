@@ -3,9 +3,10 @@ import sha256
 import ./geometry { vec }
 import ./grating { Grating }
 import ./hornbill { hornbill }
+import ./page { Bleed, Page }
 import ./pdf_reader { read_pdf }
 import ./pose { Change }
-import ./printout { expect_overlay, expect_picture }
+import ./printout { Rect, expect_overlay, expect_picture }
 import ./project { Project }
 import ./samples { blinking, box, busy_page, project_of }
 
@@ -17,17 +18,26 @@ fn expect_reads_back(project: Project) {
   expect pages.size == 2
   expect_picture(pages[0], project)
   expect_overlay(pages[1], project)
+
+  (width, height, past) = (project.page.width(), project.page.height(), 10 * project.bleed_mm)
+  trim = Rect { left: 0, top: 0, right: width, bottom: height }
+  bleed = Rect { left: -past, top: -past, right: width + past, bottom: height + past }
+  expect pages.map(it => [it.trim_box, it.bleed_box].filter_map(found => found))
+    == [if past > 0 { [trim, bleed] } else { [] }, []]
 }
 
 test "both pages print all that they should and nothing else, at every setting" {
-  expect_reads_back(busy_page(Grating { frames: each(2..=8), strip: each(2..=15) }))
+  expect_reads_back(
+    busy_page(Grating { frames: each(2..=8), strip: each(2..=15) }, bleed_mm: each(0, 5))
+  )
 }
 
-test "both pages print all that they should and nothing else, at any size" (
+test "both pages print all that they should and nothing else, at any size and bleed" (
   page: Page,
+  bleed_mm: Bleed,
   grating: Grating,
 ) {
-  expect_reads_back(busy_page(grating, page: page))
+  expect_reads_back(busy_page(grating, page: page, bleed_mm: bleed_mm))
 }
 
 test "a blank page prints its guides" { expect_reads_back(Project("")) }
@@ -76,4 +86,25 @@ test "the hornbill's PDF is byte for byte what it was before pages had sizes" {
   file = write([sheets.picture(hornbill()), sheets.overlay(hornbill().page, hornbill().grating)])
   expect codec.hex(sha256.sha256(file))
     == "a64a47e17a80e017e91efd18517f91d4c470beeaf7c2cf7032323633f8bd99a4"
+}
+
+test "the last frame's strips carry on into a bleed of 3 mm, which has trim marks and boxes" {
+  var project = project_of([(:red, box(-100, -100, 1800, 1400))])
+  (project.grating.strip, project.bleed_mm) = (7, 3)
+  for index in 0..4 {
+    project.shapes[0].track.change(:set_hidden(index != 3), project.frame(index), :this_frame)
+  }
+
+  file = write([sheets.picture(project)])
+  sheet = read_pdf(file, project.page)[0]
+  red = sheet.marks.flat_map(mark => mark.clip else [])
+  expect red.filter(it => it.left < 0 or it.right > 1600).map(it => (it.left, it.right))
+    == [(-30, -28), (-7, 0), (1617, 1624)]
+  expect red.all(it => (it.top, it.bottom) == (-30, 1230))
+
+  marks = sheet.marks.map(mark => Rect.through(mark.corners))
+  expect marks.has(Rect { left: -90, top: -1, right: -60, bottom: 1 })
+  expect marks.has(Rect { left: -1, top: -90, right: 1, bottom: -60 })
+  expect file.contains("/TrimBox [194.17322835 153.07086614 647.71653543 493.22834646]")
+  expect file.contains("/BleedBox [185.66929134 144.56692913 656.22047244 501.73228346]")
 }

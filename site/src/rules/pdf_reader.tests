@@ -46,6 +46,8 @@ fn read_page(file: Str, entry: Str, page: Page) -> Printout {
   }
 
   var pen = Pen { sheet, page }, operands = List<F64>(), quoted = List<Text>()
+  pen.sheet.trim_box = pen.named_box(entry, "/TrimBox")
+  pen.sheet.bleed_box = pen.named_box(entry, "/BleedBox")
   for word in stream.words() {
     if word == "Tj" {
       pen.write(between(replace(edit quoted, []).join(" "), "(", ")"))
@@ -107,6 +109,14 @@ fn Pen.obey(edit self, operator: Str, operands: [F64]) {
     ("Tm", [a, b, c, d, x, y]) if [a, b, c, d] == [1.0, 0.0, 0.0, -1.0] => @words_at = @place(x, y)
     else => panic("can't follow {operator} with {operands.size} numbers")
   }
+}
+
+fn Pen.named_box(self, entry: Str, name: Str) -> Rect? {
+  if not entry.contains(name) { return none }
+  numbers = between(entry, "{name} [", "]").words().list().filter_map(it => it.to_float())
+  [left, bottom, right, top] = numbers else panic("a box has four numbers")
+  (low, high) = (@place(left, top), @place(right, bottom))
+  Rect { left: low.x, top: low.y, right: high.x, bottom: high.y }
 }
 
 fn Pen.write(edit self, text: Str) {

@@ -12,7 +12,14 @@ pub data Mark { color: Text, corners: List<Point>, clip: List<Rect>? }
 pub data Words { at: Point, height: Int, text: Text }
 
 // Lengths are in tenths of a millimetre, and the marks are in the order that they're painted.
-pub data Printout { width: Int, height: Int, marks: List<Mark> = [], words: List<Words> = [] }
+pub data Printout {
+  width: Int,
+  height: Int,
+  marks: List<Mark> = [],
+  words: List<Words> = [],
+  trim_box: Rect? = none,
+  bleed_box: Rect? = none,
+}
 
 // A length from a file, which has to be within a thousandth of a millimetre of the grid.
 pub fn on_grid(tenths: F64) -> Int {
@@ -46,28 +53,32 @@ pub fn Rect.through(corners: [Point]) -> Rect {
   Rect { left: min(a.x, c.x), top: min(a.y, c.y), right: max(a.x, c.x), bottom: max(a.y, c.y) }
 }
 
-// Every column of the picture has just its own frame's shapes, from back to front.
+// Every column of the page and its bleed has just its own frame's shapes, from back to front.
 pub fn expect_picture(sheet: Printout, project: Project) {
   (width, height) = (10 * project.page.width_mm, 10 * project.page.height_mm)
-  var columns = List.filled(width, List<Int>())
+  bleed = 10 * project.bleed_mm
+  var columns = List.filled(width + 2 * bleed, List<Int>())
   for index, mark in sheet.marks {
     for rect in mark.clip else [] {
-      expect 0 <= rect.left and rect.right <= width and (rect.top, rect.bottom) == (0, height)
-      for x in rect.left..rect.right { columns[x].push(index) }
+      expect -bleed <= rect.left and rect.right <= width + bleed
+      expect (rect.top, rect.bottom) == (-bleed, height + bleed)
+      for x in rect.left..rect.right { columns[bleed + x].push(index) }
     }
   }
 
   (frames, strip) = (project.grating.frames, project.grating.strip)
   for frame in 0..frames {
-    printed = columns[frame * strip].map(i => (sheet.marks[i].color, sheet.marks[i].corners))
+    printed =
+      columns[bleed + frame * strip].map(i => (sheet.marks[i].color, sheet.marks[i].corners))
     expect printed == project.figures(frame).map(it => ("{it.ink.color}", it.outline.points))
   }
 
-  for x, column in columns {
-    expect (x, column) == (x, columns[x / strip % frames * strip])
+  for x in -bleed..width + bleed {
+    frame = (x + 100 * frames * strip) / strip % frames
+    expect (x, columns[bleed + x]) == (x, columns[bleed + frame * strip])
   }
 
-  expect_guides(black_rects(sheet), width, height)
+  expect_guides(black_rects(sheet), width, height, has_trim_marks: bleed > 0)
   expect_labelled(sheet, "PICTURE, for paper", height + 370, project)
 }
 
@@ -93,7 +104,7 @@ fn black_rects(sheet: Printout) -> List<Rect> {
 }
 
 // Both sheets have a cross 14 mm above or below each corner of the picture, and a 100 mm ruler.
-fn expect_guides(rects: [Rect], width: Int, height: Int) {
+fn expect_guides(rects: [Rect], width: Int, height: Int, has_trim_marks: Bool = false) {
   var wanted: List<Rect> = [Rect { left: 0, top: height + 290, right: 1000, bottom: height + 292 }]
   for x in 0..=1000 by 100 {
     wanted.push(Rect { left: x - 1, top: height + 270, right: x + 1, bottom: height + 292 })
@@ -102,6 +113,18 @@ fn expect_guides(rects: [Rect], width: Int, height: Int) {
   for (x, y) in [(0, -140), (width, -140), (0, height + 140), (width, height + 140)] {
     wanted.push(Rect { left: x - 40, top: y - 1, right: x + 40, bottom: y + 1 })
     wanted.push(Rect { left: x - 1, top: y - 40, right: x + 1, bottom: y + 40 })
+  }
+
+  if has_trim_marks {
+    for y in [0, height] {
+      wanted.push(Rect { left: -90, top: y - 1, right: -60, bottom: y + 1 })
+      wanted.push(Rect { left: width + 60, top: y - 1, right: width + 90, bottom: y + 1 })
+    }
+
+    for x in [0, width] {
+      wanted.push(Rect { left: x - 1, top: -90, right: x + 1, bottom: -60 })
+      wanted.push(Rect { left: x - 1, top: height + 60, right: x + 1, bottom: height + 90 })
+    }
   }
 
   expect wanted.filter(rect => not rects.has(rect)) == []

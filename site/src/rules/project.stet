@@ -4,15 +4,20 @@ import ./geometry { Vec }
 import ./grating { FrameCount, Grating }
 import ./ink { Ink }
 import ./outline { Outline }
-import ./page { Page, default_page }
+import ./page { Bleed, Page, default_page }
 import ./track { Frame, Track }
 
 pub data Shape { key id: Int, name: Text, ink: Ink, track: Track }
 pub Shape is Json
 
 // The shapes are listed from back to front.
-pub data Project { title: Text, grating: Grating, shapes: List<Shape>, page: Page = default_page }
-  where Set.of(shapes.map(shape => shape.id)).size == shapes.size
+pub data Project {
+  title: Text,
+  grating: Grating,
+  shapes: List<Shape>,
+  page: Page = default_page,
+  bleed_mm: Bleed = 0,
+} where Set.of(shapes.map(shape => shape.id)).size == shapes.size
 
 pub Project is Json
 

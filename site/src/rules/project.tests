@@ -23,14 +23,15 @@ test "the shape in front is the one that's picked, unless it's hidden" {
   expect project.shape_at(2, vec(125.0, 50.0)) is none
 }
 
-test "a project reads back as it was saved" (page: Page) {
-  project = Project { ..overlapping(), page }
+test "a project reads back as it was saved" (page: Page, bleed_mm: Bleed) {
+  project = Project { ..overlapping(), page, bleed_mm }
   expect json.try_decode<Project>(json.encode(project)) == project
 }
 
-test "a new project is 160 by 120 mm, and so is one that was saved with no size" {
+test "a new project is 160 by 120 mm with no bleed, and so is one that was saved with no size" {
   older = json.decode<Project>(`{"title":"Old","grating":{"frames":4,"strip":5},"shapes":[]}`)
   expect older == Project("Old") and older.page == Page { width_mm: 160, height_mm: 120 }
+  expect older.bleed_mm == 0
 }
 
 test "a damaged project is refused" {
@@ -40,6 +41,9 @@ test "a damaged project is refused" {
     (`"width_mm":160`, `"width_mm":79`),
     (`"width_mm":160`, `"width_mm":150.5`),
     (`"height_mm":120`, `"height_mm":301`),
+    (`"bleed_mm":0`, `"bleed_mm":6`),
+    (`"bleed_mm":0`, `"bleed_mm":-1`),
+    (`"bleed_mm":0`, `"bleed_mm":2.5`),
     (`"id":2`, `"id":1`),
     (`"tick":0`, `"tick":-1`),
     (`"keys":[`, `"keys":[],"old":[`),

@@ -4,7 +4,7 @@ import ./outline { Node }
 import ./grating { Grating }
 import ./hornbill { hornbill }
 import ./ink { Ink }
-import ./page { Page, default_page }
+import ./page { Bleed, Page, default_page }
 import ./pose { Pose }
 import ./project { Project }
 import ./track { Track }
@@ -64,8 +64,8 @@ pub fn blinking() -> Project {
 
 // The hornbill, with a box that blinks behind it and one in front that hangs off two of its edges.
 // That one is somewhere else on every frame, so no two frames are alike.
-pub fn busy_page(grating: Grating, page: Page = default_page) -> Project {
-  var project = Project { ..hornbill(), grating, page }
+pub fn busy_page(grating: Grating, page: Page = default_page, bleed_mm: Bleed = 0) -> Project {
+  var project = Project { ..hornbill(), grating, page, bleed_mm }
   var walker = Track(project.frame(0), box(page.width() - 100, -50, 300, 200))
   for index in 1..grating.frames {
     walker.set_key(project.frame(index), box(page.width() - 100 - 7 * index, -50, 300, 200))

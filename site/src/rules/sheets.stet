@@ -1,7 +1,7 @@
 // What goes on the two printed sheets, for the SVG and PDF writers to share. Places are measured
 // from the picture's top left corner, so the sheets line up when one is laid on the other.
 import ./grating { Band, Grating, millimetres, shows_one_frame }
-import ./page { Page }
+import ./page { Area, Bleed, Page }
 import ./project { Figure, Project }
 
 pub const letter_height = 32
@@ -18,15 +18,19 @@ pub data Caption { x: Int, y: Int, text: Text }
 // `strips` has the bands of each frame.
 pub data Sheet {
   page: Page,
+  bleed_mm: Bleed = 0,
   strips: List<List<Band>> = [],
   pieces: List<Piece> = [],
   blocks: List<Block>,
   captions: List<Caption>,
 }
 
-pub fn Sheet.whole_picture(self) -> Band { Band { left: 0, right: @page.width() } }
+// No piece is printed outside this.
+pub fn Sheet.area(self) -> Area { @page.with_bleed(@bleed_mm) }
 
-// Where a piece may be printed. Even a whole one stops at the picture's edges.
+pub fn Sheet.whole_picture(self) -> Band { Band { left: @area().left, right: @area().right } }
+
+// Where a piece may be printed. Even a whole one stops at the bleed's edges.
 pub fn Sheet.bands_for(self, piece: Piece) -> List<Band> {
   frame = piece.frame else return [@whole_picture()]
   @strips[frame]
@@ -44,7 +48,7 @@ pub spec fn figures_on(pieces: [Piece], frame: Int) -> [Figure] {
 
 pub fn picture(project: Project) -> Sheet {
   spec frames = project.grating.frames
-  spec strip = project.grating.strip
+  spec past = 10 * project.bleed_mm
 
   // A frame's pieces are just its drawing, from back to front.
   claim every frame in 0..frames {
@@ -55,33 +59,41 @@ pub fn picture(project: Project) -> Sheet {
   claim every piece in result.pieces {
     every x: Int {
       result.bands_for(piece).any(band => band.has(x))
-        == (0 <= x < project.page.width() and piece.is_on(x / strip % frames))
+        == (-past <= x < project.page.width() + past and piece.is_on(project.grating.owner_of(x)))
     }
   }
 
-  claim result.blocks == guides(project.page)
+  claim result.area() == Area {
+    left: -past,
+    top: -past,
+    right: project.page.width() + past,
+    bottom: project.page.height() + past,
+  }
 
-  page = project.page
+  claim result.blocks == guides(project.page) + trim_marks(project.page, project.bleed_mm)
+
+  (page, bleed_mm) = (project.page, project.bleed_mm)
   layers = List.filled_by(project.grating.frames, frame => project.layers(frame))
   Sheet {
     page,
-    strips: strips_by_frame(page, project.grating),
+    bleed_mm,
+    strips: strips_by_frame(page, bleed_mm, project.grating),
     pieces: all_pieces(layers, project.shapes.size),
-    blocks: guides(page),
+    blocks: guides(page) + trim_marks(page, bleed_mm),
     captions: captions(page, "PICTURE, for paper", picture_line, project.grating),
   }
 }
 
-fn strips_by_frame(page: Page, grating: Grating) -> List<List<Band>> {
+fn strips_by_frame(page: Page, bleed_mm: Bleed, grating: Grating) -> List<List<Band>> {
   claim result.size == grating.frames
   claim every frame, bands in result {
     every x: Int {
       bands.any(band => band.has(x))
-        == (0 <= x < page.width() and frame == x / grating.strip % grating.frames)
+        == (-10 * bleed_mm <= x < page.width() + 10 * bleed_mm and frame == grating.owner_of(x))
     }
   }
 
-  List.filled_by(grating.frames, frame => grating.bands_of(page, frame))
+  List.filled_by(grating.frames, frame => grating.bands_of(page, frame, bleed_mm: bleed_mm))
 }
 
 // Takes each frame's layers, and goes through them a shape at a time.
@@ -139,7 +151,7 @@ pub fn overlay(page: Page, grating: Grating) -> Sheet {
     }
   }
 
-  // Above and below the bars, it has just the marks that the picture has, in the same places.
+  // Above and below the bars, it has just the guides that the picture has, in the same places.
   claim every x: Int {
     every y: Int {
       if y < -bar_spare or y >= page.height() + bar_spare {
@@ -188,6 +200,29 @@ fn guides(page: Page) -> List<Block> {
   blocks
 }
 
+// Two at each corner, in line with the page's edges, from 6 to 9 mm outside it.
+fn trim_marks(page: Page, bleed_mm: Bleed) -> List<Block> {
+  // None is printed on the page or its bleed, where a knife that slips would leave it.
+  spec area = page.with_bleed(bleed_mm)
+  claim every mark in result {
+    mark.x + mark.width < area.left
+      or mark.x > area.right
+      or mark.y + mark.height < area.top
+      or mark.y > area.bottom
+  }
+
+  if bleed_mm == 0 { return [] }
+  var marks = List<Block>()
+  for (x, beside) in [(0, -90), (page.width(), page.width() + 60)] {
+    for (y, beyond) in [(0, -90), (page.height(), page.height() + 60)] {
+      marks.push(Block { x: beside, y: y - 1, width: 30, height: 2 })
+      marks.push(Block { x: x - 1, y: beyond, width: 2, height: 30 })
+    }
+  }
+
+  marks
+}
+
 // Each sheet's heading has its own line under the ruler, so both can be read with the film on.
 const picture_line = 80
 const overlay_line = picture_line + 45
@@ -209,4 +244,17 @@ pub proof fn overlay_shows_one_frame(page: Page, grating: Grating, frame: Int, x
   claim is_covered == (x / grating.strip % grating.frames != frame)
 
   shows_one_frame(page, grating, frame, x)
+}
+
+// Inside the trim, the same shapes are printed in the same columns, whatever the bleed.
+pub proof fn bleed_leaves_the_page_alone(project: Project, bleed_mm: Bleed, x: Int) {
+  require 0 <= x < project.page.width()
+
+  spec before = picture(project)
+  spec after = picture(Project { ..project, bleed_mm })
+  claim after.pieces == before.pieces
+  claim every piece in before.pieces {
+    after.bands_for(piece).any(band => band.has(x))
+      == before.bands_for(piece).any(band => band.has(x))
+  }
 }

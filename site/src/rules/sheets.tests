@@ -57,7 +57,10 @@ test "at any size, every bar and guide is 5 mm inside its sheet, and every capti
   grating: Grating,
 ) {
   Layout { paper, left_margin, top_margin } = Layout.of(page)
-  for sheet in [picture(Project { ..Project(""), page, grating }), overlay(page, grating)] {
+  for sheet in [
+    picture(Project { ..Project(""), page, grating, bleed_mm: 5 }),
+    overlay(page, grating),
+  ] {
     for block in sheet.blocks {
       expect 50 <= left_margin + block.x <= paper.width - 50 - block.width
       expect 50 <= top_margin + block.y <= paper.height - 50 - block.height

@@ -1,13 +1,13 @@
 // Writes a sheet as an SVG file, at its true size.
 import markup
 import ./grating { Band }
-import ./page { Page }
+import ./page { Area }
 import ./paper { Layout }
 import ./sheets { Block, Caption, Piece, Sheet, letter_height }
 
 pub fn write(sheet: Sheet) -> Text {
-  var clips: List<Html> = [clip(none, [sheet.whole_picture()], sheet.page)]
-  for frame, bands in sheet.strips { clips.push(clip(frame, bands, sheet.page)) }
+  var clips: List<Html> = [clip(none, [sheet.whole_picture()], sheet.area())]
+  for frame, bands in sheet.strips { clips.push(clip(frame, bands, sheet.area())) }
   layout = Layout.of(sheet.page)
   paper = layout.paper
   file: Html = """
@@ -19,15 +19,15 @@ pub fn write(sheet: Sheet) -> Text {
   file.text()
 }
 
-pub fn bands_path(bands: [Band], page: Page) -> Text {
-  bands.map(band => "M{band.left} 0H{band.right}V{page.height()}H{band.left}Z").join("")
+pub fn bands_path(bands: [Band], area: Area) -> Text {
+  bands.map(band => "M{band.left} {area.top}H{band.right}V{area.bottom}H{band.left}Z").join("")
 }
 
 // Each frame's clip has the frame's number, and the whole picture's is 0.
 fn clip_number(frame: Int?) -> Int { frame.map(index => index + 1) else 0 }
 
-fn clip(frame: Int?, bands: [Band], page: Page) -> Html {
-  "<clipPath id=\"frame-{clip_number(frame)}\"><path d=\"{bands_path(bands, page)}\"/></clipPath>\n"
+fn clip(frame: Int?, bands: [Band], area: Area) -> Html {
+  "<clipPath id=\"frame-{clip_number(frame)}\"><path d=\"{bands_path(bands, area)}\"/></clipPath>\n"
 }
 
 fn path(piece: Piece) -> Html {

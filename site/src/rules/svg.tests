@@ -2,7 +2,7 @@ import codec
 import sha256
 import ./grating { Grating }
 import ./hornbill { hornbill }
-import ./page { default_page }
+import ./page { Bleed, Page, default_page }
 import ./printout { expect_overlay, expect_picture }
 import ./project { Project }
 import ./samples { blinking, busy_page }
@@ -15,14 +15,17 @@ fn expect_reads_back(project: Project) {
 }
 
 test "both files print all that they should and nothing else, at every setting" {
-  expect_reads_back(busy_page(Grating { frames: each(2..=8), strip: each(2..=15) }))
+  expect_reads_back(
+    busy_page(Grating { frames: each(2..=8), strip: each(2..=15) }, bleed_mm: each(0, 5))
+  )
 }
 
-test "both files print all that they should and nothing else, at any size" (
+test "both files print all that they should and nothing else, at any size and bleed" (
   page: Page,
+  bleed_mm: Bleed,
   grating: Grating,
 ) {
-  expect_reads_back(busy_page(grating, page: page))
+  expect_reads_back(busy_page(grating, page: page, bleed_mm: bleed_mm))
 }
 
 test "a blank page prints its guides" { expect_reads_back(Project("")) }

@@ -91,7 +91,7 @@ view SmallSheet(sheet: Sheet, ...svg) {
   <svg viewBox={Layout.of(sheet.page).view_box()} role="img" ...>
     for i, piece in sheet.pieces key i {
       <clipPath id="piece{i}">
-        <path d={svg.bands_path(sheet.bands_for(piece), sheet.page)}/>
+        <path d={svg.bands_path(sheet.bands_for(piece), sheet.area())}/>
       </clipPath>
       <path
         d={piece.figure.outline.path()}

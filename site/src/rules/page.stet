@@ -1,6 +1,6 @@
 // The book's page that the picture fills.
 import json { Json }
-import ./geometry { Vec, vec }
+import ./geometry { Bounds, Vec, vec }
 
 pub const shortest_side = 80
 pub const longest_side = 300
@@ -24,10 +24,12 @@ pub fn Page.height(self) -> Int { 10 * @height_mm }
 
 pub fn Page.size(self) -> Vec { vec(F64(@width()), F64(@height())) }
 
-pub const widest_bleed = 5
+const widest_bleed = 5
 
 // How many millimetres the shapes are printed past each edge, for the knife to trim into.
 pub type Bleed = Int where 0 <= it <= widest_bleed
+
+pub const bleed_range = "The bleed must be a whole number from 0 to {widest_bleed} mm."
 
 // Part of the picture, up to but not including `right` and `bottom`.
 pub data Area { left: Int, top: Int, right: Int, bottom: Int }
@@ -35,6 +37,10 @@ pub data Area { left: Int, top: Int, right: Int, bottom: Int }
 pub fn Page.with_bleed(self, bleed_mm: Bleed) -> Area {
   past = 10 * bleed_mm
   Area { left: -past, top: -past, right: @width() + past, bottom: @height() + past }
+}
+
+pub fn Area.bounds(self) -> Bounds {
+  Bounds { low: vec(F64(@left), F64(@top)), high: vec(F64(@right), F64(@bottom)) }
 }
 
 // Where a drawing goes when it's scaled to another page.

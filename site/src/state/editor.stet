@@ -1,10 +1,9 @@
 // The project that's open, its history, and where the illustrator is in it.
 import storage
 import extra/undo
-import ../rules/geometry { Bounds, vec }
 import ../rules/grating { FrameCount, StripWidth }
 import ../rules/hornbill { hornbill }
-import ../rules/page { Page }
+import ../rules/page { Bleed, Page }
 import ../rules/project { Project }
 
 // Changes that come in a run, and are undone together.
@@ -31,7 +30,7 @@ pub live can_redo = @history.can_redo()
 pub live drawings = @project.drawings()
 
 // The part of the drawing that the stage shows.
-pub live stage = Bounds { low: vec(0.0, 0.0), high: @project.page.size() }
+pub live stage = @project.page.with_bleed(@project.bleed_mm).bounds()
 
 // The project without the draft, for work that's too slow to do at each move of the pointer.
 pub live settled = @slot.value
@@ -86,6 +85,8 @@ pub fn set_frames(count: FrameCount) { change(it => it.grating.frames = count, r
 pub fn set_strip(width: StripWidth) { change(it => it.grating.strip = width, run: :strip_width) }
 
 pub fn set_page(page: Page, scales_drawing: Bool) { change(it => it.resize(page, scales_drawing)) }
+
+pub fn set_bleed(bleed_mm: Bleed) { change(it => it.bleed_mm = bleed_mm) }
 
 fn save(changed: Project) {
   @slot.set(changed)

@@ -3,7 +3,7 @@ import json
 import widgets/dialog
 import widgets/toasts
 import ../rules/hornbill { hornbill }
-import ../rules/page { size_range }
+import ../rules/page { bleed_range, size_range }
 import ../rules/project { Project }
 import ./editor
 import ./playback
@@ -29,6 +29,7 @@ pub action open(file: File) {
 // `path` is the part of the file that couldn't be read.
 fn refusal(path: Str) -> Text {
   if path.starts_with("page") { return "can't be opened. {size_range}" }
+  if path == "bleed_mm" { return "can't be opened. {bleed_range}" }
   "isn't a drawing that was saved here."
 }
 

@@ -1,5 +1,5 @@
-// The size of the book's page.
-import ../rules/page { Millimetres, Page, default_page, size_range }
+// The size of the book's page, and its bleed.
+import ../rules/page { Bleed, Millimetres, Page, bleed_range, default_page, size_range }
 import ../state/editor
 
 const usual_sizes = [
@@ -12,7 +12,8 @@ const usual_sizes = [
 pub view PageSetup() {
   live page = editor.settled.page
   var scales_drawing = false
-  var refusal: Text? = none
+  var is_size_refused = false
+  var is_bleed_refused = false
 
   // These are text, so that whatever she types can be refused with its range.
   var width = ""
@@ -20,7 +21,7 @@ pub view PageSetup() {
 
   fn show_saved() {
     (@width, @height) = ("{@page.width_mm}", "{@page.height_mm}")
-    @refusal = none
+    @is_size_refused = false
   }
 
   fn set_size(chosen: Page) {
@@ -32,8 +33,14 @@ pub view PageSetup() {
   fn set_typed_size() {
     match (side(@width), side(@height)) {
       (some(width_mm), some(height_mm)) => set_size(Page { width_mm, height_mm })
-      else => @refusal = size_range
+      else => @is_size_refused = true
     }
+  }
+
+  fn set_bleed(typed: Str) {
+    chosen = bleed(typed)
+    @is_bleed_refused = chosen is none
+    if chosen is some(bleed_mm) { editor.set_bleed(bleed_mm) }
   }
 
   task follow_saved {
@@ -62,9 +69,16 @@ pub view PageSetup() {
           <input type="checkbox" checked={edit @scales_drawing}/>"Scale the drawing"
         </label>
       </form>
+      <label>
+        "Bleed, mm"
+        <input inputmode="numeric" value="{editor.settled.bleed_mm}" on.change={set_bleed(value)}/>
+      </label>
     </div>
-    if @refusal is some(why) { <p class="alert danger" role="alert">{why}</p> }
+    if @is_size_refused { <p class="alert danger" role="alert">{size_range}</p> }
+    if @is_bleed_refused { <p class="alert danger" role="alert">{bleed_range}</p> }
   </section>
 }
 
 fn side(typed: Str) -> Millimetres? { Millimetres.of(try typed.trim().to_int()) }
+
+fn bleed(typed: Str) -> Bleed? { Bleed.of(try typed.trim().to_int()) }

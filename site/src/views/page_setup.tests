@@ -1,12 +1,19 @@
 import json
 import test_tabs { BrowserTab, css, role }
 import ../rules/hornbill { hornbill }
+import ../rules/ink { Ink }
 import ../rules/samples { box, project_of }
-import ./steps { on_stage, open_paused, open_with }
+import ./steps { on_paper, on_stage, open_paused, open_with }
 
 with test_tabs
 
 const bad_size = "The width and height must each be a whole number from 80 to 300 mm."
+const bad_bleed = "The bleed must be a whole number from 0 to 5 mm."
+
+fn type_bleed(tab: BrowserTab, bleed: Str) {
+  tab.type("Bleed, mm", bleed)
+  tab.press("enter")
+}
 
 fn type_size(tab: BrowserTab, width: Str, height: Str) {
   tab.type("Width, mm", width)
@@ -103,4 +110,62 @@ test "a file with a size that's out of range is refused with the range" {
   tab.add_file("book.json", "application/json", saved)
   tab.type("Open", "book.json")
   expect tab.is_visible("book.json can't be opened. {bad_size}") and tab.is_disabled("Undo")
+}
+
+test "a bleed is one step to undo, outlasts a change of size, and is kept" {
+  tab = open_paused()
+  before = on_stage(tab)
+  tab.click("Scale the drawing")
+  type_bleed(tab, "3")
+  expect stage_box(tab) == "-30 -30 1660 1260" and on_stage(tab) == before
+  tab.click("Undo")
+  expect tab.value("Bleed, mm") == "0" and tab.is_disabled("Undo")
+  for button in ["Redo", "200 by 200"] { tab.click(button) }
+  tab.reload()
+  expect stage_box(tab) == "-30 -30 2060 2060" and tab.value("Bleed, mm") == "3"
+}
+
+test "any other bleed is refused with the range, typed or in a file" {
+  tab = open_paused()
+  for bad in ["6", "-1", "2.5", ""] {
+    type_bleed(tab, bad)
+    expect tab.texts(css("#page-setup .alert")) == [bad_bleed] and tab.value("Bleed, mm") == "0"
+  }
+
+  saved = json.encode(project_of([])).replace(`"bleed_mm":0`, `"bleed_mm":6`)
+  tab.add_file("book.json", "application/json", saved)
+  tab.type("Open", "book.json")
+  expect tab.is_visible("book.json can't be opened. {bad_bleed}") and tab.is_disabled("Undo")
+  type_bleed(tab, "5")
+  expect tab.count(css("#page-setup .alert")) == 0
+}
+
+// All that goes by the trimmed page alone.
+fn inside_the_trim(tab: BrowserTab) -> List<Text> {
+  var seen = tab.texts(css("#warnings, #sharpness, .ring-label"))
+  seen += [
+    tab.attribute(css("#hatching"), "d"),
+    tab.attribute(css(".thumbnail:first-child > svg"), "viewBox"),
+  ].filter_map(it => it)
+  seen + [0, 2, 990, 999].map(x => on_paper(tab, x, 300, page: tall))
+}
+
+const tall = Page { width_mm: 100, height_mm: 150 }
+
+test "the bleed changes no flag, no hatching and nothing in the preview" {
+  set_time_limit(2m)
+  boxes = [
+    box(985, 200, 115, 200), box(1005, 600, 95, 200), box(200, 1300, 400, 150),
+    box(-99, 200, 99, 200), box(10, 600, 300, 300),
+  ]
+  var project = project_of(boxes.map(pose => (Ink.red, pose)))
+  project.page = tall
+  tab = open_with(project)
+  for button in ["Copier", "Overlay off"] { tab.click(button) }
+  before = inside_the_trim(tab)
+  type_bleed(tab, "3")
+  expect stage_box(tab) == "-30 -30 1060 1560" and inside_the_trim(tab) == before
+  expect tab.texts(css(".ring-label")) == ["Too thin: 1.5 mm", "off the picture", "off the picture"]
+  expect tab.texts(css("#warnings li:last-child .flag"))
+    == ["Frame 1: 1.5 mm, not printed", "Frame 2: 1.5 mm", "Frame 3: 1.5 mm", "Frame 4: 1.5 mm"]
 }

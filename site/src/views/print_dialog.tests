@@ -2,7 +2,7 @@ import test_tabs { css }
 import ../rules/grating { Grating }
 import ../rules/page { Page, default_page }
 import ../rules/pdf_reader { read_pdf }
-import ../rules/printout { expect_overlay, expect_picture }
+import ../rules/printout { Printout, expect_overlay, expect_picture }
 import ../rules/samples { box, busy_page, project_of }
 import ../rules/svg_reader { read_svg }
 import ../rules/track { Frame }
@@ -32,9 +32,11 @@ test "every download is made with the latest settings" {
 test "the downloads hold the whole drawing, whatever the preview is showing" {
   set_time_limit(2m)
   grating = each(Grating { frames: 2, strip: 2 }, Grating { frames: 8, strip: 15 })
-  (page, paper) =
-    each((default_page, "A4 on its side"), (Page { width_mm: 210, height_mm: 297 }, "A3 upright"))
-  project = busy_page(grating, page: page)
+  (page, bleed_mm, paper) = each(
+    (default_page, 0, "A4 on its side"),
+    (Page { width_mm: 210, height_mm: 297 }, 3, "A3 upright"),
+  )
+  project = busy_page(grating, page: page, bleed_mm: bleed_mm)
   tab = open_with(project)
   for button in ["Copier", "Frame 2", "Print"] { tab.click(button) }
   for what in ["the picture as SVG", "the overlay as SVG", "both as a PDF"] {
@@ -44,7 +46,9 @@ test "the downloads hold the whole drawing, whatever the preview is showing" {
   files = tab.downloads()
   printed = read_pdf(files[2].text(), page)
   expect tab.texts(css("#sheet-size")) == [paper]
-  expect printed == files[..2].map(file => read_svg(file.text(), page))
+  expect (printed[0].trim_box is none) == (bleed_mm == 0)
+  expect printed.map(sheet => Printout { ..sheet, trim_box: none, bleed_box: none })
+    == files[..2].map(file => read_svg(file.text(), page))
   expect_picture(printed[0], project)
   expect_overlay(printed[1], project)
 }

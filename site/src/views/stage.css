@@ -3,7 +3,14 @@
 #stage:not(.sketching) :global(.figures) { cursor: move; }
 .sketching { cursor: crosshair; }
 
-.onion, .edge, .surround { fill: none; pointer-events: none; vector-effect: non-scaling-stroke; }
+.onion, .edge, .surround, .trim {
+  fill: none;
+  pointer-events: none;
+  vector-effect: non-scaling-stroke;
+}
+
+.trim { stroke: white; }
+.trim.dashes { stroke: #17141f; stroke-dasharray: 6 4; }
 .onion { stroke: #8d8798; stroke-width: 1.25; stroke-dasharray: 4 3; }
 .edge { stroke: var(--select); stroke-width: 1.5; }
 .surround { stroke: var(--select); opacity: 0.55; }

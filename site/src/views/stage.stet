@@ -30,12 +30,21 @@ pub view Stage() {
       on.pointercancel={pointer.cancel(event)}
     >
       <Figures figures={editor.drawings[editor.frame]}/>
+      if editor.project.bleed_mm > 0 { <TrimLine/> }
       <ThinMarks/>
       <OnionSkin/>
       <Selection/>
       <Guide/>
     </svg>
   </Fitted>
+}
+
+// It's black and white, so that it shows on any ink.
+view TrimLine() {
+  page = editor.project.page
+
+  <rect class="trim" width={page.width()} height={page.height()}/>
+  <rect class="trim dashes" width={page.width()} height={page.height()}/>
 }
 
 // Where the selected shape is on the frames before and after this one.

@@ -201,3 +201,20 @@ test "a handle is much the same size on the screen, whatever the page's size" {
   tab.click("Box")
   expect 7.0 < tab.bounding_boxes(css("rect.handle"))[0].width < 11.0
 }
+
+test "the stage shows the bleed beyond a trim line, and she can draw there" {
+  tab = open_with(project_of([]))
+  expect tab.count(css(".trim")) == 0
+  tab.store(:unsent, "project", json.encode(Project { ..project_of([]), bleed_mm: 5 }))
+  (stage, trim) = (tab.bounding_box(css("#stage")), tab.bounding_box(css(".trim.dashes")))
+  pixels = stage.width / 1700.0
+  expect (trim.x - stage.x).is_near(50.0 * pixels, 1.0) and trim.width.is_near(1600.0 * pixels, 2.0)
+  expect (trim.y - stage.y).is_near(50.0 * pixels, 1.0)
+    and trim.height.is_near(1200.0 * pixels, 2.0)
+
+  tab.click("Box tool")
+  stroke(tab, [(-40, -30), (300, 200)])
+  expect on_stage(tab) == ["M-40 -30L300 -30L300 200L-40 200Z"]
+  stroke(tab, [(50, 50), (1900, 1500)])
+  expect on_stage(tab) == ["M1560 1170L1900 1170L1900 1400L1560 1400Z"]
+}

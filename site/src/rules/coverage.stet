@@ -3,7 +3,7 @@
 // numbers, so an outline that doubles back on itself cancels out exactly.
 import ./grating { Band }
 import ./outline { Outline, Point }
-import ./page { Page }
+import ./page { Area, Page }
 
 // This is the nonzero rule, by which SVG, PDF and a canvas all fill a path.
 pub spec fn has_ink(outline: Outline, x: Int, y: Int) -> Bool {
@@ -42,7 +42,27 @@ pub fn inked_columns(outline: Outline, page: Page, band: Band) -> List<Bool> {
   }
 
   edges = edges_in(outline.points, band)
-  List.filled_by(band.width(), i => encloses_a_row(cuts(edges, band.left + i), page))
+  List.filled_by(band.width(), i => encloses_a_row(cuts(edges, band.left + i), 0, page.height()))
+}
+
+pub fn inks_any_of(outline: Outline, area: Area) -> Bool {
+  require area.top < area.bottom
+  claim result == any x in area.left..area.right {
+    any y in area.top..area.bottom { has_ink(outline, x, y) }
+  }
+
+  // This is asked at each move of the pointer, and most shapes are nowhere near.
+  points = outline.points
+  if points.all(it => it.y <= area.top) or points.all(it => it.y >= area.bottom) { return false }
+  left = max(area.left, points.map(it => it.x).min() else return false)
+  right = min(area.right, points.map(it => it.x).max() else return false)
+
+  edges = edges_in(points, Band { left, right })
+  for x in left..right {
+    if encloses_a_row(cuts(edges, x), area.top, area.bottom) { return true }
+  }
+
+  false
 }
 
 fn edges_in(points: [Point], band: Band) -> List<Edge> {
@@ -108,12 +128,12 @@ fn winding(cuts: [Cut], y: Int) -> Int {
   cuts.sum(cut => if cut.row <= y { cut.winding } else { 0 })
 }
 
-// Ink can begin only at the top of the picture, or just under an edge.
-fn encloses_a_row(cuts: [Cut], page: Page) -> Bool {
-  claim result == any y in 0..page.height() { winding(cuts, y) != 0 }
+// Ink can begin only at the top, or just under an edge.
+fn encloses_a_row(cuts: [Cut], top: Int, bottom: Int) -> Bool {
+  require top < bottom
+  claim result == any y in top..bottom { winding(cuts, y) != 0 }
 
-  winding(cuts, 0) != 0
-    or cuts.any(cut => 0 < cut.row < page.height() and winding(cuts, cut.row) != 0)
+  winding(cuts, top) != 0 or cuts.any(cut => top < cut.row < bottom and winding(cuts, cut.row) != 0)
 }
 
 // So a shape's ink is never wider than its outline.

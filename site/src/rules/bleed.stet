@@ -1,0 +1,61 @@
+// Finds the shapes that reach an edge of the page but stop short of the bleed's, where a knife that
+// slips would leave a white line.
+import ./coverage { has_ink, inks_any_of }
+import ./outline { Outline }
+import ./page { Area, Bleed, Page }
+import ./project { Figure }
+
+pub type Side = left | right | top | bottom
+
+pub data Shortfall { shape: Int, sides: List<Side> }
+
+// It has ink in the outermost tenth of a millimetre of the page and this much bleed.
+spec fn inks_edge(outline: Outline, page: Page, bleed_mm: Bleed, side: Side) -> Bool {
+  (past, width, height) = (10 * bleed_mm, page.width(), page.height())
+  match side {
+    :left => any y in -past..height + past { has_ink(outline, -past, y) }
+    :right => any y in -past..height + past { has_ink(outline, width + past - 1, y) }
+    :top => any x in -past..width + past { has_ink(outline, x, -past) }
+    :bottom => any x in -past..width + past { has_ink(outline, x, height + past - 1) }
+  }
+}
+
+// Takes one frame's figures.
+pub fn shortfalls(page: Page, bleed_mm: Bleed, figures: [Figure]) -> List<Shortfall> {
+  // A shape is listed with just the sides where it's short, and only if there are some.
+  claim every id: Int {
+    every side: Side {
+      result.any(it => it.shape == id and it.sides.has(side)) == figures.any(
+        figure => figure.id == id
+          and inks_edge(figure.outline, page, 0, side)
+          and not inks_edge(figure.outline, page, bleed_mm, side)
+      )
+    }
+  }
+
+  claim every found in result { not found.sides.is_empty() }
+
+  if bleed_mm == 0 { return [] }
+  figures
+    .map(figure => Shortfall {
+      shape: figure.id,
+      sides: short_sides(figure.outline, page, bleed_mm),
+    })
+    .filter(found => not found.sides.is_empty())
+}
+
+fn short_sides(outline: Outline, page: Page, bleed_mm: Bleed) -> List<Side> {
+  Side.all.filter(side => {
+    inks_any_of(outline, edge(page.with_bleed(0), side))
+      and not inks_any_of(outline, edge(page.with_bleed(bleed_mm), side))
+  })
+}
+
+fn edge(area: Area, side: Side) -> Area {
+  match side {
+    :left => Area { ..area, right: area.left + 1 }
+    :right => Area { ..area, left: area.right - 1 }
+    :top => Area { ..area, bottom: area.top + 1 }
+    :bottom => Area { ..area, top: area.bottom - 1 }
+  }
+}

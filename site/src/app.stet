@@ -2,7 +2,7 @@ import widgets/dialog
 import widgets/toasts
 import widgets/tooltips
 import ./state/keyboard
-import ./views/warnings { Warnings }
+import ./views/warnings { ShortOfBleed, Warnings }
 import ./views/page_setup { PageSetup }
 import ./views/printing { Printing }
 import ./views/strips { Strips }
@@ -27,6 +27,7 @@ view Page() {
         </div>
         <PageSetup/>
         <Warnings/>
+        <ShortOfBleed/>
       </div>
     </main>
     <dialog.ConfirmDialog/>

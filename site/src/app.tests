@@ -14,10 +14,12 @@ test "the page opens on a hornbill whose wing beats while its body stays still" 
   expect tab.attribute(wing, "d") != wing_before
 }
 
-test "the page fits a phone, even with eight frames" {
+test "the page fits a phone, even with eight frames and a bleed" {
   tab = open_tab("/")
   tab.resize(360, 760)
   tab.type("Frames", "8")
+  tab.type("Bleed, mm", "3")
+  tab.press("enter")
   expect not tab.overflows_horizontally(css("html"))
   tab.click("Print")
   expect not tab.overflows_horizontally(css("dialog"))

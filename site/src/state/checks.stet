@@ -1,4 +1,5 @@
-// What's too thin on each frame, kept up to date as the illustrator draws.
+// What's too thin or short of the bleed on each frame, kept up to date as the illustrator draws.
+import ../rules/bleed { shortfalls }
 import ../rules/details { thin_details }
 import ../rules/listing { hatched_sources }
 import ../rules/narrow
@@ -32,3 +33,8 @@ pub live hatched = List.filled_by(@grating.frames, frame => {
   if frame == editor.frame { return hatched_sources(@marks, @flags_by_frame[frame]) }
   hatched_sources(@settled_marks[frame], @settled_flags[frame] + @flags_by_frame[frame])
 })
+
+live bleed_mm = editor.project.bleed_mm
+
+// What's short of the bleed on each frame.
+pub live short = editor.drawings.map(figures => shortfalls(@page, @bleed_mm, figures))

@@ -16,6 +16,10 @@ pub view Help(on.close) {
         "swing the round knob to turn. The frames in between fill themselves in."
       </li>
       <li><b>"Mend what's pink."</b>" It's too thin, and could fall between the strips."</li>
+      <li>
+        <b>"Set the page's size."</b>
+        " For colour to the edge, add a bleed and draw right across it."
+      </li>
       <li><b>"Print"</b>" the picture on paper, and its overlay on clear film."</li>
     </ol>
     <h3>"Keys"</h3>

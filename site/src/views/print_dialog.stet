@@ -49,6 +49,7 @@ view Cautions() {
   live too_thin = shapes_in(checks.flags.filter(flag => flag.cause == :narrow))
   live inkless = shapes_in(checks.flags.filter(flag => flag.cause != :narrow))
   live hatched = checks.are_marked.count(is_marked => is_marked)
+  live short = Set.of(checks.short.flat_map(found => found.map(it => it.shape))).size
 
   if @too_thin > 0 {
     <Caution>
@@ -64,6 +65,11 @@ view Cautions() {
   if @hatched > 0 {
     <Caution>
       "{@hatched.with_noun("frame has", "frames have")} hatched details, which could vanish."
+    </Caution>
+  }
+  if @short > 0 {
+    <Caution>
+      "{@short.with_noun("shape is", "shapes are")} short of the bleed, and could leave a white line."
     </Caution>
   }
 }

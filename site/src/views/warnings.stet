@@ -1,11 +1,12 @@
-// Tells the illustrator what's too thin, in a list and on the drawing itself.
+// Tells the illustrator what's too thin, in a list and on the drawing itself, and in a list of its
+// own what's short of the bleed.
 import icons { Icon }
 import ../rules/details { Source, row_height }
 import ../rules/geometry { vec }
 import ../rules/grating { millimetres }
 import ../rules/handles { mark_scale }
 import ../rules/narrow { Flag }
-import ../rules/project { Figure }
+import ../rules/project { Figure, Shape }
 import ../state/checks
 import ../state/editor
 import ../state/playback
@@ -84,6 +85,47 @@ view Row(name: Str, source: Source, flags: [Flag]) {
             <i class="hatch-sample"></i>"Frame {frame + 1}: hatched"
           </button>
         }
+      }
+    </div>
+  </li>
+}
+
+pub view ShortOfBleed() {
+  if editor.project.bleed_mm == 0 { return }
+  <section class="panel" id="short" aria-label="Short of the bleed">
+    <h2>"Short of the bleed"</h2>
+    if checks.short.all(found => found.is_empty()) {
+      <p class="note">"Nothing. Every shape at the page's edge goes on to the bleed's."</p>
+      return
+    }
+    <p class="note">
+      "A knife that slips would leave a white line. Draw these out to the edge of the bleed, or "
+      "move them in from the trim line."
+    </p>
+    <ul>
+      for shape in editor.project.shapes.reversed() { <ShortRow shape={shape}/> }
+    </ul>
+  </section>
+}
+
+view ShortRow(shape: Shape) {
+  if not checks.short.any(found => found.any(it => it.shape == shape.id)) { return }
+  <li>
+    <b><Icon name={icons.scissors} class="thin"/>{shape.name}</b>
+    <div class="chips">
+      for frame, found in checks.short key frame {
+        own = found.first_where(it => it.shape == shape.id) else continue
+        sides = own.sides.map(side => side.name).join(", ")
+        <button
+          class="small"
+          aria-label="{shape.name}, frame {frame + 1}: {sides}"
+          on.click={
+            editor.select(shape.id)
+            playback.go_to_frame(frame)
+          }
+        >
+          "Frame {frame + 1}: {sides}"
+        </button>
       }
     </div>
   </li>

@@ -2,6 +2,7 @@ import json
 import random
 import test_tabs { BrowserTab, css }
 import ../rules/geometry { vec }
+import ../rules/hornbill { hornbill }
 import ../rules/ink { Ink }
 import ../rules/pose { Pose }
 import ../rules/project { Project }
@@ -109,9 +110,9 @@ fn named(shapes: [(Text, Ink, Pose)]) -> Project {
 }
 
 // Each row of the list, as its name and then its buttons.
-fn listed(tab: BrowserTab) -> List<List<Text>> {
-  List.filled_by(tab.count(css("#warnings li")), i => {
-    tab.texts(css("#warnings li:nth-child({i + 1}) :is(b, button)"))
+fn listed(tab: BrowserTab, panel: Str = "#warnings") -> List<List<Text>> {
+  List.filled_by(tab.count(css("{panel} li")), i => {
+    tab.texts(css("{panel} li:nth-child({i + 1}) :is(b, button)"))
   })
 }
 
@@ -348,4 +349,63 @@ test "each piece of advice and each caution is given just when some frame calls 
     expect tab.texts(css(".caution")) == wanted
     tab.click("Close")
   }
+}
+
+test "with a bleed the treetops are listed apart, a click leads to them, and she can still print" {
+  tab = open_with(hornbill())
+  too_thin = listed(tab)
+  expect tab.count(css("#short")) == 0
+  tab.store(:unsent, "project", json.encode(Project { ..hornbill(), bleed_mm: 3 }))
+  expect listed(tab) == too_thin
+  expect listed(tab, panel: "#short") == [
+    [
+      "Treetops",
+      "Frame 1: left, right, bottom",
+      "Frame 2: left, right, bottom",
+      "Frame 3: left, right, bottom",
+      "Frame 4: left, right, bottom",
+    ],
+  ]
+
+  tab.click("Treetops, frame 3: left, right, bottom")
+  expect tab.texts(css(".shape-row.selected .shape-name")) == ["Treetops"]
+  expect tab.is_visible("The drawing on frame 3")
+  for button in ["Print", "Download both as a PDF"] { tab.click(button) }
+  expect tab.texts(css(".caution")) == [
+    "1 shape is narrower than one repeat, and could vanish.",
+    "4 frames have hatched details, which could vanish.",
+    "1 shape is short of the bleed, and could leave a white line.",
+  ]
+  expect tab.downloads().size == 1
+}
+
+test "a shape is short only on the frames and sides where it is, and not where it's hidden" {
+  var project =
+    named([("Kite", :red, box(300, 300, 200, 200)), ("Wall", :black, box(1500, 500, 110, 200))])
+  project.bleed_mm = 3
+  for index, pose in [box(300, 300, 200, 200), box(300, -10, 200, 200), box(-20, -30, 200, 200)] {
+    project.shapes[0].track.set_key(project.frame(index), pose)
+  }
+
+  for index in 0..4 {
+    project.shapes[1].track.change(:set_hidden(index < 3), project.frame(index), :this_frame)
+  }
+
+  tab = open_with(project)
+  expect listed(tab, panel: "#short")
+    == [["Wall", "Frame 4: right"], ["Kite", "Frame 2: top", "Frame 3: left"]]
+  tab.click("Print")
+  expect tab.texts(css(".caution"))
+    == ["2 shapes are short of the bleed, and could leave a white line."]
+}
+
+test "a shape leaves the list as soon as a drag has taken it across the bleed" {
+  tab = open_with(Project { ..project_of([(:red, box(-20, 200, 320, 200))]), bleed_mm: 3 })
+  expect tab.count(css("#short button")) == 4
+  hold(tab, [(200, 300), (150, 300)])
+  expect tab.texts(css("#short p"))
+    == ["Nothing. Every shape at the page's edge goes on to the bleed's."]
+  tab.pointer_up()
+  tab.click("Print")
+  expect tab.is_visible("Two sheets make the page move") and tab.count(css(".caution")) == 0
 }

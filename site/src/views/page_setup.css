@@ -3,7 +3,7 @@
 label { font-weight: 400; }
 label:not(.choice) { width: 5.5rem; }
 label:not(.choice) input { width: 100%; min-width: 0; }
-.choice { min-height: 2.25rem; align-items: center; }
+.choice { align-self: end; align-items: center; min-height: 2rem; }
 .alert { margin: 0; }
 form > button { align-self: end; }
 

@@ -1,5 +1,9 @@
 .preview :global([role="tabpanel"]) { margin: 0; padding: 0; }
 
+/* Left to itself it would be as wide as its pixels, and could shrink but never grow again. */
+.preview :global(.paper) { container-type: inline-size; }
+#printed-page { width: 100cqw; }
+
 .playhead { display: flex; gap: 1rem; align-items: center; }
 .playhead label { gap: 0; }
 .playhead input { width: 100%; min-width: 0; }

@@ -188,3 +188,16 @@ test "from afar a page that's all one colour has no streaks either" {
   for button in ["Copier", "From afar"] { tab.click(button) }
   for x in 300..320 { expect (x, on_paper(tab, x, 200)) == (x, wing) }
 }
+
+test "the preview fills its paper again when a narrow page is made wide" {
+  tab = open_paused()
+  tab.resize(1280, 800)
+  before = tab.bounding_box(css("#printed-page")).width
+  for size in ["148 by 210", "200 by 200", "297 by 210"] {
+    tab.click(size)
+    frame = tab.bounding_box(css(".preview .paper"))
+    expect tab.bounding_box(css("#printed-page")).width.is_near(frame.width, 1.0)
+  }
+
+  expect tab.bounding_box(css("#printed-page")).width == before
+}

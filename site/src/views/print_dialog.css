@@ -3,6 +3,9 @@
 
 figure { display: grid; gap: 0.5rem; margin: 0; }
 
+/* It's then as tall as a sheet on its side, so the cautions stay in sight. */
+.upright { width: 50%; margin-inline: auto; }
+
 figcaption {
   display: flex;
   flex-wrap: wrap;

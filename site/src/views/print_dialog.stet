@@ -85,7 +85,9 @@ view SheetCard(kind: Str, material: Str, sheet: Sheet) {
   }
 
   <figure>
-    <div class="paper"><SmallSheet sheet={sheet} aria-label="The {kind}"/></div>
+    <div class="paper" class.upright={Layout.of(sheet.page).paper == :a3_upright}>
+      <SmallSheet sheet={sheet} aria-label="The {kind}"/>
+    </div>
     <figcaption>
       <b>{material}</b>
       <button class="small" on.click={download()}>"Download the {kind} as SVG"</button>

@@ -109,3 +109,11 @@ test "the hornbill's two headings don't touch when its sheets are laid together"
     expect lower.at.y - upper.at.y >= lower.height + upper.height / 4
   }
 }
+
+test "upright sheets don't push the cautions out of sight" {
+  page = Page { width_mm: 210, height_mm: 297 }
+  tab = open_with(busy_page(Grating { frames: 4, strip: 5 }, page: page, bleed_mm: 3))
+  tab.resize(1280, 720)
+  tab.click("Print")
+  expect tab.bounding_boxes(css(".caution"))[0].y > tab.bounding_box(css("dialog")).y
+}

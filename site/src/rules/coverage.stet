@@ -51,6 +51,14 @@ pub fn inks_any_of(outline: Outline, area: Area) -> Bool {
     any y in area.top..area.bottom { has_ink(outline, x, y) }
   }
 
+  prove every x in area.left..area.right {
+    every y in area.top..area.bottom {
+      if has_ink(outline, x, y) { is_among(outline.points, x, y) }
+    }
+  } by {
+    ink_is_among_points(outline, x, y)
+  }
+
   // This is asked at each move of the pointer, and most shapes are nowhere near.
   points = outline.points
   if points.all(it => it.y <= area.top) or points.all(it => it.y >= area.bottom) { return false }
@@ -140,4 +148,46 @@ fn encloses_a_row(cuts: [Cut], top: Int, bottom: Int) -> Bool {
 pub proof fn ink_is_between_points(outline: Outline, page: Page, x: Int) {
   require has_ink_in_column(outline, page, x)
   claim outline.points.any(point => point.x <= x) and outline.points.any(point => point.x > x)
+}
+
+// There's a point on every side of the square.
+spec fn is_among(points: [Point], x: Int, y: Int) -> Bool {
+  points.any(it => it.x <= x)
+    and points.any(it => it.x > x)
+    and points.any(it => it.y <= y)
+    and points.any(it => it.y > y)
+}
+
+proof fn ink_is_among_points(outline: Outline, x: Int, y: Int) {
+  claim if has_ink(outline, x, y) { is_among(outline.points, x, y) }
+
+  spec points = outline.points
+  if points.size > 0 and (points.all(it => it.y <= y) or points.all(it => it.y > y)) {
+    edges_cancel(points, points.size, x, y)
+  }
+}
+
+// Above an outline no edge passes over a square. Below it, each one that crosses the column does,
+// so the count says only which side of the column the outline has got to.
+proof fn edges_cancel(points: [Point], count: Int, x: Int, y: Int) {
+  require 0 <= count <= points.size and points.size > 0
+  require points.all(it => it.y <= y) or points.all(it => it.y > y)
+
+  spec reached = points.get(count) else points[0]
+  claim range_list(0, count).sum(i => winding_after(points, i, x, y))
+    == passed(reached, x, y) - passed(points[0], x, y)
+
+  if count > 0 {
+    edges_cancel(points, count - 1, x, y)
+    edge_to_one_side(points[count - 1], reached, x, y)
+  }
+}
+
+spec fn passed(point: Point, x: Int, y: Int) -> Int {
+  if point.y <= y and point.x > x { 1 } else { 0 }
+}
+
+proof fn edge_to_one_side(from: Point, to: Point, x: Int, y: Int) {
+  require (from.y <= y) == (to.y <= y)
+  claim Edge { from, to }.winding(x, y) == passed(to, x, y) - passed(from, x, y)
 }

@@ -29,7 +29,11 @@ pub Grating is Json
 pub fn Grating.repeat(self) -> Int { @frames * @strip }
 
 // The frame that a column belongs to. The first frame's strip begins at the page's left edge.
-pub spec fn Grating.owner_of(self, x: Int) -> Int { x.floor_div(@strip).floor_mod(@frames) }
+pub spec fn Grating.owner_of(self, x: Int) -> Int {
+  claim if x >= 0 { result == x / @strip % @frames }
+
+  x.floor_div(@strip).floor_mod(@frames)
+}
 
 // The picture's strips, from left to right.
 pub fn Grating.strips(self, page: Page, bleed_mm: Bleed = 0) -> List<Strip> {
@@ -46,6 +50,15 @@ pub fn Grating.strips(self, page: Page, bleed_mm: Bleed = 0) -> List<Strip> {
   spec in_left_bleed = (10 * bleed_mm).ceil_div(@strip)
   claim result.get(in_left_bleed)?.band == Band { left: 0, right: @strip }
   claim every i in 0..result.size { result[i].frame == (i - in_left_bleed).floor_mod(@frames) }
+
+  // So a column's place alone says which strip it's in.
+  claim every i, strip in result {
+    every x: Int {
+      strip.band.has(x)
+        == (-10 * bleed_mm <= x < page.width() + 10 * bleed_mm
+          and x.floor_div(@strip) == i - in_left_bleed)
+    }
+  }
 
   area = page.with_bleed(bleed_mm)
   first = -(-area.left).ceil_div(@strip)
@@ -74,8 +87,12 @@ pub fn Grating.bands_of(self, page: Page, frame: Int, bleed_mm: Bleed = 0) -> Li
   } by {
     if -past <= x < page.width() + past {
       spec own = x.floor_div(@strip) + past.ceil_div(@strip)
-      prove strips[own].band.has(x) and strips[own].frame == @owner_of(x)
+      prove 0 <= own < strips.size
+      prove strips[own].band.has(x)
+      prove strips[own].frame == @owner_of(x)
       prove every i in 0..strips.size { i == own or not strips[i].band.has(x) }
+    } else {
+      prove every i in 0..strips.size { not strips[i].band.has(x) }
     }
   }
 
@@ -105,6 +122,7 @@ pub proof fn shows_one_frame(page: Page, grating: Grating, frame: Int, x: Int) {
 
   covers_all_but_slits(page, grating, x - frame * grating.strip)
   slit_meets_strip(grating.frames, grating.strip, frame, x)
+  prove is_covered != (grating.owner_of(x) == frame)
 }
 
 proof fn covers_all_but_slits(page: Page, grating: Grating, x: Int) {

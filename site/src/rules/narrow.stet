@@ -184,6 +184,8 @@ pub proof fn none_vanishes_unflagged(
     spec x = next_column_of(frame, grating.frames, grating.strip, left)
     shows_one_frame(page, grating, frame, x)
     prove has_ink_in_column(outline, page, x)
+    prove grating.owner_of(x) == frame
+    prove shows_through(outline, page, grating, frame, x)
   }
 }
 

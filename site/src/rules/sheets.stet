@@ -244,17 +244,35 @@ pub proof fn overlay_shows_one_frame(page: Page, grating: Grating, frame: Int, x
   claim is_covered == (x / grating.strip % grating.frames != frame)
 
   shows_one_frame(page, grating, frame, x)
+  prove grating.bands_of(page, frame).any(band => band.has(x)) == (grating.owner_of(x) == frame)
 }
 
 // Inside the trim, the same shapes are printed in the same columns, whatever the bleed.
 pub proof fn bleed_leaves_the_page_alone(project: Project, bleed_mm: Bleed, x: Int) {
   require 0 <= x < project.page.width()
 
-  spec before = picture(project)
-  spec after = picture(Project { ..project, bleed_mm })
-  claim after.pieces == before.pieces
-  claim every piece in before.pieces {
-    after.bands_for(piece).any(band => band.has(x))
-      == before.bands_for(piece).any(band => band.has(x))
+  spec changed = Project { ..project, bleed_mm }
+  claim if picture(project) returns before and picture(changed) returns after {
+    after.pieces == before.pieces and every piece in before.pieces {
+      after.bands_for(piece).any(band => band.has(x))
+        == before.bands_for(piece).any(band => band.has(x))
+    }
+  }
+
+  spec owner = project.grating.owner_of(x)
+  prove if picture(project) returns before and picture(changed) returns after {
+    identical(after.pieces, before.pieces)
+  }
+
+  prove if picture(project) returns sheet {
+    every piece in sheet.pieces {
+      sheet.bands_for(piece).any(band => band.has(x)) == piece.is_on(owner)
+    }
+  }
+
+  prove if picture(changed) returns sheet {
+    every piece in sheet.pieces {
+      sheet.bands_for(piece).any(band => band.has(x)) == piece.is_on(owner)
+    }
   }
 }

@@ -177,17 +177,9 @@ proof fn edges_cancel(points: [Point], count: Int, x: Int, y: Int) {
   claim range_list(0, count).sum(i => winding_after(points, i, x, y))
     == passed(reached, x, y) - passed(points[0], x, y)
 
-  if count > 0 {
-    edges_cancel(points, count - 1, x, y)
-    edge_to_one_side(points[count - 1], reached, x, y)
-  }
+  if count > 0 { edges_cancel(points, count - 1, x, y) }
 }
 
 spec fn passed(point: Point, x: Int, y: Int) -> Int {
   if point.y <= y and point.x > x { 1 } else { 0 }
-}
-
-proof fn edge_to_one_side(from: Point, to: Point, x: Int, y: Int) {
-  require (from.y <= y) == (to.y <= y)
-  claim Edge { from, to }.winding(x, y) == passed(to, x, y) - passed(from, x, y)
 }

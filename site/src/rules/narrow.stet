@@ -185,7 +185,6 @@ pub proof fn none_vanishes_unflagged(
     shows_one_frame(page, grating, frame, x)
     prove has_ink_in_column(outline, page, x)
     prove grating.owner_of(x) == frame
-    prove shows_through(outline, page, grating, frame, x)
   }
 }
 

@@ -15,41 +15,47 @@ It's a web page with no server, written in Stet. Stet's pages are experimental, 
 2. **Keyframe.** Pick a frame, and move, turn, stretch or reshape a shape there. The frames between its keys are filled in. With *All frames*, a change applies to the whole loop.
 3. **Watch it on paper.** The playhead slides the overlay across the strips. Add spreading ink, or a crooked or missized overlay, to see the ghosts that they cause.
 4. **Mend what's pink.** A shape that could vanish is ringed, and thin parts of wider shapes are hatched. The list names each such shape with its frames, and hatched paper as "Gaps". A click there picks the shape and goes to the frame. The hornbill's loose feather is too thin on purpose.
-5. **Print** the picture on paper and the overlay on clear film, at actual size. They come as one A4 PDF or two SVG files, with crosses to line up and a ruler to check. The overlay's heading is a line below the picture's, so she can read both with the film in place.
+5. **Set the page's size,** by one click for a usual one. For colour to the edge, add a bleed and draw right across it. Shapes that stop short have a list of their own, where a click picks the shape and the frame.
+6. **Print** the picture on paper and the overlay on clear film, at actual size, on the sheets that Print names. They come as one PDF or two SVG files, with crosses to line up and a ruler to check. The overlay's heading is a line below the picture's, so she can read both with the film in place.
 
 The browser keeps the drawing, and *Save* and *Open* move it as a file. The **?** button lists the keys. Without a mouse, **N** makes a plain shape with the tool in hand, and **H** picks a handle for the arrows to move.
 
 ## The rules that it keeps
 
-A *repeat* is one strip from every frame. These are **proved** for every drawing and every setting: 2 to 8 frames, and strips of 0.2 to 1.5 mm.
+A *repeat* is one strip from every frame. These are **proved** for every drawing and every setting: 2 to 8 frames, strips of 0.2 to 1.5 mm, and every size and bleed.
 
-- **Every strip belongs to exactly one frame, in a strictly repeating order.** The strips fill the picture with no gap or overlap, and only the last can be cut short ([grating.stet](site/src/rules/grating.stet)). On the picture's sheet, each strip has just its own frame's shapes, in their order, and no shape runs past the picture's sides ([sheets.stet](site/src/rules/sheets.stet)).
-- **The overlay's spacing matches the frame count and strip width.** A slit is one strip wide, and a bar covers the rest of the repeat. Slid to a frame, the overlay's sheet shows all of that frame's strips and none of any other's, from the picture's top to its bottom. Both sheets have their crosses and ruler in the same places.
+- **Every strip belongs to exactly one frame, in a strictly repeating order.** The strips fill the page and its bleed with no gap or overlap, and only the two outermost can be cut short ([grating.stet](site/src/rules/grating.stet)). On the picture's sheet, each strip has just its own frame's shapes, in their order, and no shape runs past the bleed's sides ([sheets.stet](site/src/rules/sheets.stet)).
+- **The overlay's spacing matches the frame count and strip width.** A slit is one strip wide, and a bar covers the rest of the repeat. Slid to a frame, the overlay's sheet shows all of that frame's strips and none of any other's, over the whole trimmed page. Both sheets have their crosses and ruler in the same places.
 - **A shape narrower than one repeat is flagged on the frames where it could vanish.** Of the shapes on a frame, just those whose ink on the picture is narrower than a repeat are flagged. Every other one has ink under a slit when the overlay is slid to that frame. A flag has the right width, and says "not printed" just when none of the ink is in the frame's strips. It gives a reason in place of a width just when the shape has no ink on the picture ([narrow.stet](site/src/rules/narrow.stet), [coverage.stet](site/src/rules/coverage.stet)).
 - **A new key lands on its own frame, and no pose is lost but the one that was showing there,** not even one that a shorter loop doesn't show. The other frames keep the keys that they had ([track.stet](site/src/rules/track.stet)).
 - **Every hatched place is accounted for in the list.** Given a frame's hatched places and what shows in each, just those shapes are named as hatched, but for any that are flagged on that frame. Bare paper is listed too, if any is hatched ([listing.stet](site/src/rules/listing.stet)).
+- **The bleed changes nothing that's printed inside the trim.** Each column of the page has the same shapes, whatever the bleed, and no trim mark is on the page or its bleed ([sheets.stet](site/src/rules/sheets.stet)). The code that finds flags and hatching is never given the bleed.
+- **Changing the size loses no shape, key or pose, and never changes the strips.** Without scaling the shapes are untouched. With it, every key keeps its time and gets its own pose scaled, even one that a shorter loop doesn't show ([project.stet](site/src/rules/project.stet)).
+- **Just the shapes that are short of the bleed are found, with just those sides** ([bleed.stet](site/src/rules/bleed.stet)).
+- **The sheet is the first that's large enough,** with the page centred across it and 54 mm above its bottom ([paper.stet](site/src/rules/paper.stet)).
 
 **Where the proofs stop.**
 
 - The first three begin at each frame's outlines, and end at the lists of flags and of what goes on each sheet. They don't reach the screen or the files.
 - The fourth is about setting one key. That an edit goes through it, and which frame a key falls on, are only tested.
 - The fifth is about one frame's list. Finding the hatched places and what shows in them, and putting the list on the screen, are only tested.
+- Where a scaled pose ends up is only tested. So are the trim marks' exact places, and showing the shapes that are short of the bleed.
 - Ink is counted in squares of 0.1 mm, and a square has ink if its middle is inside the outline. So a finer hairline may count as none.
 - A shape is judged by itself. One that's covered by others, or is white on white, still counts as ink. The hatching is what marks a sliver that peeps out, or a thin part of a wide shape.
 - They're about calls that finish, and don't show that the page never panics.
 
 These are **only tested**:
 
-- Writing the PDF and SVG files. At all 98 settings, the tests read the whole of each file for one busy drawing, and check every column, bar, cross, colour and caption. They do that for the page's own downloads at the two extreme settings. The readers are the tests' own, and not a press's. The hornbill's files have also been looked at in Chromium's PDF and SVG viewers.
+- Writing the PDF and SVG files. At all 98 settings of the strips, with and without a bleed, and at generated sizes, the tests read the whole of each file for one busy drawing. They check every column, bar, cross, trim mark, box, colour and caption. They do that for the page's own downloads at the two extreme settings, in two sizes. The hornbill's files are byte for byte what they were before there were sizes. The readers are the tests' own, and not a press's. At 160 by 120 mm, the hornbill's files have also been looked at in Chromium's PDF and SVG viewers.
 - Working out each frame's outlines from the keys, and leaving out hidden shapes.
 - Whether an outline is inside the picture's edges, which tells "squashed flat" from "off the picture".
 - Showing the strips, the overlay and the flags on the screen, and the cautions before printing. The preview is tested to be evenly lit in four windows, but strips that are finer than the screen's pixels still show a faint ripple until it's zoomed in.
 - The hatching, which is compared with a place-by-place look at generated boxes, and tried on upright claws and notches of every size up to 1.9 by 3.6 mm.
-- The print flaws, the sharpness figure, the tools, the keys, undo and saving.
+- The print flaws, the even white from afar, the sharpness figure, the tools, the keys, undo and saving.
 
-These are **checked at run time**, and a file that breaks one is refused: the settings are in range, no two shapes share an id, every shape has a key, and its keys all have the same number of points, which is at least three.
+These are **checked at run time**, and a file that breaks one is refused: the strips, size and bleed are in range, no two shapes share an id, every shape has a key, and its keys all have the same number of points, which is at least three.
 
-Nothing has been tried on real paper. The flaws are a simple model, and the four printers are guesses. The files are in RGB, so a press will have to convert them.
+Nothing has been tried on real paper. Nor has a press read the trim and bleed boxes. The flaws are a simple model, and the four printers are guesses. The files are in RGB, so a press will have to convert them.
 
 ## The page, its bleed and its sheets
 
@@ -63,12 +69,14 @@ Nothing has been tried on real paper. The flaws are a simple model, and the four
 
 - A typed width and height take effect together, at *Set size* or Enter, since scaling to one and then the other would give a different drawing. *Scale the drawing* is off when the page opens, and isn't saved.
 - The bleed's outermost 0.1 mm on a side runs the whole length of that side, corners and all.
+- On the stage, a page that's taller than 4 by 3 is at most 62% of the window's height, and so is its preview. Handles and labels keep about the same size on the screen.
+- Below, "the picture" is the trimmed page. So a shape that's wholly in the bleed is "off the picture", though it's printed on the part that's cut away.
 - The overlay slides sideways. So a shape can be as short as 0.1 mm, as long as it's wide enough.
 - A shape's width is its longest unbroken stretch of ink across the picture, at whatever height. What's past any of the four edges doesn't count, and if an edge cuts it into pieces with gaps between them, it's as wide as the widest.
 - A shape with no ink on the picture is flagged as "not printed", with a reason in place of a width. It's "off the picture" if no part of its outline is inside the picture's edges, which one that only touches them isn't. Otherwise it's "squashed flat", as on the middle frame of a flip. Each has its own advice. Print cautions of these shapes in a line of their own, and calls a shape narrower than one repeat only for a frame where it has ink.
 - A narrow shape is flagged even if it happens to lie on a strip, or is behind another shape. It isn't flagged on frames where it's hidden, so hide one that's meant to be off the picture.
 - Hatching goes by the colours that show, in rows 0.4 mm apart, and paper is one of them. A thin part that joins something wide of its colour is hatched if it's 4 mm tall, which is ten rows, or if it's at least 2 mm tall and twice as tall as its widest row is wide. For that second rule, its height is measured to 0.1 mm. Shorter or blunter tips are left out, since every curve has those. A thin part that stands apart is hatched however short it is, as long as a row crosses it. Print cautions of both flags and hatching, and still lets her print.
-- White that reaches the left or right side counts as wide for the hatching, since the sheet's margin carries it on. That goes for bare paper and for a white shape, though a narrow white shape is still flagged.
+- White that reaches the left or right side counts as wide for the hatching, since the sheet's margin carries it on, and a bleed doesn't change that. That goes for bare paper and for a white shape, though a narrow white shape is still flagged.
 - Only the shape that's in front counts as showing in a hatched place, even if the one behind has its colour. During a drag, the list follows the hatching on the open frame, and catches up on the others when she lets go.
 - When the number of frames changes, each key moves to the nearest frame. If several fall on one frame, the nearest shows, and an edit changes just that one. So changing the number back brings them all back, unless they were removed.
 - Undo first takes back a drag that's under way, or the last corner of an open polygon. Putting the tool down drops that polygon.
@@ -78,6 +86,7 @@ Nothing has been tried on real paper. The flaws are a simple model, and the four
 
 - A shape that's wholly covered, or is white on white, gets no warning for that.
 - A sliver under 0.4 mm tall can lie between two rows, and be missed.
+- Scaling to another shape and back again leaves the drawing smaller, since each step fits it inside the new page. Undo brings it back exactly.
 - *Remove this key* removes every key that falls on its frame, even one that only a longer loop would show.
 
 ## The code
@@ -87,5 +96,5 @@ site/src/rules has the plain functions, site/src/state has the vars and what cha
 It uses Stet's look, icons, dialog, menus, tabs, toasts, tooltips, shortcuts, uploads, sortable, zoomable and undo. Three parts that might have fitted were left out:
 
 - **data_table**, for the timeline, whose rows are layers to drag into order, and not records to sort or search.
-- **panes**, since both pictures have a fixed shape, and the page scrolls and stacks on a phone.
+- **panes**, since both pictures have the page's shape, and the page scrolls and stacks on a phone.
 - **zoomable** round the stage, where a drag has to draw and not pan. The preview does use it.

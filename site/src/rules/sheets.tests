@@ -52,7 +52,7 @@ test "no words lie over different ones, however far it's slid, or come within 10
   }
 }
 
-test "at any size, every bar and guide is 5 mm inside its sheet, and every caption 10 mm" (
+test "at any size, every bar, guide and caption is 10 mm inside its sheet" (
   page: Page,
   grating: Grating,
 ) {
@@ -62,8 +62,8 @@ test "at any size, every bar and guide is 5 mm inside its sheet, and every capti
     overlay(page, grating),
   ] {
     for block in sheet.blocks {
-      expect 50 <= left_margin + block.x <= paper.width - 50 - block.width
-      expect 50 <= top_margin + block.y <= paper.height - 50 - block.height
+      expect 100 <= left_margin + block.x <= paper.width - 100 - block.width
+      expect 100 <= top_margin + block.y <= paper.height - 100 - block.height
     }
 
     // In Helvetica these captions' letters are on average under half as wide as they're high.

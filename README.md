@@ -51,6 +51,7 @@ These are **only tested**:
 - Whether an outline is inside the picture's edges, which tells "squashed flat" from "off the picture".
 - Showing the strips, the overlay and the flags on the screen, and the cautions before printing. The preview is tested to be evenly lit in four windows, but strips that are finer than the screen's pixels still show a faint ripple until it's zoomed in.
 - The hatching, which is compared with a place-by-place look at generated boxes, and tried on upright claws and notches of every size up to 1.9 by 3.6 mm.
+- The view from afar. It's compared with a plain model of the slits, to within 8 levels of 255, at 24 generated mixes of page, strips, flaws, playhead, window and zoom. At all 98 settings of the strips, slits that are alike give exactly one colour, and nothing under the bars shows. These tests look at a sample of the pixels, none within two repeats of an edge.
 - The print flaws, the even white from afar, the sharpness figure, the tools, the keys, undo and saving.
 
 These are **checked at run time**, and a file that breaks one is refused: the strips, size and bleed are in range, no two shapes share an id, every shape has a key, and its keys all have the same number of points, which is at least three.
@@ -64,6 +65,10 @@ Nothing has been tried on real paper. Nor has a press read the trim and bleed bo
 - **Short of the bleed.** With a bleed, a shape is listed for each side where it has ink in the page's outermost 0.1 mm, but none in the bleed's. Each shape is judged by itself. Print cautions of them, and still lets her print.
 - **Sheets.** Both use the first of A4 on its side, A3 on its side, A3 upright and A2 on its side that's at least 85 mm wider and taller than the page. The page is centred across it, and ends 54 mm above its bottom. With a bleed, the picture's sheet has two trim marks at each corner, and in the PDF a trim box and a bleed box.
 - **Keeping it.** Size and bleed are saved with the drawing, and a change, with its scaling, is one step of Undo. Any other value, typed or in a file, is refused with its range. New drawings, and those saved before there were sizes, are 160 by 120 mm with no bleed.
+
+## From afar
+
+Each place has the average of the colours that show across the nearest slit, each by its share of the slit's width. The red, green and blue levels are averaged plainly. So a part of the page where every slit shows the same thing is one even colour, and a ghost is a tint that changes only where the drawing does, or where a crooked or missized overlay drifts. A detail that falls between the slits stays unseen, and bare paper is white.
 
 ## What it decides where the brief is silent
 
@@ -86,6 +91,7 @@ Nothing has been tried on real paper. Nor has a press read the trim and bleed bo
 
 - A shape that's wholly covered, or is white on white, gets no warning for that.
 - A sliver under 0.4 mm tall can lie between two rows, and be missed.
+- The preview's print has a pixel for each 0.1 mm, so ink that spreads part of the way across one tints all of it. Where a slit's edge cuts such a pixel, a black ghost from afar can be out by about 12 levels of 255 with 0.5 mm strips, and 30 with 0.2 mm ones. It's still an even tint, and the sharpness figure isn't affected.
 - Scaling to another shape and back again leaves the drawing smaller, since each step fits it inside the new page. Undo brings it back exactly.
 - *Remove this key* removes every key that falls on its frame, even one that only a longer loop would show.
 

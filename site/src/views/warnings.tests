@@ -409,3 +409,24 @@ test "a shape leaves the list as soon as a drag has taken it across the bleed" {
   tab.click("Print")
   expect tab.is_visible("Two sheets make the page move") and tab.count(css(".caution")) == 0
 }
+
+fn off_picture_line(tab: BrowserTab) -> List<Text> { tab.texts(css("#off-picture")) }
+
+test "shapes that a smaller page cuts off are named beside the drawing, and not labelled on it" {
+  tab = open_with(hornbill())
+  for button in ["Scale the drawing", "297 by 210", "Scale the drawing", "148 by 210"] {
+    tab.click(button)
+  }
+
+  expect tab.texts(css("#stage text")) == []
+  expect off_picture_line(tab) == ["Off the picture: Loose feather, Eye, Bill and Casque."]
+  expect tab.count(css(".ring")) == 4
+  tab.click("Undo")
+  expect off_picture_line(tab) == []
+}
+
+test "of six shapes that are off the picture, the front four are named" {
+  names: List<Text> = ["Ant", "Bee", "Cat", "Dog", "Eel", "Fox"]
+  tab = open_with(named(names.map(name => (name, Ink.red, box(1700, 100, 200, 200)))))
+  expect off_picture_line(tab) == ["Off the picture: Fox, Eel, Dog, Cat and 2 more."]
+}

@@ -8,7 +8,7 @@ import ../rules/pose { Pose }
 import ../rules/project { Project }
 import ../rules/samples { box, foot, polygon, project_of, vine }
 import ../rules/track { Track }
-import ./steps { hold, on_paper, open_with }
+import ./steps { hold, on_paper, open_with, point }
 
 with test_tabs
 
@@ -429,4 +429,81 @@ test "of six shapes that are off the picture, the front four are named" {
   names: List<Text> = ["Ant", "Bee", "Cat", "Dog", "Eel", "Fox"]
   tab = open_with(named(names.map(name => (name, Ink.red, box(1700, 100, 200, 200)))))
   expect off_picture_line(tab) == ["Off the picture: Fox, Eel, Dog, Cat and 2 more."]
+}
+
+type Standing = wide | thin | flat | off | hidden
+
+// The last of the places that are off the picture is in the bleed.
+fn pose_for(standing: Standing, edit rng: random.Rng) -> Pose {
+  (x, y) = (rng.below(1500), rng.below(1100))
+  places_off = [(-300, y), (1700, y), (x, -300), (x, 1300), (1605, y)]
+  (far_x, far_y) = places_off[rng.below(places_off.size)]
+  match standing {
+    :wide => box(x, y, 100, 100)
+    :thin => box(x, y, 10, 100)
+    :flat => box(x, y + 1, 100, 0)
+    :off => box(far_x, far_y, 20, 100)
+    :hidden => box(far_x, far_y, 20, 100).changed(:set_hidden(true))
+  }
+}
+
+test "only shapes that are on the picture are labelled there, and the line accounts for the rest" {
+  set_time_limit(3m)
+  var rng = random.new(each(0..8)), project = Project { ..project_of([]), bleed_mm: 3 }
+
+  // Each frame has more shapes off the picture than the one before, on the whole.
+  standings = List.filled_by(4, frame => List.filled_by(7, _ => {
+    if rng.below(4) < frame { Standing.off } else { Standing.all[rng.below(5)] }
+  }))
+
+  for shape in 0..7 {
+    var track = Track(project.frame(0), box(0, 0, 1, 1))
+    for frame in 0..4 {
+      track.set_key(project.frame(frame), pose_for(standings[frame][shape], edit rng))
+    }
+
+    project.add("Shape {shape}", :red, track)
+  }
+
+  tab = open_with(project)
+  for frame, own in standings {
+    tab.click("Frame {frame + 1}")
+    ringed = own.filter(it => it is :thin | :flat | :off)
+    labels: List<Text> = ringed
+      .filter(it => it != :off)
+      .map(it => if it == :thin { "Too thin: 1.0 mm" } else { "squashed flat" })
+    expect tab.count(css(".ring")) == ringed.size
+    expect tab.texts(css("#stage text")) == labels
+
+    off = project.shapes.filter(shape => own[shape.id - 1] == :off).map(it => it.name).reversed()
+    line: Text? = match off {
+      [] => none
+      [a] => a
+      [a, b] => "{a} and {b}"
+      [a, b, c] => "{a}, {b} and {c}"
+      [a, b, c, d] => "{a}, {b}, {c} and {d}"
+      [a, b, c, d, ..] => "{a}, {b}, {c}, {d} and {off.size - 4} more"
+    }
+
+    expect off_picture_line(tab) == [line].filter_map(it => it.map(s => "Off the picture: {s}."))
+  }
+}
+
+test "the drawing stays still as a drag makes the line come and go, however long its names" {
+  (width, height) = each((1280, 800), (360, 760))
+  var shapes = List.filled_by(each(0, 5), i => ("{i}".repeat(30), Ink.red, box(1700, 0, 99, 99)))
+  shapes.push(("Kite", :sky, box(100, 100, 200, 200)))
+  tab = open_with(project_of([]))
+  tab.resize(width, height)
+  before = tab.bounding_box(css("#stage"))
+  tab.store(:unsent, "project", json.encode(named(shapes)))
+  line_before = off_picture_line(tab)
+
+  hold(tab, [(280, 200), (-40, 200)])
+  expect off_picture_line(tab).any(line => line.starts_with("Off the picture: Kite"))
+  expect tab.bounding_box(css("#stage")) == before and not tab.overflows_horizontally(css("html"))
+  expect tab.bounding_box(css("#off-picture")).y >= before.y + before.height
+
+  point(tab, 280, 200)
+  expect off_picture_line(tab) == line_before and tab.bounding_box(css("#stage")) == before
 }

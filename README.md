@@ -49,7 +49,7 @@ These are **only tested**:
 - Writing the PDF and SVG files. At all 98 settings of the strips, with and without a bleed, and at generated sizes, the tests read the whole of each file for one busy drawing. They check every column, bar, cross, trim mark, box, colour and caption. They do that for the page's own downloads at the two extreme settings, in two sizes. The hornbill's files are byte for byte what they were before there were sizes. The readers are the tests' own, and not a press's. At 160 by 120 mm, the hornbill's files have also been looked at in Chromium's PDF and SVG viewers.
 - Working out each frame's outlines from the keys, and leaving out hidden shapes.
 - Whether an outline is inside the picture's edges, which tells "squashed flat" from "off the picture".
-- Showing the strips, the overlay and the flags on the screen, and the cautions before printing. The preview is tested to be evenly lit in four windows, but strips that are finer than the screen's pixels still show a faint ripple until it's zoomed in.
+- Showing the strips, the overlay and the flags on the screen, the line of shapes that are off the picture, and the cautions before printing. The preview is tested to be evenly lit in four windows, but strips that are finer than the screen's pixels still show a faint ripple until it's zoomed in.
 - The hatching, which is compared with a place-by-place look at generated boxes, and tried on upright claws and notches of every size up to 1.9 by 3.6 mm.
 - The view from afar. It's compared with a plain model of the slits, to within 8 levels of 255, at 24 generated mixes of page, strips, flaws, playhead, window and zoom. At all 98 settings of the strips, slits that are alike give exactly one colour, and nothing under the bars shows. These tests look at a sample of the pixels, none within two repeats of an edge.
 - The print flaws, the even white from afar, the sharpness figure, the tools, the keys, undo and saving.
@@ -79,6 +79,7 @@ Each place has the average of the colours that show across the nearest slit, eac
 - The overlay slides sideways. So a shape can be as short as 0.1 mm, as long as it's wide enough.
 - A shape's width is its longest unbroken stretch of ink across the picture, at whatever height. What's past any of the four edges doesn't count, and if an edge cuts it into pieces with gaps between them, it's as wide as the widest.
 - A shape with no ink on the picture is flagged as "not printed", with a reason in place of a width. It's "off the picture" if no part of its outline is inside the picture's edges, which one that only touches them isn't. Otherwise it's "squashed flat", as on the middle frame of a flip. Each has its own advice. Print cautions of these shapes in a line of their own, and calls a shape narrower than one repeat only for a frame where it has ink.
+- A shape that's off the picture has its ring, but no label on the drawing. One line under the drawing names those of the open frame, front one first, and after four says how many more there are. With none there's no line, and the drawing doesn't move when it comes or goes. It wraps if it has to, and calls a shape with a blank name "Unnamed".
 - A narrow shape is flagged even if it happens to lie on a strip, or is behind another shape. It isn't flagged on frames where it's hidden, so hide one that's meant to be off the picture.
 - Hatching goes by the colours that show, in rows 0.4 mm apart, and paper is one of them. A thin part that joins something wide of its colour is hatched if it's 4 mm tall, which is ten rows, or if it's at least 2 mm tall and twice as tall as its widest row is wide. For that second rule, its height is measured to 0.1 mm. Shorter or blunter tips are left out, since every curve has those. A thin part that stands apart is hatched however short it is, as long as a row crosses it. Print cautions of both flags and hatching, and still lets her print.
 - White that reaches the left or right side counts as wide for the hatching, since the sheet's margin carries it on, and a bleed doesn't change that. That goes for bare paper and for a white shape, though a narrow white shape is still flagged.

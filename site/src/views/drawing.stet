@@ -7,6 +7,7 @@ import ../state/tools { Tool }
 import ./controls { IconButton }
 import ./shape_bar { ShapeBar }
 import ./stage { Stage }
+import ./warnings { OffPicture }
 
 pub view Drawing() {
   <section class="panel" aria-label="Drawing">
@@ -33,6 +34,7 @@ pub view Drawing() {
       </div>
     </header>
     <Stage/>
+    <OffPicture/>
     <ShapeBar/>
     <div class="hint">
       <p class="note">{tools.tool.hint}</p>

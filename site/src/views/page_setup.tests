@@ -142,7 +142,7 @@ test "any other bleed is refused with the range, typed or in a file" {
 
 // All that goes by the trimmed page alone.
 fn inside_the_trim(tab: BrowserTab) -> List<Text> {
-  var seen = tab.texts(css("#warnings, #sharpness, .ring-label"))
+  var seen = tab.texts(css("#warnings, #sharpness, .ring-label, #off-picture"))
   seen += [
     tab.attribute(css("#hatching"), "d"),
     tab.attribute(css(".thumbnail:first-child > svg"), "viewBox"),
@@ -165,7 +165,8 @@ test "the bleed changes no flag, no hatching and nothing in the preview" {
   before = inside_the_trim(tab)
   type_bleed(tab, "3")
   expect stage_box(tab) == "-30 -30 1060 1560" and inside_the_trim(tab) == before
-  expect tab.texts(css(".ring-label")) == ["Too thin: 1.5 mm", "off the picture", "off the picture"]
+  expect tab.texts(css(".ring-label")) == ["Too thin: 1.5 mm"]
+  expect tab.texts(css("#off-picture")) == ["Off the picture: Box 4 and Box 2."]
   expect tab.texts(css("#warnings li:last-child .flag"))
     == ["Frame 1: 1.5 mm, not printed", "Frame 2: 1.5 mm", "Frame 3: 1.5 mm", "Frame 4: 1.5 mm"]
 }

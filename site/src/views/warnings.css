@@ -22,6 +22,10 @@ li b {
   background: repeating-linear-gradient(var(--thin) 0 3px, white 3px 4.5px);
 }
 
+.under-stage { min-height: 1.1rem; margin-block: -0.35rem; }
+#off-picture { color: var(--foreground); line-height: 1.1rem; overflow-wrap: anywhere; }
+#off-picture b { color: var(--thin); }
+
 .hatch-ink { fill: var(--thin); }
 .halo, .ring { fill: none; stroke: var(--thin); }
 .halo { stroke-width: calc(26px * var(--mark-scale)); stroke-linejoin: round; opacity: 0.3; }

@@ -131,6 +131,30 @@ view ShortRow(shape: Shape) {
   </li>
 }
 
+const most_names = 4
+
+// Such as "Eye, Bill and Casque".
+fn in_words(names: [Text]) -> Text {
+  var parts: List<Text> = names[..min(names.size, most_names)]
+  if names.size > most_names { parts.push("{names.size - most_names} more") }
+  last = parts.pop() else panic("there's nothing to name")
+  if parts.is_empty() { last } else { "{parts.join(", ")} and {last}" }
+}
+
+// This goes under the stage. Its room is kept while it's empty, so that nothing jumps.
+pub view OffPicture() {
+  live off = checks.flags.filter(flag => flag.frame == editor.frame and flag.cause == :off_picture)
+  live names: List<Text> = editor.project.shapes.reversed()
+    .filter(shape => @off.any(flag => flag.shape == shape.id))
+    .map(shape => if shape.name.is_blank() { "Unnamed" } else { shape.name })
+
+  <div class="under-stage">
+    if not @names.is_empty() {
+      <p class="note" id="off-picture"><b>"Off the picture:"</b>" {in_words(@names)}."</p>
+    }
+  </div>
+}
+
 // This goes inside the stage's <svg>.
 pub view ThinMarks() {
   live hatching = checks.marks.map(run => {
@@ -162,7 +186,7 @@ view Ring(figure: Figure, flag: Flag) {
   page = editor.project.page
   bounds = figure.outline.bounds_in_sight(page)
 
-  // The label stays on the picture, even if the shape doesn't, so it can't be wider than that.
+  // The label stays on the picture, even if the shape is at its edge, so it can't be wider than it.
   scale = min(mark_scale(editor.stage), page.size().x / 360.0)
   low = bounds.low - 22.0 * scale
   size = bounds.size() + 44.0 * scale
@@ -171,6 +195,9 @@ view Ring(figure: Figure, flag: Flag) {
     .min(page.size() - vec(180.0, 20.0) * scale)
 
   <rect class="ring" x={low.x} y={low.y} width={size.x} height={size.y} rx={22.0 * scale}/>
+
+  // A label for a shape that's off the picture would land on some other shape.
+  if flag.cause == :off_picture { return }
   <text class="ring-label" transform="translate({label.x} {label.y}) scale({scale})">
     if flag.cause == :narrow { "Too thin: " }
     {reading(flag)}

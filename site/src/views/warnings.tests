@@ -279,9 +279,9 @@ test "a wing in mid flip is squashed flat, and a bird that hasn't flown in is of
     ["Wing", "Frame 2: squashed flat, not printed", "Frame 4: squashed flat, not printed"],
   ]
   expect tab.texts(css("#warnings p")) == [move_points, hide_it]
-  expect tab.texts(css(".ring-label")) == ["off the picture"]
+  expect tab.texts(css(".ring-label, #off-picture")) == ["Off the picture: Bird."]
   tab.click("Frame 4")
-  expect tab.texts(css(".ring-label")) == ["squashed flat"]
+  expect tab.texts(css(".ring-label, #off-picture")) == ["squashed flat"]
   tab.click("Print")
   expect tab.texts(css(".caution"))
     == ["2 shapes are off the picture or squashed flat on some frames, and won't be printed there."]
@@ -311,7 +311,8 @@ test "a shape with no ink is off the picture just when none of its outline is in
   tab = open_with(project_of((off[..] + flat).map(pose => (Ink.black, pose))))
   reasons =
     List<Text>.filled(off.size, "off the picture") + List<Text>.filled(flat.size, "squashed flat")
-  expect tab.texts(css(".ring-label")) == reasons
+  expect tab.texts(css(".ring-label")) == reasons[off.size..]
+  expect off_picture_line(tab) == ["Off the picture: Box 8, Box 7, Box 6, Box 5 and 4 more."]
   expect tab.texts(css(".flag")) == reasons.reversed().flat_map(why => {
     [1, 2, 3, 4].map(frame => "Frame {frame}: {why}, not printed")
   })
@@ -431,6 +432,11 @@ test "of six shapes that are off the picture, the front four are named" {
   expect off_picture_line(tab) == ["Off the picture: Fox, Eel, Dog, Cat and 2 more."]
 }
 
+test "a shape whose name has been rubbed out still has a word in the line" {
+  tab = open_with(named([(" ", :red, box(1700, 100, 200, 200))]))
+  expect off_picture_line(tab) == ["Off the picture: Unnamed."]
+}
+
 type Standing = wide | thin | flat | off | hidden
 
 // The last of the places that are off the picture is in the bleed.
@@ -493,17 +499,18 @@ test "the drawing stays still as a drag makes the line come and go, however long
   (width, height) = each((1280, 800), (360, 760))
   var shapes = List.filled_by(each(0, 5), i => ("{i}".repeat(30), Ink.red, box(1700, 0, 99, 99)))
   shapes.push(("Kite", :sky, box(100, 100, 200, 200)))
-  tab = open_with(project_of([]))
+  tab = open_with(Project { ..project_of([]), bleed_mm: 3 })
   tab.resize(width, height)
   before = tab.bounding_box(css("#stage"))
-  tab.store(:unsent, "project", json.encode(named(shapes)))
+  tab.store(:unsent, "project", json.encode(Project { ..named(shapes), bleed_mm: 3 }))
   line_before = off_picture_line(tab)
 
-  hold(tab, [(280, 200), (-40, 200)])
+  // A drag stops at the stage's edge, so it takes a bleed to drag a shape right off the picture.
+  hold(tab, [(285, 200), (-25, 200)])
   expect off_picture_line(tab).any(line => line.starts_with("Off the picture: Kite"))
   expect tab.bounding_box(css("#stage")) == before and not tab.overflows_horizontally(css("html"))
   expect tab.bounding_box(css("#off-picture")).y >= before.y + before.height
 
-  point(tab, 280, 200)
+  point(tab, 285, 200)
   expect off_picture_line(tab) == line_before and tab.bounding_box(css("#stage")) == before
 }

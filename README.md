@@ -51,7 +51,7 @@ These are **only tested**:
 - Whether an outline is inside the picture's edges, which tells "squashed flat" from "off the picture".
 - Showing the strips, the overlay and the flags on the screen, the line of shapes that are off the picture, and the cautions before printing. The preview is tested to be evenly lit in four windows, but strips that are finer than the screen's pixels still show a faint ripple until it's zoomed in.
 - The hatching, which is compared with a place-by-place look at generated boxes, and tried on upright claws and notches of every size up to 1.9 by 3.6 mm.
-- The view from afar. It's compared with a plain model of the slits, to within 8 levels of 255, at 24 generated mixes of page, strips, flaws, playhead, window and zoom. At all 98 settings of the strips, slits that are alike give exactly one colour, and nothing under the bars shows. These tests look at a sample of the pixels, none within two repeats of an edge.
+- The view from afar. It's compared with a plain model of the slits, to within 8 levels of 255, at 24 generated mixes of page, strips, flaws, playhead, window and zoom. In those, ink spreads by whole tenths of a millimetre, and the other spreads are tried on one page. At all 98 settings of the strips, slits that are alike give exactly one colour, and nothing under the bars shows. These tests look at a sample of the pixels, none within two repeats of an edge.
 - The print flaws, the even white from afar, the sharpness figure, the tools, the keys, undo and saving.
 
 These are **checked at run time**, and a file that breaks one is refused: the strips, size and bleed are in range, no two shapes share an id, every shape has a key, and its keys all have the same number of points, which is at least three.
@@ -68,7 +68,7 @@ Nothing has been tried on real paper. Nor has a press read the trim and bleed bo
 
 ## From afar
 
-Each place has the average of the colours that show across the nearest slit, each by its share of the slit's width. The red, green and blue levels are averaged plainly. So a part of the page where every slit shows the same thing is one even colour, and a ghost is a tint that changes only where the drawing does, or where a crooked or missized overlay drifts. A detail that falls between the slits stays unseen, and bare paper is white.
+Each place has the average of the colours that show across the nearest slit, each by its share of the slit's width. The red, green and blue levels are averaged plainly. So a part of the page where every slit shows the same thing is one even colour, and a ghost is a tint that changes only where the drawing does, or where a crooked or missized overlay drifts. A detail that falls between the slits stays unseen, and bare paper is white. So is a sliver at the page's side, if its nearest slit is past the edge.
 
 ## What it decides where the brief is silent
 

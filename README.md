@@ -15,7 +15,7 @@ It's a web page with no server, written in Stet. Stet's pages are experimental, 
 2. **Keyframe.** Pick a frame, and move, turn, stretch or reshape a shape there. The frames between its keys are filled in. With *All frames*, a change applies to the whole loop.
 3. **Watch it on paper.** The playhead slides the overlay across the strips. Add spreading ink, or a crooked or missized overlay, to see the ghosts that they cause.
 4. **Mend what's pink.** A shape that could vanish is ringed, and thin parts of wider shapes are hatched. The list names each such shape with its frames, and hatched paper as "Gaps". A click there picks the shape and goes to the frame. The hornbill's loose feather is too thin on purpose.
-5. **Set the page's size,** by one click for a usual one. For colour to the edge, add a bleed and draw right across it. Shapes that stop short have a list of their own, where a click picks the shape and the frame.
+5. **Set the page's size,** by one click for a usual one. For colour to the edge, add a bleed, and either draw right across it or tick *Reflect the edges*. Shapes that stop short have a list of their own, where a click picks the shape and the frame.
 6. **Print** the picture on paper and the overlay on clear film, at actual size, on the sheets that Print names. They come as one PDF or two SVG files, with crosses to line up and a ruler to check. The overlay's heading is a line below the picture's, so she can read both with the film in place.
 
 The browser keeps the drawing, and *Save* and *Open* move it as a file. The **?** button lists the keys. Without a mouse, **N** makes a plain shape with the tool in hand, and **H** picks a handle for the arrows to move.
@@ -62,9 +62,11 @@ Nothing has been tried on real paper. Nor has a press read the trim and bleed bo
 
 - **Size.** The picture is a book's page as it's trimmed, 80 to 300 whole millimetres each way. When the size changes, shapes keep their size and their place from the top left corner. With *Scale the drawing*, every pose is instead scaled by the smaller of the two ratios of new to old, and the scaled page is centred on the new one. No shape, key or pose is lost, and the strips keep their width.
 - **Bleed.** Shapes are printed 0 to 5 whole millimetres past all four edges. Frame 1's first strip begins at the page's left edge, and the strips carry on both ways. The stage shows the bleed beyond a trim line. The thumbnails, preview, flags, hatching and sharpness go by the trimmed page alone.
-- **Short of the bleed.** With a bleed, a shape is listed for each side where it has ink in the page's outermost 0.1 mm, but none in the bleed's. Each shape is judged by itself. Print cautions of them, and still lets her print.
+- **Short of the bleed.** With a bleed, a shape is listed for each side where it has ink in the page's outermost 0.1 mm, but none in the bleed's. Each shape is judged by itself. Print cautions of them, and still lets her print. None is listed while the edges are reflected.
+- **Reflect the edges.** When this is ticked, each place in the bleed has the colour of the place that's as far inside the trim line, and past a corner the page is reflected in both edges. Bare paper is reflected too, so what she drew in the bleed isn't printed or shown, though it's kept, and can still be picked. The stage shows the open frame's reflection, which can't be picked. No shape changes, and nothing that's printed inside the trim. Unticked, or with no bleed, the PDF and SVG files are what they were before there was a tick.
+- **The strips aren't reflected.** Each strip in the bleed has the reflection of its own frame's drawing. Above and below the page, and wherever the frames are alike, that's just the printed page reflected. It differs only to the left and right, corners included, where something moves within a bleed's width of that side. A mirror image of the print would there run the frames backwards, as 3, 2, 1, 1, 2, 3, and the strips' strict order comes first.
 - **Sheets.** Both use the first of A4 on its side, A3 on its side, A3 upright and A2 on its side that's at least 85 mm wider and taller than the page. The page is centred across it, and ends 54 mm above its bottom. With a bleed, the picture's sheet has two trim marks at each corner, and in the PDF a trim box and a bleed box.
-- **Keeping it.** Size and bleed are saved with the drawing, and a change, with its scaling, is one step of Undo. Any other value, typed or in a file, is refused with its range. New drawings, and those saved before there were sizes, are 160 by 120 mm with no bleed.
+- **Keeping it.** Size, bleed and the tick are saved with the drawing, and a change, with its scaling, is one step of Undo. Any other value, typed or in a file, is refused with its range. New drawings, and those saved before there were sizes, are 160 by 120 mm with no bleed. The tick is off for new drawings, and for those saved before it.
 
 ## From afar
 

@@ -88,6 +88,13 @@ test "the hornbill's PDF is byte for byte what it was before pages had sizes" {
     == "a64a47e17a80e017e91efd18517f91d4c470beeaf7c2cf7032323633f8bd99a4"
 }
 
+test "with a bleed that isn't reflected, the PDF is byte for byte what it was before any could be" {
+  project = busy_page(Grating { frames: 5, strip: 7 }, bleed_mm: 3)
+  file = write([sheets.picture(project), sheets.overlay(project.page, project.grating)])
+  expect codec.hex(sha256.sha256(file))
+    == "98bf90da74f67a8e7c4fad5c06fd99a7b7049c339ad8a9f7aa9297a55d85eb9c"
+}
+
 test "the last frame's strips carry on into a bleed of 3 mm, which has trim marks and boxes" {
   var project = project_of([(:red, box(-100, -100, 1800, 1400))])
   (project.grating.strip, project.bleed_mm) = (7, 3)

@@ -58,3 +58,12 @@ test "the hornbill's files are byte for byte what they were before pages had siz
     "68481d41ac9bbf1c20a09b5f35c73876acd5b3b12baefe0af77eb648dba52cb1",
   ]
 }
+
+test "with a bleed that isn't reflected, the files are byte for byte what they were before any could be" {
+  project = busy_page(Grating { frames: 5, strip: 7 }, bleed_mm: 3)
+  both = [sheets.picture(project), sheets.overlay(project.page, project.grating)]
+  expect both.map(sheet => codec.hex(sha256.sha256(write(sheet)))) == [
+    "4e800739d97747551fc2b0bb1dfe3e0d14fc5181b4aa7689ba5446bda1fffbe1",
+    "d7ee570412e0a4103927d682a17373e4cdb6c7b5239e05625b575e446e00e401",
+  ]
+}

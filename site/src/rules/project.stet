@@ -17,6 +17,7 @@ pub data Project {
   shapes: List<Shape>,
   page: Page = default_page,
   bleed_mm: Bleed = 0,
+  reflects_edges: Bool = false,
 } where Set.of(shapes.map(shape => shape.id)).size == shapes.size
 
 pub Project is Json

@@ -23,8 +23,8 @@ test "the shape in front is the one that's picked, unless it's hidden" {
   expect project.shape_at(2, vec(125.0, 50.0)) is none
 }
 
-test "a project reads back as it was saved" (page: Page, bleed_mm: Bleed) {
-  project = Project { ..overlapping(), page, bleed_mm }
+test "a project reads back as it was saved" (page: Page, bleed_mm: Bleed, reflects_edges: Bool) {
+  project = Project { ..overlapping(), page, bleed_mm, reflects_edges }
   expect json.try_decode<Project>(json.encode(project)) == project
 }
 
@@ -32,6 +32,13 @@ test "a new project is 160 by 120 mm with no bleed, and so is one that was saved
   older = json.decode<Project>(`{"title":"Old","grating":{"frames":4,"strip":5},"shapes":[]}`)
   expect older == Project("Old") and older.page == Page { width_mm: 160, height_mm: 120 }
   expect older.bleed_mm == 0
+}
+
+test "a new project's edges aren't reflected, and nor are those of one that was saved before" {
+  older = json.decode<Project>(
+    `{"title":"Old","grating":{"frames":4,"strip":5},"shapes":[],"bleed_mm":3}`
+  )
+  expect [Project("New"), hornbill(), older].all(project => not project.reflects_edges)
 }
 
 test "a damaged project is refused" {
@@ -44,6 +51,7 @@ test "a damaged project is refused" {
     (`"bleed_mm":0`, `"bleed_mm":6`),
     (`"bleed_mm":0`, `"bleed_mm":-1`),
     (`"bleed_mm":0`, `"bleed_mm":2.5`),
+    (`"reflects_edges":false`, `"reflects_edges":"yes"`),
     (`"id":2`, `"id":1`),
     (`"tick":0`, `"tick":-1`),
     (`"keys":[`, `"keys":[],"old":[`),

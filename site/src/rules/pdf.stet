@@ -60,8 +60,12 @@ fn drawing(sheet: Sheet) -> Text {
   layout = Layout.of(sheet.page)
   origin = "{points(layout.left_margin)} {points(layout.paper.height - layout.top_margin)}"
   var lines: List<Text> = ["{points(1)} 0 0 {points(-1)} {origin} cm"]
-  for piece in sheet.pieces {
-    lines += ["q", clip(sheet.bands_for(piece), sheet.area()), fill(piece.figure), "Q"]
+  for tile in sheet.tiles() {
+    for piece in sheet.pieces_in(tile) {
+      lines += ["q", clip(sheet.bands_in(tile, piece), tile.area)]
+      if tile.is_reflection() { lines.push("{tile.matrix()} cm") }
+      lines += [fill(piece.figure), "Q"]
+    }
   }
 
   lines.push("0 g")

@@ -1,8 +1,7 @@
 // Reads a PDF as a printer would: from its index to its pages, and then through their operators.
 // It knows only a few of those, and panics at any other, so nothing is drawn that it doesn't see.
-import ./outline { Point }
 import ./page { Page }
-import ./printout { Mark, Printout, Rect, Words, from_sheet, on_grid }
+import ./printout { Mark, Place, Printout, Rect, Words, from_sheet, on_grid }
 
 const tenths_in_a_point = 254.0 / 72.0
 
@@ -77,17 +76,19 @@ data Pen {
   page: Page,
   style: Style = Style {},
   saved: List<Style> = [],
-  path: List<List<Point>> = [],
+  path: List<List<Place>> = [],
   letter_height: F64 = 0.0,
-  words_at: Point? = none,
+  words_at: Place? = none,
 }
 
 fn Pen.obey(edit self, operator: Str, operands: [F64]) {
   match (operator, operands) {
     ("q", []) => @saved.push(@style)
     ("Q", []) => @style = @saved.pop() else panic("there's nothing to restore")
-    ("cm", [across, b, c, up, x, y]) if b == 0.0 and c == 0.0 and @style == Style {} => {
-      @style = Style { scale: (across, up), origin: (x, y) }
+    ("cm", [across, b, c, up, x, y]) if b == 0.0 and c == 0.0 and @path.is_empty() => {
+      Style { scale, origin, .. } = copy @style
+      @style.origin = (origin.0 + x * scale.0, origin.1 + y * scale.1)
+      @style.scale = (across * scale.0, up * scale.1)
     }
     ("g", [grey]) => @style.color = color([grey, grey, grey])
     ("rg", [_, _, _]) => @style.color = color(operands)
@@ -97,7 +98,9 @@ fn Pen.obey(edit self, operator: Str, operands: [F64]) {
       (right, bottom) = (x + width, y + height)
       @path.push([@place(x, y), @place(right, y), @place(right, bottom), @place(x, bottom)])
     }
-    ("W", []) if @style.clip is none => @style.clip = @path.map(corners => Rect.through(corners))
+    ("W", []) if @style.clip is none and not @path.is_empty() => {
+      @style.clip = @path.map(corners => Rect.through(corners))
+    }
     ("n", []) => @path.clear()
     ("f", []) if @path.size == 1 => {
       @sheet.marks.push(Mark { color: @style.color, corners: @path.remove(0), clip: @style.clip })
@@ -125,7 +128,7 @@ fn Pen.write(edit self, text: Str) {
 }
 
 // A PDF measures up from the bottom of the sheet.
-fn Pen.place(self, x: F64, y: F64) -> Point {
+fn Pen.place(self, x: F64, y: F64) -> Place {
   across = (@style.origin.0 + x * @style.scale.0) * tenths_in_a_point
   up = (@style.origin.1 + y * @style.scale.1) * tenths_in_a_point
   from_sheet(@page, across, F64(@sheet.height) - up)

@@ -1,15 +1,18 @@
 // What a printer would put on a sheet, and what it ought to. The answers here are worked out from
 // the brief, and use none of the code that lays the sheets out.
-import ./outline { Point }
+import ./geometry { Vec }
 import ./page { Page }
 import ./project { Project }
+
+// A reflection can be further from the page than any point of an outline.
+pub data Place { x: Int, y: Int }
 
 pub data Rect { left: Int, top: Int, right: Int, bottom: Int }
 
 // A filled polygon. If it has a clip, it's printed only inside those rectangles.
-pub data Mark { color: Text, corners: List<Point>, clip: List<Rect>? }
+pub data Mark { color: Text, corners: List<Place>, clip: List<Rect>? }
 
-pub data Words { at: Point, height: Int, text: Text }
+pub data Words { at: Place, height: Int, text: Text }
 
 // Lengths are in tenths of a millimetre, and the marks are in the order that they're painted.
 pub data Printout {
@@ -39,18 +42,41 @@ fn sheet_size(page: Page) -> (Int, Int) {
 }
 
 // Takes a place that's measured from the sheet's top left corner, and measures it from the page's.
-pub fn from_sheet(page: Page, x: F64, y: F64) -> Point {
+pub fn from_sheet(page: Page, x: F64, y: F64) -> Place {
   (width, height) = sheet_size(page)
-  Point {
+  Place {
     x: on_grid(x) - (width / 2 - 5 * page.width_mm),
     y: on_grid(y) - (height - 10 * (54 + page.height_mm)),
   }
 }
 
-pub fn Rect.through(corners: [Point]) -> Rect {
+pub fn Rect.through(corners: [Place]) -> Rect {
   [a, b, c, d] = corners else panic("a rectangle has four corners")
   if a.y != b.y or b.x != c.x or c.y != d.y or d.x != a.x { panic("this isn't a rectangle") }
   Rect { left: min(a.x, c.x), top: min(a.y, c.y), right: max(a.x, c.x), bottom: max(a.y, c.y) }
+}
+
+// The colour of the last mark that's there, or of bare paper.
+pub fn Printout.color_at(self, place: Vec) -> Text {
+  @marks.last_where(mark => mark.encloses(place) and not mark.is_clipped(place))?.color else "#ffffff"
+}
+
+fn Mark.is_clipped(self, place: Vec) -> Bool {
+  clip = @clip else return false
+  not clip.any(it => F64(it.left) <= place.x < F64(it.right) and F64(it.top) <= place.y < F64(it.bottom))
+}
+
+// This is the nonzero rule.
+fn Mark.encloses(self, place: Vec) -> Bool {
+  var winding = 0
+  for i, from in @corners {
+    to = @corners[(i + 1) % @corners.size]
+    if (F64(from.y) <= place.y) == (F64(to.y) <= place.y) { continue }
+    share = (place.y - F64(from.y)) / F64(to.y - from.y)
+    if F64(from.x) + share * F64(to.x - from.x) <= place.x { winding += (to.y - from.y).sign() }
+  }
+
+  winding != 0
 }
 
 // Every column of the page and its bleed has just its own frame's shapes, from back to front.
@@ -70,7 +96,7 @@ pub fn expect_picture(sheet: Printout, project: Project) {
   for frame in 0..frames {
     printed =
       columns[bleed + frame * strip].map(i => (sheet.marks[i].color, sheet.marks[i].corners))
-    expect printed == project.figures(frame).map(it => ("{it.ink.color}", it.outline.points))
+    expect printed == project.figures(frame).map(it => ("{it.ink.color}", it.outline.points.map(point => Place { x: point.x, y: point.y })))
   }
 
   for x in -bleed..width + bleed {

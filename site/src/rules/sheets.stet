@@ -3,6 +3,7 @@
 import ./grating { Band, Grating, millimetres, shows_one_frame }
 import ./page { Area, Bleed, Page }
 import ./project { Figure, Project }
+import ./tiles { Tile, tiles }
 
 pub const letter_height = 32
 
@@ -19,6 +20,7 @@ pub data Caption { x: Int, y: Int, text: Text }
 pub data Sheet {
   page: Page,
   bleed_mm: Bleed = 0,
+  reflects_edges: Bool = false,
   strips: List<List<Band>> = [],
   pieces: List<Piece> = [],
   blocks: List<Block>,
@@ -34,6 +36,16 @@ pub fn Sheet.whole_picture(self) -> Band { Band { left: @area().left, right: @ar
 pub fn Sheet.bands_for(self, piece: Piece) -> List<Band> {
   frame = piece.frame else return [@whole_picture()]
   @strips[frame]
+}
+
+pub fn Sheet.tiles(self) -> List<Tile> { tiles(@page, @bleed_mm, @reflects_edges) }
+
+// A tile reflects the figure and not its bands, so the frames keep their order across the bleed.
+pub fn Sheet.bands_in(self, tile: Tile, piece: Piece) -> List<Band> { tile.crop(@bands_for(piece)) }
+
+// What's printed in a tile, from back to front. A narrow one may have none of a frame's strips.
+pub fn Sheet.pieces_in(self, tile: Tile) -> List<Piece> {
+  @pieces.filter(it => tile.needs(it.figure.outline) and not @bands_in(tile, it).is_empty())
 }
 
 pub spec fn covers(blocks: [Block], x: Int, y: Int) -> Bool {
@@ -77,6 +89,7 @@ pub fn picture(project: Project) -> Sheet {
   Sheet {
     page,
     bleed_mm,
+    reflects_edges: project.reflects_edges,
     strips: strips_by_frame(page, bleed_mm, project.grating),
     pieces: all_pieces(layers, project.shapes.size),
     blocks: guides(page) + trim_marks(page, bleed_mm),

@@ -3,18 +3,25 @@ import markup
 import ./grating { Band }
 import ./page { Area }
 import ./paper { Layout }
-import ./sheets { Block, Caption, Piece, Sheet, letter_height }
+import ./project { Figure }
+import ./sheets { Block, Caption, Sheet, letter_height }
+import ./tiles { Tile }
 
 pub fn write(sheet: Sheet) -> Text {
-  var clips: List<Html> = [clip(none, [sheet.whole_picture()], sheet.area())]
-  for frame, bands in sheet.strips { clips.push(clip(frame, bands, sheet.area())) }
+  var clips = List<Html>(), paths = List<Html>()
+  for index, tile in sheet.tiles() {
+    clips.push(clip(clip_number(index, none), [sheet.whole_picture()], tile))
+    for frame, bands in sheet.strips { clips.push(clip(clip_number(index, frame), bands, tile)) }
+    paths += sheet.pieces_in(tile).map(it => path(clip_number(index, it.frame), it.figure, tile))
+  }
+
   layout = Layout.of(sheet.page)
   paper = layout.paper
   file: Html = """
     <svg xmlns="http://www.w3.org/2000/svg" width="{paper.width / 10}mm" height="{paper.height / 10}mm"
       viewBox="{layout.view_box()}"
       font-family="Helvetica, Arial, sans-serif" font-size="{letter_height}">
-    {clips}{sheet.pieces.map(path)}{sheet.blocks.map(rect)}{sheet.captions.map(text)}</svg>
+    {clips}{paths}{sheet.blocks.map(rect)}{sheet.captions.map(text)}</svg>
     """
   file.text()
 }
@@ -23,16 +30,24 @@ pub fn bands_path(bands: [Band], area: Area) -> Text {
   bands.map(band => "M{band.left} {area.top}H{band.right}V{area.bottom}H{band.left}Z").join("")
 }
 
-// Each frame's clip has the frame's number, and the whole picture's is 0.
-fn clip_number(frame: Int?) -> Int { frame.map(index => index + 1) else 0 }
+// A clip's tens are its tile's number. Its units are its frame's, or 0 if it's the whole tile.
+fn clip_number(tile: Int, frame: Int?) -> Int { 10 * tile + (frame.map(index => index + 1) else 0) }
 
-fn clip(frame: Int?, bands: [Band], area: Area) -> Html {
-  "<clipPath id=\"frame-{clip_number(frame)}\"><path d=\"{bands_path(bands, area)}\"/></clipPath>\n"
+fn clip(number: Int, bands: [Band], tile: Tile) -> Html {
+  inside = tile.crop(bands)
+  if inside.is_empty() { return "" }
+  "<clipPath id=\"frame-{number}\"><path d=\"{bands_path(inside, tile.area)}\"/></clipPath>\n"
 }
 
-fn path(piece: Piece) -> Html {
-  whole: Html = "<path fill=\"{piece.figure.ink.color}\" d=\"{piece.figure.outline.path()}\"/>"
-  "<g clip-path=\"url(#frame-{clip_number(piece.frame)})\">{whole}</g>\n"
+fn path(number: Int, figure: Figure, tile: Tile) -> Html {
+  (color, outline) = (figure.ink.color, figure.outline.path())
+  whole: Html = if tile.is_reflection() {
+    "<path fill=\"{color}\" d=\"{outline}\" transform=\"matrix({tile.matrix()})\"/>"
+  } else {
+    "<path fill=\"{color}\" d=\"{outline}\"/>"
+  }
+
+  "<g clip-path=\"url(#frame-{number})\">{whole}</g>\n"
 }
 
 fn rect(block: Block) -> Html {

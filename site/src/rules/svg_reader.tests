@@ -1,9 +1,8 @@
 // Reads an SVG as a printer would. It panics at any tag or attribute that it doesn't know, so
 // nothing can be moved, hidden or drawn without its seeing.
 import html { Tag }
-import ./outline { Point }
 import ./page { Page }
-import ./printout { Mark, Printout, Rect, Words, from_sheet, on_grid }
+import ./printout { Mark, Place, Printout, Rect, Words, from_sheet, on_grid }
 
 // `open` has the tags round the next one, from the outermost in.
 data Reader {
@@ -45,9 +44,10 @@ fn Reader.read_tag(edit self, tag: Tag) {
       expect not @clips.has(name)
       @clips[name] = @polygons(value(tag, "d")).map(corners => Rect.through(corners))
     }
-    "svg g path: d fill" => {
+    "svg g path: d fill" | "svg g path: d fill transform" => {
       clip = @clips.get(value(@open[1], "clip-path")) else panic("there's no such clip")
-      [corners] = @polygons(value(tag, "d")) else panic("a shape is one polygon")
+      [drawn] = @polygons(value(tag, "d")) else panic("a shape is one polygon")
+      corners = if tag.get("transform") is some(how) { @moved(drawn, how) } else { drawn }
       @sheet.marks.push(Mark { color: value(tag, "fill"), corners, clip })
     }
     "svg rect: height width x y" => {
@@ -77,11 +77,11 @@ fn Reader.write(edit self, text: Str) {
   @sheet.words.push(Words { at, height: on_grid(number(@open[0], "font-size")), text })
 }
 
-fn Reader.polygons(self, path: Str) -> List<List<Point>> {
+fn Reader.polygons(self, path: Str) -> List<List<Place>> {
   var steps: Text = path
   for letter in ["M", "L", "H", "V", "Z"] { steps = steps.replace(letter, "\n{letter}") }
 
-  var polygons = List<List<Point>>(), corners = List<Point>(), pen = (0.0, 0.0)
+  var polygons = List<List<Place>>(), corners = List<Place>(), pen = (0.0, 0.0)
   for step in steps.trim().lines() {
     pen = match (step[..1], numbers(step[1..])) {
       ("M", [x, y]) if corners.is_empty() => (x, y)
@@ -102,7 +102,15 @@ fn Reader.polygons(self, path: Str) -> List<List<Point>> {
   polygons
 }
 
-fn Reader.place(self, x: F64, y: F64) -> Point { from_sheet(@page, x - @origin.0, y - @origin.1) }
+// A transform is about the file's own origin, so it's followed only if that's the page's corner.
+fn Reader.moved(self, corners: [Place], transform: Str) -> List<Place> {
+  expect @place(0.0, 0.0) == Place { x: 0, y: 0 }
+  matrix = transform.strip_prefix("matrix(")?.strip_suffix(")") else panic("can't follow {transform}")
+  [a, b, c, d, x, y] = numbers(matrix).map(on_grid) else panic("a matrix has six numbers")
+  corners.map(it => Place { x: a * it.x + c * it.y + x, y: b * it.x + d * it.y + y })
+}
+
+fn Reader.place(self, x: F64, y: F64) -> Place { from_sheet(@page, x - @origin.0, y - @origin.1) }
 
 fn value(tag: Tag, name: Str) -> Text { tag.get(name) else panic("there's no {name}") }
 

@@ -88,6 +88,8 @@ pub fn set_page(page: Page, scales_drawing: Bool) { change(it => it.resize(page,
 
 pub fn set_bleed(bleed_mm: Bleed) { change(it => it.bleed_mm = bleed_mm) }
 
+pub fn set_reflection(is_on: Bool) { change(it => it.reflects_edges = is_on) }
+
 fn save(changed: Project) {
   @slot.set(changed)
   interrupt()

@@ -18,7 +18,7 @@ pub view Help(on.close) {
       <li><b>"Mend what's pink."</b>" It's too thin, and could fall between the strips."</li>
       <li>
         <b>"Set the page's size."</b>
-        " For colour to the edge, add a bleed and draw right across it."
+        " For colour to the edge, add a bleed, and draw right across it or reflect the edges."
       </li>
       <li><b>"Print"</b>" the picture on paper, and its overlay on clear film."</li>
     </ol>

@@ -1,4 +1,11 @@
-.settings, form { display: flex; flex-flow: row wrap; gap: 0.5rem; align-items: end; margin: 0; }
+.settings, form, .bleed {
+  display: flex;
+  flex-flow: row wrap;
+  gap: 0.5rem;
+  align-items: end;
+  margin: 0;
+}
+
 .settings { column-gap: 1rem; justify-content: space-between; }
 label { font-weight: 400; }
 label:not(.choice) { width: 5.5rem; }

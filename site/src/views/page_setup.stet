@@ -69,10 +69,24 @@ pub view PageSetup() {
           <input type="checkbox" checked={edit @scales_drawing}/>"Scale the drawing"
         </label>
       </form>
-      <label>
-        "Bleed, mm"
-        <input inputmode="numeric" value="{editor.settled.bleed_mm}" on.change={set_bleed(value)}/>
-      </label>
+      <div class="bleed">
+        <label>
+          "Bleed, mm"
+          <input
+            inputmode="numeric"
+            value="{editor.settled.bleed_mm}"
+            on.change={set_bleed(value)}
+          />
+        </label>
+        <label class="choice">
+          <input
+            type="checkbox"
+            checked={editor.settled.reflects_edges}
+            on.change={editor.set_reflection(checked)}
+          />
+          "Reflect the edges"
+        </label>
+      </div>
     </div>
     if @is_size_refused { <p class="alert danger" role="alert">{size_range}</p> }
     if @is_bleed_refused { <p class="alert danger" role="alert">{bleed_range}</p> }

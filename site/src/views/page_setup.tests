@@ -2,6 +2,7 @@ import json
 import test_tabs { BrowserTab, css, role }
 import ../rules/hornbill { hornbill }
 import ../rules/ink { Ink }
+import ../rules/project { Project }
 import ../rules/samples { box, project_of }
 import ./steps { on_paper, on_stage, open_paused, open_with }
 
@@ -140,6 +141,54 @@ test "any other bleed is refused with the range, typed or in a file" {
   expect tab.count(css("#page-setup .alert")) == 0
 }
 
+const reflect = "Reflect the edges"
+
+fn short_sides(tab: BrowserTab) -> List<Text> { tab.texts(css("#short li b, #short li button")) }
+
+test "the tick empties the list of short shapes and Print's caution, and is one step to undo" {
+  tab = open_with(Project { ..hornbill(), bleed_mm: 3 })
+  (shapes, short) = (on_stage(tab), short_sides(tab))
+  expect short[..2] == ["Treetops", "Frame 1: left, right, bottom"] and not tab.is_checked(reflect)
+  tab.click(reflect)
+  expect on_stage(tab) == shapes and short_sides(tab) == []
+  expect tab.texts(css("#short p")) == ["Nothing. The page's edges are reflected into the bleed."]
+  tab.click("Print")
+  expect tab.texts(css(".caution")) == [
+    "1 shape is narrower than one repeat, and could vanish.",
+    "4 frames have hatched details, which could vanish.",
+  ]
+  for button in ["Close", "Undo"] { tab.click(button) }
+  expect not tab.is_checked(reflect) and short_sides(tab) == short and tab.is_disabled("Undo")
+}
+
+test "a box at the edge is short again once it's unticked, and the keys undo either change" {
+  tab = open_with(Project { ..project_of([(:red, box(0, 200, 100, 200))]), bleed_mm: 3 })
+  tab.click(reflect)
+  expect short_sides(tab) == []
+  tab.click(reflect)
+  expect short_sides(tab)[..2] == ["Box", "Frame 1: left"]
+  for was_ticked in [true, false] {
+    tab.press("ctrl+z")
+    expect tab.is_checked(reflect) == was_ticked
+  }
+}
+
+test "the tick is kept and saved with the drawing, even with no bleed, and a new one has none" {
+  tab = open_paused()
+  tab.click(reflect)
+  expect stage_box(tab) == "0 0 1600 1200" and tab.count(css("#short")) == 0
+  type_bleed(tab, "3")
+  tab.reload()
+  expect tab.is_checked(reflect)
+  for button in ["Save", "New", "Blank page", "Replace"] { tab.click(button) }
+  expect not tab.is_checked(reflect)
+  tab.add_file("bird.json", "application/json", tab.downloads()[0].body)
+  tab.type("Open", "bird.json")
+  expect tab.is_checked(reflect)
+  expect json.decode<Project>(tab.stored(:unsent, "project") else "")
+    == Project { ..hornbill(), bleed_mm: 3, reflects_edges: true }
+}
+
 // All that goes by the trimmed page alone.
 fn inside_the_trim(tab: BrowserTab) -> List<Text> {
   var seen = tab.texts(css("#warnings, #sharpness, .ring-label, #off-picture"))
@@ -152,7 +201,7 @@ fn inside_the_trim(tab: BrowserTab) -> List<Text> {
 
 const tall = Page { width_mm: 100, height_mm: 150 }
 
-test "the bleed changes no flag, no hatching and nothing in the preview" {
+test "neither the bleed nor its reflection changes a flag, the hatching or the preview" {
   set_time_limit(2m)
   boxes = [
     box(985, 200, 115, 200), box(1005, 600, 95, 200), box(200, 1300, 400, 150),
@@ -165,6 +214,8 @@ test "the bleed changes no flag, no hatching and nothing in the preview" {
   before = inside_the_trim(tab)
   type_bleed(tab, "3")
   expect stage_box(tab) == "-30 -30 1060 1560" and inside_the_trim(tab) == before
+  tab.click(reflect)
+  expect inside_the_trim(tab) == before
   expect tab.texts(css(".ring-label")) == ["Too thin: 1.5 mm"]
   expect tab.texts(css("#off-picture")) == ["Off the picture: Box 4 and Box 2."]
   expect tab.texts(css("#warnings li:last-child .flag"))

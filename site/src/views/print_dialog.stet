@@ -97,15 +97,19 @@ view SheetCard(kind: Str, material: Str, sheet: Sheet) {
 
 view SmallSheet(sheet: Sheet, ...svg) {
   <svg viewBox={Layout.of(sheet.page).view_box()} role="img" ...>
-    for i, piece in sheet.pieces key i {
-      <clipPath id="piece{i}">
-        <path d={svg.bands_path(sheet.bands_for(piece), sheet.area())}/>
-      </clipPath>
-      <path
-        d={piece.figure.outline.path()}
-        fill={piece.figure.ink.color}
-        clip-path="url(#piece{i})"
-      />
+    for t, tile in sheet.tiles() key t {
+      for i, piece in sheet.pieces_in(tile) key i {
+        <clipPath id="tile{t}-piece{i}">
+          <path d={svg.bands_path(sheet.bands_in(tile, piece), tile.area)}/>
+        </clipPath>
+        <g clip-path="url(#tile{t}-piece{i})">
+          <path
+            d={piece.figure.outline.path()}
+            fill={piece.figure.ink.color}
+            transform="matrix({tile.matrix()})"
+          />
+        </g>
+      }
     }
     for i, block in sheet.blocks key i {
       <rect x={block.x} y={block.y} width={block.width} height={block.height}/>

@@ -1,8 +1,10 @@
 import test_tabs { css }
+import ../rules/geometry { vec }
 import ../rules/grating { Grating }
 import ../rules/page { Page, default_page }
 import ../rules/pdf_reader { read_pdf }
 import ../rules/printout { Printout, expect_overlay, expect_picture }
+import ../rules/project { Project }
 import ../rules/samples { box, busy_page, project_of }
 import ../rules/svg_reader { read_svg }
 import ../rules/track { Frame }
@@ -51,6 +53,25 @@ test "the downloads hold the whole drawing, whatever the preview is showing" {
     == files[..2].map(file => read_svg(file.text(), page))
   expect_picture(printed[0], project)
   expect_overlay(printed[1], project)
+}
+
+test "once the edges are reflected, the downloads and the small picture have the reflection" {
+  tab = open_with(Project { ..project_of([(:red, box(0, 200, 100, 200))]), bleed_mm: 3 })
+  for button in ["Reflect the edges", "Print"] { tab.click(button) }
+  for what in ["the picture as SVG", "both as a PDF"] { tab.click("Download {what}") }
+
+  files = tab.downloads()
+  for sheet in [
+    read_svg(files[0].text(), default_page),
+    read_pdf(files[1].text(), default_page)[0],
+  ] {
+    expect [-30.5, -29.5].map(x => sheet.color_at(vec(x, 300.0))) == ["#ffffff", "#d92b21"]
+  }
+
+  small = `[aria-label="The picture"]`
+  expect tab.count(css("{small} g")) == 2
+  expect tab.attribute(css("{small} #tile1-piece0 path"), "d") == "M-30 0H0V1200H-30Z"
+  expect tab.attribute(css("{small} #tile1-piece0 + g path"), "transform") == "matrix(-1 0 0 1 0 0)"
 }
 
 test "a shape that could vanish is mentioned before printing" {

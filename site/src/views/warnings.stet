@@ -95,7 +95,13 @@ pub view ShortOfBleed() {
   <section class="panel" id="short" aria-label="Short of the bleed">
     <h2>"Short of the bleed"</h2>
     if checks.short.all(found => found.is_empty()) {
-      <p class="note">"Nothing. Every shape at the page's edge goes on to the bleed's."</p>
+      <p class="note">
+        if editor.project.reflects_edges {
+          "Nothing. The page's edges are reflected into the bleed."
+        } else {
+          "Nothing. Every shape at the page's edge goes on to the bleed's."
+        }
+      </p>
       return
     }
     <p class="note">

@@ -1,6 +1,7 @@
 // The frame that's being drawn.
 import ../rules/geometry { Vec }
 import ../rules/handles { Handle, mark_scale, surround }
+import ../rules/tiles { Tile, tiles }
 import ../state/editor
 import ../state/keyboard
 import ../state/pointer
@@ -29,7 +30,7 @@ pub view Stage() {
       on.pointerup={pointer.release(event)}
       on.pointercancel={pointer.cancel(event)}
     >
-      <Figures figures={editor.drawings[editor.frame]}/>
+      <OpenFrame/>
       if editor.project.bleed_mm > 0 { <TrimLine/> }
       <ThinMarks/>
       <OnionSkin/>
@@ -37,6 +38,32 @@ pub view Stage() {
       <Guide/>
     </svg>
   </Fitted>
+}
+
+view OpenFrame() {
+  project = editor.project
+
+  for i, tile in tiles(project.page, project.bleed_mm, project.reflects_edges) key i {
+    area = tile.area.bounds()
+    <clipPath id="stage-tile{i}">
+      <rect x={area.low.x} y={area.low.y} width={area.size().x} height={area.size().y}/>
+    </clipPath>
+    <g clip-path="url(#stage-tile{i})">
+      if tile.is_reflection() {
+        <Reflection tile={tile}/>
+      } else {
+        <Figures figures={editor.drawings[editor.frame]}/>
+      }
+    </g>
+  }
+}
+
+view Reflection(tile: Tile) {
+  <g class="reflection" pointer-events="none" transform="matrix({tile.matrix()})">
+    for figure in editor.drawings[editor.frame].filter(it => tile.needs(it.outline)) {
+      <path d={figure.outline.path()} fill={figure.ink.color}/>
+    }
+  </g>
 }
 
 // It's black and white, so that it shows on any ink.

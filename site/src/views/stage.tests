@@ -1,8 +1,10 @@
 import json
 import test_tabs { BrowserTab, css }
+import ../rules/ink { Ink }
 import ../rules/page { Page }
+import ../rules/pose { Pose }
 import ../rules/project { Project }
-import ../rules/samples { box, project_of }
+import ../rules/samples { box, polygon, project_of }
 import ./steps { hold, on_stage, open_with, point, stroke }
 
 with test_tabs
@@ -217,4 +219,58 @@ test "the stage shows the bleed beyond a trim line, and she can draw there" {
   expect on_stage(tab) == ["M-40 -30L300 -30L300 200L-40 200Z"]
   stroke(tab, [(50, 50), (1900, 1500)])
   expect on_stage(tab) == ["M1560 1170L1900 1170L1900 1400L1560 1400Z"]
+}
+
+fn open_reflected(pose: Pose) -> BrowserTab {
+  open_with(Project { ..project_of([(Ink.black, pose)]), bleed_mm: 3, reflects_edges: true })
+}
+
+// The left, top, right and bottom of each reflected shape, as the browser has laid it out.
+fn reflections(tab: BrowserTab) -> List<List<Int>> {
+  shapes = css(".reflection path")
+  if tab.count(shapes) == 0 { return [] }
+  stage = tab.bounding_box(css("#stage"))
+  tab.bounding_boxes(shapes).map(it => {
+    (x, y) = (it.x - stage.x, it.y - stage.y)
+    [x, y, x + it.width, y + it.height].map(at => {
+      (at * 1660.0 / stage.width).round().to_int_clamped() - 30
+    })
+  })
+}
+
+// The corner and size of the box that the shapes in a group are cut to.
+fn clip_of(tab: BrowserTab, group: Str) -> Text {
+  link = tab.attribute(css("#stage > g:has(> {group} > path)"), "clip-path")
+  id = link?.strip_prefix("url(")?.strip_suffix(")") else panic("it has no clip")
+  ["x", "y", "width", "height"].filter_map(name => tab.attribute(css("{id} rect"), name)).join(" ")
+}
+
+test "the stage reflects a triangle beyond the trim line, where a click picks nothing" {
+  tab = open_reflected(polygon([(400, 1000), (800, 1000), (600, 1200)]))
+  expect reflections(tab) == [[400, 1200, 800, 1400]]
+  expect clip_of(tab, ".reflection") == "0 1200 1600 30"
+  stroke(tab, [(600, 1220)])
+  expect tab.count(css(".shape-row.selected")) == 0
+  stroke(tab, [(600, 1100)])
+  expect tab.count(css(".shape-row.selected")) == 1
+}
+
+test "the reflection keeps up with a drag, and is the open frame's" {
+  tab = open_reflected(box(200, 200, 400, 200))
+  tab.click("Frame 3")
+  hold(tab, [(300, 300), (110, 120)])
+  expect reflections(tab) == [[-410, 20, -10, 220], [10, -220, 410, -20], [-410, -220, -10, -20]]
+  tab.pointer_up()
+  tab.click("Frame 1")
+  expect reflections(tab) == []
+}
+
+test "what she drew in the bleed doesn't show until it's unticked, and can still be dragged" {
+  tab = open_reflected(box(-30, 800, 20, 200))
+  expect clip_of(tab, ".figures") == "0 0 1600 1200"
+  expect reflections(tab) == [] and tab.texts(css("#off-picture")) == ["Off the picture: Box."]
+  stroke(tab, [(-20, 900), (-20, 700)])
+  expect on_stage(tab) == ["M-30 600L-10 600L-10 800L-30 800Z"]
+  tab.click("Reflect the edges")
+  expect clip_of(tab, ".figures") == "-30 -30 1660 1260" and tab.count(css(".reflection")) == 0
 }

@@ -151,14 +151,14 @@ pub proof fn ink_is_between_points(outline: Outline, page: Page, x: Int) {
 }
 
 // There's a point on every side of the square.
-spec fn is_among(points: [Point], x: Int, y: Int) -> Bool {
+pub spec fn is_among(points: [Point], x: Int, y: Int) -> Bool {
   points.any(it => it.x <= x)
     and points.any(it => it.x > x)
     and points.any(it => it.y <= y)
     and points.any(it => it.y > y)
 }
 
-proof fn ink_is_among_points(outline: Outline, x: Int, y: Int) {
+pub proof fn ink_is_among_points(outline: Outline, x: Int, y: Int) {
   claim if has_ink(outline, x, y) { is_among(outline.points, x, y) }
 
   spec points = outline.points

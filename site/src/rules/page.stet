@@ -34,6 +34,8 @@ pub const bleed_range = "The bleed must be a whole number from 0 to {widest_blee
 // Part of the picture, up to but not including `right` and `bottom`.
 pub data Area { left: Int, top: Int, right: Int, bottom: Int }
 
+pub spec fn Area.has(self, x: Int, y: Int) -> Bool { @left <= x < @right and @top <= y < @bottom }
+
 pub fn Page.with_bleed(self, bleed_mm: Bleed) -> Area {
   past = 10 * bleed_mm
   Area { left: -past, top: -past, right: @width() + past, bottom: @height() + past }

@@ -61,10 +61,10 @@ fn drawing(sheet: Sheet) -> Text {
   origin = "{points(layout.left_margin)} {points(layout.paper.height - layout.top_margin)}"
   var lines: List<Text> = ["{points(1)} 0 0 {points(-1)} {origin} cm"]
   for tile in sheet.tiles() {
-    for piece in sheet.pieces_in(tile) {
-      lines += ["q", clip(sheet.bands_in(tile, piece), tile.area)]
+    for cutting in sheet.cuttings(tile) {
+      lines += ["q", clip(cutting.bands, tile.area)]
       if tile.is_reflection() { lines.push("{tile.matrix()} cm") }
-      lines += [fill(piece.figure), "Q"]
+      lines += [fill(cutting.piece.figure), "Q"]
     }
   }
 

@@ -58,12 +58,15 @@ pub fn Rect.through(corners: [Place]) -> Rect {
 
 // The colour of the last mark that's there, or of bare paper.
 pub fn Printout.color_at(self, place: Vec) -> Text {
-  @marks.last_where(mark => mark.encloses(place) and not mark.is_clipped(place))?.color else "#ffffff"
+  @marks.last_where(mark => mark.encloses(place) and not mark.is_clipped(place))?.color
+    else "#ffffff"
 }
 
 fn Mark.is_clipped(self, place: Vec) -> Bool {
   clip = @clip else return false
-  not clip.any(it => F64(it.left) <= place.x < F64(it.right) and F64(it.top) <= place.y < F64(it.bottom))
+  not clip.any(
+    it => F64(it.left) <= place.x < F64(it.right) and F64(it.top) <= place.y < F64(it.bottom)
+  )
 }
 
 // This is the nonzero rule.
@@ -96,7 +99,9 @@ pub fn expect_picture(sheet: Printout, project: Project) {
   for frame in 0..frames {
     printed =
       columns[bleed + frame * strip].map(i => (sheet.marks[i].color, sheet.marks[i].corners))
-    expect printed == project.figures(frame).map(it => ("{it.ink.color}", it.outline.points.map(point => Place { x: point.x, y: point.y })))
+    expect printed == project.figures(frame).map(
+      it => ("{it.ink.color}", it.outline.points.map(point => Place { x: point.x, y: point.y }))
+    )
   }
 
   for x in -bleed..width + bleed {

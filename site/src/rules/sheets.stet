@@ -1,9 +1,10 @@
 // What goes on the two printed sheets, for the SVG and PDF writers to share. Places are measured
 // from the picture's top left corner, so the sheets line up when one is laid on the other.
+import ./coverage { has_ink }
 import ./grating { Band, Grating, millimetres, shows_one_frame }
 import ./page { Area, Bleed, Page }
 import ./project { Figure, Project }
-import ./tiles { Tile, tiles }
+import ./tiles { Tile, folded, source, tiles }
 
 pub const letter_height = 32
 
@@ -12,6 +13,9 @@ pub data Block { x: Int, y: Int, width: Int, height: Int }
 
 // A figure that's printed only in one frame's strips, or whole if it has no frame.
 pub data Piece { figure: Figure, frame: Int? }
+
+// A piece, with the parts of its bands that are in one tile.
+pub data Cutting { piece: Piece, bands: List<Band> }
 
 // A PDF's own font has only plain letters, so the project's title is never in one of these.
 pub data Caption { x: Int, y: Int, text: Text }
@@ -40,12 +44,56 @@ pub fn Sheet.bands_for(self, piece: Piece) -> List<Band> {
 
 pub fn Sheet.tiles(self) -> List<Tile> { tiles(@page, @bleed_mm, @reflects_edges) }
 
-// A tile reflects the figure and not its bands, so the frames keep their order across the bleed.
-pub fn Sheet.bands_in(self, tile: Tile, piece: Piece) -> List<Band> { tile.crop(@bands_for(piece)) }
+// What's printed in a tile, from back to front. The tile reflects a figure and not its bands, so
+// the frames keep their order across the bleed. A narrow tile may have none of a frame's strips.
+pub fn Sheet.cuttings(self, tile: Tile) -> List<Cutting> {
+  // None runs into another tile, and what's left out had no ink in this one.
+  claim every cutting in result {
+    every x: Int {
+      if cutting.has(x) { tile.area.left <= x < tile.area.right }
+    }
+  }
 
-// What's printed in a tile, from back to front. A narrow one may have none of a frame's strips.
-pub fn Sheet.pieces_in(self, tile: Tile) -> List<Piece> {
-  @pieces.filter(it => tile.needs(it.figure.outline) and not @bands_in(tile, it).is_empty())
+  claim every x in tile.area.left..tile.area.right {
+    every y in tile.area.top..tile.area.bottom {
+      printed_at(result, tile, x, y) == @due_at(@pieces, tile, x, y)
+    }
+  }
+
+  var found = List<Cutting>()
+  for done, piece in @pieces {
+    invariant every x in tile.area.left..tile.area.right {
+      every y in tile.area.top..tile.area.bottom {
+        printed_at(found, tile, x, y) == @due_at(@pieces[..done], tile, x, y)
+      }
+    }
+
+    if not tile.needs(piece.figure.outline) { continue }
+    bands = tile.crop(@bands_for(piece))
+    if not bands.is_empty() { found.push(Cutting { piece, bands }) }
+  }
+
+  found
+}
+
+spec fn Cutting.has(self, x: Int) -> Bool { @bands.any(band => band.has(x)) }
+
+// The figures that put ink at a place in a tile, from back to front.
+spec fn printed_at(cuttings: [Cutting], tile: Tile, x: Int, y: Int) -> [Figure] {
+  cuttings
+    .filter(it => it.has(x) and tile.inks(it.piece.figure.outline, x, y))
+    .map(it => it.piece.figure)
+}
+
+// The figures that would, if no piece were cut to the tile or left out.
+spec fn Sheet.due_at(self, pieces: [Piece], tile: Tile, x: Int, y: Int) -> [Figure] {
+  pieces.filter(it => @allows(it, x) and tile.inks(it.figure.outline, x, y)).map(it => it.figure)
+}
+
+spec fn Sheet.allows(self, piece: Piece, x: Int) -> Bool {
+  frame = piece.frame else return -10 * @bleed_mm <= x < @page.width() + 10 * @bleed_mm
+  bands = @strips.get(frame) else return false
+  bands.any(band => band.has(x))
 }
 
 pub spec fn covers(blocks: [Block], x: Int, y: Int) -> Bool {
@@ -81,6 +129,9 @@ pub fn picture(project: Project) -> Sheet {
     right: project.page.width() + past,
     bottom: project.page.height() + past,
   }
+
+  claim (result.page, result.bleed_mm, result.reflects_edges)
+    == (project.page, project.bleed_mm, project.reflects_edges)
 
   claim result.blocks == guides(project.page) + trim_marks(project.page, project.bleed_mm)
 
@@ -287,5 +338,42 @@ pub proof fn bleed_leaves_the_page_alone(project: Project, bleed_mm: Bleed, x: I
     every piece in sheet.pieces {
       sheet.bands_for(piece).any(band => band.has(x)) == piece.is_on(owner)
     }
+  }
+}
+
+// Every place has the drawing of the frame whose strip it's in, even in a bleed that's reflected.
+// There it's the part of that drawing that's as far inside the trim.
+pub proof fn prints_own_frame(project: Project, tile: Tile, x: Int, y: Int) {
+  require tiles(project.page, project.bleed_mm, project.reflects_edges).has(tile)
+  require tile.area.has(x, y)
+
+  spec from_x = if project.reflects_edges { folded(x, project.page.width()) } else { x }
+  spec from_y = if project.reflects_edges { folded(y, project.page.height()) } else { y }
+  spec owner = project.grating.owner_of(x)
+  claim if picture(project) returns sheet
+      and sheet.cuttings(tile) returns cuttings
+      and project.figures(owner) returns drawn {
+    printed_at(cuttings, tile, x, y) == with_ink(drawn, from_x, from_y)
+  }
+
+  prove project.page.with_bleed(project.bleed_mm).has(x, y)
+  prove (source(x, tile.mirror_x), source(y, tile.mirror_y)) == (from_x, from_y)
+  if picture(project) returns sheet {
+    prove every piece in sheet.pieces { sheet.allows(piece, x) == piece.is_on(owner) }
+    own_frame_is_due(sheet, sheet.pieces, tile, owner, x, y)
+  }
+}
+
+spec fn with_ink(figures: [Figure], x: Int, y: Int) -> [Figure] {
+  figures.filter(figure => has_ink(figure.outline, x, y))
+}
+
+proof fn own_frame_is_due(sheet: Sheet, pieces: [Piece], tile: Tile, frame: Int, x: Int, y: Int) {
+  require every piece in pieces { sheet.allows(piece, x) == piece.is_on(frame) }
+  claim sheet.due_at(pieces, tile, x, y)
+    == with_ink(figures_on(pieces, frame), source(x, tile.mirror_x), source(y, tile.mirror_y))
+
+  if pieces.size > 0 {
+    own_frame_is_due(sheet, pieces[..pieces.size - 1], tile, frame, x, y)
   }
 }

@@ -12,7 +12,9 @@ pub fn write(sheet: Sheet) -> Text {
   for index, tile in sheet.tiles() {
     clips.push(clip(clip_number(index, none), [sheet.whole_picture()], tile))
     for frame, bands in sheet.strips { clips.push(clip(clip_number(index, frame), bands, tile)) }
-    paths += sheet.pieces_in(tile).map(it => path(clip_number(index, it.frame), it.figure, tile))
+    for cutting in sheet.cuttings(tile) {
+      paths.push(path(clip_number(index, cutting.piece.frame), cutting.piece.figure, tile))
+    }
   }
 
   layout = Layout.of(sheet.page)

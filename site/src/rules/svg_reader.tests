@@ -105,7 +105,8 @@ fn Reader.polygons(self, path: Str) -> List<List<Place>> {
 // A transform is about the file's own origin, so it's followed only if that's the page's corner.
 fn Reader.moved(self, corners: [Place], transform: Str) -> List<Place> {
   expect @place(0.0, 0.0) == Place { x: 0, y: 0 }
-  matrix = transform.strip_prefix("matrix(")?.strip_suffix(")") else panic("can't follow {transform}")
+  matrix =
+    transform.strip_prefix("matrix(")?.strip_suffix(")") else panic("can't follow {transform}")
   [a, b, c, d, x, y] = numbers(matrix).map(on_grid) else panic("a matrix has six numbers")
   corners.map(it => Place { x: a * it.x + c * it.y + x, y: b * it.x + d * it.y + y })
 }

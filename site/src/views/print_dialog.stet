@@ -98,14 +98,14 @@ view SheetCard(kind: Str, material: Str, sheet: Sheet) {
 view SmallSheet(sheet: Sheet, ...svg) {
   <svg viewBox={Layout.of(sheet.page).view_box()} role="img" ...>
     for t, tile in sheet.tiles() key t {
-      for i, piece in sheet.pieces_in(tile) key i {
+      for i, cutting in sheet.cuttings(tile) key i {
         <clipPath id="tile{t}-piece{i}">
-          <path d={svg.bands_path(sheet.bands_in(tile, piece), tile.area)}/>
+          <path d={svg.bands_path(cutting.bands, tile.area)}/>
         </clipPath>
         <g clip-path="url(#tile{t}-piece{i})">
           <path
-            d={piece.figure.outline.path()}
-            fill={piece.figure.ink.color}
+            d={cutting.piece.figure.outline.path()}
+            fill={cutting.piece.figure.ink.color}
             transform="matrix({tile.matrix()})"
           />
         </g>

@@ -357,11 +357,7 @@ pub proof fn prints_own_frame(project: Project, tile: Tile, x: Int, y: Int) {
   }
 
   prove project.page.with_bleed(project.bleed_mm).has(x, y)
-  prove (source(x, tile.mirror_x), source(y, tile.mirror_y)) == (from_x, from_y)
-  if picture(project) returns sheet {
-    prove every piece in sheet.pieces { sheet.allows(piece, x) == piece.is_on(owner) }
-    own_frame_is_due(sheet, sheet.pieces, tile, owner, x, y)
-  }
+  if picture(project) returns sheet { own_frame_is_due(sheet, sheet.pieces, tile, owner, x, y) }
 }
 
 spec fn with_ink(figures: [Figure], x: Int, y: Int) -> [Figure] {

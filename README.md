@@ -30,6 +30,7 @@ A *repeat* is one strip from every frame. These are **proved** for every drawing
 - **A new key lands on its own frame, and no pose is lost but the one that was showing there,** not even one that a shorter loop doesn't show. The other frames keep the keys that they had ([track.stet](site/src/rules/track.stet)).
 - **Every hatched place is accounted for in the list.** Given a frame's hatched places and what shows in each, just those shapes are named as hatched, but for any that are flagged on that frame. Bare paper is listed too, if any is hatched ([listing.stet](site/src/rules/listing.stet)).
 - **The bleed changes nothing that's printed inside the trim.** Each column of the page has the same shapes, whatever the bleed, and no trim mark is on the page or its bleed ([sheets.stet](site/src/rules/sheets.stet)). The code that finds flags and hatching is never given the bleed.
+- **Reflecting the edges changes nothing that's printed inside the trim, and keeps the strips' order.** Each place on the page and its bleed has just the shapes of the frame whose strip it's in, in their order. Inside the trim, or unticked, they're those with ink at that place. In a reflected bleed, they're those with ink as far inside the trim ([tiles.stet](site/src/rules/tiles.stet), [sheets.stet](site/src/rules/sheets.stet)).
 - **Changing the size loses no shape, key or pose, and never changes the strips.** Without scaling the shapes are untouched. With it, every key keeps its time and gets its own pose scaled, even one that a shorter loop doesn't show ([project.stet](site/src/rules/project.stet)).
 - **Just the shapes that are short of the bleed are found, with just those sides** ([bleed.stet](site/src/rules/bleed.stet)).
 - **The sheet is the first that's large enough,** with the page centred across it and 54 mm above its bottom ([paper.stet](site/src/rules/paper.stet)).
@@ -39,6 +40,7 @@ A *repeat* is one strip from every frame. These are **proved** for every drawing
 - The first three begin at each frame's outlines, and end at the lists of flags and of what goes on each sheet. They don't reach the screen or the files.
 - The fourth is about setting one key. That an edit goes through it, and which frame a key falls on, are only tested.
 - The fifth is about one frame's list. Finding the hatched places and what shows in them, and putting the list on the screen, are only tested.
+- The reflection's proof ends at the lists of what goes on the sheet, each with the edges that it's reflected in. Turning those into the files' transforms and the stage's is only tested. So is that the tick changes no shape, and empties the list of short ones.
 - Where a scaled pose ends up is only tested. So are the trim marks' exact places, and showing the shapes that are short of the bleed.
 - Ink is counted in squares of 0.1 mm, and a square has ink if its middle is inside the outline. So a finer hairline may count as none.
 - A shape is judged by itself. One that's covered by others, or is white on white, still counts as ink. The hatching is what marks a sliver that peeps out, or a thin part of a wide shape.
@@ -47,9 +49,10 @@ A *repeat* is one strip from every frame. These are **proved** for every drawing
 These are **only tested**:
 
 - Writing the PDF and SVG files. At all 98 settings of the strips, with and without a bleed, and at generated sizes, the tests read the whole of each file for one busy drawing. They check every column, bar, cross, trim mark, box, colour and caption. They do that for the page's own downloads at the two extreme settings, in two sizes. The hornbill's files are byte for byte what they were before there were sizes. The readers are the tests' own, and not a press's. At 160 by 120 mm, the hornbill's files have also been looked at in Chromium's PDF and SVG viewers.
+- The reflected files. At all 98 settings, and for generated shapes at generated sizes, a sample of places round the corners is compared with a plain model, and all that's inside the trim with a page that has no bleed. Unticked, one busy drawing's files with a bleed are byte for byte what they were before. One reflected picture has been looked at in Chromium's PDF and SVG viewers.
 - Working out each frame's outlines from the keys, and leaving out hidden shapes.
 - Whether an outline is inside the picture's edges, which tells "squashed flat" from "off the picture".
-- Showing the strips, the overlay and the flags on the screen, the line of shapes that are off the picture, and the cautions before printing. The preview is tested to be evenly lit in four windows, but strips that are finer than the screen's pixels still show a faint ripple until it's zoomed in.
+- Showing the strips, the overlay, the reflection and the flags on the screen, the line of shapes that are off the picture, and the cautions before printing. The preview is tested to be evenly lit in four windows, but strips that are finer than the screen's pixels still show a faint ripple until it's zoomed in.
 - The hatching, which is compared with a place-by-place look at generated boxes, and tried on upright claws and notches of every size up to 1.9 by 3.6 mm.
 - The view from afar. It's compared with a plain model of the slits, to within 8 levels of 255, at 24 generated mixes of page, strips, flaws, playhead, window and zoom. In those, ink spreads by whole tenths of a millimetre, and the other spreads are tried on one page. At all 98 settings of the strips, slits that are alike give exactly one colour, and nothing under the bars shows. These tests look at a sample of the pixels, none within two repeats of an edge.
 - The print flaws, the even white from afar, the sharpness figure, the tools, the keys, undo and saving.
@@ -77,7 +80,7 @@ Each place has the average of the colours that show across the nearest slit, eac
 - A typed width and height take effect together, at *Set size* or Enter, since scaling to one and then the other would give a different drawing. *Scale the drawing* is off when the page opens, and isn't saved.
 - The bleed's outermost 0.1 mm on a side runs the whole length of that side, corners and all.
 - On the stage, a page that's taller than 4 by 3 is at most 62% of the window's height, and so is its preview. Handles and labels keep about the same size on the screen.
-- Below, "the picture" is the trimmed page. So a shape that's wholly in the bleed is "off the picture", though it's printed on the part that's cut away.
+- Below, "the picture" is the trimmed page. So a shape that's wholly in the bleed is "off the picture", though it's printed on the part that's cut away, unless the edges are reflected.
 - The overlay slides sideways. So a shape can be as short as 0.1 mm, as long as it's wide enough.
 - A shape's width is its longest unbroken stretch of ink across the picture, at whatever height. What's past any of the four edges doesn't count, and if an edge cuts it into pieces with gaps between them, it's as wide as the widest.
 - A shape with no ink on the picture is flagged as "not printed", with a reason in place of a width. It's "off the picture" if no part of its outline is inside the picture's edges, which one that only touches them isn't. Otherwise it's "squashed flat", as on the middle frame of a flip. Each has its own advice. Print cautions of these shapes in a line of their own, and calls a shape narrower than one repeat only for a frame where it has ink.
@@ -95,6 +98,7 @@ Each place has the average of the colours that show across the nearest slit, eac
 - A shape that's wholly covered, or is white on white, gets no warning for that.
 - A sliver under 0.4 mm tall can lie between two rows, and be missed.
 - The preview's print has a pixel for each 0.1 mm, so ink that spreads part of the way across one tints all of it. Where a slit's edge cuts such a pixel, a black ghost from afar can be out by about 12 levels of 255 with 0.5 mm strips, and 30 with 0.2 mm ones. It's still an even tint, and the sharpness figure isn't affected.
+- A shape and its reflection meet exactly at the trim line. A viewer that smooths edges can show a pale line there, one pixel wide, as it does between strips, and so can Print's small picture. There's no gap in the files.
 - Scaling to another shape and back again leaves the drawing smaller, since each step fits it inside the new page. Undo brings it back exactly.
 - *Remove this key* removes every key that falls on its frame, even one that only a longer loop would show.
 

@@ -24,27 +24,24 @@ The browser keeps the drawing, and *Save* and *Open* move it as a file. The **?*
 
 A *repeat* is one strip from every frame. These are **proved** for every drawing and every setting: 2 to 8 frames, strips of 0.2 to 1.5 mm, and every size and bleed.
 
-- **Every strip belongs to exactly one frame, in a strictly repeating order.** The strips fill the page and its bleed with no gap or overlap, and only the two outermost can be cut short ([grating.stet](site/src/rules/grating.stet)). On the picture's sheet, each strip has just its own frame's shapes, in their order, and no shape runs past the bleed's sides ([sheets.stet](site/src/rules/sheets.stet)).
-- **The overlay's spacing matches the frame count and strip width.** A slit is one strip wide, and a bar covers the rest of the repeat. Slid to a frame, the overlay's sheet shows all of that frame's strips and none of any other's, over the whole trimmed page. Both sheets have their crosses and ruler in the same places.
-- **A shape narrower than one repeat is flagged on the frames where it could vanish.** Of the shapes on a frame, just those whose ink on the picture is narrower than a repeat are flagged. Every other one has ink under a slit when the overlay is slid to that frame. A flag has the right width, and says "not printed" just when none of the ink is in the frame's strips. It gives a reason in place of a width just when the shape has no ink on the picture ([narrow.stet](site/src/rules/narrow.stet), [coverage.stet](site/src/rules/coverage.stet)).
-- **A new key lands on its own frame, and no pose is lost but the one that was showing there,** not even one that a shorter loop doesn't show. The other frames keep the keys that they had ([track.stet](site/src/rules/track.stet)).
-- **Every hatched place is accounted for in the list.** Given a frame's hatched places and what shows in each, just those shapes are named as hatched, but for any that are flagged on that frame. Bare paper is listed too, if any is hatched ([listing.stet](site/src/rules/listing.stet)).
-- **The bleed changes nothing that's printed inside the trim.** Each column of the page has the same shapes, whatever the bleed, and no trim mark is on the page or its bleed ([sheets.stet](site/src/rules/sheets.stet)). The code that finds flags and hatching is never given the bleed.
-- **Reflecting the edges changes nothing that's printed inside the trim, and keeps the strips' order.** Each place on the page and its bleed has just the shapes of the frame whose strip it's in, in their order. Inside the trim, or unticked, they're those with ink at that place. In a reflected bleed, they're those with ink as far inside the trim ([tiles.stet](site/src/rules/tiles.stet), [sheets.stet](site/src/rules/sheets.stet)).
-- **Changing the size loses no shape, key or pose, and never changes the strips.** Without scaling the shapes are untouched. With it, every key keeps its time and gets its own pose scaled, even one that a shorter loop doesn't show ([project.stet](site/src/rules/project.stet)).
-- **Just the shapes that are short of the bleed are found, with just those sides** ([bleed.stet](site/src/rules/bleed.stet)).
+- **Every strip belongs to exactly one frame, in a strictly repeating order.** The strips fill the page and its bleed with no gap or overlap, and only the two outermost can be cut short. Each strip has just its own frame's shapes, in their order, and no shape runs past the bleed's sides ([grating.stet](site/src/rules/grating.stet), [sheets.stet](site/src/rules/sheets.stet)).
+- **The overlay's spacing matches the frame count and strip width.** A slit is one strip wide, and a bar covers the rest of the repeat. Slid to a frame, the overlay shows all of that frame's strips and none of any other's, over the whole trimmed page. Both sheets have their crosses and ruler in the same places ([sheets.stet](site/src/rules/sheets.stet)).
+- **A shape narrower than one repeat is flagged on the frames where it could vanish,** and no other shape is. A shape with no flag has some ink under a slit on that frame. A flag has the shape's width, or a reason if it has no ink on the picture. It says "not printed" just when none of its ink is in the frame's strips ([narrow.stet](site/src/rules/narrow.stet), [coverage.stet](site/src/rules/coverage.stet)).
+- **Every hatched place is accounted for in the list.** Each shape that shows there is named as hatched, unless it's flagged on that frame, and hatched paper is listed too. Nothing else is named. Finding the hatched places, and what shows in them, is only tested ([listing.stet](site/src/rules/listing.stet)).
+- **A new key lands on its own frame, and replaces only the pose that was showing there.** Every other key is kept, even one that a shorter loop doesn't show. It's only tested that each edit sets its key this way, which frame a key falls on, and which of several keys shows ([track.stet](site/src/rules/track.stet)).
+- **Changing the size loses no shape, key or pose, and never changes the strips.** Without scaling, the shapes are untouched. With it, every key keeps its time and is scaled, even one that a shorter loop doesn't show. Where a scaled pose ends up is only tested ([project.stet](site/src/rules/project.stet)).
+- **The bleed changes nothing that's printed inside the trim,** and no trim mark is on the page or its bleed. The marks' exact places are only tested, and so is that the bleed changes no flag or hatching ([sheets.stet](site/src/rules/sheets.stet)).
+- **Reflecting the edges changes nothing that's printed inside the trim, and keeps the strips' order.** Each place in the bleed then shows its own strip's frame, as that frame is drawn the same distance inside the trim. It's only tested that the tick changes no shape, and empties the list of shapes that are short of the bleed ([tiles.stet](site/src/rules/tiles.stet), [sheets.stet](site/src/rules/sheets.stet)).
+- **A shape is short of the bleed on just the sides where it touches the page's edge, and nowhere reaches the bleed's.** Reaching it at one spot is enough, so an empty list doesn't show that the bleed is filled ([bleed.stet](site/src/rules/bleed.stet)).
 - **The sheet is the first that's large enough,** with the page centred across it and 54 mm above its bottom ([paper.stet](site/src/rules/paper.stet)).
 
 **Where the proofs stop.**
 
-- The first three begin at each frame's outlines, and end at the lists of flags and of what goes on each sheet. They don't reach the screen or the files.
-- The fourth is about setting one key. That an edit goes through it, and which frame a key falls on, are only tested.
-- The fifth is about one frame's list. Finding the hatched places and what shows in them, and putting the list on the screen, are only tested.
-- The reflection's proof ends at the lists of what goes on the sheet, each with the edges that it's reflected in. Turning those into the files' transforms and the stage's is only tested. So is that the tick changes no shape, and empties the list of short ones.
-- Where a scaled pose ends up is only tested. So are the trim marks' exact places, and showing the shapes that are short of the bleed.
+- None of them reaches the screen, the PDF or the SVG files. They end at what should go on each sheet and in each list. Those about ink begin at each frame's outlines, and not at the keys.
+- They take the printing to be perfect, and the overlay to be exactly lined up.
+- A shape with no flag can still be mostly lost. Its width is how far its ink reaches across the picture, so a leaning stick or a thin leg on a wide body has no flag. Nor has a wide shape that's covered by others, or is white on white. Thin parts and slivers are left to the hatching, which is only tested.
 - Ink is counted in squares of 0.1 mm, and a square has ink if its middle is inside the outline. So a finer hairline may count as none.
-- A shape is judged by itself. One that's covered by others, or is white on white, still counts as ink. The hatching is what marks a sliver that peeps out, or a thin part of a wide shape.
-- They're about calls that finish, and don't show that the page never panics.
+- They don't show that the page never panics, or that it's quick.
 
 These are **only tested**:
 

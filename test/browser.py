@@ -4,6 +4,7 @@ They try what a page test can't: the time that a step takes, a release that's lo
 colours. Places are in mm from the page's top left corner.
 """
 import contextlib
+import fcntl
 import functools
 import http.server
 import json
@@ -13,6 +14,7 @@ import shutil
 import subprocess
 import tempfile
 import threading
+import time
 
 
 def shape(places, is_corner=True):
@@ -67,6 +69,15 @@ def drawing(tracks, page=(160, 120), frames=4, strip=5):
 def expect(found, wanted, what):
     if found != wanted:
         raise SystemExit(f"{what}\n   found: {found}\n  wanted: {wanted}")
+
+
+def within(seconds, what, step):
+    began = time.monotonic()
+    step()
+    taken = time.monotonic() - began
+    print(f"{what}: {taken:.2f} s", flush=True)
+    if taken > seconds:
+        raise SystemExit(f"That's more than {seconds} s.")
 
 
 class Tab:
@@ -223,7 +234,10 @@ def open_tab():
     handler = functools.partial(QuietHandler, directory=os.environ["SITE"])
     server = http.server.ThreadingHTTPServer(("127.0.0.1", 0), handler)
     threading.Thread(target=server.serve_forever, daemon=True).start()
-    with tempfile.TemporaryDirectory(ignore_cleanup_errors=True) as profile:
+    with open(__file__) as turn, tempfile.TemporaryDirectory(ignore_cleanup_errors=True) as profile:
+        # The scripts take turns, so that one isn't timed while another has the processors.
+        fcntl.flock(turn, fcntl.LOCK_EX)
+
         # Chromium takes requests on descriptor 3, replies on 4, and stops when they're closed.
         process = subprocess.Popen(
             [

@@ -1,19 +1,8 @@
 #!/usr/bin/env python3
 """A row of thin shapes doesn't hold the page up."""
-import time
-
-from browser import drawing, expect, open_tab, oval
+from browser import drawing, expect, open_tab, oval, within
 
 PLAYING = {"prefers-reduced-motion": "no-preference"}
-
-
-def within(seconds, what, step):
-    began = time.monotonic()
-    step()
-    taken = time.monotonic() - began
-    print(f"{what}: {taken:.2f} s", flush=True)
-    if taken > seconds:
-        raise SystemExit(f"That's more than {seconds} s.")
 
 
 def reeds(count, left, top, bottom):

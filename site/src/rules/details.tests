@@ -1,3 +1,6 @@
+import codec
+import random
+import sha256
 import ./geometry { vec }
 import ./page { default_page }
 import ./pose { Pose }
@@ -229,4 +232,37 @@ test "a claw goes by its height on the page, though the rows don't come out even
   (height, page) = (each(19, 20), Page { width_mm: 160, height_mm: 125 })
   shapes = [box(100, 1151 - height, 300, 99), box(200, 1200, 5, 99)].map(it => (Ink.black, it))
   expect (marked(shapes, page: page) is not none) == (height == 20)
+}
+
+// Ovals, hairlines and crossed polygons, which are turned every way and heaped in a page's corner.
+fn tangle(edit rng: random.Rng) -> List<Figure> {
+  shapes = List.filled_by(12, _ => {
+    (x, y) = (rng.below(300) - 20, rng.below(200) - 20)
+    corner = vec(F64(x), F64(y))
+    pose = match rng.below(3) {
+      0 => Pose.drawn(sketch.oval(corner, corner + vec(F64(1 + rng.below(60)), 150.0)), corner)
+      1 => box(x, y, 1 + rng.below(4), 20 + rng.below(300))
+      else => polygon(List.filled_by(5, _ => (x + rng.below(90), y + rng.below(90))))
+    }
+
+    ([Ink.black, :red, :paper][rng.below(3)], pose.changed(:turn(F64(rng.below(180)))))
+  })
+
+  project_of(shapes).figures(0)
+}
+
+// The digest is of what was found by looking at every pair of runs, and at every shape for each.
+test "tangles of slanting shapes keep the hatching that they've always had" {
+  var rng = random.new(1), found = ""
+  for _ in 0..100 {
+    marks = thin_details(tangle(edit rng), Page { width_mm: 80, height_mm: 80 }, 4 + rng.below(117))
+    for run in marks.sorted_by(it => (it.top, it.band.left)) {
+      ids = run.sources.map(source => if source is :shape(id) { "{id}" } else { "gap" })
+      found.add("{run.top} {run.band.left} {run.band.right} {run.ink.name} {ids.join(" ")}\n")
+    }
+  }
+
+  expect found.lines().size == 13_943
+  expect codec.hex(sha256.sha256(found))
+    == "0c58fcc0de82667ff7c366ef86231c1c8ab30026ab5495dcf2c5815884037d53"
 }

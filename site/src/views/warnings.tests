@@ -7,6 +7,7 @@ import ../rules/ink { Ink }
 import ../rules/pose { Pose }
 import ../rules/project { Project }
 import ../rules/samples { box, foot, polygon, project_of, vine }
+import ../rules/sketch
 import ../rules/track { Track }
 import ./steps { hold, on_paper, open_with, point }
 
@@ -116,9 +117,9 @@ fn listed(tab: BrowserTab, panel: Str = "#warnings") -> List<List<Text>> {
   })
 }
 
-fn hatched_throughout(name: Str) -> List<Text> {
+fn hatched_throughout(name: Str, frames: Int = 4) -> List<Text> {
   var row: List<Text> = [name]
-  for frame in 1..=4 { row.push("Frame {frame}: hatched") }
+  for frame in 1..=frames { row.push("Frame {frame}: hatched") }
   row
 }
 
@@ -155,6 +156,23 @@ test "a narrow box is hatched, but is listed only by its flags" {
       "Frame 4: 1.0 mm, not printed",
     ],
   ]
+}
+
+test "thirty reeds are flagged on all eight frames, and the gaps between them are hatched" {
+  var project = project_of(List.filled_by(30, i => {
+    corner = vec(F64(50 + 50 * i), 400.0)
+    (Ink.green, Pose.drawn(sketch.oval(corner, corner + vec(30.0, 780.0)), corner))
+  }))
+
+  project.grating.frames = 8
+  rows = listed(open_with(project))
+  flags = rows[..30].map(row => row[1..].map(flag => flag.replace(", not printed", "")))
+  expect flags == List.filled(30, List.filled_by(8, i => "Frame {i + 1}: 3.0 mm"))
+  expect rows[29].filter(it => it.ends_with("not printed"))
+    == ["Frame 1: 3.0 mm, not printed", "Frame 2: 3.0 mm, not printed"]
+  expect rows[0].filter(it => it.ends_with("not printed"))
+    == ["Frame 3: 3.0 mm, not printed", "Frame 4: 3.0 mm, not printed"]
+  expect rows[30..] == [hatched_throughout("Gaps", frames: 8)]
 }
 
 // What a click would find at each place that's hatched on the stage.

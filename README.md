@@ -4,10 +4,10 @@ An editor for a picture that moves on paper. It cuts a short keyframed loop into
 
 It's a web page with no server, written in Stet. Stet's pages are experimental, and this one has been tried only in Chromium.
 
-    stet run --watch    # serves it, and prints the address
-    stet test           # needs Chromium
+    stet run --watch      # serves it, and prints the address
+    stet test --scripts   # needs Chromium, and Python 3 for the scripts in test/
     stet prove
-    stet release        # writes the site to site/dist
+    stet release          # writes the site to site/dist
 
 ## Using it
 
@@ -50,7 +50,8 @@ These are **only tested**:
 - Working out each frame's outlines from the keys, and leaving out hidden shapes.
 - Whether an outline is inside the picture's edges, which tells "squashed flat" from "off the picture".
 - Showing the strips, the overlay, the reflection and the flags on the screen, the line of shapes that are off the picture, and the cautions before printing. The preview is tested to be evenly lit in four windows, but strips that are finer than the screen's pixels still show a faint ripple until it's zoomed in.
-- The hatching, which is compared with a place-by-place look at generated boxes, and tried on upright claws and notches of every size up to 1.9 by 3.6 mm.
+- The hatching, which is compared with a place-by-place look at generated boxes, and tried on upright claws and notches of every size up to 1.9 by 3.6 mm. A hundred tangles of slanting shapes are pinned to the hatching that they've always had.
+- Speed, in the built page. With 58 reeds on a page of 297 by 210 and 8 frames, a change or a reload is allowed 3 seconds, and takes about 1 on four cores. With 30, a drag is allowed half a second for each move. Six harder crowds of thin details are allowed 6 seconds for a change, and take up to about 2.
 - The view from afar. It's compared with a plain model of the slits, to within 8 levels of 255, at 24 generated mixes of page, strips, flaws, playhead, window and zoom. In those, ink spreads by whole tenths of a millimetre, and the other spreads are tried on one page. At all 98 settings of the strips, slits that are alike give exactly one colour, and nothing under the bars shows. These tests look at a sample of the pixels, none within two repeats of an edge.
 - The print flaws, the even white from afar, the sharpness figure, the tools, the keys, undo and saving.
 

@@ -201,7 +201,7 @@ class Tab:
             type=f"mouse{kind}", button=button, buttons=buttons, pointerType=pointer,
             clickCount=int(kind != "Moved"), **self.on_screen(place),
         )
-        self.settle()
+        self.run("() => new Promise(requestAnimationFrame)")
 
     def hold(self, first, *others, pointer="mouse"):
         """Presses at the first place and drags through the others, without letting go."""

@@ -1,7 +1,9 @@
 // Finds the thin parts of a finished frame: a leg or a long tip on a wide shape, a sliver that
 // peeps out from behind another, or a narrow gap. It reads the frame a row at a time.
+import graph { UnionFind }
 import ./grating { Band }
 import ./ink { Ink }
+import ./outline { Crossing, Point }
 import ./page { Page }
 import ./project { Figure }
 
@@ -18,8 +20,43 @@ pub type Source = shape(id: Int) | gap
 // A stretch of one colour along a row, and all that shows in it, from left to right.
 pub data Run { top: Int, band: Band, ink: Ink, sources: List<Source> } where sources.size > 0
 
-// A frame's drawing on its page, whose strips come once in every `repeat`.
-data Scene { figures: [Figure], page: Page, repeat: Int }
+// A straight piece of a figure's outline.
+data Segment { figure: Int, from: Point, to: Point }
+
+// A frame's drawing on its page, whose strips come once in every `repeat`. Each row has the
+// segments that pass through it. All of a row's runs ask about the same few lines between it and
+// the next, so each of those is read once, and kept by its level.
+data Scene {
+  figures: [Figure],
+  page: Page,
+  repeat: Int,
+  segments: List<List<Segment>>,
+  lines: Map<Int, List<Run>> = Map(),
+}
+
+fn Scene.new(figures: [Figure], page: Page, repeat: Int) -> Scene {
+  var segments = List.filled(page.height().ceil_div(row_height), List<Segment>())
+  for index, figure in figures {
+    points = figure.outline.points
+    for i, from in points {
+      to = points[(i + 1) % points.size]
+      (top, bottom) = (max(min(from.y, to.y), 0), min(max(from.y, to.y), page.height()))
+      for row in top / row_height..bottom.ceil_div(row_height) {
+        segments[row].push(Segment { figure: index, from, to })
+      }
+    }
+  }
+
+  Scene { figures, page, repeat, segments }
+}
+
+// Levels begin as whole numbers. A repeat is under 128 wide, so `are_bridged` halves the step
+// between two at most seven times.
+fn Scene.line(edit self, level: F64) -> edit List<Run> {
+  key = (level * 128.0).to_int_clamped()
+  if not @lines.has(key) { @lines[key] = read_row(self, level) }
+  @lines[key]
+}
 
 // White that reaches either side goes on into the sheet's margin.
 fn Run.is_thin(self, scene: Scene) -> Bool {
@@ -30,117 +67,138 @@ fn Run.is_thin(self, scene: Scene) -> Bool {
 // Thin runs that join from row to row, listed from the top down.
 data Patch { runs: List<Run> }
 
-fn Patch.rows(self) -> Int { (@runs[@runs.size - 1].top - @runs[0].top) / row_height + 1 }
+fn Patch.rows(self) -> Int { rows_spanned(@runs[0], @runs[@runs.size - 1]) }
+
+fn rows_spanned(first: Run, last: Run) -> Int { (last.top - first.top) / row_height + 1 }
 
 // Its ends lie between the rows, so its height is found to a tenth of a millimetre.
-fn Patch.is_claw(self, scene: Scene) -> Bool {
+fn Patch.is_claw(self, edit scene: Scene) -> Bool {
   widest = @runs.map(run => run.band.width()).max() else panic("a patch has a run")
   least = max(shortest_claw, 2 * widest)
   if (@rows() + 1) * row_height <= least { return false }
 
   (first, last) = (@runs[0].top, @runs[@runs.size - 1].top)
-  above = @reach(first, -1, scene)
-  below = @reach(last, 1, scene)
+  above = @reach(first, -1, edit scene)
+  below = @reach(last, 1, edit scene)
   above + (last - first + 1) + below >= least
 }
 
 // How many tenths it goes on for, up or down, from the line where one of its rows was read.
-fn Patch.reach(self, top: Int, direction: Int, scene: Scene) -> Int {
+fn Patch.reach(self, top: Int, direction: Int, edit scene: Scene) -> Int {
   ends = @runs.filter(run => run.top == top)
   for steps in 1..row_height {
     level = middle(top) + F64(steps * direction)
-    if not ends.any(run => is_thin_as_far_as(run, level, scene)) { return steps - 1 }
+    if not ends.any(run => is_thin_as_far_as(run, level, edit scene)) { return steps - 1 }
   }
 
   row_height - 1
 }
 
-fn Patch.leads_to(self, run: Run, scene: Scene) -> Bool {
-  for above in reverse @runs {
-    if above.top < run.top - row_height { break }
-    if are_joined(above, run, scene) { return true }
-  }
-
-  false
-}
-
 // The runs to mark on a frame, whose strips come once in every `repeat`.
 pub fn thin_details(figures: [Figure], page: Page, repeat: Int) -> List<Run> {
-  scene = Scene { figures, page, repeat }
+  var scene = Scene(figures, page, repeat)
   rows = List.filled_by(page.height() / row_height, i => read_row(scene, middle(i * row_height)))
-  var patches = List<Patch>()
-  for row in rows {
-    for run in row {
-      if run.is_thin(scene) { extend(edit patches, run, scene) }
-    }
+  var marks = List<Run>()
+  for _, patch in patches(rows, edit scene) {
+    is_marked = patch.rows() >= rows_in_a_tip
+      or not patch.runs.any(run => is_held(run, rows, edit scene))
+      or patch.is_claw(edit scene)
+    if is_marked { marks += patch.runs }
   }
 
-  patches.retain(patch => {
-    patch.rows() >= rows_in_a_tip
-      or not patch.runs.any(run => is_held(run, rows, scene))
-      or patch.is_claw(scene)
-  })
-
-  patches.flat_map(patch => patch.runs)
+  marks
 }
 
 fn middle(top: Int) -> F64 { F64(top + row_height / 2) }
 
-// A run that joins several patches makes one of them all.
-fn extend(edit patches: List<Patch>, run: Run, scene: Scene) {
-  first = patches.find_where(patch => patch.leads_to(run, scene))
-  index = first else return patches.push(Patch { runs: [run] })
-  for later in reverse index + 1..patches.size {
-    if not patches[later].leads_to(run, scene) { continue }
-    other = patches.remove(later)
-    patches[index].runs += other.runs
-    patches[index].runs.sort_by(it => it.top)
+// The runs are numbered from the top left, and each patch goes by the number of its first.
+fn patches(rows: [List<Run>], edit scene: Scene) -> Map<Int, Patch> {
+  var thin = List<Run>(), joins = UnionFind(), above = 0
+  for row in rows {
+    own = thin.size
+    thin += row.filter(run => run.is_thin(scene))
+    for number in own..thin.size {
+      run = thin[number]
+      (from, to) = near(thin[above..own], run.band, scene)
+      for other in above + from..above + to {
+        if thin[other].ink == run.ink and gap(thin[other].band, run.band).width() <= 0 {
+          _ = joins.union(other, number)
+        }
+      }
+
+      // Looking for a bridge is slow, and two patches that are too tall for tips don't need one.
+      for other in above + from..above + to {
+        are_tall = rows_spanned(thin[joins.find(other)], thin[other]) >= rows_in_a_tip
+          and rows_spanned(thin[joins.find(number)], run) >= rows_in_a_tip
+        if not are_tall and are_joined(thin[other], run, edit scene) {
+          _ = joins.union(other, number)
+        }
+      }
+    }
+
+    above = own
   }
 
-  patches[index].runs.push(run)
+  var found = Map<Int, Patch>()
+  for number, run in take thin {
+    found.get_or_insert(joins.find(number), Patch { runs: [] }).runs.push(run)
+  }
+
+  found
+}
+
+// Where the runs of a row that are less than a repeat from a band begin and end. No others could
+// join it.
+fn near(row: [Run], band: Band, scene: Scene) -> (Int, Int) {
+  (left, right) = (band.left - scene.repeat, band.right + scene.repeat)
+  (
+    row.partition_point(it => it.band.right <= left),
+    row.partition_point(it => it.band.left < right),
+  )
 }
 
 // Whether it joins something wide, in the row above or below.
-fn is_held(run: Run, rows: [List<Run>], scene: Scene) -> Bool {
+fn is_held(run: Run, rows: [List<Run>], edit scene: Scene) -> Bool {
   own = run.top / row_height
-  rows[max(own - 1, 0)..min(own + 2, rows.size)].any(row => {
-    row.any(other => not other.is_thin(scene) and are_joined(run, other, scene))
+  [own - 1, own + 1].any(index => {
+    row = rows.get(index) else return false
+    (from, to) = near(row, run.band, scene)
+    row[from..to].any(other => not other.is_thin(scene) and are_joined(run, other, edit scene))
   })
 }
 
 // Whether its colour goes on to a line that's close by, and is still thin there.
-fn is_thin_as_far_as(run: Run, level: F64, scene: Scene) -> Bool {
+fn is_thin_as_far_as(run: Run, level: F64, edit scene: Scene) -> Bool {
   if level < 0.0 or level >= F64(scene.page.height()) { return false }
-  read_row(scene, level).any(next => {
-    next.ink == run.ink
-      and next.is_thin(scene)
-      and gap(run, next).width() < scene.repeat
-      and are_bridged(run, middle(run.top), next, level, scene)
-  })
+  line = scene.line(level)
+  (from, to) = near(line, run.band, scene)
+  line[from..to]
+    .filter(next => next.ink == run.ink and next.is_thin(scene))
+    .any(next => are_bridged(run.ink, run.band, middle(run.top), next.band, level, edit scene))
 }
 
-fn are_joined(a: Run, b: Run, scene: Scene) -> Bool {
-  a.ink == b.ink
-    and (a.top - b.top).abs() == row_height
-    and gap(a, b).width() < scene.repeat
-    and are_bridged(a, middle(a.top), b, middle(b.top), scene)
+// They're in neighbouring rows, and near each other.
+fn are_joined(a: Run, b: Run, edit scene: Scene) -> Bool {
+  a.ink == b.ink and are_bridged(a.ink, a.band, middle(a.top), b.band, middle(b.top), edit scene)
 }
 
-// Its width is 0 if the runs just touch, and negative if they overlap.
-fn gap(a: Run, b: Run) -> Band {
-  Band { left: min(a.band.right, b.band.right), right: max(a.band.left, b.band.left) }
+// Its width is 0 if the bands just touch, and negative if they overlap.
+fn gap(a: Band, b: Band) -> Band {
+  Band { left: min(a.right, b.right), right: max(a.left, b.left) }
 }
 
 // A slanting edge steps sideways between rows, so two runs needn't overlap to be in one piece. Then
 // their colour goes on half way between them, and each look there at least halves the gap.
-fn are_bridged(a: Run, a_level: F64, b: Run, b_level: F64, scene: Scene) -> Bool {
+fn are_bridged(ink: Ink, a: Band, a_level: F64, b: Band, b_level: F64, edit scene: Scene) -> Bool {
   between = gap(a, b)
   if between.width() <= 0 { return true }
   (x, level) = ((between.left + between.right) / 2, (a_level + b_level) / 2.0)
-  bridge = read_row(scene, level).first_where(run => run.band.has(x)) else panic("a row is full")
-  bridge.ink == a.ink
-    and are_bridged(a, a_level, bridge, level, scene)
-    and are_bridged(bridge, level, b, b_level, scene)
+  line = scene.line(level)
+  found = line[line.partition_point(run => run.band.right <= x)]
+  bridge = found.band
+  found.ink == ink
+    and are_bridged(ink, a, a_level, bridge, level, edit scene)
+    and are_bridged(ink, bridge, level, b, b_level, edit scene)
 }
 
 data Edge { x: Int, figure: Int, winding: Int }
@@ -150,7 +208,7 @@ fn read_row(scene: Scene, level: F64) -> List<Run> {
   figures = scene.figures
   top = level.floor().to_int_clamped() / row_height * row_height
   var runs = List<Run>(), windings = List.filled(figures.size, 0)
-  for edge in edges(scene, level) {
+  for edge in edges(scene, top / row_height, level) {
     front = windings.find_last_where(winding => winding != 0)
     match front {
       some(index) => paint(edit runs, top, edge.x, figures[index].ink, :shape(figures[index].id))
@@ -164,16 +222,16 @@ fn read_row(scene: Scene, level: F64) -> List<Run> {
   runs
 }
 
-fn edges(scene: Scene, y: F64) -> List<Edge> {
+fn edges(scene: Scene, row: Int, y: F64) -> List<Edge> {
   var found = List<Edge>()
-  for index, figure in scene.figures {
-    for crossing in figure.outline.crossings(y) {
-      x = crossing.x.round().to_int_clamped(0, scene.page.width())
-      found.push(Edge { x, figure: index, winding: crossing.winding })
-    }
+  for segment in scene.segments[row] {
+    crossing = Crossing.of(segment.from, segment.to, y) else continue
+    x = crossing.x.round().to_int_clamped(0, scene.page.width())
+    found.push(Edge { x, figure: segment.figure, winding: crossing.winding })
   }
 
-  found.sorted_by(edge => edge.x)
+  found.sort_by(edge => edge.x)
+  found
 }
 
 // Carries a row on as far as `right`.

@@ -19,5 +19,13 @@ pub fn hatched_sources(marks: [Run], flags: [Flag]) -> Set<Source> {
       or flags.any(flag => mark.sources.has(:shape(flag.shape)))
   }
 
-  Set.of(marks.flat_map(mark => mark.sources).filter(source => not is_flagged(source, flags)))
+  unflagged(Set.of(marks.flat_map(mark => mark.sources)), flags)
+}
+
+pub fn unflagged(sources: Set<Source>, flags: [Flag]) -> Set<Source> {
+  claim every source: Source {
+    result.has(source) == (sources.has(source) and not is_flagged(source, flags))
+  }
+
+  sources.filter(source => not is_flagged(source, flags))
 }

@@ -67,14 +67,18 @@ fn handle(behind: Vec, node: Node, ahead: Vec) -> Vec {
 // Where an edge crosses a level line. `winding` is 1 if the edge is going down, and -1 if up.
 pub data Crossing { x: F64, winding: Int }
 
+pub fn Crossing.of(from: Point, to: Point, y: F64) -> Crossing? {
+  if (F64(from.y) <= y) == (F64(to.y) <= y) { return none }
+  x = F64(from.x) + F64(to.x - from.x) * (y - F64(from.y)) / F64(to.y - from.y)
+  Crossing { x, winding: if to.y > from.y { 1 } else { -1 } }
+}
+
 // From left to right.
 pub fn Outline.crossings(self, y: F64) -> List<Crossing> {
   var found = List<Crossing>()
   for i, from in @points {
     to = @points[(i + 1) % @points.size]
-    if (F64(from.y) <= y) == (F64(to.y) <= y) { continue }
-    x = F64(from.x) + F64(to.x - from.x) * (y - F64(from.y)) / F64(to.y - from.y)
-    found.push(Crossing { x, winding: if to.y > from.y { 1 } else { -1 } })
+    found.push(Crossing.of(from, to, y) else continue)
   }
 
   found.sort_with((a, b) => a.x < b.x)

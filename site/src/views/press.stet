@@ -39,10 +39,15 @@ pub fn Press.new(page: Page) -> Press {
 pub fn Press.print_picture(self, grating: Grating, drawings: [List<Figure>]) {
   pen = blank(@print, "white") else return
   for frame, figures in drawings {
+    // Frames that are alike are printed together.
+    if drawings[..frame].has(figures) { continue }
     pen.save()
     pen.begin_path()
-    for band in grating.bands_of(@page, frame) {
-      pen.rect(band.left, 0, band.width(), @page.height())
+    for other in frame..drawings.size {
+      if drawings[other] != figures { continue }
+      for band in grating.bands_of(@page, other) {
+        pen.rect(band.left, 0, band.width(), @page.height())
+      }
     }
 
     pen.clip()

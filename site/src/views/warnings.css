@@ -26,11 +26,12 @@ li b {
 #off-picture { color: var(--foreground); line-height: 1.1rem; overflow-wrap: anywhere; }
 #off-picture b { color: var(--thin); }
 
-.hatch-ink { fill: var(--thin); }
-.halo, .ring { fill: none; stroke: var(--thin); }
+.hatch-ink, .halo { fill: var(--thin); }
+.halo, .ring { stroke: var(--thin); }
 .halo { stroke-width: calc(26px * var(--mark-scale)); stroke-linejoin: round; opacity: 0.3; }
 
 .ring {
+  fill: none;
   stroke-width: calc(5px * var(--mark-scale));
   stroke-dasharray: calc(14px * var(--mark-scale)) calc(9px * var(--mark-scale));
 }

@@ -1,11 +1,12 @@
 // Tells the illustrator what's too thin, in a list and on the drawing itself, and in a list of its
 // own what's short of the bleed.
 import icons { Icon }
-import ../rules/details { Source, row_height }
+import ../rules/details { Run, Source, row_height }
 import ../rules/geometry { vec }
 import ../rules/grating { millimetres }
 import ../rules/handles { mark_scale }
 import ../rules/narrow { Flag }
+import ../rules/page { Area }
 import ../rules/project { Figure, Shape }
 import ../state/checks
 import ../state/editor
@@ -161,11 +162,31 @@ pub view OffPicture() {
   </div>
 }
 
+// The same places as the runs, with each stack of like ones as one box. A browser takes a second to
+// round the corners of as many runs as a row of reeds has.
+fn stacked(runs: [Run]) -> List<Area> {
+  var boxes = List<Area>()
+  for run in runs {
+    (left, right, bottom) = (run.band.left, run.band.right, run.top + row_height)
+    if boxes.last() is some(last)
+        and (last.left, last.right, last.bottom) == (left, right, run.top) {
+      boxes[boxes.size - 1].bottom = bottom
+    } else {
+      boxes.push(Area { left, top: run.top, right, bottom })
+    }
+  }
+
+  boxes
+}
+
 // This goes inside the stage's <svg>.
 pub view ThinMarks() {
   live hatching = checks.marks.map(run => {
     "M{run.band.left} {run.top}H{run.band.right}v{row_height}H{run.band.left}Z"
   })
+
+  live halo = stacked(checks.marks)
+    .map(box => { "M{box.left} {box.top}H{box.right}V{box.bottom}H{box.left}Z" })
 
   <g pointer-events="none">
     <pattern
@@ -178,7 +199,7 @@ pub view ThinMarks() {
       <rect class="hatch-ink" width="12" height="12"/>
       <rect width="12" height="4" fill="white"/>
     </pattern>
-    <path class="halo" d={@hatching.join("")}/>
+    <path class="halo" d={@halo.join("")}/>
     <path id="hatching" d={@hatching.join("")} fill="url(#hatch)"/>
     for figure in editor.drawings[editor.frame] {
       found =

@@ -429,6 +429,52 @@ test "a shape leaves the list as soon as a drag has taken it across the bleed" {
   expect tab.is_visible("Two sheets make the page move") and tab.count(css(".caution")) == 0
 }
 
+fn short_throughout(name: Str, sides: Str) -> List<Text> {
+  var row: List<Text> = [name]
+  for frame in 1..=4 { row.push("Frame {frame}: {sides}") }
+  row
+}
+
+fn open_background(pose: Pose, bleed_mm: Int, reflects_edges: Bool) -> BrowserTab {
+  open_with(Project { ..project_of([(:sky, pose)]), bleed_mm, reflects_edges })
+}
+
+const across_the_bleed =
+  "A knife that slips would leave a white line. Draw these out to the edge of the bleed, or "
+    + "move them in from the trim line."
+
+const past_the_trim =
+  "The reflection would have a white line where the knife goes. Draw these past the trim line, or "
+    + "move them in from it."
+
+test "a background that begins just inside the corner is short, ticked or not, if there's a bleed" {
+  (bleed_mm, is_ticked) = (each(3, 0), each(false, true))
+  tab = open_background(box(2, 4, 1698, 1296), bleed_mm, is_ticked)
+  tab.click("Print")
+  if bleed_mm == 0 {
+    expect tab.count(css("#short")) == 0 and tab.count(css(".caution")) == 0
+  } else {
+    expect listed(tab, panel: "#short") == [short_throughout("Box", "left, top")]
+    expect tab.texts(css("#short p")) == [if is_ticked { past_the_trim } else { across_the_bleed }]
+    expect tab.texts(css(".caution"))
+      == ["1 shape is short of the bleed, and could leave a white line."]
+  }
+}
+
+test "a background that begins right at the corner is short only until it's ticked" {
+  tab = open_background(box(0, 0, 1700, 1300), 3, false)
+  expect listed(tab, panel: "#short") == [short_throughout("Box", "left, top")]
+  tab.click("Reflect the edges")
+  expect listed(tab, panel: "#short") == []
+}
+
+test "a box that ends 1 mm from the side isn't short, and one that's any nearer is" {
+  is_ticked = each(false, true)
+  expect listed(open_background(box(1500, 500, 90, 200), 3, is_ticked), panel: "#short") == []
+  expect listed(open_background(box(1500, 500, 91, 200), 3, is_ticked), panel: "#short")
+    == [short_throughout("Box", "right")]
+}
+
 fn off_picture_line(tab: BrowserTab) -> List<Text> { tab.texts(css("#off-picture")) }
 
 test "shapes that a smaller page cuts off are named beside the drawing, and not labelled on it" {

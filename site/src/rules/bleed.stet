@@ -20,22 +20,47 @@ spec fn inks_edge(outline: Outline, page: Page, bleed_mm: Bleed, side: Side) -> 
   }
 }
 
+// It has ink in the page's outermost millimetre.
+spec fn is_at(outline: Outline, page: Page, side: Side) -> Bool {
+  (width, height) = (page.width(), page.height())
+  match side {
+    :left => any x in 0..10 {
+      any y in 0..height { has_ink(outline, x, y) }
+    }
+    :right => any x in width - 10..width {
+      any y in 0..height { has_ink(outline, x, y) }
+    }
+    :top => any x in 0..width {
+      any y in 0..10 { has_ink(outline, x, y) }
+    }
+    :bottom => any x in 0..width {
+      any y in height - 10..height { has_ink(outline, x, y) }
+    }
+  }
+}
+
 // Takes one frame's figures.
-pub fn shortfalls(page: Page, bleed_mm: Bleed, figures: [Figure]) -> List<Shortfall> {
+pub fn shortfalls(
+  page: Page,
+  bleed_mm: Bleed,
+  reflects_edges: Bool,
+  figures: [Figure],
+) -> List<Shortfall> {
   // A shape is listed with just the sides where it's short, and only if there are some.
   claim every id: Int {
     every side: Side {
       result.any(it => it.shape == id and it.sides.has(side)) == figures.any(
         figure => figure.id == id
-          and inks_edge(figure.outline, page, 0, side)
-          and not inks_edge(figure.outline, page, bleed_mm, side)
+          and bleed_mm > 0
+          and is_at(figure.outline, page, side)
+          and not inks_edge(figure.outline, page, if reflects_edges { 0 } else { bleed_mm }, side)
       )
     }
   }
 
   claim every found in result { not found.sides.is_empty() }
 
-  if bleed_mm == 0 { return [] }
+  if bleed_mm == 0 or reflects_edges { return [] }
   figures
     .map(figure => Shortfall {
       shape: figure.id,

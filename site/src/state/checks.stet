@@ -47,7 +47,6 @@ pub live hatched = List.filled_by(@grating.frames, frame => {
 live bleed_mm = editor.project.bleed_mm
 live reflects_edges = editor.project.reflects_edges
 
-// What's short of the bleed on each frame. A reflection leaves nothing short.
-pub live short = editor.drawings.map(figures => {
-  if @reflects_edges { [] } else { shortfalls(@page, @bleed_mm, figures) }
-})
+// What's short of the bleed on each frame.
+pub live short =
+  editor.drawings.map(figures => shortfalls(@page, @bleed_mm, @reflects_edges, figures))

@@ -31,8 +31,8 @@ A *repeat* is one strip from every frame. These are **proved** for every drawing
 - **A new key lands on its own frame, and replaces only the pose that was showing there.** Every other key is kept, even one that a shorter loop doesn't show. It's only tested that each edit sets its key this way, which frame a key falls on, and which of several keys shows ([track.stet](site/src/rules/track.stet)).
 - **Changing the size loses no shape, key or pose, and never changes the strips.** Without scaling, the shapes are untouched. With it, every key keeps its time and is scaled, even one that a shorter loop doesn't show. Where a scaled pose ends up is only tested ([project.stet](site/src/rules/project.stet)).
 - **The bleed changes nothing that's printed inside the trim,** and no trim mark is on the page or its bleed. The marks' exact places are only tested, and so is that the bleed changes no flag or hatching ([sheets.stet](site/src/rules/sheets.stet)).
-- **Reflecting the edges changes nothing that's printed inside the trim, and keeps the strips' order.** Each place in the bleed then shows its own strip's frame, as that frame is drawn the same distance inside the trim. It's only tested that the tick changes no shape, and empties the list of shapes that are short of the bleed ([tiles.stet](site/src/rules/tiles.stet), [sheets.stet](site/src/rules/sheets.stet)).
-- **A shape is short of the bleed on just the sides where it touches the page's edge, and nowhere reaches the bleed's.** Reaching it at one spot is enough, so an empty list doesn't show that the bleed is filled ([bleed.stet](site/src/rules/bleed.stet)).
+- **Reflecting the edges changes nothing that's printed inside the trim, and keeps the strips' order.** Each place in the bleed then shows its own strip's frame, as that frame is drawn the same distance inside the trim. It's only tested that the tick changes no shape ([tiles.stet](site/src/rules/tiles.stet), [sheets.stet](site/src/rules/sheets.stet)).
+- **With a bleed, a shape is short on just the sides where it comes within 1 mm of the page's edge, and nowhere reaches the bleed's.** With the edges reflected, it's the page's own edge that it has to reach. Reaching it at one spot is enough, so an empty list doesn't show that the bleed is filled ([bleed.stet](site/src/rules/bleed.stet)).
 - **The sheet is the first that's large enough,** with the page centred across it and 54 mm above its bottom ([paper.stet](site/src/rules/paper.stet)).
 
 **Where the proofs stop.**
@@ -63,7 +63,7 @@ Nothing has been tried on real paper. Nor has a press read the trim and bleed bo
 
 - **Size.** The picture is a book's page as it's trimmed, 80 to 300 whole millimetres each way. When the size changes, shapes keep their size and their place from the top left corner. With *Scale the drawing*, every pose is instead scaled by the smaller of the two ratios of new to old, and the scaled page is centred on the new one. No shape, key or pose is lost, and the strips keep their width.
 - **Bleed.** Shapes are printed 0 to 5 whole millimetres past all four edges. Frame 1's first strip begins at the page's left edge, and the strips carry on both ways. The stage shows the bleed beyond a trim line. The thumbnails, preview, flags, hatching and sharpness go by the trimmed page alone.
-- **Short of the bleed.** With a bleed, a shape is listed for each side where it has ink in the page's outermost 0.1 mm, but none in the bleed's. Each shape is judged by itself. Print cautions of them, and still lets her print. None is listed while the edges are reflected.
+- **Short of the bleed.** With a bleed, a shape is at a side if it has ink in the page's outermost 1 mm there. It's then short if it has none in the bleed's outermost 0.1 mm, or with the edges reflected, none in the page's. Each shape is judged by itself, and none is moved for her. They're listed with their sides, and Print cautions of them, and still lets her print.
 - **Reflect the edges.** When this is ticked, each place in the bleed has the colour of the place that's as far inside the trim line, and past a corner the page is reflected in both edges. Bare paper is reflected too, so what she drew in the bleed isn't printed or shown, though it's kept, and can still be picked. The stage shows the open frame's reflection, which can't be picked. No shape changes, and nothing that's printed inside the trim. Unticked, or with no bleed, the PDF and SVG files are what they were before there was a tick.
 - **The strips aren't reflected.** Each strip in the bleed has the reflection of its own frame's drawing. Above and below the page, and wherever the frames are alike, that's just the printed page reflected. It differs only to the left and right, corners included, where something moves within a bleed's width of that side. A mirror image of the print would there run the frames backwards, as 3, 2, 1, 1, 2, 3, and the strips' strict order comes first.
 - **Sheets.** Both use the first of A4 on its side, A3 on its side, A3 upright and A2 on its side that's at least 85 mm wider and taller than the page. The page is centred across it, and ends 54 mm above its bottom. With a bleed, the picture's sheet has two trim marks at each corner, and in the PDF a trim box and a bleed box.

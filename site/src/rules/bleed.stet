@@ -1,5 +1,5 @@
-// Finds the shapes that reach an edge of the page but stop short of the bleed's, where a knife that
-// slips would leave a white line.
+// Finds the shapes that come close to a side of the page but don't fill the bleed there, so that
+// the knife could leave a white line.
 import ./coverage { has_ink, inks_any_of }
 import ./outline { Outline }
 import ./page { Area, Bleed, Page }
@@ -60,27 +60,31 @@ pub fn shortfalls(
 
   claim every found in result { not found.sides.is_empty() }
 
-  if bleed_mm == 0 or reflects_edges { return [] }
+  if bleed_mm == 0 { return [] }
+
+  // A reflection fills the bleed from the page's own edge.
+  to_fill = page.with_bleed(if reflects_edges { 0 } else { bleed_mm })
   figures
     .map(figure => Shortfall {
       shape: figure.id,
-      sides: short_sides(figure.outline, page, bleed_mm),
+      sides: short_sides(figure.outline, page, to_fill),
     })
     .filter(found => not found.sides.is_empty())
 }
 
-fn short_sides(outline: Outline, page: Page, bleed_mm: Bleed) -> List<Side> {
+fn short_sides(outline: Outline, page: Page, to_fill: Area) -> List<Side> {
   Side.all.filter(side => {
-    inks_any_of(outline, edge(page.with_bleed(0), side))
-      and not inks_any_of(outline, edge(page.with_bleed(bleed_mm), side))
+    inks_any_of(outline, edge(page.with_bleed(0), side, 10))
+      and not inks_any_of(outline, edge(to_fill, side, 1))
   })
 }
 
-fn edge(area: Area, side: Side) -> Area {
+// The outermost tenths of a millimetre on one side.
+fn edge(area: Area, side: Side, tenths: Int) -> Area {
   match side {
-    :left => Area { ..area, right: area.left + 1 }
-    :right => Area { ..area, left: area.right - 1 }
-    :top => Area { ..area, bottom: area.top + 1 }
-    :bottom => Area { ..area, top: area.bottom - 1 }
+    :left => Area { ..area, right: area.left + tenths }
+    :right => Area { ..area, left: area.right - tenths }
+    :top => Area { ..area, bottom: area.top + tenths }
+    :bottom => Area { ..area, top: area.bottom - tenths }
   }
 }

@@ -145,7 +145,7 @@ const reflect = "Reflect the edges"
 
 fn short_sides(tab: BrowserTab) -> List<Text> { tab.texts(css("#short li b, #short li button")) }
 
-test "the tick empties the list of short shapes and Print's caution, and is one step to undo" {
+test "the tick takes the treetops off the list and out of Print's cautions, and is one step to undo" {
   tab = open_with(Project { ..hornbill(), bleed_mm: 3 })
   (shapes, short) = (on_stage(tab), short_sides(tab))
   expect short[..2] == ["Treetops", "Frame 1: left, right, bottom"] and not tab.is_checked(reflect)

@@ -106,8 +106,13 @@ pub view ShortOfBleed() {
       return
     }
     <p class="note">
-      "A knife that slips would leave a white line. Draw these out to the edge of the bleed, or "
-      "move them in from the trim line."
+      if editor.project.reflects_edges {
+        "The reflection would have a white line where the knife goes. Draw these past the trim "
+        "line, or move them in from it."
+      } else {
+        "A knife that slips would leave a white line. Draw these out to the edge of the bleed, or "
+        "move them in from the trim line."
+      }
     </p>
     <ul>
       for shape in editor.project.shapes.reversed() { <ShortRow shape={shape}/> }

@@ -1,5 +1,9 @@
+import json
 import test_tabs { BrowserTab, css }
+import ../rules/pdf
 import ../rules/samples { box, project_of }
+import ../rules/sheets
+import ../rules/svg
 import ./steps { on_paper, on_stage, open_with }
 
 with test_tabs
@@ -35,4 +39,57 @@ test "a shape is hidden from one key to the next" {
   for button in ["Frame 2", "Hide", "Frame 4", "Show", "Frame 3"] { tab.click(button) }
   expect on_stage(tab).is_empty()
   expect tab.is_visible("Box, frame 2: hidden") and tab.is_visible("Box, frame 4: key")
+}
+
+// The paths on the stage, frame by frame.
+fn on_each_frame(tab: BrowserTab) -> List<List<Text>> {
+  List.filled_by(4, index => {
+    tab.click("Frame {index + 1}")
+    on_stage(tab)
+  })
+}
+
+test "hiding a shape where it's off the picture leaves it on the other frames, and in the files" {
+  (away, halfway, here) =
+    (box(-500, 400, 400, 200), box(50, 400, 400, 200), box(600, 400, 400, 200))
+  var project = project_of([(:red, away)])
+  project.shapes[0].track.set_key(project.frame(2), here)
+  tab = open_with(project)
+  for button in ["Frame 1: off the picture, not printed", "Hide"] { tab.click(button) }
+  expect on_each_frame(tab) == [
+    [],
+    ["M50 400L450 400L450 600L50 600Z"],
+    ["M600 400L1000 400L1000 600L600 600Z"],
+    ["M50 400L450 400L450 600L50 600Z"],
+  ]
+  expect tab.count(css(".flag")) == 0
+
+  var wanted = copy project
+  for index, pose in [away.changed(:set_hidden(true)), halfway, here, halfway] {
+    wanted.shapes[0].track.set_key(wanted.frame(index), pose)
+  }
+
+  (picture, overlay) = (sheets.picture(wanted), sheets.overlay(wanted.page, wanted.grating))
+  for button in ["Print", "Download the picture as SVG", "Download both as a PDF", "Close"] {
+    tab.click(button)
+  }
+
+  expect tab.downloads()[0].body == svg.write(picture).bytes
+  expect tab.downloads()[1].body == pdf.write([picture, overlay])
+
+  tab.click("Undo")
+  expect tab.stored(:unsent, "project") == json.encode(project) and tab.is_disabled("Undo")
+  expect tab.texts(css(".flag")) == ["Frame 1: off the picture, not printed"]
+}
+
+test "a shape with one key is hidden or shown on the open frame alone, or on all of them" {
+  (buttons, showing) = each(
+    ("Hide", [false, true, true, true]),
+    ("Frame 2, Hide", [true, false, true, true]),
+    ("All frames, Hide", [false, false, false, false]),
+    ("All frames, Hide, This frame, Frame 2, Show", [false, true, false, false]),
+  )
+  tab = open_triangle()
+  for button in buttons.split_text(", ") { tab.click(button) }
+  expect on_each_frame(tab).map(paths => not paths.is_empty()) == showing
 }

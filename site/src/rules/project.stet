@@ -26,9 +26,7 @@ pub Project is Json
 pub data Figure { key id: Int, ink: Ink, outline: Outline }
 
 fn Shape.figure(self, frame: Frame) -> Figure? {
-  pose = @track.pose(frame)
-  if pose.is_hidden { return none }
-  Figure { id: @id, ink: @ink, outline: pose.outline() }
+  Figure { id: @id, ink: @ink, outline: try @track.outline(frame) }
 }
 
 pub fn Project.new(title: Str, frames: FrameCount = 4) -> Project {

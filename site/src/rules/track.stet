@@ -1,6 +1,7 @@
 // A shape's keyframes, and the poses in between them.
 import json { Json }
 import ./grating { FrameCount }
+import ./outline { Outline }
 import ./page { Fit }
 import ./pose { Change, Pose }
 
@@ -61,6 +62,12 @@ pub fn Track.pose(self, frame: Frame) -> Pose {
   (since, from) = @next_key(frame, -1)
   (until, to) = @next_key(frame, 1)
   from.toward(to, F64(since) / F64(since + until))
+}
+
+// What's drawn and printed on a frame, or none if it's hidden there.
+pub fn Track.outline(self, frame: Frame) -> Outline? {
+  pose = @pose(frame)
+  if pose.is_hidden { none } else { pose.outline() }
 }
 
 // Returns how many frames away the key is, and its pose.
@@ -131,6 +138,15 @@ pub type Reach = this_frame | all_frames
 // A change to one frame makes that a keyframe.
 // allow(slow-guard): a track has only a few keys.
 pub fn Track.change(edit self, change: Change, frame: Frame, reach: Reach) {
+  // Hiding or showing it on one frame does that, and changes nothing that's drawn on any other.
+  claim if reach == :this_frame and change is :set_hidden(is_hidden) {
+    identical(@pose(frame), Pose { ..old @pose(frame), is_hidden })
+      and every index in 0..frame.count {
+        index == frame.index
+          or @outline(Frame { ..frame, index }) == (old self).outline(Frame { ..frame, index })
+      }
+  }
+
   if reach == :all_frames or change.is_structural() {
     @keys = @keys.map(key => Key { ..key, pose: key.pose.changed(change) })
   } else {

@@ -120,3 +120,32 @@ test "an edit in a loop of any other length changes at most one of the poses tha
   moves = List.filled_by(made, i => after[i] - before[i]).filter(by => by != 0.0)
   expect moves.is_empty() or moves == [5.0]
 }
+
+type Place = Int where -40 <= it <= 40
+type Slot = Int where 0 <= it <= 7
+data Posing { slot: Slot, x: Place, turn: Place, is_hidden: Bool }
+data Press { slot: Slot, hides: Bool }
+
+// The keys are made in a loop of one length, and she presses Hide and Show in another. Small odd
+// moves put in-between corners on the very half of a tenth, where the least error rounds otherwise.
+test "Hide and Show on one frame leave every other just as it's drawn" (
+  made: FrameCount,
+  posings: List<Posing>,
+  count: FrameCount,
+  presses: List<Press>,
+) {
+  var track = Track(Frame { index: 0, count: made }, box(0, 0, 31, 20))
+  for it in posings {
+    pose = Pose { ..box(it.x, 0, 31, 20), turn: 45.0 * F64(it.turn / 8), is_hidden: it.is_hidden }
+    track.set_key(Frame { index: it.slot % made, count: made }, pose)
+  }
+
+  frames = List.filled_by(count, index => Frame { index, count })
+  for press in presses {
+    open = frames[press.slot % count]
+    var wanted = frames.map(frame => track.outline(frame))
+    wanted[open.index] = if press.hides { none } else { track.pose(open).outline() }
+    track.change(:set_hidden(press.hides), open, :this_frame)
+    expect frames.map(frame => track.outline(frame)) == wanted
+  }
+}

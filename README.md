@@ -29,6 +29,7 @@ A *repeat* is one strip from every frame. These are **proved** for every drawing
 - **A shape narrower than one repeat is flagged on the frames where it could vanish,** and no other shape is. A shape with no flag has some ink under a slit on that frame. A flag has the shape's width, or a reason if it has no ink on the picture. It says "not printed" just when none of its ink is in the frame's strips ([narrow.stet](site/src/rules/narrow.stet), [coverage.stet](site/src/rules/coverage.stet)).
 - **Every hatched place is accounted for in the list.** Each shape that shows there is named as hatched, unless it's flagged on that frame, and hatched paper is listed too. Nothing else is named. Finding the hatched places, and what shows in them, is only tested ([listing.stet](site/src/rules/listing.stet)).
 - **A new key lands on its own frame, and replaces only the pose that was showing there.** Every other key is kept, even one that a shorter loop doesn't show. It's only tested that each edit sets its key this way, which frame a key falls on, and which of several keys shows ([track.stet](site/src/rules/track.stet)).
+- **With *This frame*, Hide and Show change the open frame alone.** The shape keeps its pose there, and on every other frame of the loop it has just the outline that it had, or stays hidden. It's only tested that the buttons ask for this, and that it's one step of Undo ([track.stet](site/src/rules/track.stet)).
 - **Changing the size loses no shape, key or pose, and never changes the strips.** Without scaling, the shapes are untouched. With it, every key keeps its time and is scaled, even one that a shorter loop doesn't show. Where a scaled pose ends up is only tested ([project.stet](site/src/rules/project.stet)).
 - **The bleed changes nothing that's printed inside the trim,** and no trim mark is on the page or its bleed. The marks' exact places are only tested, and so is that the bleed changes no flag or hatching ([sheets.stet](site/src/rules/sheets.stet)).
 - **Reflecting the edges changes nothing that's printed inside the trim, and keeps the strips' order.** Each place in the bleed then shows its own strip's frame, as that frame is drawn the same distance inside the trim. It's only tested that the tick changes no shape ([tiles.stet](site/src/rules/tiles.stet), [sheets.stet](site/src/rules/sheets.stet)).
@@ -88,6 +89,7 @@ Each place has the average of the colours that show across the nearest slit, eac
 - White that reaches the left or right side counts as wide for the hatching, since the sheet's margin carries it on, and a bleed doesn't change that. That goes for bare paper and for a white shape, though a narrow white shape is still flagged.
 - Only the shape that's in front counts as showing in a hatched place, even if the one behind has its colour. During a drag, the list follows the hatching on the open frame, and catches up on the others when she lets go.
 - When the number of frames changes, each key moves to the nearest frame. If several fall on one frame, the nearest shows, and an edit changes just that one. So changing the number back brings them all back, unless they were removed.
+- A hidden key hides its shape until the next key. So with *This frame*, Hide and Show also put a key on any other frame that would otherwise change, which is usually just the next. It holds the pose that the frame had.
 - Undo first takes back a drag that's under way, or the last corner of an open polygon. Putting the tool down drops that polygon.
 - Between keys a shape turns the short way, so a full spin needs three keys.
 

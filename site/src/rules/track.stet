@@ -88,6 +88,11 @@ pub fn Track.set_key(edit self, frame: Frame, pose: Pose) {
       or @keys.any(it => identical(it, key)) == (old @keys).any(it => identical(it, key))
   }
 
+  claim every index in 0..frame.count {
+    index == frame.index
+      or identical(@key_on(Frame { ..frame, index }), (old self).key_on(Frame { ..frame, index }))
+  }
+
   // Every key keeps its time, and no pose is lost but the one that the frame was showing.
   claim every key in old @keys {
     @keys.any(it => it.tick == key.tick)
@@ -135,21 +140,60 @@ pub fn Track.scaled(self, fit: Fit) -> Track {
 
 pub type Reach = this_frame | all_frames
 
+// It draws the same as another track on each of the loop's other frames.
+spec fn Track.is_alike_besides(self, other: Track, frame: Frame) -> Bool {
+  every index in 0..frame.count {
+    if @outline(Frame { ..frame, index }) returns own {
+      if other.outline(Frame { ..frame, index }) returns others {
+        index == frame.index or own == others
+      }
+    }
+  }
+}
+
 // A change to one frame makes that a keyframe.
 // allow(slow-guard): a track has only a few keys.
 pub fn Track.change(edit self, change: Change, frame: Frame, reach: Reach) {
   // Hiding or showing it on one frame does that, and changes nothing that's drawn on any other.
   claim if reach == :this_frame and change is :set_hidden(is_hidden) {
     identical(@pose(frame), Pose { ..old @pose(frame), is_hidden })
-      and every index in 0..frame.count {
-        index == frame.index
-          or @outline(Frame { ..frame, index }) == (old self).outline(Frame { ..frame, index })
-      }
+      and @is_alike_besides(old self, frame)
   }
 
   if reach == :all_frames or change.is_structural() {
     @keys = @keys.map(key => Key { ..key, pose: key.pose.changed(change) })
+  } else if change is :set_hidden(_) {
+    @set_key_alone(frame, @pose(frame).changed(change))
   } else {
     @set_key(frame, @pose(frame).changed(change))
   }
+}
+
+// Any other frame that the new key would alter gets a key too, which holds the pose that it had.
+// The frames after a key are hidden or shown with it, so that's usually just the next. But a frame
+// that's filled in from different keys can also round differently.
+fn Track.set_key_alone(edit self, frame: Frame, pose: Pose) {
+  claim identical(@key_on(frame), some(pose))
+  claim @is_alike_besides(old self, frame)
+
+  before = copy self
+  @set_key(frame, pose)
+  while @first_altered(before, frame) is some(other) {
+    invariant identical(@key_on(frame), some(pose))
+
+    @set_key(other, before.pose(other))
+  }
+}
+
+// Goes round the loop from the frame after this one.
+fn Track.first_altered(self, before: Track, frame: Frame) -> Frame? {
+  claim if result is some(other) { other.count == frame.count and other.index != frame.index }
+  claim if result is none { @is_alike_besides(before, frame) }
+
+  for steps in 1..frame.count {
+    other = frame.plus(steps)
+    if @outline(other) != before.outline(other) { return other }
+  }
+
+  none
 }

@@ -43,11 +43,18 @@ test "of two keys that fall on one frame, the nearer is shown" {
   expect places(track, count: 2) == [100.0, 500.0]
 }
 
-test "a shape stays hidden until its next key" {
+test "a key that's hidden, as in a saved drawing, hides the shape until its next key" {
   var track = shuttle()
-  track.change(:set_hidden(true), of_six(5), :this_frame)
+  track.set_key(of_six(5), track.pose(of_six(5)).changed(:set_hidden(true)))
   hidden = List.filled_by(6, index => track.pose(of_six(index)).is_hidden)
   expect hidden == [true, false, false, false, false, true]
+}
+
+test "hiding a shape on one frame keys that frame and the next, and no more" {
+  var track = shuttle()
+  track.change(:set_hidden(true), of_six(4), :this_frame)
+  expect List.filled_by(6, i => track.has_key(of_six(i))) == [false, true, false, true, true, true]
+  expect places(track) == places(shuttle())
 }
 
 test "a key lands on its own frame, and leaves the other keys alone" {

@@ -34,11 +34,12 @@ test "removing a key takes its change away, and the only key can't be removed" {
   expect on_stage(tab) == ["M600 200L600 400L200 400Z"]
 }
 
-test "a shape is hidden from one key to the next" {
+test "the timeline shows where a shape is hidden, and the key that brings it back" {
   tab = open_triangle()
-  for button in ["Frame 2", "Hide", "Frame 4", "Show", "Frame 3"] { tab.click(button) }
-  expect on_stage(tab).is_empty()
-  expect tab.is_visible("Box, frame 2: hidden") and tab.is_visible("Box, frame 4: key")
+  for button in ["Frame 2", "Hide"] { tab.click(button) }
+  expect ["1: key", "2: hidden", "3: key", "4: in between"].all(
+    it => tab.is_visible("Box, frame {it}")
+  )
 }
 
 // The paths on the stage, frame by frame.

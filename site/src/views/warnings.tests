@@ -44,7 +44,10 @@ test "the warning goes when a repeat is no wider than the shape" {
 
 test "a sliver of a wide shape is hatched on the frames where it shows" {
   var project = project_of([(:red, box(90, 100, 300, 8)), (:black, box(100, 0, 300, 200))])
-  project.shapes[0].track.change(:set_hidden(true), project.frame(2), :this_frame)
+  for index in [2, 3] {
+    project.shapes[0].track.change(:set_hidden(true), project.frame(index), :this_frame)
+  }
+
   tab = open_with(project)
   expect tab.attribute(css("#hatching"), "d") == "M90 100H100v4H90ZM90 104H100v4H90Z"
   expect tab.texts(css("#warnings button")) == ["Frame 1: hatched", "Frame 2: hatched"]

@@ -213,6 +213,14 @@ class Tab:
         self.hold(*places)
         self.mouse("Released", places[-1])
 
+    def swipe(self, first, *others):
+        """Drags a finger through the places, and lifts it."""
+        steps = [("Start", [first]), *[("Move", [place]) for place in others], ("End", [])]
+        for kind, places in steps:
+            points = [self.on_screen(place) for place in places]
+            self.call("Input.dispatchTouchEvent", type=f"touch{kind}", touchPoints=points)
+            self.settle()
+
     def on_stage(self):
         """The path of each shape on the stage, from back to front."""
         return self.run("""() => [...document.querySelectorAll("#stage .figures path")]

@@ -54,6 +54,7 @@ These are **only tested**:
 - The hatching, which is compared with a place-by-place look at generated boxes, and tried on upright claws and notches of every size up to 1.9 by 3.6 mm. A hundred tangles of slanting shapes are pinned to the hatching that they've always had.
 - Speed, in the built page. With 58 reeds on a page of 297 by 210 and 8 frames, a change or a reload is allowed 3 seconds, and takes about 1 on four cores. With 30, a drag is allowed half a second for each move. Six harder crowds of thin details are allowed 6 seconds for a change, and take up to about 2.
 - The view from afar. It's compared with a plain model of the slits, to within 8 levels of 255, at 24 generated mixes of page, strips, flaws, playhead, window and zoom. In those, ink spreads by whole tenths of a millimetre, and the other spreads are tried on one page. At all 98 settings of the strips, slits that are alike give exactly one colour, and nothing under the bars shows. These tests look at a sample of the pixels, none within two repeats of an edge.
+- A lost release, in the built page. With each tool and kind of handle, what's shown, saved and undone is compared with the same steps when the release is heard. The release is left out by the test, and no real menu opens.
 - The print flaws, the even white from afar, the sharpness figure, the tools, the keys, undo and saving.
 
 These are **checked at run time**, and a file that breaks one is refused: the strips, size and bleed are in range, no two shapes share an id, every shape has a key, and its keys all have the same number of points, which is at least three.
@@ -90,6 +91,7 @@ Each place has the average of the colours that show across the nearest slit, eac
 - Only the shape that's in front counts as showing in a hatched place, even if the one behind has its colour. During a drag, the list follows the hatching on the open frame, and catches up on the others when she lets go.
 - When the number of frames changes, each key moves to the nearest frame. If several fall on one frame, the nearest shows, and an edit changes just that one. So changing the number back brings them all back, unless they were removed.
 - A hidden key hides its shape until the next key. So with *This frame*, Hide and Show also put a key on any other frame that would otherwise change, which is usually just the next. It holds the pose that the frame had.
+- If the page misses a release, the drag ends where she last held it, as soon as the pointer moves with no button down or there's a new press anywhere. A second finger isn't a new press, and nor is a touch during a pen's drag.
 - Undo first takes back a drag that's under way, or the last corner of an open polygon. Putting the tool down drops that polygon.
 - Between keys a shape turns the short way, so a full spin needs three keys.
 

@@ -1,5 +1,6 @@
 // Follows a mouse, a pen or a finger on the stage. A drag only changes the editor's draft, so
 // nothing is saved until it ends, and one that's interrupted leaves no trace.
+import browser
 import ../rules/geometry { Vec, vec }
 import ./editor
 import ./posing { Hold }
@@ -11,7 +12,7 @@ const mouse_reach = 9.0
 const finger_reach = 16.0
 
 // A drag that holds nothing is drawing a new shape.
-data Drag { pointer: Int, revision: Int, hold: Hold?, trail: List<Vec> }
+data Drag { pointer: Int, is_pen: Bool, revision: Int, hold: Hold?, trail: List<Vec> }
 
 var latest: Drag? = none
 
@@ -33,8 +34,7 @@ fn place_of(event: PointerEvent) -> Vec {
 }
 
 pub fn press(event: PointerEvent) {
-  if event.button != 0 { return }
-  if @drag is some(other) and other.pointer != event.id { return }
+  if event.button != 0 or @is_dragging { return }
   place = place_of(event)
   reach = pixel_size(event) * (if event.touch { finger_reach } else { mouse_reach })
   hold: Hold? = match tools.tool {
@@ -43,7 +43,13 @@ pub fn press(event: PointerEvent) {
     :oval | :box | :freehand => none
   }
 
-  @latest = Drag { pointer: event.id, revision: editor.revision, hold, trail: [place] }
+  @latest = Drag {
+    pointer: event.id,
+    is_pen: event.pen,
+    revision: editor.revision,
+    hold,
+    trail: [place],
+  }
 }
 
 pub fn move(event: PointerEvent) {
@@ -62,9 +68,29 @@ pub fn move(event: PointerEvent) {
 }
 
 pub fn release(event: PointerEvent) {
+  if @drag?.pointer == event.id { finish() }
+}
+
+// Lets go where she last held it.
+fn finish() {
   ended = @drag else return
-  if ended.pointer != event.id { return }
   if ended.hold is none { tools.finish(ended.trail) } else { editor.keep_draft() }
+}
+
+// The page may never hear a release, as when the browser's menu opens. The pointer can then turn up
+// anywhere, so these hear the whole window, and before the stage does.
+task notice_lost_release {
+  window.on_pointermove(
+    event => if event.buttons == 0 and @drag?.pointer == event.pointer_id { finish() },
+    capture: true,
+  )
+  window.on_pointerdown(event => if not is_stray_touch(event) { finish() }, capture: true)
+  await sleep(forever)
+}
+
+// A second finger isn't a new press, and nor is the hand that holds a pen.
+fn is_stray_touch(event: browser.PointerEvent) -> Bool {
+  event.pointer_type == "touch" and (not event.is_primary or @drag?.is_pen == true)
 }
 
 pub fn cancel(event: PointerEvent) {

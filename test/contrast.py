@@ -93,6 +93,53 @@ def look_at_the_hornbill(tab, scheme):
         expect([212, 20, 140] in sample and WHITE in sample, True, f"{scheme}: a sample of hatching")
 
 
+def find_painted(tab, within):
+    """Tags each picture, and each thing that's seen by nothing but its background."""
+    tab.run("""within => {
+      document.querySelectorAll("[data-painted]").forEach(it => delete it.dataset.painted);
+      for (const element of document.querySelectorAll(`${within} *`)) {
+        const [style, size] = [getComputedStyle(element), element.getBoundingClientRect()];
+        const has_background =
+          style.backgroundColor != "rgba(0, 0, 0, 0)" || style.backgroundImage != "none";
+        if (element.matches("svg, canvas")) {
+          if (size.width > 50) element.dataset.painted = "picture";
+        } else if (element.matches(":empty:not(input)") && has_background && size.width > 0) {
+          element.dataset.painted = "mark";
+        }
+      }
+    }""", within)
+
+
+def names(tab, selector):
+    return tab.run("""s => [...document.querySelectorAll(s)]
+      .map(it => it.ariaLabel ?? it.getAttribute("class") ?? it.localName)""", selector)
+
+
+def look_at_all_thats_painted(tab, scheme, within):
+    """A theme replaces backgrounds, which mustn't change a picture or rub out a mark."""
+    picture, mark = "[data-painted=picture]", "[data-painted=mark]"
+
+    def averages():
+        return [
+            [sum(levels) / len(found) for levels in zip(*found)]
+            for found in pixels(tab, boxes(tab, picture))
+        ]
+
+    set_theme(tab, scheme, False)
+    find_painted(tab, within)
+    usual = averages()
+    expect(len(usual) >= 2, True, f"There are pictures in {within}.")
+    set_theme(tab, scheme, True)
+
+    # Buttons and flags lie over a corner of some, and do take the theme's colours.
+    changed = [
+        name for name, a, b in zip(names(tab, picture), usual, averages())
+        if any(abs(x - y) > 16 for x, y in zip(a, b))
+    ]
+    unseen = [name for name, count in zip(names(tab, mark), plain_pixels(tab, mark)) if count < 8]
+    expect(sorted(set(changed + unseen)), [], f"{scheme}: what's changed or can't be seen")
+
+
 with open_tab() as tab:
     tab.load()
 
@@ -102,4 +149,9 @@ with open_tab() as tab:
         tab.click(f'[aria-label="{label}"]')
 
     for scheme in ["dark", "light"]:
+        look_at_all_thats_painted(tab, scheme, "body")
         look_at_the_hornbill(tab, scheme)
+
+    tab.click(".actions .primary")
+    for scheme in ["dark", "light"]:
+        look_at_all_thats_painted(tab, scheme, "dialog")

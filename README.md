@@ -55,6 +55,7 @@ These are **only tested**:
 - Speed, in the built page. With 58 reeds on a page of 297 by 210 and 8 frames, a change or a reload is allowed 3 seconds, and takes about 1 on four cores. With 30, a drag is allowed half a second for each move. Six harder crowds of thin details are allowed 6 seconds for a change, and take up to about 2.
 - The view from afar. It's compared with a plain model of the slits, to within 8 levels of 255, at 24 generated mixes of page, strips, flaws, playhead, window and zoom. In those, ink spreads by whole tenths of a millimetre, and the other spreads are tried on one page. At all 98 settings of the strips, slits that are alike give exactly one colour, and nothing under the bars shows. These tests look at a sample of the pixels, none within two repeats of an edge.
 - A lost release, in the built page. With each tool and kind of handle, what's shown, saved and undone is compared with the same steps when the release is heard. The release is left out by the test, and no real menu opens.
+- High contrast, dark and light, by the pixels of the built page and of Print. The themes are Chromium's emulations.
 - The print flaws, the even white from afar, the sharpness figure, the tools, the keys, undo and saving.
 
 These are **checked at run time**, and a file that breaks one is refused: the strips, size and bleed are in range, no two shapes share an id, every shape has a key, and its keys all have the same number of points, which is at least three.
@@ -92,6 +93,7 @@ Each place has the average of the colours that show across the nearest slit, eac
 - When the number of frames changes, each key moves to the nearest frame. If several fall on one frame, the nearest shows, and an edit changes just that one. So changing the number back brings them all back, unless they were removed.
 - A hidden key hides its shape until the next key. So with *This frame*, Hide and Show also put a key on any other frame that would otherwise change, which is usually just the next. It holds the pose that the frame had.
 - If the page misses a release, the drag ends where she last held it, as soon as the pointer moves with no button down or there's a new press anywhere. A second finger isn't a new press, and nor is a touch during a pen's drag.
+- In a high-contrast theme the paper is still white, and the inks, their dots and the hatching keep their colours. The timeline's marks take the theme's.
 - Undo first takes back a drag that's under way, or the last corner of an open polygon. Putting the tool down drops that polygon.
 - Between keys a shape turns the short way, so a full spin needs three keys.
 

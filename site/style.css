@@ -80,3 +80,9 @@ html, body { background: var(--desk); }
   .studio { padding-inline: 0.5rem; }
   .studio > main { grid-template-columns: minmax(0, 1fr); }
 }
+
+/* A high-contrast theme replaces backgrounds, and drops shadows. */
+@media (forced-colors: active) {
+  .paper { outline: 1px solid CanvasText; }
+  .paper > svg { forced-color-adjust: none; background: white; }
+}

@@ -25,3 +25,9 @@ fieldset input { flex: 1; width: 0; min-width: 0; margin-inline-end: 0.25rem; }
 }
 
 .ink[aria-pressed="true"] { box-shadow: 0 0 0 2px var(--card), 0 0 0 4px var(--primary-text); }
+
+@media (forced-colors: active) {
+  .ink { forced-color-adjust: none; border: 0; box-shadow: 0 0 0 1px CanvasText; }
+  .ink[aria-pressed="true"] { box-shadow: 0 0 0 2px Canvas, 0 0 0 4px CanvasText; }
+  .ink:focus-visible { outline-color: Highlight; }
+}

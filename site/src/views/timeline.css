@@ -123,3 +123,11 @@
   .timeline-title { display: flex; align-items: center; justify-content: space-between; }
   .cell .thin { left: calc(50% + 3px); width: 12px; }
 }
+
+@media (forced-colors: active) {
+  .timeline :global(li > button) { opacity: 1; }
+  .dot { forced-color-adjust: none; box-shadow: 0 0 0 1px CanvasText; }
+  .selected .dot { box-shadow: 0 0 0 1px HighlightText; }
+  .mark:is(.key, .between, .hidden) { forced-color-adjust: none; background: CanvasText; }
+  .mark.hidden { height: 2px; }
+}

@@ -19,6 +19,7 @@ li b {
   width: 1rem;
   height: 1rem;
   border-radius: 3px;
+  forced-color-adjust: none;
   background: repeating-linear-gradient(var(--thin) 0 3px, white 3px 4.5px);
 }
 

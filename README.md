@@ -105,10 +105,17 @@ Each place has the average of the colours that show across the nearest slit, eac
 - A shape and its reflection meet exactly at the trim line. A viewer that smooths edges can show a pale line there, one pixel wide, as it does between strips, and so can Print's small picture. There's no gap in the files.
 - Scaling to another shape and back again leaves the drawing smaller, since each step fits it inside the new page. Undo brings it back exactly.
 - *Remove this key* removes every key that falls on its frame, even one that only a longer loop would show.
+- *Remove point* changes every frame, even with *This frame* chosen, since all of a shape's keys have the same number of points.
+- One spot of ink at the bleed's edge clears that whole side for its shape. So a shape that tapers there can leave a white line, and not be listed.
+- With *All frames*, a stretch pulls the same side of the shape on every frame. So shortening a wing takes its root off the bird on the frames where it's flipped to point down.
+- A short, blunt neck between two wide parts is spared as a tip is. It isn't hatched, though the parts can come apart in print.
+- On a phone, a scroll that starts on a slider can move it, and so change the frames or the strip width.
+- A click close to a polygon's last corner closes it, so a very short edge can finish it early. Undo then takes the whole shape, with all its corners.
+- Freehand rounds a blunt corner, and bends the straight lines that meet there by several millimetres.
 
 ## The code
 
-site/src/rules has the plain functions, site/src/state has the vars and what changes them, and site/src/views has the markup.
+site/src/rules has the plain functions, site/src/state has the vars and what changes them, and site/src/views has the markup. The scripts in test/ drive the built page in Chromium, for what a page test can't do.
 
 It uses Stet's look, icons, dialog, menus, tabs, toasts, tooltips, shortcuts, uploads, sortable, zoomable and undo. Three parts that might have fitted were left out:
 

@@ -52,6 +52,13 @@ pub fn project_of(shapes: [(Ink, Pose)]) -> Project {
   project
 }
 
+// The same, with a name for each shape.
+pub fn named(shapes: [(Text, Ink, Pose)]) -> Project {
+  var project = project_of(shapes.map(((_, ink, pose)) => (ink, pose)))
+  for index, (name, _, _) in shapes { project.shapes[index].name = name }
+  project
+}
+
 // A green box that stands still, behind a red one that shows only on the second frame.
 pub fn blinking() -> Project {
   var project = project_of([(:green, box(0, 0, 90, 90)), (:red, box(10, 20, 30, 40))])

@@ -1,7 +1,7 @@
 import json
 import test_tabs { BrowserTab, css }
 import ../rules/pdf
-import ../rules/samples { box, project_of }
+import ../rules/samples { box, named, project_of }
 import ../rules/sheets
 import ../rules/svg
 import ./steps { on_paper, on_stage, open_with }
@@ -44,7 +44,7 @@ test "the timeline shows where a shape is hidden, and the key that brings it bac
 
 // The paths on the stage, frame by frame.
 fn on_each_frame(tab: BrowserTab) -> List<List<Text>> {
-  List.filled_by(4, index => {
+  List.filled_by(tab.count(css(".thumbnail")), index => {
     tab.click("Frame {index + 1}")
     on_stage(tab)
   })
@@ -93,4 +93,36 @@ test "a shape with one key is hidden or shown on the open frame alone, or on all
   tab = open_triangle()
   for button in buttons.split_text(", ") { tab.click(button) }
   expect on_each_frame(tab).map(paths => not paths.is_empty()) == showing
+}
+
+fn frames_without_shapes(tab: BrowserTab) -> List<Int> {
+  var found = List<Int>()
+  for index, paths in on_each_frame(tab) {
+    if paths.is_empty() { found.push(index + 1) }
+  }
+
+  found
+}
+
+test "a shape that's hidden on one frame of four is hidden on two of eight, and on one again" {
+  tab = open_with(project_of([(:red, box(200, 200, 400, 200))]))
+  for button in ["Box", "Frame 2", "Hide"] { tab.click(button) }
+  tab.type("Frames", "8")
+  expect frames_without_shapes(tab) == [3, 4]
+  tab.type("Frames", "4")
+  expect frames_without_shapes(tab) == [2]
+}
+
+test "a copy is in front and 4 mm aside on every frame, and is hidden where its original is" {
+  var project = named([("Fin", :red, box(200, 200, 400, 200))])
+  project.shapes[0].track.set_key(project.frame(2), box(600, 200, 400, 200))
+  tab = open_with(project)
+  for button in ["Fin", "Frame 4", "Hide", "Duplicate"] { tab.click(button) }
+  expect tab.texts(css(".shape-name")) == ["Fin 2", "Fin"]
+  expect on_each_frame(tab) == [
+    ["M200 200L600 200L600 400L200 400Z", "M240 240L640 240L640 440L240 440Z"],
+    ["M400 200L800 200L800 400L400 400Z", "M440 240L840 240L840 440L440 440Z"],
+    ["M600 200L1000 200L1000 400L600 400Z", "M640 240L1040 240L1040 440L640 440Z"],
+    [],
+  ]
 }

@@ -37,6 +37,13 @@ pub fn on_stage(tab: BrowserTab) -> List<Text> {
   })
 }
 
+// Each row of a list of warnings, as its name and then its buttons.
+pub fn listed(tab: BrowserTab, panel: Str = "#warnings") -> List<List<Text>> {
+  List.filled_by(tab.count(css("{panel} li")), i => {
+    tab.texts(css("{panel} li:nth-child({i + 1}) :is(b, button)"))
+  })
+}
+
 pub fn point(tab: BrowserTab, x: Int, y: Int) { tab.point_at(css("#stage"), F64(x), F64(y)) }
 
 // Presses at the first place and drags through the others, without letting go.

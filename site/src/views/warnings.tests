@@ -6,10 +6,10 @@ import ../rules/hornbill { hornbill }
 import ../rules/ink { Ink }
 import ../rules/pose { Pose }
 import ../rules/project { Project }
-import ../rules/samples { box, foot, polygon, project_of, vine }
+import ../rules/samples { box, foot, named, polygon, project_of, vine }
 import ../rules/sketch
 import ../rules/track { Track }
-import ./steps { hold, on_paper, open_with, point }
+import ./steps { hold, listed, on_paper, on_stage, open_with, point }
 
 with test_tabs
 
@@ -107,19 +107,6 @@ test "a claw of 1 by 3.6 mm is hatched and mentioned before printing, and its fo
   expect tab.texts(css(".caution")) == ["4 frames have hatched details, which could vanish."]
 }
 
-fn named(shapes: [(Text, Ink, Pose)]) -> Project {
-  var project = project_of(shapes.map(((_, ink, pose)) => (ink, pose)))
-  for index, (name, _, _) in shapes { project.shapes[index].name = name }
-  project
-}
-
-// Each row of the list, as its name and then its buttons.
-fn listed(tab: BrowserTab, panel: Str = "#warnings") -> List<List<Text>> {
-  List.filled_by(tab.count(css("{panel} li")), i => {
-    tab.texts(css("{panel} li:nth-child({i + 1}) :is(b, button)"))
-  })
-}
-
 fn hatched_throughout(name: Str, frames: Int = 4) -> List<Text> {
   var row: List<Text> = [name]
   for frame in 1..=frames { row.push("Frame {frame}: hatched") }
@@ -145,6 +132,15 @@ test "a hatched gap names neither of the shapes beside it" {
   expect listed(tab) == [hatched_throughout("Gaps")]
   tab.click("Gaps, frame 2: hatched")
   expect tab.is_visible("The drawing on frame 2")
+}
+
+test "a click on a hatched gap opens its frame, and leaves the picked shape picked" {
+  tab = open_with(project_of([
+    (:black, box(100, 100, 300, 100)), (:black, box(408, 100, 300, 100)),
+  ]))
+  for button in ["Box", "Gaps, frame 3: hatched"] { tab.click(button) }
+  expect tab.is_visible("The drawing on frame 3")
+  expect tab.texts(css(".shape-row.selected .shape-name")) == ["Box"]
 }
 
 test "a narrow box is hatched, but is listed only by its flags" {
@@ -432,9 +428,9 @@ test "a shape leaves the list as soon as a drag has taken it across the bleed" {
   expect tab.is_visible("Two sheets make the page move") and tab.count(css(".caution")) == 0
 }
 
-fn short_throughout(name: Str, sides: Str) -> List<Text> {
+fn short_throughout(name: Str, sides: Str, frames: Int = 4) -> List<Text> {
   var row: List<Text> = [name]
-  for frame in 1..=4 { row.push("Frame {frame}: {sides}") }
+  for frame in 1..=frames { row.push("Frame {frame}: {sides}") }
   row
 }
 
@@ -476,6 +472,33 @@ test "a box that ends 1 mm from the side isn't short, and one that's any nearer 
   expect listed(open_background(box(1500, 500, 90, 200), 3, is_ticked), panel: "#short") == []
   expect listed(open_background(box(1500, 500, 91, 200), 3, is_ticked), panel: "#short")
     == [short_throughout("Box", "right")]
+}
+
+test "a kite is short between its keys too, and hiding it on one frame leaves the others listed" {
+  var project = Project { ..named([("Kite", :red, box(-10, 300, 200, 200))]), bleed_mm: 3 }
+  project.shapes[0].track.set_key(project.frame(2), box(20, 300, 200, 200))
+  tab = open_with(project)
+  expect listed(tab, panel: "#short")
+    == [["Kite", "Frame 1: left", "Frame 2: left", "Frame 4: left"]]
+  tab.click("Reflect the edges")
+  expect listed(tab, panel: "#short") == [["Kite", "Frame 2: left", "Frame 4: left"]]
+  for button in ["Kite, frame 4: left", "Hide"] { tab.click(button) }
+  expect listed(tab, panel: "#short") == [["Kite", "Frame 2: left"]]
+  tab.click("Frame 2")
+  expect on_stage(tab) == ["M5 300L205 300L205 500L5 500Z"]
+}
+
+test "a sky that just fills the largest page's bleed is short on the left after one nudge" {
+  var project = Project { ..named([("Sky", :sky, box(-50, -50, 3100, 3100))]), bleed_mm: 5 }
+  (project.page.width_mm, project.page.height_mm) = (300, 300)
+  (project.grating.frames, project.grating.strip) = (8, 15)
+  tab = open_with(project)
+  expect listed(tab) == [] and listed(tab, panel: "#short") == []
+  tab.click("Print")
+  expect tab.count(css(".caution")) == 0 and tab.texts(css("#sheet-size")) == ["A2 on its side"]
+  for button in ["Close", "Sky"] { tab.click(button) }
+  tab.press_in(css("#stage"), "right")
+  expect listed(tab, panel: "#short") == [short_throughout("Sky", "left", frames: 8)]
 }
 
 fn off_picture_line(tab: BrowserTab) -> List<Text> { tab.texts(css("#off-picture")) }

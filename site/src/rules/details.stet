@@ -18,20 +18,20 @@ const shortest_claw = 20
 pub type Source = shape(id: Int) | gap
 
 // A stretch of one colour along a row, and all that shows in it, from left to right.
-pub data Run { top: Int, band: Band, ink: Ink, sources: List<Source> } where sources.size > 0
+pub data Stretch { top: Int, band: Band, ink: Ink, sources: List<Source> } where sources.size > 0
 
 // A straight piece of a figure's outline.
 data Segment { figure: Int, from: Point, to: Point }
 
 // A frame's drawing on its page, whose strips come once in every `repeat`. Each row has the
-// segments that pass through it. All of a row's runs ask about the same few lines between it and
-// the next, so each of those is read once, and kept by its level.
+// segments that pass through it. All of a row's stretches ask about the same few lines between it
+// and the next, so each of those is read once, and kept by its level.
 data Scene {
   figures: [Figure],
   page: Page,
   repeat: Int,
   segments: List<List<Segment>>,
-  lines: Map<Int, List<Run>> = Map(),
+  lines: Map<Int, List<Stretch>> = Map(),
 }
 
 fn Scene.new(figures: [Figure], page: Page, repeat: Int) -> Scene {
@@ -52,32 +52,32 @@ fn Scene.new(figures: [Figure], page: Page, repeat: Int) -> Scene {
 
 // Levels begin as whole numbers. A repeat is under 128 wide, so `are_bridged` halves the step
 // between two at most seven times.
-fn Scene.line(edit self, level: F64) -> edit List<Run> {
+fn Scene.line(edit self, level: F64) -> edit List<Stretch> {
   key = (level * 128.0).to_int_clamped()
   if not @lines.has(key) { @lines[key] = read_row(self, level) }
   @lines[key]
 }
 
 // White that reaches either side goes on into the sheet's margin.
-fn Run.is_thin(self, scene: Scene) -> Bool {
+fn Stretch.is_thin(self, scene: Scene) -> Bool {
   meets_margin = @ink == :paper and (@band.left == 0 or @band.right == scene.page.width())
   @band.width() < scene.repeat and not meets_margin
 }
 
-// Thin runs that join from row to row, listed from the top down.
-data Patch { runs: List<Run> }
+// Thin stretches that join from row to row, listed from the top down.
+data Patch { stretches: List<Stretch> }
 
-fn Patch.rows(self) -> Int { rows_spanned(@runs[0], @runs[@runs.size - 1]) }
+fn Patch.rows(self) -> Int { rows_spanned(@stretches[0], @stretches[@stretches.size - 1]) }
 
-fn rows_spanned(first: Run, last: Run) -> Int { (last.top - first.top) / row_height + 1 }
+fn rows_spanned(first: Stretch, last: Stretch) -> Int { (last.top - first.top) / row_height + 1 }
 
 // Its ends lie between the rows, so its height is found to a tenth of a millimetre.
 fn Patch.is_claw(self, edit scene: Scene) -> Bool {
-  widest = @runs.map(run => run.band.width()).max() else panic("a patch has a run")
+  widest = @stretches.map(stretch => stretch.band.width()).max() else panic("a patch has a stretch")
   least = max(shortest_claw, 2 * widest)
   if (@rows() + 1) * row_height <= least { return false }
 
-  (first, last) = (@runs[0].top, @runs[@runs.size - 1].top)
+  (first, last) = (@stretches[0].top, @stretches[@stretches.size - 1].top)
   above = @reach(first, -1, edit scene)
   below = @reach(last, 1, edit scene)
   above + (last - first + 1) + below >= least
@@ -85,25 +85,25 @@ fn Patch.is_claw(self, edit scene: Scene) -> Bool {
 
 // How many tenths it goes on for, up or down, from the line where one of its rows was read.
 fn Patch.reach(self, top: Int, direction: Int, edit scene: Scene) -> Int {
-  ends = @runs.filter(run => run.top == top)
+  ends = @stretches.filter(stretch => stretch.top == top)
   for steps in 1..row_height {
     level = middle(top) + F64(steps * direction)
-    if not ends.any(run => is_thin_as_far_as(run, level, edit scene)) { return steps - 1 }
+    if not ends.any(stretch => is_thin_as_far_as(stretch, level, edit scene)) { return steps - 1 }
   }
 
   row_height - 1
 }
 
-// The runs to mark on a frame, whose strips come once in every `repeat`.
-pub fn thin_details(figures: [Figure], page: Page, repeat: Int) -> List<Run> {
+// The stretches to mark on a frame, whose strips come once in every `repeat`.
+pub fn thin_details(figures: [Figure], page: Page, repeat: Int) -> List<Stretch> {
   var scene = Scene(figures, page, repeat)
   rows = List.filled_by(page.height() / row_height, i => read_row(scene, middle(i * row_height)))
-  var marks = List<Run>()
+  var marks = List<Stretch>()
   for _, patch in patches(rows, edit scene) {
     is_marked = patch.rows() >= rows_in_a_tip
-      or not patch.runs.any(run => is_held(run, rows, edit scene))
+      or not patch.stretches.any(stretch => is_held(stretch, rows, edit scene))
       or patch.is_claw(edit scene)
-    if is_marked { marks += patch.runs }
+    if is_marked { marks += patch.stretches }
   }
 
   marks
@@ -111,17 +111,17 @@ pub fn thin_details(figures: [Figure], page: Page, repeat: Int) -> List<Run> {
 
 fn middle(top: Int) -> F64 { F64(top + row_height / 2) }
 
-// The runs are numbered from the top left, and each patch goes by the number of its first.
-fn patches(rows: [List<Run>], edit scene: Scene) -> Map<Int, Patch> {
-  var thin = List<Run>(), joins = UnionFind(), above = 0
+// The stretches are numbered from the top left, and each patch goes by the number of its first.
+fn patches(rows: [List<Stretch>], edit scene: Scene) -> Map<Int, Patch> {
+  var thin = List<Stretch>(), joins = UnionFind(), above = 0
   for row in rows {
     own = thin.size
-    thin += row.filter(run => run.is_thin(scene))
+    thin += row.filter(stretch => stretch.is_thin(scene))
     for number in own..thin.size {
-      run = thin[number]
-      (from, to) = near(thin[above..own], run.band, scene)
+      stretch = thin[number]
+      (from, to) = near(thin[above..own], stretch.band, scene)
       for other in above + from..above + to {
-        if thin[other].ink == run.ink and gap(thin[other].band, run.band).width() <= 0 {
+        if thin[other].ink == stretch.ink and gap(thin[other].band, stretch.band).width() <= 0 {
           _ = joins.union(other, number)
         }
       }
@@ -129,8 +129,8 @@ fn patches(rows: [List<Run>], edit scene: Scene) -> Map<Int, Patch> {
       // Looking for a bridge is slow, and two patches that are too tall for tips don't need one.
       for other in above + from..above + to {
         are_tall = rows_spanned(thin[joins.find(other)], thin[other]) >= rows_in_a_tip
-          and rows_spanned(thin[joins.find(number)], run) >= rows_in_a_tip
-        if not are_tall and are_joined(thin[other], run, edit scene) {
+          and rows_spanned(thin[joins.find(number)], stretch) >= rows_in_a_tip
+        if not are_tall and are_joined(thin[other], stretch, edit scene) {
           _ = joins.union(other, number)
         }
       }
@@ -140,16 +140,16 @@ fn patches(rows: [List<Run>], edit scene: Scene) -> Map<Int, Patch> {
   }
 
   var found = Map<Int, Patch>()
-  for number, run in take thin {
-    found.get_or_insert(joins.find(number), Patch { runs: [] }).runs.push(run)
+  for number, stretch in take thin {
+    found.get_or_insert(joins.find(number), Patch { stretches: [] }).stretches.push(stretch)
   }
 
   found
 }
 
-// Where the runs of a row that are less than a repeat from a band begin and end. No others could
-// join it.
-fn near(row: [Run], band: Band, scene: Scene) -> (Int, Int) {
+// Where the stretches of a row that are less than a repeat from a band begin and end. No others
+// could join it.
+fn near(row: [Stretch], band: Band, scene: Scene) -> (Int, Int) {
   (left, right) = (band.left - scene.repeat, band.right + scene.repeat)
   (
     row.partition_point(it => it.band.right <= left),
@@ -158,27 +158,36 @@ fn near(row: [Run], band: Band, scene: Scene) -> (Int, Int) {
 }
 
 // Whether it joins something wide, in the row above or below.
-fn is_held(run: Run, rows: [List<Run>], edit scene: Scene) -> Bool {
-  own = run.top / row_height
+fn is_held(stretch: Stretch, rows: [List<Stretch>], edit scene: Scene) -> Bool {
+  own = stretch.top / row_height
   [own - 1, own + 1].any(index => {
     row = rows.get(index) else return false
-    (from, to) = near(row, run.band, scene)
-    row[from..to].any(other => not other.is_thin(scene) and are_joined(run, other, edit scene))
+    (from, to) = near(row, stretch.band, scene)
+    row[from..to].any(other => not other.is_thin(scene) and are_joined(stretch, other, edit scene))
   })
 }
 
 // Whether its colour goes on to a line that's close by, and is still thin there.
-fn is_thin_as_far_as(run: Run, level: F64, edit scene: Scene) -> Bool {
+fn is_thin_as_far_as(stretch: Stretch, level: F64, edit scene: Scene) -> Bool {
   if level < 0.0 or level >= F64(scene.page.height()) { return false }
   line = scene.line(level)
-  (from, to) = near(line, run.band, scene)
+  (from, to) = near(line, stretch.band, scene)
   line[from..to]
-    .filter(next => next.ink == run.ink and next.is_thin(scene))
-    .any(next => are_bridged(run.ink, run.band, middle(run.top), next.band, level, edit scene))
+    .filter(next => next.ink == stretch.ink and next.is_thin(scene))
+    .any(
+      next => are_bridged(
+        stretch.ink,
+        stretch.band,
+        middle(stretch.top),
+        next.band,
+        level,
+        edit scene,
+      )
+    )
 }
 
 // They're in neighbouring rows, and near each other.
-fn are_joined(a: Run, b: Run, edit scene: Scene) -> Bool {
+fn are_joined(a: Stretch, b: Stretch, edit scene: Scene) -> Bool {
   a.ink == b.ink and are_bridged(a.ink, a.band, middle(a.top), b.band, middle(b.top), edit scene)
 }
 
@@ -187,62 +196,63 @@ fn gap(a: Band, b: Band) -> Band {
   Band { left: min(a.right, b.right), right: max(a.left, b.left) }
 }
 
-// A slanting edge steps sideways between rows, so two runs needn't overlap to be in one piece. Then
-// their colour goes on half way between them, and each look there at least halves the gap.
+// A slanting edge steps sideways between rows, so two stretches needn't overlap to be in one piece.
+// Then their colour goes on half way between them, and each look there at least halves the gap.
 fn are_bridged(ink: Ink, a: Band, a_level: F64, b: Band, b_level: F64, edit scene: Scene) -> Bool {
   between = gap(a, b)
   if between.width() <= 0 { return true }
   (x, level) = ((between.left + between.right) / 2, (a_level + b_level) / 2.0)
   line = scene.line(level)
-  found = line[line.partition_point(run => run.band.right <= x)]
+  found = line[line.partition_point(stretch => stretch.band.right <= x)]
   bridge = found.band
   found.ink == ink
     and are_bridged(ink, a, a_level, bridge, level, edit scene)
     and are_bridged(ink, bridge, level, b, b_level, edit scene)
 }
 
-data Edge { x: Int, figure: Int, winding: Int }
+data Boundary { x: Int, figure: Int, winding: Int }
 
 // The colours that show along a level line, from left to right.
-fn read_row(scene: Scene, level: F64) -> List<Run> {
+fn read_row(scene: Scene, level: F64) -> List<Stretch> {
   figures = scene.figures
   top = level.floor().to_int_clamped() / row_height * row_height
-  var runs = List<Run>(), windings = List.filled(figures.size, 0)
-  for edge in edges(scene, top / row_height, level) {
+  var stretches = List<Stretch>(), windings = List.filled(figures.size, 0)
+  for boundary in boundaries(scene, top / row_height, level) {
     front = windings.find_last_where(winding => winding != 0)
     match front {
-      some(index) => paint(edit runs, top, edge.x, figures[index].ink, :shape(figures[index].id))
-      none => paint(edit runs, top, edge.x, :paper, :gap)
+      some(index) =>
+        paint(edit stretches, top, boundary.x, figures[index].ink, :shape(figures[index].id))
+      none => paint(edit stretches, top, boundary.x, :paper, :gap)
     }
 
-    windings[edge.figure] += edge.winding
+    windings[boundary.figure] += boundary.winding
   }
 
-  paint(edit runs, top, scene.page.width(), :paper, :gap)
-  runs
+  paint(edit stretches, top, scene.page.width(), :paper, :gap)
+  stretches
 }
 
-fn edges(scene: Scene, row: Int, y: F64) -> List<Edge> {
-  var found = List<Edge>()
+fn boundaries(scene: Scene, row: Int, y: F64) -> List<Boundary> {
+  var found = List<Boundary>()
   for segment in scene.segments[row] {
     crossing = Crossing.of(segment.from, segment.to, y) else continue
     x = crossing.x.round().to_int_clamped(0, scene.page.width())
-    found.push(Edge { x, figure: segment.figure, winding: crossing.winding })
+    found.push(Boundary { x, figure: segment.figure, winding: crossing.winding })
   }
 
-  found.sort_by(edge => edge.x)
+  found.sort_by(boundary => boundary.x)
   found
 }
 
 // Carries a row on as far as `right`.
-fn paint(edit runs: List<Run>, top: Int, right: Int, ink: Ink, source: Source) {
-  left = runs.last()?.band.right else 0
+fn paint(edit stretches: List<Stretch>, top: Int, right: Int, ink: Ink, source: Source) {
+  left = stretches.last()?.band.right else 0
   if right == left { return }
-  if runs.last()?.ink == ink {
-    edit run = runs[runs.size - 1]
-    run.band.right = right
-    if not run.sources.has(source) { run.sources.push(source) }
+  if stretches.last()?.ink == ink {
+    edit stretch = stretches[stretches.size - 1]
+    stretch.band.right = right
+    if not stretch.sources.has(source) { stretch.sources.push(source) }
   } else {
-    runs.push(Run { top, band: Band { left, right }, ink, sources: [source] })
+    stretches.push(Stretch { top, band: Band { left, right }, ink, sources: [source] })
   }
 }

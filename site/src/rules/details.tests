@@ -13,11 +13,11 @@ fn marked(
   only: Ink? = none,
   page: Page = default_page,
 ) -> (Int, Int, Int, Int)? {
-  runs = thin_details(project_of(shapes).figures(0), page, 20)
-    .filter(run => only is none or only == run.ink)
-  left = try runs.map(run => run.band.left).min()
-  right = try runs.map(run => run.band.right).max()
-  tops = runs.map(run => run.top)
+  stretches = thin_details(project_of(shapes).figures(0), page, 20)
+    .filter(stretch => only is none or only == stretch.ink)
+  left = try stretches.map(stretch => stretch.band.left).min()
+  right = try stretches.map(stretch => stretch.band.right).max()
+  tops = stretches.map(stretch => stretch.top)
   (left, try tops.min(), right, (try tops.max()) + row_height)
 }
 
@@ -66,14 +66,14 @@ data Bar { pen: Pen, left: Step, top: Step, width: Step, height: Step }
 type Bars = List<Bar> where it.size <= 8
 
 // The stretches of one colour along a row, found by asking what's in front at each place.
-fn stretches(figures: [Figure], top: Int) -> List<Run> {
+fn stretches_along(figures: [Figure], top: Int) -> List<Stretch> {
   fronts = List.filled_by(130, x => {
     place = vec(F64(x) + 0.5, F64(top + 2))
     front = figures.last_where(figure => figure.outline.contains(place))
     (front?.ink else Ink.paper, front.map(figure => Source.shape(figure.id)) else Source.gap)
   })
 
-  var runs = List<Run>(), left = 0
+  var stretches = List<Stretch>(), left = 0
   for x in 1..=fronts.size {
     if x < fronts.size and fronts[x].0 == fronts[left].0 { continue }
     var sources = List<Source>()
@@ -82,49 +82,52 @@ fn stretches(figures: [Figure], top: Int) -> List<Run> {
     }
 
     right = if x == fronts.size { 1600 } else { x }
-    runs.push(Run { top, band: Band { left, right }, ink: fronts[left].0, sources })
+    stretches.push(Stretch { top, band: Band { left, right }, ink: fronts[left].0, sources })
     left = x
   }
 
-  runs
+  stretches
 }
 
 // A corner is enough.
-fn touch(a: Run, b: Run) -> Bool {
+fn touch(a: Stretch, b: Stretch) -> Bool {
   a.ink == b.ink
     and (a.top - b.top).abs() == 4
     and a.band.left <= b.band.right
     and b.band.left <= a.band.right
 }
 
-// The runs that are in one piece with `first`.
-fn piece_with(first: Run, runs: [Run]) -> List<Run> {
-  var piece: List<Run> = [first], done = 0
+// The stretches that are in one piece with `first`.
+fn piece_with(first: Stretch, stretches: [Stretch]) -> List<Stretch> {
+  var piece: List<Stretch> = [first], done = 0
   while done < piece.size {
     from = copy piece[done]
-    piece += runs.filter(run => touch(run, from) and not piece.has(run))
+    piece += stretches.filter(stretch => touch(stretch, from) and not piece.has(stretch))
     done += 1
   }
 
   piece
 }
 
-fn is_only_a_tip(part: [Run], wide: [Run]) -> Bool {
-  height = 4 * Set.of(part.map(run => run.top)).size
-  is_slender = height >= 20 and part.all(run => height >= 2 * run.band.width())
-  height < 40 and not is_slender and part.any(run => wide.any(other => touch(run, other)))
+fn is_only_a_tip(part: [Stretch], wide: [Stretch]) -> Bool {
+  height = 4 * Set.of(part.map(stretch => stretch.top)).size
+  is_slender = height >= 20 and part.all(stretch => height >= 2 * stretch.band.width())
+  height < 40 and not is_slender and part.any(stretch => wide.any(other => touch(stretch, other)))
 }
 
 // The shapes have to be within 13 mm of the picture's left, and 16 mm of its top.
 fn expect_fair_marks(shapes: [(Ink, Pose)]) {
   figures = project_of(shapes).figures(0)
-  runs = List.filled_by(40, row => stretches(figures, 4 * row)).flat_map(row => row)
+  stretches = List.filled_by(40, row => stretches_along(figures, 4 * row)).flat_map(row => row)
 
   // White goes on into the sheet's margin.
-  wide = runs.filter(run => run.band.width() >= 20 or (run.ink == :paper and run.band.left == 0))
-  thin = runs.filter(run => not wide.has(run))
-  wanted = thin.filter(run => not is_only_a_tip(piece_with(run, thin), wide))
-  expect thin_details(figures, default_page, 20).sorted_by(run => (run.top, run.band.left))
+  wide = stretches.filter(
+    stretch => stretch.band.width() >= 20 or (stretch.ink == :paper and stretch.band.left == 0)
+  )
+  thin = stretches.filter(stretch => not wide.has(stretch))
+  wanted = thin.filter(stretch => not is_only_a_tip(piece_with(stretch, thin), wide))
+  expect thin_details(figures, default_page, 20)
+      .sorted_by(stretch => (stretch.top, stretch.band.left))
     == wanted
 }
 
@@ -251,14 +254,17 @@ fn tangle(edit rng: random.Rng) -> List<Figure> {
   project_of(shapes).figures(0)
 }
 
-// The digest is of what was found by looking at every pair of runs, and at every shape for each.
+// The digest is of what was found by looking at every pair of stretches, and at every shape for
+// each.
 test "tangles of slanting shapes keep the hatching that they've always had" {
   var rng = random.new(1), found = ""
   for _ in 0..100 {
     marks = thin_details(tangle(edit rng), Page { width_mm: 80, height_mm: 80 }, 4 + rng.below(117))
-    for run in marks.sorted_by(it => (it.top, it.band.left)) {
-      ids = run.sources.map(source => if source is :shape(id) { "{id}" } else { "gap" })
-      found.add("{run.top} {run.band.left} {run.band.right} {run.ink.name} {ids.join(" ")}\n")
+    for stretch in marks.sorted_by(it => (it.top, it.band.left)) {
+      ids = stretch.sources.map(source => if source is :shape(id) { "{id}" } else { "gap" })
+      found.add(
+        "{stretch.top} {stretch.band.left} {stretch.band.right} {stretch.ink.name} {ids.join(" ")}\n"
+      )
     }
   }
 

@@ -1,5 +1,5 @@
 // What the list of warnings names for a frame's hatching.
-import ./details { Run, Source }
+import ./details { Stretch, Source }
 import ./narrow { Flag }
 
 fn is_flagged(source: Source, flags: [Flag]) -> Bool {
@@ -7,7 +7,7 @@ fn is_flagged(source: Source, flags: [Flag]) -> Bool {
 }
 
 // Takes one frame's marks and flags. A shape that's flagged there is in the list already.
-pub fn hatched_sources(marks: [Run], flags: [Flag]) -> Set<Source> {
+pub fn hatched_sources(marks: [Stretch], flags: [Flag]) -> Set<Source> {
   claim every source: Source {
     result.has(source)
       == (marks.any(mark => mark.sources.has(source)) and not is_flagged(source, flags))

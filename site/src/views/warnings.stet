@@ -1,7 +1,7 @@
 // Tells the illustrator what's too thin, in a list and on the drawing itself, and in a list of its
 // own what's short of the bleed.
 import icons { Icon }
-import ../rules/details { Run, Source, row_height }
+import ../rules/details { Stretch, Source, row_height }
 import ../rules/geometry { vec }
 import ../rules/grating { millimetres }
 import ../rules/handles { mark_scale }
@@ -167,17 +167,17 @@ pub view OffPicture() {
   </div>
 }
 
-// The same places as the runs, with each stack of like ones as one box. A browser takes a second to
-// round the corners of as many runs as a row of reeds has.
-fn stacked(runs: [Run]) -> List<Area> {
+// The same places as the stretches, with each stack of like ones as one box. A browser takes a
+// second to round the corners of as many stretches as a row of reeds has.
+fn stacked(stretches: [Stretch]) -> List<Area> {
   var boxes = List<Area>()
-  for run in runs {
-    (left, right, bottom) = (run.band.left, run.band.right, run.top + row_height)
+  for stretch in stretches {
+    (left, right, bottom) = (stretch.band.left, stretch.band.right, stretch.top + row_height)
     if boxes.last() is some(last)
-        and (last.left, last.right, last.bottom) == (left, right, run.top) {
+        and (last.left, last.right, last.bottom) == (left, right, stretch.top) {
       boxes[boxes.size - 1].bottom = bottom
     } else {
-      boxes.push(Area { left, top: run.top, right, bottom })
+      boxes.push(Area { left, top: stretch.top, right, bottom })
     }
   }
 
@@ -186,8 +186,8 @@ fn stacked(runs: [Run]) -> List<Area> {
 
 // This goes inside the stage's <svg>.
 pub view ThinMarks() {
-  live hatching = checks.marks.map(run => {
-    "M{run.band.left} {run.top}H{run.band.right}v{row_height}H{run.band.left}Z"
+  live hatching = checks.marks.map(stretch => {
+    "M{stretch.band.left} {stretch.top}H{stretch.band.right}v{row_height}H{stretch.band.left}Z"
   })
 
   live halo = stacked(checks.marks)

@@ -178,8 +178,8 @@ test "thirty reeds are flagged on all eight frames, and the gaps between them ar
 fn under_hatching(tab: BrowserTab, project: Project, frame: Int) -> List<Text> {
   path = tab.attribute(css("#hatching"), "d") else panic("the hatching has no path")
   var names = List<Text>()
-  for run in path.split('Z') {
-    words = run.replace("M", "").replace("H", " ").replace("v", " ")
+  for stretch in path.split('Z') {
+    words = stretch.replace("M", "").replace("H", " ").replace("v", " ")
     [left, top, right, ..] = words.split(' ').list().filter_map(word => word.to_int()) else continue
     for x in left..right {
       id = project.shape_at(frame, vec(F64(x) + 0.5, F64(top + 2)))

@@ -2,9 +2,12 @@ import codec
 import random
 import sha256
 import ./geometry { vec }
+import ./grating { Band }
+import ./ink { Ink }
 import ./page { default_page }
 import ./pose { Pose }
 import ./samples { box, foot, polygon, project_of }
+import ./scene { Source }
 import ./sketch
 
 // The left, top, right and bottom of all that's marked, with a repeat of 20.

@@ -6,8 +6,12 @@ import ./page { Bleed, Page, longest_side }
 // The overlay reaches at least this far past each side of the picture, so that it can slide.
 pub const overhang = 150
 
-pub type FrameCount = Int where 2 <= it <= 8
-pub type StripWidth = Int where 2 <= it <= 15
+const most_frames = 8
+const widest_strip = 15
+pub const widest_repeat = most_frames * widest_strip
+
+pub type FrameCount = Int where 2 <= it <= most_frames
+pub type StripWidth = Int where 2 <= it <= widest_strip
 
 // An upright band of the page, from `left` up to but not including `right`.
 pub data Band { left: Int, right: Int }
@@ -15,6 +19,9 @@ pub data Band { left: Int, right: Int }
 pub fn Band.width(self) -> Int { @right - @left }
 
 pub fn Band.has(self, x: Int) -> Bool { @left <= x < @right }
+
+// They overlap, or one begins where the other ends.
+pub fn Band.touches(self, other: Band) -> Bool { @left <= other.right and other.left <= @right }
 
 pub fn Band.meets(self, other: Band) -> Bool { max(@left, other.left) < min(@right, other.right) }
 

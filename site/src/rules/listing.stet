@@ -1,6 +1,6 @@
 // What the list of warnings names for a frame's hatching.
-import ./details { Stretch, Source }
 import ./narrow { Flag }
+import ./scene { Source, Stretch }
 
 fn is_flagged(source: Source, flags: [Flag]) -> Bool {
   flags.any(flag => source == :shape(flag.shape))

@@ -1,8 +1,9 @@
 // What's too thin or short of the bleed on each frame, kept up to date as the illustrator draws.
 import ../rules/bleed { shortfalls }
-import ../rules/details { Source, thin_details }
+import ../rules/details { thin_details }
 import ../rules/listing { hatched_sources, unflagged }
 import ../rules/narrow
+import ../rules/scene { Source }
 import ./editor
 
 live grating = editor.project.grating

@@ -1,13 +1,13 @@
 // Tells the illustrator what's too thin, in a list and on the drawing itself, and in a list of its
 // own what's short of the bleed.
 import icons { Icon }
-import ../rules/details { Stretch, Source, row_height }
 import ../rules/geometry { vec }
 import ../rules/grating { millimetres }
 import ../rules/handles { mark_scale }
 import ../rules/narrow { Flag }
 import ../rules/page { Area }
 import ../rules/project { Figure, Shape }
+import ../rules/scene { Source, Stretch, row_height }
 import ../state/checks
 import ../state/editor
 import ../state/playback

@@ -6,12 +6,8 @@ import ./page { Bleed, Page, longest_side }
 // The overlay reaches at least this far past each side of the picture, so that it can slide.
 pub const overhang = 150
 
-const most_frames = 8
-const widest_strip = 15
-pub const widest_repeat = most_frames * widest_strip
-
-pub type FrameCount = Int where 2 <= it <= most_frames
-pub type StripWidth = Int where 2 <= it <= widest_strip
+pub type FrameCount = Int where 2 <= it <= 8
+pub type StripWidth = Int where 2 <= it <= 15
 
 // An upright band of the page, from `left` up to but not including `right`.
 pub data Band { left: Int, right: Int }
@@ -34,6 +30,12 @@ pub Grating is Json
 
 // The width of one strip from every frame.
 pub fn Grating.repeat(self) -> Int { @frames * @strip }
+
+pub const widest_repeat = 120
+
+claim every frames: FrameCount {
+  every strip: StripWidth { Grating { frames, strip }.repeat() <= widest_repeat }
+}
 
 // The frame that a column belongs to. The first frame's strip begins at the page's left edge.
 pub spec fn Grating.owner_of(self, x: Int) -> Int {

@@ -2,7 +2,8 @@ import widgets/dialog
 import widgets/toasts
 import widgets/tooltips
 import ./state/keyboard
-import ./views/warnings { ShortOfBleed, Warnings }
+import ./views/too_thin { TooThin }
+import ./views/short_of_bleed { ShortOfBleed }
 import ./views/page_setup { PageSetup }
 import ./views/printing { Printing }
 import ./views/strips { Strips }
@@ -26,7 +27,7 @@ view Page() {
           <Printing/>
         </div>
         <PageSetup/>
-        <Warnings/>
+        <TooThin/>
         <ShortOfBleed/>
       </div>
     </main>

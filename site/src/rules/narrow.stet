@@ -1,6 +1,6 @@
 // Finds the shapes whose ink is narrow enough to fall between their frame's strips.
 import ./coverage { has_ink_in_column, ink_is_between_points, inked_columns }
-import ./grating { Band, FrameCount, Grating, StripWidth, shows_one_frame }
+import ./grating { Band, FrameCount, Grating, StripWidth, millimetres, shows_one_frame }
 import ./outline { Outline }
 import ./page { Page, longest_side }
 import ./project { Figure }
@@ -14,6 +14,11 @@ pub table Cause | label: Str {
 
 // `is_lost` says that it has happened: where the shape stands now, none of it is printed.
 pub data Flag { shape: Int, frame: Int, cause: Cause, width: Int, is_lost: Bool }
+
+// The shape's width, or why it has none.
+pub fn Flag.reading(self) -> Text {
+  if @cause == :narrow { millimetres(@width) } else { @cause.label }
+}
 
 // The picture's edge can cut a shape into pieces, and each of those can miss the strips by itself.
 // So a shape is only as wide as its longest unbroken stretch of inked columns.

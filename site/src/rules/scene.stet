@@ -2,7 +2,7 @@
 import ./grating { Band }
 import ./ink { Ink }
 import ./outline { Crossing, Point }
-import ./page { Page }
+import ./page { Area, Page }
 import ./project { Figure }
 
 pub const row_height = 4
@@ -15,6 +15,10 @@ pub type Source = shape(id: Int) | gap
 
 // A stretch of one colour along a row, and all that shows in it, from left to right.
 pub data Stretch { top: Int, band: Band, ink: Ink, sources: List<Source> } where sources.size > 0
+
+pub fn Stretch.area(self) -> Area {
+  Area { left: @band.left, top: @top, right: @band.right, bottom: @top + row_height }
+}
 
 // A straight piece of a figure's outline.
 data Segment { figure: Int, from: Point, to: Point }

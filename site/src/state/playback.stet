@@ -46,4 +46,10 @@ pub fn go_to_frame(index: Int) {
   editor.choose_frame(index)
 }
 
+// Picks a shape, and opens one of its frames.
+pub fn go_to_shape(id: Int, frame: Int) {
+  editor.select(id)
+  go_to_frame(frame)
+}
+
 pub fn set_speed(speed: Int) { @frames_a_second = speed }

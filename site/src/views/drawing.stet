@@ -5,9 +5,9 @@ import ../state/editor
 import ../state/posing
 import ../state/tools { Tool }
 import ./controls { IconButton }
+import ./off_picture { OffPicture }
 import ./shape_bar { ShapeBar }
 import ./stage { Stage }
-import ./warnings { OffPicture }
 
 pub view Drawing() {
   <section class="panel" aria-label="Drawing">

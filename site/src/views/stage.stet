@@ -9,7 +9,7 @@ import ../state/posing
 import ../state/tools
 import ./figures { Figures }
 import ./fitting { Fitted }
-import ./warnings { ThinMarks }
+import ./thin_marks { ThinMarks }
 
 pub view Stage() {
   live corner = editor.stage.low

@@ -99,10 +99,7 @@ view Cell(shape: Shape, index: Int) {
     class.current={index == editor.frame}
     tabindex="-1"
     aria-label="{shape.name}, frame {index + 1}: {mark.label}{warning}"
-    on.click={
-      editor.select(shape.id)
-      playback.go_to_frame(index)
-    }
+    on.click={playback.go_to_shape(shape.id, index)}
   >
     <i class="mark {mark.name}"></i>
     if flag is not none { <Icon name={icons.triangle_alert} class="thin"/> }

@@ -1,7 +1,7 @@
 import test_tabs { css }
 import ../rules/project { Project }
-import ../rules/samples { box, named }
-import ../views/steps { listed, open_with }
+import ../rules/samples { box, named, project_of }
+import ../views/steps { hold, listed, on_every_frame, open_with }
 
 with test_tabs
 
@@ -17,8 +17,7 @@ test "a flagged post isn't listed as hatched, though Print counts the frames tha
       "Frame 4: 1.0 mm, not printed",
     ],
   ]
-  expect listed(tab, panel: "#short")
-    == [["Post", "Frame 1: left", "Frame 2: left", "Frame 3: left", "Frame 4: left"]]
+  expect listed(tab, panel: "#short") == [on_every_frame("Post", "left")]
   tab.click("Print")
   expect tab.texts(css(".caution")) == [
     "1 shape is narrower than one repeat, and could vanish.",
@@ -34,4 +33,33 @@ test "a sun isn't hatched on the one frame where the hill in front of it is hidd
   expect listed(tab) == [["Sun", "Frame 1: hatched", "Frame 2: hatched", "Frame 4: hatched"]]
   tab.click("Print")
   expect tab.texts(css(".caution")) == ["3 frames have hatched details, which could vanish."]
+}
+
+test "hatching that a drag makes is listed before she lets go" {
+  tab = open_with(named([
+    ("Sun", :red, box(100, 100, 300, 100)),
+    ("Hill", :black, box(600, 100, 300, 100)),
+  ]))
+  hold(tab, [(700, 150), (210, 150)])
+  expect listed(tab) == [["Sun", "Frame 1: hatched"]]
+  tab.pointer_up()
+  expect listed(tab) == [on_every_frame("Sun", "hatched")]
+}
+
+test "a narrow shape leaves the list as soon as a drag has brought enough of it in" {
+  tab = open_with(project_of([(:black, box(-285, 100, 300, 100))]))
+  expect tab.count(css(".flag")) == 4
+  hold(tab, [(8, 120), (508, 120)])
+  expect listed(tab) == []
+}
+
+test "a shape leaves the list as soon as a drag has taken it across the bleed" {
+  tab = open_with(Project { ..project_of([(:red, box(-20, 200, 320, 200))]), bleed_mm: 3 })
+  expect tab.count(css("#short button")) == 4
+  hold(tab, [(200, 300), (150, 300)])
+  expect tab.texts(css("#short p"))
+    == ["Nothing. Every shape at the page's edge goes on to the bleed's."]
+  tab.pointer_up()
+  tab.click("Print")
+  expect tab.is_visible("Two sheets make the page move") and tab.count(css(".caution")) == 0
 }

@@ -44,6 +44,13 @@ pub fn listed(tab: BrowserTab, panel: Str = "#warnings") -> List<List<Text>> {
   })
 }
 
+// The row that `listed` gives for something that has the same warning on every frame.
+pub fn on_every_frame(name: Str, warning: Str, frames: Int = 4) -> List<Text> {
+  var row: List<Text> = [name]
+  for frame in 1..=frames { row.push("Frame {frame}: {warning}") }
+  row
+}
+
 pub fn point(tab: BrowserTab, x: Int, y: Int) { tab.point_at(css("#stage"), F64(x), F64(y)) }
 
 // Presses at the first place and drags through the others, without letting go.

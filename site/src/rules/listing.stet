@@ -22,6 +22,7 @@ pub fn hatched_sources(marks: [Stretch], flags: [Flag]) -> Set<Source> {
   unflagged(Set.of(marks.flat_map(mark => mark.sources)), flags)
 }
 
+// Those of the sources that have no flag.
 pub fn unflagged(sources: Set<Source>, flags: [Flag]) -> Set<Source> {
   claim every source: Source {
     result.has(source) == (sources.has(source) and not is_flagged(source, flags))

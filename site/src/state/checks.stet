@@ -1,53 +1,63 @@
-// What's too thin or short of the bleed on each frame, kept up to date as the illustrator draws.
+// What's too thin or short of the bleed, kept up to date as the illustrator draws. `flags`, `short`
+// and `hatched` each have an entry for every frame.
 import ../rules/bleed { shortfalls }
 import ../rules/details { thin_details }
 import ../rules/listing { hatched_sources, unflagged }
-import ../rules/narrow
-import ../rules/scene { Source }
+import ../rules/narrow { Flag }
+import ../rules/project { Figure }
+import ../rules/scene { Source, Stretch }
 import ./editor
 
+// Each has a name of its own, so that changing one setting doesn't redo the checks that ignore it.
 live grating = editor.project.grating
 live page = editor.project.page
+live bleed_mm = editor.project.bleed_mm
+live reflects_edges = editor.project.reflects_edges
 
-live flags_by_frame = List.filled_by(@grating.frames, frame => {
-  narrow.flags(@page, @grating, frame, editor.drawings[frame])
-})
+fn flags_on(frame: Int, figures: [Figure]) -> List<Flag> {
+  narrow.flags(@page, @grating, frame, figures)
+}
 
-pub live flags = @flags_by_frame.flat_map(found => found)
+fn marks_on(figures: [Figure]) -> List<Stretch> { thin_details(figures, @page, @grating.repeat()) }
 
-// The thin details of the frame that's being drawn.
-pub live marks = thin_details(editor.drawings[editor.frame], @page, @grating.repeat())
+// Live during a drag: these follow each move of the pointer.
 
-// All that shows in each frame's hatching. Frames that are alike are looked at once.
-live settled_sources = {
-  var found = List<Set<Source>>()
+pub live flags = List.filled_by(@grating.frames, frame => flags_on(frame, editor.drawings[frame]))
+
+pub live short =
+  editor.drawings.map(figures => shortfalls(@page, @bleed_mm, @reflects_edges, figures))
+
+// What's hatched on the stage.
+pub live marks = marks_on(editor.drawings[editor.frame])
+
+// Waiting until she lets go: hatching every frame is too slow to do at each move.
+
+// A frame can have marks and nothing to list, since a shape that's flagged there is listed by its
+// flag alone. The list goes by `listed`, so as to name a shape once. Print goes by `has_marks`,
+// since it counts frames, and a flagged shape is still hatched on the stage.
+data Hatching { has_marks: Bool, listed: Set<Source> }
+
+// Frames that are alike have the same marks and the same shapes flagged, so they're looked at once.
+live settled_hatching = {
+  var found = List<Hatching>()
   for frame, figures in editor.settled_drawings {
-    found.push(match editor.settled_drawings[..frame].find(figures) {
-      some(alike) => found[alike]
-      none => hatched_sources(thin_details(figures, @page, @grating.repeat()), [])
-    })
+    if editor.settled_drawings[..frame].find(figures) is some(alike) {
+      found.push(found[alike])
+    } else {
+      own_marks = marks_on(figures)
+      listed = hatched_sources(own_marks, flags_on(frame, figures))
+      found.push(Hatching { has_marks: not own_marks.is_empty(), listed })
+    }
   }
 
   found
 }
 
-// Whether each frame has any.
-pub live are_marked = @settled_sources.map(found => found.size > 0)
+pub live frames_with_marks = @settled_hatching.count(hatching => hatching.has_marks)
 
-live settled_flags = List.filled_by(@grating.frames, frame => {
-  narrow.flags(@page, @grating, frame, editor.settled_drawings[frame])
-})
-
-// What's listed as hatched on each frame. During a drag, the other frames' marks are those from
-// before it, so they leave out the shapes that were flagged then too.
+// Some of each: what the list names as hatched. The open frame's entry is live. The other frames
+// keep theirs from before the drag, less any shape that's flagged there now.
 pub live hatched = List.filled_by(@grating.frames, frame => {
-  if frame == editor.frame { return hatched_sources(@marks, @flags_by_frame[frame]) }
-  unflagged(@settled_sources[frame], @settled_flags[frame] + @flags_by_frame[frame])
+  if frame == editor.frame { return hatched_sources(@marks, @flags[frame]) }
+  unflagged(@settled_hatching[frame].listed, @flags[frame])
 })
-
-live bleed_mm = editor.project.bleed_mm
-live reflects_edges = editor.project.reflects_edges
-
-// What's short of the bleed on each frame.
-pub live short =
-  editor.drawings.map(figures => shortfalls(@page, @bleed_mm, @reflects_edges, figures))

@@ -63,3 +63,11 @@ test "a shape leaves the list as soon as a drag has taken it across the bleed" {
   tab.click("Print")
   expect tab.is_visible("Two sheets make the page move") and tab.count(css(".caution")) == 0
 }
+
+test "a sliver that a drag gets flagged on every frame isn't listed as hatched on any" {
+  (sun, hill) = (box(90, 100, 300, 100), box(100, 50, 400, 100))
+  tab = open_with(named([("Sun", :red, sun), ("Hill", :black, hill)]))
+  expect listed(tab) == [on_every_frame("Sun", "hatched")]
+  hold(tab, [(380, 180), (5, 180)])
+  expect tab.count(css(".flag")) == 4 and tab.count(css(".hatched")) == 0
+}

@@ -6,7 +6,7 @@ const most_names = 4
 
 // Its room is kept while it's empty, so that nothing jumps.
 pub view OffPicture() {
-  live off = checks.flags.filter(flag => flag.frame == editor.frame and flag.cause == :off_picture)
+  live off = checks.flags[editor.frame].filter(flag => flag.cause == :off_picture)
   live names: List<Text> = editor.project.shapes.reversed()
     .filter(shape => @off.any(flag => flag.shape == shape.id))
     .map(shape => if shape.name.is_blank() { "Unnamed" } else { shape.name })

@@ -46,9 +46,10 @@ pub view PrintDialog(on.close) {
 fn shapes_in(flags: [Flag]) -> Int { Set.of(flags.map(flag => flag.shape)).size }
 
 view Cautions() {
-  live too_thin = shapes_in(checks.flags.filter(flag => flag.cause == :narrow))
-  live inkless = shapes_in(checks.flags.filter(flag => flag.cause != :narrow))
-  live hatched = checks.are_marked.count(is_marked => is_marked)
+  live flags = checks.flags.flat_map(found => found)
+  live too_thin = shapes_in(@flags.filter(flag => flag.cause == :narrow))
+  live inkless = shapes_in(@flags.filter(flag => flag.cause != :narrow))
+  live hatched = checks.frames_with_marks
   live short = Set.of(checks.short.flat_map(found => found.map(it => it.shape))).size
 
   if @too_thin > 0 {

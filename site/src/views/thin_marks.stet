@@ -27,8 +27,7 @@ pub view ThinMarks() {
     <path class="halo" d={@halo}/>
     <path id="hatching" d={@hatching} fill="url(#hatch)"/>
     for figure in editor.drawings[editor.frame] {
-      found =
-        checks.flags.first_where(flag => flag.shape == figure.id and flag.frame == editor.frame)
+      found = checks.flags[editor.frame].first_where(flag => flag.shape == figure.id)
       if found is some(flag) { <Ring figure={figure} flag={flag}/> }
     }
   </g>

@@ -53,7 +53,7 @@ view Filmstrip() {
           <Figures figures={figures}/>
         </svg>
         <span class="frame-number">"{index + 1}"</span>
-        if checks.flags.any(flag => flag.frame == index) {
+        if not checks.flags[index].is_empty() {
           <span class="thumbnail-flag"><Icon name={icons.triangle_alert} class="thin"/></span>
         }
       </button>
@@ -84,7 +84,7 @@ table Mark | label: Str {
 // The filmstrip and the names reach the same places by keyboard, so Tab skips these.
 view Cell(shape: Shape, index: Int) {
   frame = editor.project.frame(index)
-  flag = checks.flags.first_where(it => it.shape == shape.id and it.frame == index)
+  flag = checks.flags[index].first_where(it => it.shape == shape.id)
   warning = flag.map(it => ", {it.cause.label}") else ""
   mark: Mark = if shape.track.pose(frame).is_hidden {
     :hidden

@@ -10,33 +10,34 @@ import ./warning_rows { WarningRow, WarningRows }
 
 pub view TooThin() {
   live repeat = millimetres(editor.project.grating.repeat())
+  live flags = checks.flags.flat_map(found => found)
   live has_hatched = checks.hatched.any(sources => sources.size > 0)
 
   <section class="panel" id="warnings" aria-label="Too thin to survive">
     <h2>"Too thin to survive"</h2>
-    if checks.flags.is_empty() and not @has_hatched {
+    if @flags.is_empty() and not @has_hatched {
       <p class="note">"Nothing. Every shape is at least one repeat wide, which is {@repeat}."</p>
       return
     }
-    if @has_hatched or checks.flags.any(flag => flag.cause == :narrow) {
+    if @has_hatched or @flags.any(flag => flag.cause == :narrow) {
       <p class="note">
         "Anything narrower than one repeat, {@repeat}, can fall between its frame's strips. "
         "Draw it wider, or use narrower strips or fewer frames."
       </p>
     }
-    if checks.flags.any(flag => flag.cause == :flat) {
+    if @flags.any(flag => flag.cause == :flat) {
       <p class="note">
         "A shape that's squashed flat has no ink. Move its points on that frame, or change a key."
       </p>
     }
-    if checks.flags.any(flag => flag.cause == :off_picture) {
+    if @flags.any(flag => flag.cause == :off_picture) {
       <p class="note">
         "A shape that's off the picture isn't printed. If that's meant, hide it on that frame."
       </p>
     }
     <WarningRows>
       for shape in editor.project.shapes.reversed() {
-        found = checks.flags.filter(flag => flag.shape == shape.id)
+        found = @flags.filter(flag => flag.shape == shape.id)
         <ThinRow name={shape.name} source={:shape(shape.id)} flags={found}/>
       }
       <ThinRow name="Gaps" source={:gap} flags={[]}/>

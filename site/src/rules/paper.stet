@@ -1,5 +1,6 @@
 // The paper and film that a page is printed on, and where the page lies there.
-import ./page { Page }
+import ./guides { guides, trim_marks }
+import ./page { Bleed, Page }
 
 // In the order that they're tried, and in tenths of a millimetre.
 pub table Paper | label: Str       | width: Int | height: Int {
@@ -9,7 +10,7 @@ pub table Paper | label: Str       | width: Int | height: Int {
   a2_sideways   | "A2 on its side" | 5940       | 4200
 }
 
-// The room that's needed each way for the bars, the crosses, the ruler and the captions.
+// The room that's left each way for the bars, and for all that guides.stet puts round the page.
 const spare = 850
 const bottom_margin = 540
 
@@ -37,6 +38,15 @@ pub fn Layout.of(page: Page) -> Layout {
     paper,
     left_margin: (paper.width - page.width()) / 2,
     top_margin: paper.height - bottom_margin - page.height(),
+  }
+}
+
+// `spare` and `bottom_margin` leave room for every cross and trim mark, and for the ruler.
+pub proof fn guides_are_10_mm_inside_the_sheet(page: Page, bleed_mm: Bleed) {
+  spec layout = Layout.of(page)
+  claim every it in guides(page) + trim_marks(page, bleed_mm) {
+    100 <= layout.left_margin + it.x <= layout.paper.width - 100 - it.width
+      and 100 <= layout.top_margin + it.y <= layout.paper.height - 100 - it.height
   }
 }
 

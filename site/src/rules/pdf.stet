@@ -1,10 +1,11 @@
 // Writes sheets as the pages of a PDF, at their true size. Everything in it is a vector, and the
 // overlay's bars are plain black, so a press needs only one plate for them.
 import ./grating { Band }
+import ./guides { letter_height }
 import ./page { Area }
 import ./paper { Layout }
 import ./project { Figure }
-import ./sheets { Sheet, letter_height }
+import ./sheets { Sheet }
 
 // A PDF measures in points, of which there are 72 to an inch.
 fn points(length: Int) -> Text { (F64(length) * 72.0 / 254.0).to_fixed(8) }

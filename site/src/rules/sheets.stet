@@ -1,24 +1,19 @@
 // What goes on the two printed sheets, for the SVG and PDF writers to share. Places are measured
 // from the picture's top left corner, so the sheets line up when one is laid on the other.
 import ./coverage { has_ink }
-import ./grating { Band, Grating, millimetres, shows_one_frame }
+import ./grating { Band, Grating, shows_one_frame }
+import ./guides {
+  Block, Caption, bar_spare, captions, covers, guides, overlay_line, picture_line, trim_marks,
+}
 import ./page { Area, Bleed, Page }
 import ./project { Figure, Project }
 import ./tiles { Tile, folded, source, tiles }
-
-pub const letter_height = 32
-
-// A solid black rectangle.
-pub data Block { x: Int, y: Int, width: Int, height: Int }
 
 // A figure that's printed only in one frame's strips, or whole if it has no frame.
 pub data Piece { figure: Figure, frame: Int? }
 
 // A piece, with the parts of its bands that are in one tile.
 pub data Cutting { piece: Piece, bands: List<Band> }
-
-// A PDF's own font has only plain letters, so the project's title is never in one of these.
-pub data Caption { x: Int, y: Int, text: Text }
 
 // `strips` has the bands of each frame.
 pub data Sheet {
@@ -94,10 +89,6 @@ spec fn Sheet.allows(self, piece: Piece, x: Int) -> Bool {
   frame = piece.frame else return -10 * @bleed_mm <= x < @page.width() + 10 * @bleed_mm
   bands = @strips.get(frame) else return false
   bands.any(band => band.has(x))
-}
-
-pub spec fn covers(blocks: [Block], x: Int, y: Int) -> Bool {
-  blocks.any(it => it.x <= x < it.x + it.width and it.y <= y < it.y + it.height)
 }
 
 pub spec fn Piece.is_on(self, frame: Int) -> Bool { @frame is none or @frame == frame }
@@ -204,9 +195,6 @@ fn pieces_of(figures: [Figure?]) -> List<Piece> {
   pieces
 }
 
-// The bars run this far above and below the picture, for a hand that doesn't slide quite level.
-const bar_spare = 60
-
 pub fn overlay(page: Page, grating: Grating) -> Sheet {
   // Over the picture it has every bar, from top to bottom, and nothing else.
   claim every x: Int {
@@ -236,68 +224,6 @@ pub fn overlay(page: Page, grating: Grating) -> Sheet {
     blocks: bars + guides(page),
     captions: captions(page, "OVERLAY, for clear film", overlay_line, grating),
   }
-}
-
-// How far it is below the page.
-const ruler_drop = 290
-
-// Four crosses to line the sheets up by, and a ruler that shows whether a printer has scaled them.
-fn guides(page: Page) -> List<Block> {
-  // No guide is on the picture or among the bars, where it would spoil a frame or be lost.
-  claim every guide in result {
-    guide.y + guide.height <= -bar_spare or guide.y >= page.height() + bar_spare
-  }
-
-  ruler_top = page.height() + ruler_drop
-  var blocks: List<Block> = [Block { x: 0, y: ruler_top, width: 1000, height: 2 }]
-  for x in 0..=1000 by 100 {
-    blocks.push(Block { x: x - 1, y: ruler_top - 20, width: 2, height: 22 })
-  }
-
-  for x in [0, page.width()] {
-    for y in [-140, page.height() + 140] {
-      blocks.push(Block { x: x - 40, y: y - 1, width: 80, height: 2 })
-      blocks.push(Block { x: x - 1, y: y - 40, width: 2, height: 80 })
-    }
-  }
-
-  blocks
-}
-
-// Two at each corner, in line with the page's edges, from 6 to 9 mm outside it.
-fn trim_marks(page: Page, bleed_mm: Bleed) -> List<Block> {
-  // None is printed on the page or its bleed, where a knife that slips would leave it.
-  spec area = page.with_bleed(bleed_mm)
-  claim every mark in result {
-    mark.x + mark.width < area.left
-      or mark.x > area.right
-      or mark.y + mark.height < area.top
-      or mark.y > area.bottom
-  }
-
-  if bleed_mm == 0 { return [] }
-  var marks = List<Block>()
-  for (x, beside) in [(0, -90), (page.width(), page.width() + 60)] {
-    for (y, beyond) in [(0, -90), (page.height(), page.height() + 60)] {
-      marks.push(Block { x: beside, y: y - 1, width: 30, height: 2 })
-      marks.push(Block { x: x - 1, y: beyond, width: 2, height: 30 })
-    }
-  }
-
-  marks
-}
-
-// Each sheet's heading has its own line under the ruler, so both can be read with the film on.
-const picture_line = 80
-const overlay_line = picture_line + 45
-
-fn captions(page: Page, heading: Str, line: Int, grating: Grating) -> List<Caption> {
-  ruler_top = page.height() + ruler_drop
-  spacing = "{millimetres(grating.strip)} strips, {millimetres(grating.repeat())} repeat"
-  [
-    Caption { x: 1030, y: ruler_top, text: "At actual size, this ruler is 100 mm." },
-    Caption { x: 0, y: ruler_top + line, text: "{heading}: {grating.frames} frames, {spacing}." },
-  ]
 }
 
 // Lined up, and then slid by a strip for each frame, the overlay is clear over just that frame.

@@ -1,4 +1,5 @@
 import ./geometry { vec }
+import ./guides { letter_height }
 import ./hornbill { hornbill }
 import ./page { default_page }
 import ./paper { Layout }

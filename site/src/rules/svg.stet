@@ -1,10 +1,11 @@
 // Writes a sheet as an SVG file, at its true size.
 import markup
 import ./grating { Band }
+import ./guides { Block, Caption, letter_height }
 import ./page { Area }
 import ./paper { Layout }
 import ./project { Figure }
-import ./sheets { Block, Caption, Sheet, letter_height }
+import ./sheets { Sheet }
 import ./tiles { Tile }
 
 pub fn write(sheet: Sheet) -> Text {

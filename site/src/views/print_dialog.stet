@@ -1,6 +1,7 @@
 // Shows the two finished sheets, and offers them to download.
 import icons { Icon }
 import widgets/dialog
+import ../rules/guides { letter_height }
 import ../rules/narrow { Flag }
 import ../rules/paper { Layout }
 import ../rules/pdf
@@ -116,7 +117,7 @@ view SmallSheet(sheet: Sheet, ...svg) {
       <rect x={block.x} y={block.y} width={block.width} height={block.height}/>
     }
     for i, caption in sheet.captions key i {
-      <text x={caption.x} y={caption.y} font-size={sheets.letter_height}>{caption.text}</text>
+      <text x={caption.x} y={caption.y} font-size={letter_height}>{caption.text}</text>
     }
   </svg>
 }

@@ -1,5 +1,6 @@
 // Writes sheets as the pages of a PDF, at their true size. Everything in it is a vector, and the
 // overlay's bars are plain black, so a press needs only one plate for them.
+import ./cuttings { cuttings }
 import ./grating { Band }
 import ./guides { letter_height }
 import ./page { Area }
@@ -62,7 +63,7 @@ fn drawing(sheet: Sheet) -> Text {
   origin = "{points(layout.left_margin)} {points(layout.paper.height - layout.top_margin)}"
   var lines: List<Text> = ["{points(1)} 0 0 {points(-1)} {origin} cm"]
   for tile in sheet.tiles() {
-    for cutting in sheet.cuttings(tile) {
+    for cutting in cuttings(sheet, tile) {
       lines += ["q", clip(cutting.bands, tile.area)]
       if tile.is_reflection() { lines.push("{tile.matrix()} cm") }
       lines += [fill(cutting.piece.figure), "Q"]

@@ -1,5 +1,6 @@
 // Writes a sheet as an SVG file, at its true size.
 import markup
+import ./cuttings { cuttings }
 import ./grating { Band }
 import ./guides { Block, Caption, letter_height }
 import ./page { Area }
@@ -13,7 +14,7 @@ pub fn write(sheet: Sheet) -> Text {
   for index, tile in sheet.tiles() {
     clips.push(clip(clip_number(index, none), [sheet.whole_picture()], tile))
     for frame, bands in sheet.strips { clips.push(clip(clip_number(index, frame), bands, tile)) }
-    for cutting in sheet.cuttings(tile) {
+    for cutting in cuttings(sheet, tile) {
       paths.push(path(clip_number(index, cutting.piece.frame), cutting.piece.figure, tile))
     }
   }

@@ -1,6 +1,7 @@
 // Shows the two finished sheets, and offers them to download.
 import icons { Icon }
 import widgets/dialog
+import ../rules/cuttings { cuttings }
 import ../rules/guides { letter_height }
 import ../rules/narrow { Flag }
 import ../rules/paper { Layout }
@@ -100,7 +101,7 @@ view SheetCard(kind: Str, material: Str, sheet: Sheet) {
 view SmallSheet(sheet: Sheet, ...svg) {
   <svg viewBox={Layout.of(sheet.page).view_box()} role="img" ...>
     for t, tile in sheet.tiles() key t {
-      for i, cutting in sheet.cuttings(tile) key i {
+      for i, cutting in cuttings(sheet, tile) key i {
         <clipPath id="tile{t}-piece{i}">
           <path d={svg.bands_path(cutting.bands, tile.area)}/>
         </clipPath>

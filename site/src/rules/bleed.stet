@@ -63,7 +63,7 @@ pub fn shortfalls(
   if bleed_mm == 0 { return [] }
 
   // A reflection fills the bleed from the page's own edge.
-  to_fill = page.with_bleed(if reflects_edges { 0 } else { bleed_mm })
+  to_fill = if reflects_edges { page.trimmed() } else { page.with_bleed(bleed_mm) }
   figures
     .map(figure => Shortfall {
       shape: figure.id,
@@ -74,7 +74,7 @@ pub fn shortfalls(
 
 fn short_sides(outline: Outline, page: Page, to_fill: Area) -> List<Side> {
   Side.all.filter(side => {
-    inks_any_of(outline, edge(page.with_bleed(0), side, 10))
+    inks_any_of(outline, edge(page.trimmed(), side, 10))
       and not inks_any_of(outline, edge(to_fill, side, 1))
   })
 }

@@ -31,10 +31,13 @@ pub type Bleed = Int where 0 <= it <= widest_bleed
 
 pub const bleed_range = "The bleed must be a whole number from 0 to {widest_bleed} mm."
 
-// Part of the picture, up to but not including `right` and `bottom`.
+// Part of the page or its bleed, up to but not including `right` and `bottom`.
 pub data Area { left: Int, top: Int, right: Int, bottom: Int }
 
 pub spec fn Area.has(self, x: Int, y: Int) -> Bool { @left <= x < @right and @top <= y < @bottom }
+
+// The picture, which is what's left once the bleed is cut away.
+pub fn Page.trimmed(self) -> Area { Area { left: 0, top: 0, right: @width(), bottom: @height() } }
 
 pub fn Page.with_bleed(self, bleed_mm: Bleed) -> Area {
   past = 10 * bleed_mm

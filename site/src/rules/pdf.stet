@@ -37,7 +37,7 @@ pub fn write(pages: [Sheet]) -> Text {
 fn boxes(sheet: Sheet) -> Text {
   if sheet.bleed_mm == 0 { return "" }
   layout = Layout.of(sheet.page)
-  "\n/TrimBox {rectangle(sheet.page.with_bleed(0), layout)}\n/BleedBox {rectangle(sheet.area(), layout)}"
+  "\n/TrimBox {rectangle(sheet.page.trimmed(), layout)}\n/BleedBox {rectangle(sheet.area(), layout)}"
 }
 
 // A box is measured from the sheet's bottom left corner.

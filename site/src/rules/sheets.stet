@@ -23,11 +23,12 @@ pub data Sheet {
 // No piece is printed outside this.
 pub fn Sheet.area(self) -> Area { @page.with_bleed(@bleed_mm) }
 
-pub fn Sheet.whole_picture(self) -> Band { Band { left: @area().left, right: @area().right } }
+// From one side of the bleed to the other.
+pub fn Sheet.full_width(self) -> Band { Band { left: @area().left, right: @area().right } }
 
 // Where a piece may be printed. Even a whole one stops at the bleed's edges.
 pub fn Sheet.bands_for(self, piece: Piece) -> List<Band> {
-  frame = piece.frame else return [@whole_picture()]
+  frame = piece.frame else return [@full_width()]
   @strips[frame]
 }
 

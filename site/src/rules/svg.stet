@@ -12,7 +12,7 @@ import ./tiles { Tile }
 pub fn write(sheet: Sheet) -> Text {
   var clips = List<Html>(), paths = List<Html>()
   for index, tile in sheet.tiles() {
-    clips.push(clip(clip_number(index, none), [sheet.whole_picture()], tile))
+    clips.push(clip(clip_number(index, none), [sheet.full_width()], tile))
     for frame, bands in sheet.strips { clips.push(clip(clip_number(index, frame), bands, tile)) }
     for cutting in cuttings(sheet, tile) {
       paths.push(path(clip_number(index, cutting.piece.frame), cutting.piece.figure, tile))

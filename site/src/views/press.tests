@@ -37,7 +37,7 @@ fn patched(patches: [Patch], page: Page, grating: Grating) -> Project {
 
 // Each ink covers the whole page on its own frame.
 fn washed(washes: [(Int, Ink)], page: Page = default_page, grating: Grating = usual) -> Project {
-  patches = washes.map(((frame, ink)) => Patch { frame, ink, area: page.with_bleed(0) })
+  patches = washes.map(((frame, ink)) => Patch { frame, ink, area: page.trimmed() })
   patched(patches, page, grating)
 }
 

@@ -52,11 +52,14 @@ spec fn printed_at(found: [Cutting], tile: Tile, x: Int, y: Int) -> [Figure] {
 
 // The figures that would, if no piece were cut to the tile or left out.
 spec fn due_at(sheet: Sheet, pieces: [Piece], tile: Tile, x: Int, y: Int) -> [Figure] {
-  pieces.filter(it => allows(sheet, it, x) and tile.inks(it.figure.outline, x, y)).map(it => it.figure)
+  pieces
+    .filter(it => allows(sheet, it, x) and tile.inks(it.figure.outline, x, y))
+    .map(it => it.figure)
 }
 
 spec fn allows(sheet: Sheet, piece: Piece, x: Int) -> Bool {
-  frame = piece.frame else return -10 * sheet.bleed_mm <= x < sheet.page.width() + 10 * sheet.bleed_mm
+  frame =
+    piece.frame else return -10 * sheet.bleed_mm <= x < sheet.page.width() + 10 * sheet.bleed_mm
   bands = sheet.strips.get(frame) else return false
   bands.any(band => band.has(x))
 }

@@ -8,7 +8,7 @@ import ./pdf_reader { read_pdf }
 import ./pose { Change }
 import ./printout { Rect, expect_overlay, expect_picture }
 import ./project { Project }
-import ./samples { blinking, box, busy_page, project_of }
+import ./samples { blinking, box, busy_page, project_of, show_only_on }
 
 fn expect_reads_back(project: Project) {
   pages = read_pdf(
@@ -98,9 +98,7 @@ test "with a bleed that isn't reflected, the PDF is byte for byte what it was be
 test "the last frame's strips carry on into a bleed of 3 mm, which has trim marks and boxes" {
   var project = project_of([(:red, box(-100, -100, 1800, 1400))])
   (project.grating.strip, project.bleed_mm) = (7, 3)
-  for index in 0..4 {
-    project.shapes[0].track.change(:set_hidden(index != 3), project.frame(index), :this_frame)
-  }
+  show_only_on(edit project, id: 1, frame: 3)
 
   file = write([sheets.picture(project)])
   sheet = read_pdf(file, project.page)[0]

@@ -11,7 +11,7 @@ import ./pdf_reader { read_pdf }
 import ./pose { Change, Pose }
 import ./printout { Mark, Printout }
 import ./project { Project }
-import ./samples { box, busy_page, polygon, project_of }
+import ./samples { box, busy_page, polygon, project_of, show_only_on }
 import ./sheets
 import ./svg
 import ./svg_reader { read_svg }
@@ -95,10 +95,7 @@ test "what she drew in the bleed is left out, and is still off the picture" {
 
 fn on_second_frame(pose: Pose) -> Project {
   var project = ticked(project_of([(:black, pose)]))
-  for index in 0..4 {
-    project.shapes[0].track.change(:set_hidden(index != 1), project.frame(index), :this_frame)
-  }
-
+  show_only_on(edit project, id: 1, frame: 1)
   project
 }
 

@@ -59,13 +59,18 @@ pub fn named(shapes: [(Text, Ink, Pose)]) -> Project {
   project
 }
 
+// Hides the shape with this id on every other frame.
+pub fn show_only_on(edit project: Project, id: Int, frame: Int) {
+  for index in 0..project.grating.frames {
+    open = project.frame(index)
+    project.change_shape(id, it => it.track.change(:set_hidden(index != frame), open, :this_frame))
+  }
+}
+
 // A green box that stands still, behind a red one that shows only on the second frame.
 pub fn blinking() -> Project {
   var project = project_of([(:green, box(0, 0, 90, 90)), (:red, box(10, 20, 30, 40))])
-  for index in 0..4 {
-    project.shapes[1].track.change(:set_hidden(index != 1), project.frame(index), :this_frame)
-  }
-
+  show_only_on(edit project, id: 2, frame: 1)
   project
 }
 

@@ -6,7 +6,7 @@ import ../rules/geometry { Vec, turned, vec }
 import ../rules/ink { Ink }
 import ../rules/page { Area, default_page }
 import ../rules/project { Project }
-import ../rules/samples { box, project_of }
+import ../rules/samples { box, project_of, show_only_on }
 import ../rules/track { Track }
 import ./steps { open_with }
 
@@ -24,12 +24,9 @@ fn patched(patches: [Patch], page: Page, grating: Grating) -> Project {
   var project = Project { title: "Patches", grating, page, shapes: [] }
   for patch in patches {
     Area { left, top, right, bottom } = patch.area
-    var track = Track(project.frame(patch.frame), box(left, top, right - left, bottom - top))
-    for index in 0..grating.frames {
-      track.change(:set_hidden(index != patch.frame), project.frame(index), :this_frame)
-    }
-
-    project.add("Patch", patch.ink, track)
+    track = Track(project.frame(patch.frame), box(left, top, right - left, bottom - top))
+    id = project.add("Patch", patch.ink, track)
+    show_only_on(edit project, id, frame: patch.frame)
   }
 
   project

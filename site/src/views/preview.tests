@@ -3,7 +3,7 @@ import ../rules/grating { Grating }
 import ../rules/ink { Ink }
 import ../rules/page { Page }
 import ../rules/project { Project }
-import ../rules/samples { box, project_of }
+import ../rules/samples { box, project_of, show_only_on }
 import ../rules/track { Track }
 import ./steps { on_paper, open_paused, open_with }
 
@@ -72,12 +72,8 @@ test "while the loop plays, the playhead names the frame that shows most" {
 fn flashing(grating: Grating) -> Project {
   var project = Project { title: "Flashing", grating, shapes: [] }
   for own in 0..grating.frames {
-    var track = Track(project.frame(own), box(0, 0, 3000, 3000))
-    for index in 0..grating.frames {
-      track.change(:set_hidden(index != own), project.frame(index), :this_frame)
-    }
-
-    project.add("Flash", Ink.all[own], track)
+    id = project.add("Flash", Ink.all[own], Track(project.frame(own), box(0, 0, 3000, 3000)))
+    show_only_on(edit project, id, frame: own)
   }
 
   project

@@ -5,9 +5,8 @@ import ../rules/page { Page, default_page }
 import ../rules/pdf_reader { read_pdf }
 import ../rules/printout { Printout, expect_overlay, expect_picture }
 import ../rules/project { Project }
-import ../rules/samples { box, busy_page, project_of }
+import ../rules/samples { box, busy_page, project_of, show_only_on }
 import ../rules/svg_reader { read_svg }
-import ../rules/track { Frame }
 import ./steps { open_paused, open_with }
 
 with test_tabs
@@ -100,11 +99,7 @@ test "Print has a caution just when the editor warns of something, on any frame"
   ])
 
   // They show on the last frame alone, which isn't the one that's open.
-  for edit shape in project.shapes {
-    for index in 0..4 {
-      shape.track.change(:set_hidden(index < 3), Frame { index, count: 4 }, :this_frame)
-    }
-  }
+  for id in 1..=3 { show_only_on(edit project, id, frame: 3) }
 
   tab = open_with(project)
   warnings = tab.count(css("#warnings li"))

@@ -1,5 +1,5 @@
 import test_tabs { BrowserTab, css }
-import ../rules/samples { box, project_of }
+import ../rules/samples { box, project_of, show_only_on }
 import ./steps { on_paper, open_with }
 
 with test_tabs
@@ -10,10 +10,7 @@ const paper = "#ffffff"
 // Only the second frame is red, so any red that's seen on the first is a ghost.
 fn open_flash() -> BrowserTab {
   var project = project_of([(:red, box(0, 0, 1600, 1200))])
-  for index in 0..4 {
-    project.shapes[0].track.change(:set_hidden(index != 1), project.frame(index), :this_frame)
-  }
-
+  show_only_on(edit project, id: 1, frame: 1)
   open_with(project)
 }
 

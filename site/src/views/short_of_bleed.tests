@@ -3,7 +3,7 @@ import test_tabs { BrowserTab, css }
 import ../rules/hornbill { hornbill }
 import ../rules/pose { Pose }
 import ../rules/project { Project }
-import ../rules/samples { box, named, project_of }
+import ../rules/samples { box, named, project_of, show_only_on }
 import ./steps { listed, on_every_frame, on_stage, open_with }
 
 with test_tabs
@@ -56,10 +56,7 @@ test "a shape is short only on the frames and sides where it is, and not where i
     project.shapes[0].track.set_key(project.frame(index), pose)
   }
 
-  for index in 0..4 {
-    project.shapes[1].track.change(:set_hidden(index < 3), project.frame(index), :this_frame)
-  }
-
+  show_only_on(edit project, id: 2, frame: 3)
   tab = open_with(project)
   expect listed(tab, panel: "#short")
     == [["Wall", "Frame 4: right"], ["Kite", "Frame 2: top", "Frame 3: left"]]

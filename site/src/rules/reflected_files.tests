@@ -17,7 +17,9 @@ import ./svg
 import ./svg_reader { read_svg }
 import ./track { Track }
 
-fn ticked(project: Project) -> Project { Project { ..project, bleed_mm: 3, reflects_edges: true } }
+fn ticked_with_bleed_of_3(project: Project) -> Project {
+  Project { ..project, bleed_mm: 3, reflects_edges: true }
+}
 
 fn unticked(project: Project) -> Project { Project { ..project, reflects_edges: false } }
 
@@ -60,33 +62,35 @@ fn down(sheet: Printout, x: Int, ink: Ink) -> List<(Int, Int)> {
 }
 
 test "a box at the left edge is printed right across the bleed, and no further" {
-  project = ticked(project_of([(:red, box(0, 200, 100, 200))]))
+  project = ticked_with_bleed_of_3(project_of([(:red, box(0, 200, 100, 200))]))
   expect across(printed(project), 300, :red) == [(-30, 100)]
   expect down(printed(project), -30, :red) == [(200, 400)]
   expect across(printed(unticked(project)), 300, :red) == [(0, 100)]
 }
 
 test "the bare paper between a box and the edge is reflected too" {
-  sheet = printed(ticked(project_of([(:indigo, box(1500, 500, 90, 200))])))
+  sheet = printed(ticked_with_bleed_of_3(project_of([(:indigo, box(1500, 500, 90, 200))])))
   expect across(sheet, 600, :indigo) == [(1500, 1590), (1610, 1630)]
   expect across(sheet, 600, :paper) == [(-50, 1500), (1590, 1610), (1630, 1650)]
 }
 
 test "past a corner the page is reflected in both edges" {
-  sheet = printed(ticked(project_of([(:green, box(0, 0, 20, 10))])))
+  sheet = printed(ticked_with_bleed_of_3(project_of([(:green, box(0, 0, 20, 10))])))
   for y in -10..10 { expect across(sheet, y, :green) == [(-20, 20)] }
   for x in -20..20 { expect down(sheet, x, :green) == [(-10, 10)] }
   expect [ink_at(sheet, -25.0, -5.0), ink_at(sheet, -10.0, -15.0)] == [:paper, :paper]
 }
 
 test "a triangle whose tip touches the edge widens again beyond it" {
-  sheet = printed(ticked(project_of([(:black, polygon([(400, 1000), (800, 1000), (600, 1200)]))])))
+  sheet = printed(ticked_with_bleed_of_3(project_of([
+    (:black, polygon([(400, 1000), (800, 1000), (600, 1200)])),
+  ])))
   expect [578.0, 582.0, 600.0, 618.0, 622.0].map(x => ink_at(sheet, x, 1220.0))
     == [:paper, :black, :black, :black, :paper]
 }
 
 test "what she drew in the bleed is left out, and is still off the picture" {
-  project = ticked(project_of([(:black, box(-30, 800, 20, 200))]))
+  project = ticked_with_bleed_of_3(project_of([(:black, box(-30, 800, 20, 200))]))
   expect across(printed(project), 900, :black) == []
   expect narrow.flags(project.page, project.grating, 0, project.figures(0)).map(it => it.cause)
     == [:off_picture]
@@ -94,7 +98,7 @@ test "what she drew in the bleed is left out, and is still off the picture" {
 }
 
 fn on_second_frame(pose: Pose) -> Project {
-  var project = ticked(project_of([(:black, pose)]))
+  var project = ticked_with_bleed_of_3(project_of([(:black, pose)]))
   show_only_on(edit project, id: 1, frame: 1)
   project
 }
@@ -112,7 +116,7 @@ test "beside the page, the frames' strips go on in their order, and aren't refle
 }
 
 test "the hornbill's treetops fill the bottom bleed, and its overlay doesn't change" {
-  project = ticked(hornbill())
+  project = ticked_with_bleed_of_3(hornbill())
   sheet = printed(project)
   for y in [1200, 1215, 1229] { expect across(sheet, y, :green) == [(-30, 1630)] }
   for y in [-30, -15, -1] { expect across(sheet, y, :paper) == [(-50, 1650)] }
@@ -204,6 +208,6 @@ test "at any size, shapes that move about a corner are reflected, each behind th
 
 test "a shape of any size that a file can hold is reflected" {
   huge = Change.stretch(vec(0.0, 0.0), vec(each(1e6, 1e306), 1e306))
-  project = ticked(project_of([(:red, box(-150, -150, 300, 300).changed(huge))]))
+  project = ticked_with_bleed_of_3(project_of([(:red, box(-150, -150, 300, 300).changed(huge))]))
   expect across(printed(project), each(-30, 1229), :red) == [(-30, 1630)]
 }

@@ -3,13 +3,9 @@ import ../rules/geometry { Bounds, vec }
 import ../rules/handles
 import ../rules/samples { box, project_of }
 import ./tools { Tool }
-import ../views/steps { hold, on_stage, open_with, point, stroke }
+import ../views/steps { at_rest, hold, on_stage, open_box, open_with, point, stroke }
 
 with test_tabs
-
-const at_rest = "M200 200L600 200L600 400L200 400Z"
-
-fn open_box() -> BrowserTab { open_with(project_of([(:red, box(200, 200, 400, 200))])) }
 
 test "Escape, another frame or another tool ends a drag with nothing changed" {
   tab = open_box()

@@ -4,7 +4,7 @@ import ../rules/hornbill { hornbill }
 import ../rules/ink { Ink }
 import ../rules/project { Project }
 import ../rules/samples { box, project_of }
-import ./steps { on_paper, on_stage, open_paused, open_with }
+import ./steps { listed, on_every_frame, on_paper, on_stage, open_paused, open_with }
 
 with test_tabs
 
@@ -143,14 +143,13 @@ test "any other bleed is refused with the range, typed or in a file" {
 
 const reflect = "Reflect the edges"
 
-fn short_sides(tab: BrowserTab) -> List<Text> { tab.texts(css("#short li b, #short li button")) }
-
 test "the tick takes the treetops off the list and out of Print's cautions, and is one step to undo" {
   tab = open_with(Project { ..hornbill(), bleed_mm: 3 })
-  (shapes, short) = (on_stage(tab), short_sides(tab))
-  expect short[..2] == ["Treetops", "Frame 1: left, right, bottom"] and not tab.is_checked(reflect)
+  (shapes, short) = (on_stage(tab), listed(tab, panel: "#short"))
+  expect short == [on_every_frame("Treetops", "left, right, bottom")]
+    and not tab.is_checked(reflect)
   tab.click(reflect)
-  expect on_stage(tab) == shapes and short_sides(tab) == []
+  expect on_stage(tab) == shapes and listed(tab, panel: "#short") == []
   expect tab.texts(css("#short p")) == ["Nothing. The page's edges are reflected into the bleed."]
   tab.click("Print")
   expect tab.texts(css(".caution")) == [
@@ -158,15 +157,17 @@ test "the tick takes the treetops off the list and out of Print's cautions, and 
     "4 frames have hatched details, which could vanish.",
   ]
   for button in ["Close", "Undo"] { tab.click(button) }
-  expect not tab.is_checked(reflect) and short_sides(tab) == short and tab.is_disabled("Undo")
+  expect not tab.is_checked(reflect)
+    and listed(tab, panel: "#short") == short
+    and tab.is_disabled("Undo")
 }
 
 test "a box at the edge is short again once it's unticked, and the keys undo either change" {
   tab = open_with(Project { ..project_of([(:red, box(0, 200, 100, 200))]), bleed_mm: 3 })
   tab.click(reflect)
-  expect short_sides(tab) == []
+  expect listed(tab, panel: "#short") == []
   tab.click(reflect)
-  expect short_sides(tab)[..2] == ["Box", "Frame 1: left"]
+  expect listed(tab, panel: "#short") == [on_every_frame("Box", "left")]
   for was_ticked in [true, false] {
     tab.press("ctrl+z")
     expect tab.is_checked(reflect) == was_ticked

@@ -7,7 +7,7 @@ import ../rules/printout { Printout, expect_overlay, expect_picture }
 import ../rules/project { Project }
 import ../rules/samples { box, busy_page, project_of, show_only_on }
 import ../rules/svg_reader { read_svg }
-import ./steps { open_paused, open_with }
+import ./steps { open_paused, open_with, print_and_download }
 
 with test_tabs
 
@@ -17,17 +17,13 @@ test "every download is made with the latest settings" {
   tab.type("Title", " Àkàlà ")
   tab.type("Frames", "5")
   tab.type("Strip width", "8")
-  tab.click("Print")
-  for what in ["the picture as SVG", "the overlay as SVG", "both as a PDF"] {
-    tab.click("Download {what}")
-  }
-
-  files = tab.downloads()
-  expect files.map(file => file.name) == ["Àkàlà - picture.svg", "Àkàlà - overlay.svg", "Àkàlà.pdf"]
-  expect files[0].text().contains(`id="frame-5"><path d="M32 0H40V1200H32ZM72 `)
-  expect files[1].text().contains(`<rect x="48" y="-60" width="32" height="1320"/>`)
-  expect files[2].text().contains("\n72 0 8 1200 re\n")
-    and files[2].text().contains("\n48 -60 32 1320 re f\n")
+  files = print_and_download(tab)
+  expect [files.picture.name, files.overlay.name, files.pdf.name]
+    == ["Àkàlà - picture.svg", "Àkàlà - overlay.svg", "Àkàlà.pdf"]
+  expect files.picture.text().contains(`id="frame-5"><path d="M32 0H40V1200H32ZM72 `)
+  expect files.overlay.text().contains(`<rect x="48" y="-60" width="32" height="1320"/>`)
+  expect files.pdf.text().contains("\n72 0 8 1200 re\n")
+    and files.pdf.text().contains("\n48 -60 32 1320 re f\n")
 }
 
 test "the downloads hold the whole drawing, whatever the preview is showing" {
@@ -39,30 +35,24 @@ test "the downloads hold the whole drawing, whatever the preview is showing" {
   )
   project = busy_page(grating, page: page, bleed_mm: bleed_mm)
   tab = open_with(project)
-  for button in ["Copier", "Frame 2", "Print"] { tab.click(button) }
-  for what in ["the picture as SVG", "the overlay as SVG", "both as a PDF"] {
-    tab.click("Download {what}")
-  }
-
-  files = tab.downloads()
-  printed = read_pdf(files[2].text(), page)
+  for button in ["Copier", "Frame 2"] { tab.click(button) }
+  files = print_and_download(tab)
+  printed = read_pdf(files.pdf.text(), page)
   expect tab.texts(css("#sheet-size")) == [paper]
   expect (printed[0].trim_box is none) == (bleed_mm == 0)
   expect printed.map(sheet => Printout { ..sheet, trim_box: none, bleed_box: none })
-    == files[..2].map(file => read_svg(file.text(), page))
+    == [files.picture, files.overlay].map(file => read_svg(file.text(), page))
   expect_picture(printed[0], project)
   expect_overlay(printed[1], project)
 }
 
 test "once the edges are reflected, the downloads and the small picture have the reflection" {
   tab = open_with(Project { ..project_of([(:red, box(0, 200, 100, 200))]), bleed_mm: 3 })
-  for button in ["Reflect the edges", "Print"] { tab.click(button) }
-  for what in ["the picture as SVG", "both as a PDF"] { tab.click("Download {what}") }
-
-  files = tab.downloads()
+  tab.click("Reflect the edges")
+  files = print_and_download(tab)
   for sheet in [
-    read_svg(files[0].text(), default_page),
-    read_pdf(files[1].text(), default_page)[0],
+    read_svg(files.picture.text(), default_page),
+    read_pdf(files.pdf.text(), default_page)[0],
   ] {
     expect [-30.5, -29.5].map(x => sheet.color_at(vec(x, 300.0))) == ["#ffffff", "#d92b21"]
   }
@@ -112,14 +102,9 @@ test "the hornbill's two headings don't touch when its sheets are laid together"
   tab = open_paused()
   expect tab.texts(css(".flag")).map(text => text.cut(',').0)
     == ["Frame 1: 1.8 mm", "Frame 3: 1.8 mm"]
-  tab.click("Print")
-  for what in ["the picture as SVG", "the overlay as SVG", "both as a PDF"] {
-    tab.click("Download {what}")
-  }
-
-  files = tab.downloads()
-  as_svg = files[..2].map(file => read_svg(file.text(), default_page))
-  for sheets in [read_pdf(files[2].text(), default_page), as_svg] {
+  files = print_and_download(tab)
+  as_svg = [files.picture, files.overlay].map(file => read_svg(file.text(), default_page))
+  for sheets in [read_pdf(files.pdf.text(), default_page), as_svg] {
     (upper, lower) = (sheets[0].words[1], sheets[1].words[1])
     expect upper.text.starts_with("PICTURE") and lower.text.starts_with("OVERLAY")
     expect lower.at.y - upper.at.y >= lower.height + upper.height / 4

@@ -4,7 +4,7 @@ import ../rules/pdf
 import ../rules/samples { box, named, project_of }
 import ../rules/sheets
 import ../rules/svg
-import ./steps { on_paper, on_stage, open_with }
+import ./steps { on_paper, on_stage, open_box, open_with, print_and_download }
 
 with test_tabs
 
@@ -71,14 +71,11 @@ test "hiding a shape where it's off the picture leaves it on the other frames, a
   }
 
   (picture, overlay) = (sheets.picture(wanted), sheets.overlay(wanted.page, wanted.grating))
-  for button in ["Print", "Download the picture as SVG", "Download both as a PDF", "Close"] {
-    tab.click(button)
-  }
+  files = print_and_download(tab)
+  expect files.picture.body == svg.write(picture).bytes
+  expect files.pdf.body == pdf.write([picture, overlay])
 
-  expect tab.downloads()[0].body == svg.write(picture).bytes
-  expect tab.downloads()[1].body == pdf.write([picture, overlay])
-
-  tab.click("Undo")
+  for button in ["Close", "Undo"] { tab.click(button) }
   expect tab.stored(:unsent, "project") == json.encode(project) and tab.is_disabled("Undo")
   expect tab.texts(css(".flag")) == ["Frame 1: off the picture, not printed"]
 }
@@ -105,7 +102,7 @@ fn frames_without_shapes(tab: BrowserTab) -> List<Int> {
 }
 
 test "a shape that's hidden on one frame of four is hidden on two of eight, and on one again" {
-  tab = open_with(project_of([(:red, box(200, 200, 400, 200))]))
+  tab = open_box()
   for button in ["Box", "Frame 2", "Hide"] { tab.click(button) }
   tab.type("Frames", "8")
   expect frames_without_shapes(tab) == [3, 4]

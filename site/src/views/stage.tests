@@ -5,13 +5,9 @@ import ../rules/page { Page }
 import ../rules/pose { Pose }
 import ../rules/project { Project }
 import ../rules/samples { box, polygon, project_of }
-import ./steps { hold, on_stage, open_with, point, stroke }
+import ./steps { at_rest, hold, on_stage, open_box, open_with, point, stroke }
 
 with test_tabs
-
-const at_rest = "M200 200L600 200L600 400L200 400Z"
-
-fn open_box() -> BrowserTab { open_with(project_of([(:red, box(200, 200, 400, 200))])) }
 
 test "dragging a shape makes a keyframe, which is one step to undo" {
   tab = open_box()

@@ -1,8 +1,9 @@
 // Steps and questions that the page tests share.
 import json
-import test_tabs { BrowserTab, css, open_blank_tab }
+import test_tabs { BrowserTab, TestFile, css, open_blank_tab }
 import ../rules/page { Page, default_page }
 import ../rules/project { Project }
+import ../rules/samples { box, project_of }
 
 // The loop doesn't play by itself for someone who has asked for less motion. The printing is
 // perfect, so that each pixel has an exact answer.
@@ -19,6 +20,11 @@ pub fn open_with(project: Project) -> BrowserTab {
   tab.store(:unsent, "project", json.encode(project))
   tab
 }
+
+// One red box, whose path on the stage is `at_rest` until it's changed.
+pub fn open_box() -> BrowserTab { open_with(project_of([(:red, box(200, 200, 400, 200))])) }
+
+pub const at_rest = "M200 200L600 200L600 400L200 400Z"
 
 // The colour of the preview at a place on the picture, such as "#ffffff". It's looked at on a
 // screen that's fine enough to have a pixel for each tenth of a millimetre.
@@ -64,4 +70,18 @@ pub fn hold(tab: BrowserTab, places: [(Int, Int)]) {
 pub fn stroke(tab: BrowserTab, places: [(Int, Int)]) {
   hold(tab, places)
   tab.pointer_up()
+}
+
+// The two sheets as SVG files, and both as a PDF.
+pub data Downloads { picture: TestFile, overlay: TestFile, pdf: TestFile }
+
+// It leaves Print open.
+pub fn print_and_download(tab: BrowserTab) -> Downloads {
+  tab.click("Print")
+  for what in ["the picture as SVG", "the overlay as SVG", "both as a PDF"] {
+    tab.click("Download {what}")
+  }
+
+  [picture, overlay, pdf] = tab.downloads() else panic("there should be just three downloads")
+  Downloads { picture, overlay, pdf }
 }

@@ -144,12 +144,6 @@ fn encloses_a_row(cuts: [Cut], top: Int, bottom: Int) -> Bool {
   winding(cuts, top) != 0 or cuts.any(cut => top < cut.row < bottom and winding(cuts, cut.row) != 0)
 }
 
-// So a shape's ink is never wider than its outline.
-pub proof fn ink_is_between_points(outline: Outline, page: Page, x: Int) {
-  require has_ink_in_column(outline, page, x)
-  claim outline.points.any(point => point.x <= x) and outline.points.any(point => point.x > x)
-}
-
 // There's a point on every side of the square.
 pub spec fn is_among(points: [Point], x: Int, y: Int) -> Bool {
   points.any(it => it.x <= x)
@@ -158,6 +152,7 @@ pub spec fn is_among(points: [Point], x: Int, y: Int) -> Bool {
     and points.any(it => it.y > y)
 }
 
+// So a shape's ink is never wider or taller than its outline.
 pub proof fn ink_is_among_points(outline: Outline, x: Int, y: Int) {
   claim if has_ink(outline, x, y) { is_among(outline.points, x, y) }
 

@@ -19,8 +19,6 @@ pub fn Band.has(self, x: Int) -> Bool { @left <= x < @right }
 // They overlap, or one begins where the other ends.
 pub fn Band.touches(self, other: Band) -> Bool { @left <= other.right and other.left <= @right }
 
-pub fn Band.meets(self, other: Band) -> Bool { max(@left, other.left) < min(@right, other.right) }
-
 // Frames are counted from 0 in the code, and from 1 on the screen.
 pub data Strip { band: Band, frame: Int }
 

@@ -1,5 +1,5 @@
 // Finds the shapes whose ink is narrow enough to fall between their frame's strips.
-import ./coverage { has_ink_in_column, ink_is_between_points, inked_columns }
+import ./coverage { has_ink, has_ink_in_column, ink_is_among_points, inked_columns }
 import ./grating { Band, FrameCount, Grating, StripWidth, millimetres, shows_one_frame }
 import ./outline { Outline }
 import ./page { Page, longest_side }
@@ -154,9 +154,11 @@ fn span(outline: Outline, page: Page) -> Band {
   }
 
   prove every x in 0..page.width() {
-    if has_ink_in_column(outline, page, x) { left <= x < right }
+    every y in 0..page.height() {
+      if has_ink(outline, x, y) { left <= x < right }
+    }
   } by {
-    ink_is_between_points(outline, page, x)
+    ink_is_among_points(outline, x, y)
   }
 
   Band { left: min(left, right), right }

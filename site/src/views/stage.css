@@ -1,6 +1,6 @@
 #stage { --select: #1479ff; touch-action: none; user-select: none; outline-offset: -2px; }
 #stage:not(:focus-visible) { outline: none; }
-#stage:not(.sketching) :global(.figures) { cursor: move; }
+#stage:not(.sketching) .figures { cursor: move; }
 .sketching { cursor: crosshair; }
 
 .onion, .edge, .surround, .trim {

@@ -1,7 +1,7 @@
 // The frame that's being drawn.
 import ../rules/geometry { Vec }
 import ../rules/handles { Handle, mark_scale, surround }
-import ../rules/tiles { Tile, tiles }
+import ../rules/tiles { tiles }
 import ../state/editor
 import ../state/keyboard
 import ../state/pointer
@@ -42,6 +42,7 @@ pub view Stage() {
 
 view OpenFrame() {
   project = editor.project
+  figures = editor.drawings[editor.frame]
 
   for i, tile in tiles(project.page, project.bleed_mm, project.reflects_edges) key i {
     area = tile.area.bounds()
@@ -50,20 +51,17 @@ view OpenFrame() {
     </clipPath>
     <g clip-path="url(#stage-tile{i})">
       if tile.is_reflection() {
-        <Reflection tile={tile}/>
+        <Figures
+          figures={figures.filter(it => tile.needs(it.outline))}
+          class="reflection"
+          pointer-events="none"
+          transform="matrix({tile.matrix()})"
+        />
       } else {
-        <Figures figures={editor.drawings[editor.frame]}/>
+        <Figures figures={figures} class="figures"/>
       }
     </g>
   }
-}
-
-view Reflection(tile: Tile) {
-  <g class="reflection" pointer-events="none" transform="matrix({tile.matrix()})">
-    for figure in editor.drawings[editor.frame].filter(it => tile.needs(it.outline)) {
-      <path d={figure.outline.path()} fill={figure.ink.color}/>
-    }
-  </g>
 }
 
 // It's black and white, so that it shows on any ink.

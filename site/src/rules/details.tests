@@ -257,17 +257,15 @@ fn tangle(edit rng: random.Rng) -> List<Figure> {
   project_of(shapes).figures(0)
 }
 
-// The digest is of what was found by looking at every pair of stretches, and at every shape for
-// each.
-test "tangles of slanting shapes keep the hatching that they've always had" {
+// The digest comes from a slow search that compared every pair of stretches, and took no short cut.
+test "the hatching of a hundred tangles of slanting shapes is pinned, stretch for stretch" {
   var rng = random.new(1), found = ""
   for _ in 0..100 {
     marks = thin_details(tangle(edit rng), Page { width_mm: 80, height_mm: 80 }, 4 + rng.below(117))
     for stretch in marks.sorted_by(it => (it.top, it.band.left)) {
       ids = stretch.sources.map(source => if source is :shape(id) { "{id}" } else { "gap" })
-      found.add(
-        "{stretch.top} {stretch.band.left} {stretch.band.right} {stretch.ink.name} {ids.join(" ")}\n"
-      )
+      Band { left, right } = stretch.band
+      found.add("{stretch.top} {left} {right} {stretch.ink.name} {ids.join(" ")}\n")
     }
   }
 

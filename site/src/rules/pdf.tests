@@ -82,13 +82,13 @@ test "a shape of any size that a file can hold is still printed as a plain polyg
   expect_reads_back(project_of([(:red, box(0, 0, 300, 300).changed(huge).changed(:turn(30.0)))]))
 }
 
-test "the hornbill's PDF is byte for byte what it was before pages had sizes" {
+test "the hornbill's PDF is pinned byte for byte" {
   file = write([sheets.picture(hornbill()), sheets.overlay(hornbill().page, hornbill().grating)])
   expect codec.hex(sha256.sha256(file))
     == "a64a47e17a80e017e91efd18517f91d4c470beeaf7c2cf7032323633f8bd99a4"
 }
 
-test "with a bleed that isn't reflected, the PDF is byte for byte what it was before any could be" {
+test "the PDF of a busy page, with a bleed that isn't reflected, is pinned byte for byte" {
   project = busy_page(Grating { frames: 5, strip: 7 }, bleed_mm: 3)
   file = write([sheets.picture(project), sheets.overlay(project.page, project.grating)])
   expect codec.hex(sha256.sha256(file))

@@ -34,7 +34,7 @@ test "a new project is 160 by 120 mm with no bleed, and so is one that was saved
   expect older.bleed_mm == 0
 }
 
-test "a new project's edges aren't reflected, and nor are those of one that was saved before" {
+test "a new project's edges aren't reflected, and nor are those of one that was saved with no such setting" {
   older = json.decode<Project>(
     `{"title":"Old","grating":{"frames":4,"strip":5},"shapes":[],"bleed_mm":3}`
   )

@@ -1,5 +1,5 @@
-// What the PDF and the picture's SVG print when the edges are reflected. The answers come from the
-// ticket's words, and use none of the code that lays out the tiles.
+// What the PDF and the picture's SVG print when the edges are reflected. The answers are worked out
+// from the rule in README.md, and use none of the code that lays out the tiles.
 import ./geometry { Vec, vec }
 import ./grating { Grating }
 import ./hornbill { hornbill }

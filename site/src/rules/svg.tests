@@ -51,7 +51,7 @@ test "the overlay has a bar for each repeat, and says what it was made for" {
   expect file.contains("OVERLAY, for clear film: 5 frames, 0.8 mm strips, 4.0 mm repeat.")
 }
 
-test "the hornbill's files are byte for byte what they were before pages had sizes" {
+test "the hornbill's SVG files are pinned byte for byte" {
   both = [sheets.picture(hornbill()), sheets.overlay(hornbill().page, hornbill().grating)]
   expect both.map(sheet => codec.hex(sha256.sha256(write(sheet)))) == [
     "92a7b7d0ea81071e93ab44588ebb846f66c3a85da2a5d0073df0c4689abb4b17",
@@ -59,7 +59,7 @@ test "the hornbill's files are byte for byte what they were before pages had siz
   ]
 }
 
-test "with a bleed that isn't reflected, the files are byte for byte what they were before any could be" {
+test "the SVG files of a busy page, with a bleed that isn't reflected, are pinned byte for byte" {
   project = busy_page(Grating { frames: 5, strip: 7 }, bleed_mm: 3)
   both = [sheets.picture(project), sheets.overlay(project.page, project.grating)]
   expect both.map(sheet => codec.hex(sha256.sha256(write(sheet)))) == [

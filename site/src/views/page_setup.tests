@@ -28,7 +28,7 @@ fn feather_flags(tab: BrowserTab) -> List<Text> {
   tab.texts(css(".flag")).map(text => text.cut(',').0)
 }
 
-test "a hornbill that was kept before there were sizes opens at 160 by 120" {
+test "a hornbill that was kept with no size opens at 160 by 120" {
   saved = json.encode(hornbill())
   tab = open_with(project_of([]))
   tab.store(:unsent, "project", saved.cut_text(`,"page":`).0 + "}")
